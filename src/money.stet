@@ -1,0 +1,60 @@
+// Amounts of money, and the two places where they're rounded.
+
+pub type Money = Decimal(2)
+
+// An amount, as the part that is a sale and the part that is tax.
+pub data Taxed { net: Money = 0, tax: Money = 0 }
+
+pub fn Taxed.gross(self) -> Money { @net + @tax }
+
+pub fn Taxed.plus(self, other: Taxed) -> Taxed {
+  Taxed { net: @net + other.net, tax: @tax + other.tax }
+}
+
+pub fn Taxed.minus(self, other: Taxed) -> Taxed {
+  Taxed { net: @net - other.net, tax: @tax - other.tax }
+}
+
+pub spec fn total_gross(amounts: [Taxed]) -> Money {
+  amounts.sum(amount => amount.net + amount.tax)
+}
+
+// Whether `part` can be taken from `whole` without overdrawing either its sale or its tax.
+pub spec fn is_part_of(part: Taxed, whole: Taxed) -> Bool {
+  0 <= part.net <= whole.net and 0 <= part.tax <= whole.tax
+}
+
+// Whether `share` is less than a cent from `amount * weight / whole`.
+pub spec fn is_in_proportion(share: Money, amount: Money, weight: Money, whole: Money) -> Bool {
+  (share.units - 1) * whole.units < amount.units * weight.units < (share.units + 1) * whole.units
+}
+
+// Returns the part of this amount that comes to `gross`. Its tax is rounded to the nearest cent.
+fn Taxed.portion(self, gross: Money) -> Taxed {
+  proved require @net >= 0, @tax >= 0, 0 <= gross <= @net + @tax
+  claim result.net + result.tax == gross
+  claim is_part_of(result, self)
+  claim gross == 0 or is_in_proportion(result.tax, gross, @tax, @net + @tax)
+
+  if gross == 0 { return Taxed {} }
+  tax = @tax.mul_div_decimal(gross, @gross(), :half_up) else panic("a part is at most the whole")
+  Taxed { net: gross - tax, tax }
+}
+
+// Spreads `amount` over the balances in proportion to their sizes, and returns a share for each.
+// Leftover cents go to the shares that lost most by rounding down, and in a tie to the earlier one.
+pub fn spread(amount: Money, balances: [Taxed]) -> List<Taxed> {
+  proved require every balance in balances { balance.net >= 0 and balance.tax >= 0 }
+  proved require 0 <= amount <= total_gross(balances)
+  claim result.size == balances.size
+  claim total_gross(result) == amount
+  claim every i in 0..balances.size { is_part_of(result[i], balances[i]) }
+  claim amount == 0 or every i in 0..balances.size {
+    is_in_proportion(result[i].gross(), amount, balances[i].gross(), total_gross(balances))
+  }
+
+  if amount == 0 { return List.filled(balances.size, Taxed {}) }
+  shares = amount.split_by_weights(balances.map(balance => balance.gross().units))
+    else panic("the balances are at least the amount")
+  List.filled_by(balances.size, i => balances[i].portion(shares[i]))
+}
