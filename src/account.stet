@@ -1,0 +1,129 @@
+// One invoice's running balance, and what a payment or a credit note does to it.
+import ./money { Money, Taxed, is_in_proportion, is_part_of, spread, total_gross }
+
+// Each list has an amount for each of the invoice's rates, in the same order.
+pub type Account {
+  pub readonly billed: List<Taxed>,
+  pub readonly unpaid: List<Taxed>,
+  pub readonly paid: List<Taxed>,
+  pub readonly credited: List<Taxed>,
+  pub readonly overpaid: Money = 0,     // money received beyond the balance
+  pub readonly held_credit: Money = 0,  // credit given beyond the balance
+}
+  claim @unpaid.size == @billed.size
+    and @paid.size == @billed.size
+    and @credited.size == @billed.size
+  claim are_not_negative(@unpaid) and are_not_negative(@paid) and are_not_negative(@credited)
+
+  // At each rate, every cent that was billed is unpaid, paid or credited.
+  claim every i in 0..@billed.size {
+    @unpaid[i].net + @paid[i].net + @credited[i].net == @billed[i].net
+      and @unpaid[i].tax + @paid[i].tax + @credited[i].tax == @billed[i].tax
+  }
+
+  // Nothing is set aside while something is still owed.
+  claim @overpaid >= 0 and @held_credit >= 0
+  claim total_gross(@unpaid) == 0 or (@overpaid == 0 and @held_credit == 0)
+
+// What one entry changed. The lists have an amount for each of the invoice's rates.
+pub data Effect {
+  reported: List<Taxed>,  // the taxable sales and the tax due
+  canceled: List<Taxed>,  // the sales and the tax that a credit canceled
+  overpaid: Money = 0,
+  held_credit: Money = 0,
+}
+
+pub spec fn are_not_negative(amounts: [Taxed]) -> Bool {
+  every amount in amounts { amount.net >= 0 and amount.tax >= 0 }
+}
+
+pub spec fn are_zero(amounts: [Taxed]) -> Bool {
+  every amount in amounts { amount.net == 0 and amount.tax == 0 }
+}
+
+// Whether each amount in `after` is the one in `before` plus its change.
+pub spec fn adds_up(before: [Taxed], changes: [Taxed], after: [Taxed]) -> Bool {
+  changes.size == before.size and after.size == before.size and every i in 0..before.size {
+    after[i].net == before[i].net + changes[i].net
+      and after[i].tax == before[i].tax + changes[i].tax
+  }
+}
+
+// Whether `shares` add up to `amount`, and each is within a cent of its balance's proportion.
+pub spec fn is_spread(shares: [Taxed], amount: Money, balances: [Taxed]) -> Bool {
+  shares.size == balances.size and total_gross(shares) == amount and every i in 0..balances.size {
+    is_part_of(shares[i], balances[i])
+      and (amount == 0
+        or is_in_proportion(
+          shares[i].net + shares[i].tax,
+          amount,
+          balances[i].net + balances[i].tax,
+          total_gross(balances),
+        ))
+  }
+}
+
+// Whether `effect` is exactly the difference between the two states of an account.
+pub spec fn leads_to(before: Account, effect: Effect, after: Account) -> Bool {
+  after.billed == before.billed
+    and adds_up(before.paid, effect.reported, after.paid)
+    and adds_up(before.credited, effect.canceled, after.credited)
+    and after.overpaid == before.overpaid + effect.overpaid
+    and after.held_credit == before.held_credit + effect.held_credit
+}
+
+fn zeros(count: Size) -> List<Taxed> { List.filled(count, Taxed {}) }
+
+fn gross_of(amounts: [Taxed]) -> Money { amounts.sum(amount => amount.gross()) }
+
+// Moves `amount` from one list to the other, and returns what was moved at each rate.
+fn transfer(amount: Money, edit source: List<Taxed>, edit target: List<Taxed>) -> List<Taxed> {
+  proved require source.size == target.size, are_not_negative(source)
+  proved require 0 <= amount <= total_gross(source)
+  claim is_spread(result, amount, old source)
+  claim adds_up(source, result, old source) and adds_up(old target, result, target)
+  claim total_gross(source) == total_gross(old source) - amount
+
+  shares = spread(amount, source)
+  source = List.filled_by(shares.size, i => source[i].minus(shares[i]))
+  target = List.filled_by(shares.size, i => target[i].plus(shares[i]))
+  shares
+}
+
+pub fn Account.new(billed: [Taxed]) -> Account {
+  require every amount in billed { amount.net >= 0 and amount.tax >= 0 }
+  claim result.billed == billed and are_zero(result.paid) and are_zero(result.credited)
+  claim result.overpaid == 0 and result.held_credit == 0
+
+  Account { billed, unpaid: billed, paid: zeros(billed.size), credited: zeros(billed.size) }
+}
+
+pub fn Account.pay(edit self, amount: Money) -> Effect {
+  require amount >= 0
+  claim leads_to(old self, result, self)
+
+  // Just the money beyond the balance is an overpayment, and the rest is spread over what's unpaid.
+  claim result.overpaid == max(amount - total_gross(old @unpaid), 0)
+  claim is_spread(result.reported, amount - result.overpaid, old @unpaid)
+  claim are_zero(result.canceled) and result.held_credit == 0
+
+  applied = min(amount, gross_of(@unpaid))
+  reported = transfer(applied, edit @unpaid, edit @paid)
+  @overpaid += amount - applied
+  Effect { reported, canceled: zeros(@billed.size), overpaid: amount - applied }
+}
+
+pub fn Account.credit(edit self, amount: Money) -> Effect {
+  require amount >= 0
+  claim leads_to(old self, result, self)
+  claim result.held_credit == max(amount - total_gross(old @unpaid), 0)
+  claim is_spread(result.canceled, amount - result.held_credit, old @unpaid)
+
+  // A credit never creates tax due.
+  claim are_zero(result.reported) and result.overpaid == 0
+
+  applied = min(amount, gross_of(@unpaid))
+  canceled = transfer(applied, edit @unpaid, edit @credited)
+  @held_credit += amount - applied
+  Effect { reported: zeros(@billed.size), canceled, held_credit: amount - applied }
+}

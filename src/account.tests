@@ -1,0 +1,39 @@
+fn taxed(net: Money, tax: Money) -> Taxed { Taxed { net, tax } }
+
+// 100.00 at 5% and 100.00 at 20%, which come to 225.00.
+fn two_rates() -> Account { Account.new([taxed(100, 5), taxed(100, 20)]) }
+
+test "the last installment reports just the tax that's left" {
+  var account = Account.new([taxed(100, 20), taxed(10, 0.70)])
+  expect account.pay(43.57).reported == [taxed(33.33, 6.67), taxed(3.34, 0.23)]
+  expect account.pay(43.57).reported == [taxed(33.33, 6.67), taxed(3.33, 0.24)]
+  expect account.pay(43.56).reported == [taxed(33.34, 6.66), taxed(3.33, 0.23)]
+  expect account.paid == account.billed
+}
+
+test "an invoice that's paid a cent at a time reports all of its tax" {
+  var account = two_rates(), tax: Money = 0
+  for _ in 0..22_500 { tax += account.pay(0.01).reported.sum(share => share.tax) }
+  expect tax == 25 and account.overpaid == 0
+}
+
+test "a credit cancels tax, and reports none" {
+  var account = two_rates()
+  expect account.credit(45) == Effect { reported: zeros(2), canceled: [taxed(20, 1), taxed(20, 4)] }
+  expect account.pay(180).reported == [taxed(80, 4), taxed(80, 16)]
+}
+
+test "money beyond the balance is an overpayment" {
+  var account = two_rates()
+  expect account.pay(225.01)
+    == Effect { reported: account.billed, canceled: zeros(2), overpaid: 0.01 }
+  expect account.pay(10) == Effect { reported: zeros(2), canceled: zeros(2), overpaid: 10 }
+  expect account.overpaid == 10.01
+}
+
+test "credit beyond the balance is held, and leaves the reported tax alone" {
+  var account = two_rates()
+  _ = account.pay(180)
+  expect account.credit(50)
+    == Effect { reported: zeros(2), canceled: [taxed(20, 1), taxed(20, 4)], held_credit: 5 }
+}
