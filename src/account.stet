@@ -1,4 +1,4 @@
-// One invoice's running balance, and what a payment or a credit note does to it.
+// One invoice's running balance, and what a payment, a credit note or a refund does to it.
 import ./money { Money, Taxed, is_in_proportion, is_part_of, spread, total_gross }
 
 // Each list has an amount for each of the invoice's rates, in the same order.
@@ -32,6 +32,8 @@ pub data Effect {
   overpaid: Money = 0,
   held_credit: Money = 0,
 }
+
+pub data RefundTooLarge { received: Money }
 
 pub spec fn are_not_negative(amounts: [Taxed]) -> Bool {
   every amount in amounts { amount.net >= 0 and amount.tax >= 0 }
@@ -126,4 +128,42 @@ pub fn Account.credit(edit self, amount: Money) -> Effect {
   canceled = transfer(applied, edit @unpaid, edit @credited)
   @held_credit += amount - applied
   Effect { reported: zeros(@billed.size), canceled, held_credit: amount - applied }
+}
+
+// Money that goes back to the customer comes out of any overpayment first. The rest undoes paid
+// sales, which are then owed again, unless held credit cancels them.
+pub fn Account.refund(edit self, amount: Money) -> Effect {
+  require amount >= 0
+  claim fails == (amount > old @overpaid + total_gross(old @paid))
+  claim if fails { identical(self, old self) }
+  claim if succeeds { leads_to(old self, result, self) }
+  claim if succeeds { result.overpaid == -min(amount, old @overpaid) }
+  claim if succeeds { total_gross(result.reported) + result.overpaid == -amount }
+  claim if succeeds {
+    every share in result.reported { share.net <= 0 and share.tax <= 0 }
+  }
+
+  claim if succeeds {
+    result.held_credit == -min(amount + result.overpaid, old @held_credit)
+  }
+
+  claim if succeeds { total_gross(result.canceled) + result.held_credit == 0 }
+
+  returned = min(amount, @overpaid)
+  undone = amount - returned
+  if undone > gross_of(@paid) {
+    fail RefundTooLarge { received: gross_of(@paid) + @overpaid }
+  }
+
+  reopened = transfer(undone, edit @paid, edit @unpaid)
+  released = min(undone, @held_credit)
+  canceled = transfer(released, edit @unpaid, edit @credited)
+  @overpaid -= returned
+  @held_credit -= released
+  Effect {
+    reported: reopened.map(share => Taxed {}.minus(share)),
+    canceled,
+    overpaid: -returned,
+    held_credit: -released,
+  }
 }

@@ -37,3 +37,33 @@ test "credit beyond the balance is held, and leaves the reported tax alone" {
   expect account.credit(50)
     == Effect { reported: zeros(2), canceled: [taxed(20, 1), taxed(20, 4)], held_credit: 5 }
 }
+
+test "a refund returns an overpayment before it undoes a sale" {
+  var account = two_rates()
+  _ = account.pay(235)
+  expect account.refund(4) == Effect { reported: zeros(2), canceled: zeros(2), overpaid: -4 }
+  expect account.refund(51)
+    == Effect { reported: [taxed(-20, -1), taxed(-20, -4)], canceled: zeros(2), overpaid: -6 }
+  expect account.unpaid == [taxed(20, 1), taxed(20, 4)]
+}
+
+test "held credit cancels what a refund undoes" {
+  var account = two_rates()
+  _ = account.pay(225)
+  _ = account.credit(45)
+  expect account.refund(90) == Effect {
+    reported: [taxed(-40, -2), taxed(-40, -8)],
+    canceled: [taxed(20, 1), taxed(20, 4)],
+    held_credit: -45,
+  }
+
+  expect account.unpaid == [taxed(20, 1), taxed(20, 4)]
+}
+
+test "no more can be refunded than was received" {
+  var account = two_rates()
+  _ = account.pay(230)
+  expect account.refund(230.01) fails RefundTooLarge { received: 230 }
+  _ = account.refund(230)
+  expect account == two_rates()
+}
