@@ -1,6 +1,8 @@
 // Amounts of money, and the two places where they're rounded.
 
 pub type Money = Decimal(2)
+pub type Amount = Money where it >= 0
+pub type Rate = Decimal(4)  // a percentage, such as 8.875
 
 // An amount, as the part that is a sale and the part that is tax.
 pub data Taxed { net: Money = 0, tax: Money = 0 }

@@ -1,0 +1,182 @@
+// Takes each invoice's payments, credit notes and refunds in date order, and keeps what each did.
+import time
+import ./account { Account, Effect }
+import ./money { Amount, Money, Rate, Taxed, total_gross }
+
+// What an invoice charges at one rate.
+pub data Charge { rate: Rate, net: Amount, tax: Amount }
+
+// The charges are in the order that breaks a tie for a leftover cent.
+pub data Invoice { id: Text, charges: List<Charge> }
+
+// The entries of one day are taken in this order. Credits come first, so that a credit and a
+// payment of the same day never report tax on the credited part.
+pub type Kind = credit | payment | refund
+
+// A credit note, a payment or a refund. `line` is its place in its file.
+pub data Entry { kind: Kind, id: Text, date: time.Date, invoice: Text, amount: Amount, line: Int }
+
+// What an entry did at one rate.
+pub data Share { rate: Rate, reported: Taxed, canceled: Taxed }
+
+// What an entry did. `overpaid` and `held_credit` are changes, which a refund makes negative.
+pub data Posting { entry: Entry, shares: List<Share>, overpaid: Money, held_credit: Money }
+
+// `received` is the most that could have been refunded.
+pub data ImpossibleRefund { entry: Entry, received: Money }
+
+// The ids settle what the date and the kind don't, so the order of a file's rows never matters.
+pub fn Entry.order(self) -> (time.Date, Int, Str) { (@date, Int(@kind), @id[..]) }
+
+pub spec fn cash_received(entry: Entry) -> Money {
+  match entry.kind {
+    :credit => 0
+    :payment => entry.amount
+    :refund => -entry.amount
+  }
+}
+
+// The rules that hold of each posting by itself.
+pub spec fn is_sound(posting: Posting) -> Bool {
+  // Every cent of cash is a sale, tax or an overpayment.
+  posting.shares.sum(share => share.reported.net + share.reported.tax) + posting.overpaid
+      == cash_received(posting.entry)
+    and every share in posting.shares {
+      match posting.entry.kind {
+        :credit => share.reported.net == 0 and share.reported.tax == 0
+        :payment => share.reported.net >= 0 and share.reported.tax >= 0
+        :refund => share.reported.net <= 0 and share.reported.tax <= 0
+      }
+    }
+}
+
+// These add up the postings' shares of an invoice's charge, which `at` names by its position.
+spec fn reported_net(postings: [Posting], at: Int) -> Money {
+  postings.sum(posting => posting.shares.get(at)?.reported.net else 0)
+}
+
+spec fn reported_tax(postings: [Posting], at: Int) -> Money {
+  postings.sum(posting => posting.shares.get(at)?.reported.tax else 0)
+}
+
+spec fn canceled_net(postings: [Posting], at: Int) -> Money {
+  postings.sum(posting => posting.shares.get(at)?.canceled.net else 0)
+}
+
+spec fn canceled_tax(postings: [Posting], at: Int) -> Money {
+  postings.sum(posting => posting.shares.get(at)?.canceled.tax else 0)
+}
+
+// An invoice, and all that has happened to it.
+pub type History {
+  pub readonly invoice: Invoice,
+  pub readonly postings: List<Posting> = [],
+  account: Account,
+}
+  claim @account.billed.size == @invoice.charges.size
+  claim every at, charge in @invoice.charges {
+    @account.billed[at].net == charge.net and @account.billed[at].tax == charge.tax
+  }
+
+  claim every posting in @postings {
+    is_sound(posting)
+      and posting.shares.size == @invoice.charges.size
+      and every at, charge in @invoice.charges { posting.shares[at].rate == charge.rate }
+  }
+
+  // The postings explain the whole of the account.
+  claim every at in 0..@invoice.charges.size {
+    reported_net(@postings, at) == @account.paid[at].net
+      and reported_tax(@postings, at) == @account.paid[at].tax
+      and canceled_net(@postings, at) == @account.credited[at].net
+      and canceled_tax(@postings, at) == @account.credited[at].tax
+  }
+
+fn History.new(invoice: Invoice) -> History {
+  billed = invoice.charges.map(charge => Taxed { net: charge.net, tax: charge.tax })
+  History { invoice, account: Account.new(billed) }
+}
+
+fn apply(edit account: Account, entry: Entry) -> Effect {
+  match entry.kind {
+    :credit => account.credit(entry.amount)
+    :payment => account.pay(entry.amount)
+    :refund => account.refund(entry.amount) catch e {
+      fail ImpossibleRefund { entry, received: e.received }
+    }
+  }
+}
+
+fn History.record(edit self, entry: Entry) {
+  claim @invoice == old @invoice
+  claim if succeeds {
+    @postings.map(posting => posting.entry)
+      == (old @postings).map(posting => posting.entry) + [entry]
+  }
+
+  claim if fails { entry.kind == :refund }
+
+  // What was posted before stays as it was.
+  claim (old @postings).is_prefix_of(@postings)
+
+  effect = apply(edit @account, entry)
+  shares = List.filled_by(@invoice.charges.size, at => Share {
+    rate: @invoice.charges[at].rate,
+    reported: effect.reported[at],
+    canceled: effect.canceled[at],
+  })
+
+  @postings.push(Posting {
+    entry,
+    shares,
+    overpaid: effect.overpaid,
+    held_credit: effect.held_credit,
+  })
+}
+
+// Posts each of the invoice's entries once, in date order.
+pub fn replay(invoice: Invoice, entries: [Entry]) -> History {
+  claim if succeeds { result.invoice == invoice }
+  claim if succeeds {
+    is_permutation(result.postings.map(posting => posting.entry), entries)
+  }
+
+  claim if succeeds {
+    every i in 1..result.postings.size {
+      result.postings[i - 1].entry.date <= result.postings[i].entry.date
+    }
+  }
+
+  claim if fails { entries.any(entry => entry.kind == :refund) }
+
+  var history = History.new(invoice)
+  in_order = entries.sorted_by(entry => entry.order())
+  for at, entry in in_order {
+    invariant history.invoice == invoice
+    invariant history.postings.map(posting => posting.entry) == in_order[..at]
+
+    history.record(entry)
+  }
+
+  history
+}
+
+// Once nothing is unpaid, the tax that was reported and the tax that was canceled come to the
+// invoice's own tax, at every rate. So do the sales.
+pub proof fn settled_invoice_adds_up(history: History) {
+  require total_gross(history.account.unpaid) == 0
+
+  claim every at, charge in history.invoice.charges {
+    reported_tax(history.postings, at) + canceled_tax(history.postings, at) == charge.tax
+      and reported_net(history.postings, at) + canceled_net(history.postings, at) == charge.net
+  }
+}
+
+// Settled or not, the tax reported at a rate is never negative, and never more than was charged
+// and not canceled.
+pub proof fn reported_tax_stays_within_the_invoice(history: History) {
+  claim every at, charge in history.invoice.charges {
+    0 <= reported_tax(history.postings, at) <= charge.tax - canceled_tax(history.postings, at)
+      and canceled_tax(history.postings, at) >= 0
+  }
+}

@@ -1,0 +1,33 @@
+fn entry(kind: Kind, id: Str, day: Int, amount: Amount) -> Entry {
+  date = time.Date.of(2026, 1, day) else panic("that's a day in January")
+  Entry { kind, id, date, invoice: "A", amount, line: 2 }
+}
+
+fn invoice() -> Invoice {
+  Invoice { id: "A", charges: [Charge { rate: 20, net: 100, tax: 20 }] }
+}
+
+// Returns each entry's id and the tax that it reported, in the order of posting.
+fn taxes(entries: [Entry]) -> Text {
+  replay(invoice(), entries).postings
+    .map(posting => "{posting.entry.id} {posting.shares[0].reported.tax}")
+    .join(", ")
+}
+
+test "entries are taken in date order, so the later payment is the overpayment" {
+  expect taxes([entry(:payment, "P1", 9, 120), entry(:payment, "P2", 3, 90)]) == "P2 15.00, P1 5.00"
+}
+
+test "on one day, credits come first, then payments, then refunds" {
+  expect taxes([entry(:refund, "A", 1, 6), entry(:payment, "B", 1, 90), entry(:credit, "C", 1, 60)])
+    == "C 0.00, B 10.00, A 0.00"
+}
+
+test "payments of one day are taken by id" {
+  expect taxes([entry(:payment, "P2", 1, 90), entry(:payment, "P1", 1, 90)]) == "P1 15.00, P2 5.00"
+}
+
+test "a refund can't come before the money that it returns" {
+  refund = entry(:refund, "R", 1, 10)
+  expect taxes([entry(:payment, "P", 2, 120), refund]) fails ImpossibleRefund { received: 0, .. }
+}
