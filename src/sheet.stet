@@ -1,0 +1,69 @@
+// Reads the rows and cells of a CSV file, and says where one is wrong.
+import csv
+import time
+import ./money { Money, Rate }
+
+pub data Mistake { line: Int, message: Text }
+
+pub type Row { pub readonly line: Int, names: [Text], cells: [Text] }
+
+// Passes each row that isn't blank to `handle`. The file must have these columns, in any order and
+// any case, and may have others.
+pub fn each_row(text: Str, columns: [Str], handle: fn(Row) fails Mistake) {
+  {
+    var reader = csv.named_reader(text, ',')
+    reader.rename_columns(name => name.trim().lower_ascii())
+    if columns.first_where(column => not reader.names.has(column)) is some(missing) {
+      message = "there's no column named {missing} (the header needs {columns.join(", ")})"
+      fail Mistake { line: 1, message }
+    }
+
+    while reader.next() {
+      if reader.row.all(cell => cell.is_blank()) { continue }
+      handle(Row { line: reader.line, names: reader.names, cells: reader.row })
+    }
+  } catch csv.ParseError(e) {
+    fail Mistake { line: e.line, message: "{e.kind.message()}" }
+  }
+}
+
+pub fn Row.mistake(self, message: Str) -> Mistake { Mistake { line: @line, message } }
+
+fn Row.cell(self, column: Str) -> Str {
+  @cells[@names.find(column) else panic("the header was checked for this column")].trim()
+}
+
+fn Row.misfit(self, column: Str, expected: Str) -> Mistake {
+  cell = @cell(column)
+  @mistake(
+    if cell.is_empty() { "{column} is blank" } else { "{column} \"{cell}\" isn't {expected}" }
+  )
+}
+
+pub fn Row.is_blank(self, column: Str) -> Bool { @cell(column).is_empty() }
+
+pub fn Row.id(self, column: Str) -> Text {
+  if @is_blank(column) { fail @misfit(column, "an id") }
+  @cell(column)
+}
+
+pub fn Row.date(self, column: Str) -> time.Date {
+  time.Date.parse(@cell(column)) else fail @misfit(column, "a date like 2026-01-31")
+}
+
+pub fn Row.money(self, column: Str) -> Money {
+  cell = @cell(column)
+  size = read_unsigned<Money>(cell.trim_prefix("-"))
+    else fail @misfit(column, "an amount like 1234.50, in whole cents")
+  if cell.starts_with("-") { -size } else { size }
+}
+
+pub fn Row.rate(self, column: Str) -> Rate {
+  read_unsigned<Rate>(@cell(column).trim_suffix("%").trim_end())
+    else fail @misfit(column, "a percentage like 20 or 8.875, with up to four decimal places")
+}
+
+// An exponent is refused, since a spreadsheet that writes 1.23E+11 has already dropped digits.
+fn read_unsigned<D: Decimal>(text: Str) -> D? {
+  if text.bytes.all(byte => byte.is_digit() or byte == '.') { D.read(text) } else { none }
+}

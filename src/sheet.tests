@@ -1,0 +1,35 @@
+// Returns the amounts of a file whose only required column is `amount`.
+fn amounts(text: Str) -> List<Money> {
+  var found = List<Money>()
+  each_row(text, ["amount"], row => found.push(row.money("amount")))
+  found
+}
+
+fn rate_of(cell: Str) -> Rate { Row { line: 2, names: ["rate"], cells: [cell] }.rate("rate") }
+
+test "a file is read as a spreadsheet saves it" {
+  expect amounts("\u{feff}Note, Amount \r\n\"a, b\", 12.5 \r\n,\r\n\r\nc,-3\r\n") == [12.50, -3]
+}
+
+test "an amount is never rounded or guessed at" {
+  cell = each("1.005", "1e3", "1,000", "$5", "--5", "-", ".", "1.2.3", "92233720368547758.08")
+  message = "amount \"{cell}\" isn't an amount like 1234.50, in whole cents"
+  expect amounts("amount\n1\n\"{cell}\"\n") fails Mistake { line: 3, message }
+}
+
+test "a mistake in the file's shape names its line" {
+  expect amounts("total\n1\n") fails Mistake {
+    line: 1,
+    message: "there's no column named amount (the header needs amount)",
+  }
+
+  expect amounts("") fails Mistake { line: 1, .. }
+  expect amounts("amount,Amount\n") fails Mistake { line: 1, .. }
+  expect amounts("amount\n1\n1,000.00\n") fails Mistake { line: 3, .. }
+  expect amounts("note,amount\na,\n") fails Mistake { line: 2, message: "amount is blank" }
+}
+
+test "a rate is a percentage, with or without its sign" {
+  expect rate_of("8.875") == 8.875 and rate_of("20%") == 20 and rate_of("20.00 %") == 20
+  expect rate_of(each("-5", "%", "high", "8.12345")) fails Mistake { .. }
+}
