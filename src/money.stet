@@ -4,6 +4,8 @@ pub type Money = Decimal(2)
 pub type Amount = Money where it >= 0
 pub type Rate = Decimal(4)  // a percentage, such as 8.875
 
+pub fn percent(rate: Rate) -> Text { "{rate.text().without_trailing_zeros()}%" }
+
 // An amount, as the part that is a sale and the part that is tax.
 pub data Taxed { net: Money = 0, tax: Money = 0 }
 

@@ -1,0 +1,116 @@
+// Turns the bookkeeper's files into invoices and entries, and refuses those that make no sense.
+import time
+import ./ledger { Charge, Entry, Invoice, Kind }
+import ./money { Amount, Money, Rate }
+import ./sheet { Mistake }
+
+// An invoice's lines at one rate. `net_without_tax` is the part of `net` whose tax was left blank.
+data Subtotal { first_line: Int, net: Money = 0, tax: Money = 0, net_without_tax: Money = 0 }
+data Draft { date: time.Date, subtotals: Map<Rate, Subtotal> = Map() }
+
+// The sum of a file's amounts, ignoring their signs. If that fits in a Money, so does every total
+// that is made from them.
+type Turnover { total: Money = 0 }
+
+fn Turnover.add(edit self, amount: Money, line: Int) {
+  @total = @total.checked_add(amount.abs()) else fail too_large(line)
+}
+
+fn too_large(line: Int) -> Mistake {
+  largest = Money.units(Int.max_value()).text().with_commas()
+  Mistake { line, message: "the file's amounts add up to more than {largest}" }
+}
+
+// Reads a row for each line of each invoice.
+pub fn read_invoices(text: Str) -> Map<Text, Invoice> {
+  var drafts = Map<Text, Draft>(), turnover = Turnover {}
+  sheet.each_row(text, ["invoice", "date", "rate", "net", "tax"], row => {
+    id = row.id("invoice")
+    date = row.date("date")
+    edit draft = drafts.get_or_insert(id, Draft { date })
+
+    // The date has no effect on the tax, but it shows up two invoices that share a number.
+    if draft.date != date {
+      fail row.mistake("invoice {id} is dated {draft.date} on an earlier line")
+    }
+
+    edit subtotal =
+      draft.subtotals.get_or_insert(row.rate("rate"), Subtotal { first_line: row.line })
+    net = row.money("net")
+    turnover.add(net, row.line)
+    subtotal.net += net
+    if row.is_blank("tax") {
+      subtotal.net_without_tax += net
+    } else {
+      tax = row.money("tax")
+      turnover.add(tax, row.line)
+      subtotal.tax += tax
+    }
+  })
+
+  var invoices = Map<Text, Invoice>()
+  for id, draft in drafts {
+    var charges = List<Charge>()
+    for rate, subtotal in draft.subtotals {
+      charges.push(charge_for(id, rate, subtotal, edit turnover))
+    }
+
+    charges.sort_by(charge => -charge.rate)
+    invoices[id] = Invoice { id, charges }
+  }
+
+  invoices
+}
+
+fn charge_for(invoice: Str, rate: Rate, subtotal: Subtotal, edit turnover: Turnover) -> Charge {
+  line = subtotal.first_line
+  worked_out =
+    subtotal.net_without_tax.mul_div_decimal(rate, Rate(100), :half_up) else fail too_large(line)
+  turnover.add(worked_out, line)
+  (some(net), some(tax)) = (Amount.of(subtotal.net), Amount.of(subtotal.tax + worked_out)) else {
+    message = "invoice {invoice} has a negative net or tax in total at {money.percent(rate)}"
+    fail Mistake { line, message }
+  }
+
+  Charge { rate, net, tax }
+}
+
+// A negative payment is a refund.
+pub fn read_payments(text: Str, invoices: Map<Text, Invoice>) -> List<Entry> {
+  read_entries(text, "payment", invoices, amount => if amount < 0 { :refund } else { :payment })
+}
+
+pub fn read_credits(text: Str, invoices: Map<Text, Invoice>) -> List<Entry> {
+  read_entries(text, "credit", invoices, amount => if amount < 0 { none } else { :credit })
+}
+
+// `kind_of` returns none for an amount that this file can't have.
+fn read_entries(
+  text: Str,
+  id_column: Str,
+  invoices: Map<Text, Invoice>,
+  kind_of: fn(Money) -> Kind?,
+) -> List<Entry> {
+  var entries = List<Entry>(), turnover = Turnover {}
+  var lines_seen = Map<(Kind, Text, Text), Int>()
+  sheet.each_row(text, [id_column, "date", "invoice", "amount"], row => {
+    id = row.id(id_column)
+    date = row.date("date")
+    invoice = row.id("invoice")
+    amount = row.money("amount")
+    kind = kind_of(amount) else fail row.mistake("a {id_column}'s amount can't be negative")
+    if not invoices.has(invoice) {
+      fail row.mistake("invoice {invoice} isn't in the invoices file")
+    }
+
+    first_line = lines_seen.get_or_insert((kind, id, invoice), row.line)
+    if first_line != row.line {
+      fail row.mistake("{kind.name} {id} for invoice {invoice} is already on line {first_line}")
+    }
+
+    turnover.add(amount, row.line)
+    entries.push(Entry { kind, id, date, invoice, amount: amount.abs(), line: row.line })
+  })
+
+  entries
+}

@@ -1,0 +1,95 @@
+fn invoices_from(rows: Str) -> Map<Text, Invoice> {
+  read_invoices("invoice,date,rate,net,tax\n{rows}")
+}
+
+// Returns the charges of an invoice with these lines, each of which is "rate,net,tax".
+fn charges(lines: [Str]) -> Text {
+  invoices_from(lines.map(line => "A,2026-01-01,{line}\n").join(""))["A"].charges
+    .map(charge => "{money.percent(charge.rate)} {charge.net} {charge.tax}")
+    .join(", ")
+}
+
+fn two_invoices() -> Map<Text, Invoice> {
+  invoices_from("A,2026-01-01,20,100,\nB,2026-01-01,5,100,\n")
+}
+
+fn payments(rows: Str) -> List<Entry> {
+  read_payments("payment,date,invoice,amount\n{rows}", two_invoices())
+}
+
+fn credits(rows: Str) -> List<Entry> {
+  read_credits("credit,date,invoice,amount\n{rows}", two_invoices())
+}
+
+test "lines are added up by rate, highest rate first" {
+  expect charges(["5,10,0.50", "20,10,2", "0,7,0", "20.0%,5,1"])
+    == "20% 15.00 3.00, 5% 10.00 0.50, 0% 7.00 0.00"
+}
+
+test "stated tax is kept, and blank tax is rounded once for each rate" {
+  expect charges(["20,10,1.99"]) == "20% 10.00 1.99"
+  expect charges(["5,0.10,", "5,0.10,", "5,0.10,"]) == "5% 0.30 0.02"
+  expect charges(["8.875,100,", "8.875,100,8.87"]) == "8.875% 200.00 17.75"
+}
+
+test "a discount line may be negative, but a rate's total may not" {
+  expect charges(["20,-10,", "20,100,"]) == "20% 90.00 18.00"
+  expect charges(["5,100,", each("20,-10,0", "20,10,-1")]) fails Mistake {
+    line: 3,
+    message: "invoice A has a negative net or tax in total at 20%",
+  }
+}
+
+test "two invoices can't share a number" {
+  expect invoices_from("A,2026-01-01,20,1,\nA,2026-02-01,20,1,\n") fails Mistake {
+    line: 3,
+    message: "invoice A is dated 2026-01-01 on an earlier line",
+  }
+}
+
+test "amounts that can't be added up are refused" {
+  largest = "92233720368547758.07"
+  message = "the file's amounts add up to more than 92,233,720,368,547,758.07"
+  expect charges(["0,{largest},"]) == "0% {largest} 0.00"
+  expect charges([each("0,{largest},0.01", "1,{largest},", "200,{largest},")]) fails Mistake {
+    line: 2,
+    message,
+  }
+
+  expect payments("P,2026-01-01,A,{largest}\nP,2026-01-01,B,0.01\n") fails Mistake {
+    line: 3,
+    message,
+  }
+}
+
+test "a negative payment is a refund, and a negative credit is a mistake" {
+  expect payments("P,2026-01-02,A,5\nP,2026-01-03,A,-2\n")
+      .map(entry => "{entry.kind} {entry.amount}")
+      .join(", ")
+    == "payment 5.00, refund 2.00"
+  expect credits("C,2026-01-02,A,5\n")[0].kind == :credit
+  expect credits("C,2026-01-02,A,-5\n") fails Mistake {
+    line: 2,
+    message: "a credit's amount can't be negative",
+  }
+}
+
+test "a payment may cover several invoices, but each only once" {
+  expect payments("P,2026-01-02,A,5\nP,2026-01-02,B,5\n").size == 2
+  expect payments("P,2026-01-02,A,5\nP,2026-01-02,A,5\n") fails Mistake {
+    line: 3,
+    message: "payment P for invoice A is already on line 2",
+  }
+}
+
+test "an entry needs a real date and a known invoice" {
+  expect payments("P,2026-02-30,A,5\n") fails Mistake {
+    line: 2,
+    message: "date \"2026-02-30\" isn't a date like 2026-01-31",
+  }
+
+  expect credits("C,2026-01-02,a,5\n") fails Mistake {
+    line: 2,
+    message: "invoice a isn't in the invoices file",
+  }
+}
