@@ -1,0 +1,47 @@
+import ./books
+
+const invoice_rows = """
+  invoice,date,rate,net,tax
+  A,2025-11-20,20,100,
+  A,2025-11-20,5,100,
+  B,2026-06-01,20,50,
+  """
+
+fn report_for(period: Str, payments: [Str], credits: [Str] = []) -> Report {
+  invoices = books.read_invoices(invoice_rows)
+  entries = books.read_payments("payment,date,invoice,amount\n{payments.join("\n")}", invoices)
+    + books.read_credits("credit,date,invoice,amount\n{credits.join("\n")}", invoices)
+  build(invoices, entries, Period.read(period) else panic("that's a period"))
+}
+
+fn totals(report: Report) -> Text {
+  report.totals.map((rate, total) => "{money.percent(rate)} {total.net} {total.tax}").join(", ")
+}
+
+test "tax is due when the customer pays, whenever the invoice was written" {
+  payments = ["P1,2026-03-31,A,45", "P2,2026-04-01,A,180", "P3,2026-01-01,B,60"]
+  expect totals(report_for("2025", payments)) == ""
+  expect totals(report_for("2026-Q1", payments)) == "20% 70.00 14.00, 5% 20.00 1.00"
+  expect totals(report_for("2026-Q2", payments)) == "20% 80.00 16.00, 5% 80.00 4.00"
+}
+
+test "an earlier period's credit limits what a later payment can report" {
+  payments = ["P1,2026-04-01,A,225"]
+  credits = ["C1,2026-01-05,A,45"]
+  expect totals(report_for("2026-Q1", payments, credits)) == ""
+  expect totals(report_for("2026-Q2", payments, credits)) == "20% 80.00 16.00, 5% 80.00 4.00"
+}
+
+test "a refund lowers the tax of its own period" {
+  payments = ["P1,2026-01-01,B,60", "R1,2026-04-01,B,-12"]
+  expect totals(report_for("2026-Q1", payments)) == "20% 50.00 10.00"
+  expect totals(report_for("2026-Q2", payments)) == "20% -10.00 -2.00"
+}
+
+test "postings are listed in date order across invoices" {
+  report = report_for("2026", [
+    "P3,2026-01-03,A,1", "P1,2026-01-01,B,1", "P1,2026-01-01,A,1", "P2,2026-01-02,B,1",
+  ])
+  expect report.postings.map(posting => "{posting.entry.id} {posting.entry.invoice}").join(", ")
+    == "P1 A, P1 B, P2 B, P3 A"
+}
