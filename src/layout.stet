@@ -1,0 +1,102 @@
+// Lays a report out as plain text.
+import printf
+import unicode { Align }
+import ./ledger { Entry, Posting, Share }
+import ./money { Money, Taxed, percent }
+import ./report { Report }
+
+// The two tables of postings. In both, an entry's amount is its shares plus what it set aside.
+table Trace | title: Str             | headings: [Str] {
+  cash      | "Payments and refunds" | ["Received", "Rate", "Taxable sales", "Tax due", "Overpaid"]
+  credit    | "Credit notes"         | ["Credited", "Rate", "Sales canceled", "Tax canceled", "Held"]
+}
+
+fn Trace.part_of(self, share: Share) -> Taxed {
+  match self {
+    :cash => share.reported
+    :credit => share.canceled
+  }
+}
+
+fn Trace.set_aside_by(self, posting: Posting) -> Money {
+  match self {
+    :cash => posting.overpaid
+    :credit => posting.held_credit
+  }
+}
+
+pub fn render(report: Report) -> Text {
+  var text = "Cash-basis sales tax, {report.period.first} to {report.period.last}\n\n"
+  text += totals_table(report)
+  text += section("Flags", report.postings.filter_map(flag).join(""))
+  for trace in Trace.all {
+    text += section(trace.title, trace_table(trace, report.postings))
+  }
+
+  text
+}
+
+// A section with nothing in it is left out.
+fn section(title: Str, body: Str) -> Text {
+  if body.is_empty() { "" } else { "\n{title}\n{body}" }
+}
+
+fn figure(amount: Money) -> Text { amount.text().with_commas() }
+
+fn totals_table(report: Report) -> Text {
+  var rows: List<List<Text>> = [["Rate", "Taxable sales", "Tax due"]]
+  var sum = Taxed {}
+  for rate in report.totals.keys().sorted().reversed() {
+    total = report.totals[rate]
+    rows.push([percent(rate), figure(total.net), figure(total.tax)])
+    sum = sum.plus(total)
+  }
+
+  rows.push(["Total", figure(sum.net), figure(sum.tax)])
+  unicode.format_table(rows, [:left, :right, :right])
+}
+
+fn flag(posting: Posting) -> Text? {
+  entry = posting.entry
+  (label, excess, outcome) = if posting.overpaid > 0 {
+    ("OVERPAYMENT", posting.overpaid, "which isn't a taxable sale")
+  } else if posting.held_credit > 0 {
+    ("EXCESS CREDIT", posting.held_credit, "which cancels no tax until it's refunded")
+  } else {
+    return none
+  }
+
+  sentence = "{label}: {name(entry)} on {entry.date} exceeds invoice {entry.invoice}'s balance"
+    + " by {figure(excess)}, {outcome}."
+  "{printf.replace_control_chars(sentence)}\n"
+}
+
+fn name(entry: Entry) -> Text { "{entry.kind.name} {entry.id}" }
+
+fn trace_table(trace: Trace, postings: [Posting]) -> Text {
+  var header: List<Text> = ["Date", "Entry", "Invoice"]
+  for heading in trace.headings { header.push(heading) }
+  var rows: List<List<Text>> = [header]
+  for posting in postings { rows.append(trace_rows(trace, posting)) }
+  if rows.size == 1 { return "" }
+  unicode.format_table(rows, [:left, :left, :left, :right, :right, :right, :right, :right])
+}
+
+// Returns a row for each rate that the posting touched, and one for anything that it set aside.
+// Every row names its entry, so that a search for one finds them all.
+fn trace_rows(trace: Trace, posting: Posting) -> List<List<Text>> {
+  entry = posting.entry
+  start: List<Text> = ["{entry.date}", name(entry), entry.invoice]
+  set_aside = trace.set_aside_by(posting)
+  var rows = List<List<Text>>(), amount = set_aside
+  for share in posting.shares {
+    part = trace.part_of(share)
+    if part == Taxed {} { continue }
+    rows.push(start + ["", percent(share.rate), figure(part.net), figure(part.tax)])
+    amount += part.gross()
+  }
+
+  if set_aside != 0 { rows.push(start + ["", "", "", "", figure(set_aside)]) }
+  if amount != 0 { rows[0][start.size] = figure(amount) }
+  rows
+}
