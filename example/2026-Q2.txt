@@ -23,3 +23,8 @@ Date        Entry        Invoice  Credited  Rate  Sales canceled  Tax canceled  
 2026-04-20  refund R-1   INV-2               20%           50.00         10.00
 2026-04-20  refund R-1   INV-2                0%           10.00          0.00
 2026-04-20  refund R-1   INV-2                                                  -70.00
+
+Tax by invoice, at 2026-06-30
+Invoice  Charged  Due earlier  Due now  Canceled  Not yet due  Status
+INV-1     220.00        67.90   138.52     13.58         0.00  settled
+INV-2      50.00        50.00   -10.00     10.00         0.00  settled

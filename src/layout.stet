@@ -3,7 +3,7 @@ import printf
 import unicode { Align }
 import ./ledger { Entry, Posting, Share }
 import ./money { Money, Taxed, percent }
-import ./report { Report }
+import ./report { Report, Standing }
 
 // The two tables of postings. In both, an entry's amount is its shares plus what it set aside.
 table Trace | title: Str             | headings: [Str] {
@@ -33,7 +33,7 @@ pub fn render(report: Report) -> Text {
     text += section(trace.title, trace_table(trace, report.postings))
   }
 
-  text
+  text + section("Tax by invoice, at {report.period.last}", standings_table(report.standings))
 }
 
 // A section with nothing in it is left out.
@@ -99,4 +99,32 @@ fn trace_rows(trace: Trace, posting: Posting) -> List<List<Text>> {
   if set_aside != 0 { rows.push(start + ["", "", "", "", figure(set_aside)]) }
   if amount != 0 { rows[0][start.size] = figure(amount) }
   rows
+}
+
+fn standings_table(standings: [Standing]) -> Text {
+  if standings.is_empty() { return "" }
+  var rows: List<List<Text>> = [
+    ["Invoice", "Charged", "Due earlier", "Due now", "Canceled", "Not yet due", "Status"],
+  ]
+  for standing in standings {
+    rows.push([
+      standing.invoice,
+      figure(standing.billed.tax),
+      figure(standing.reported_earlier.tax),
+      figure(standing.reported_now.tax),
+      figure(standing.canceled.tax),
+      figure(standing.unpaid().tax),
+      status(standing),
+    ])
+  }
+
+  unicode.format_table(rows, [:left, :right, :right, :right, :right, :right, :left])
+}
+
+fn status(standing: Standing) -> Text {
+  owed = standing.unpaid().gross()
+  var text = if owed > 0 { "{figure(owed)} unpaid" } else { "settled" }
+  if standing.overpaid > 0 { text += ", {figure(standing.overpaid)} overpaid" }
+  if standing.held_credit > 0 { text += ", {figure(standing.held_credit)} of credit held" }
+  text
 }

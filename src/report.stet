@@ -3,10 +3,26 @@ import ./ledger { Entry, History, Invoice, Posting }
 import ./money { Money, Rate, Taxed }
 import ./period { Period }
 
+// Where an invoice stood at the end of the period.
+pub data Standing {
+  invoice: Text,
+  billed: Taxed,
+  reported_earlier: Taxed = Taxed {},
+  reported_now: Taxed = Taxed {},
+  canceled: Taxed = Taxed {},
+  overpaid: Money = 0,
+  held_credit: Money = 0,
+}
+
+pub fn Standing.unpaid(self) -> Taxed {
+  @billed.minus(@reported_earlier).minus(@reported_now).minus(@canceled)
+}
+
 pub data Report {
   period: Period,
-  totals: Map<Rate, Taxed>,  // the taxable sales and the tax due
-  postings: List<Posting>,   // those of the period, in date order
+  totals: Map<Rate, Taxed>,   // the taxable sales and the tax due
+  postings: List<Posting>,    // those of the period, in date order
+  standings: List<Standing>,  // of the invoices that those postings are for
 }
 
 spec fn net_at(posting: Posting, rate: Rate) -> Money {
@@ -34,6 +50,30 @@ fn totals_by_rate(postings: [Posting]) -> Map<Rate, Taxed> {
   totals
 }
 
+// Returns none if nothing happened to the invoice in the period.
+fn standing_of(history: History, period: Period) -> Standing? {
+  if not history.postings.any(posting => period.has(posting.entry.date)) { return none }
+
+  charges = history.invoice.charges
+  billed = Taxed { net: charges.sum(charge => charge.net), tax: charges.sum(charge => charge.tax) }
+  var standing = Standing { invoice: history.invoice.id, billed }
+  for posting in history.postings {
+    if posting.entry.date > period.last { break }
+    standing.overpaid += posting.overpaid
+    standing.held_credit += posting.held_credit
+    for share in posting.shares {
+      standing.canceled = standing.canceled.plus(share.canceled)
+      if period.has(posting.entry.date) {
+        standing.reported_now = standing.reported_now.plus(share.reported)
+      } else {
+        standing.reported_earlier = standing.reported_earlier.plus(share.reported)
+      }
+    }
+  }
+
+  standing
+}
+
 fn summarize(histories: [History], period: Period) -> Report {
   // The report lists each posting of the period once, and no other.
   claim is_permutation(
@@ -54,7 +94,9 @@ fn summarize(histories: [History], period: Period) -> Report {
     .flat_map(history => history.postings)
     .filter(posting => period.has(posting.entry.date))
   postings.sort_by(posting => (posting.entry.order(), posting.entry.invoice[..]))
-  Report { period, totals: totals_by_rate(postings), postings }
+  var standings = histories.filter_map(history => standing_of(history, period))
+  standings.sort_by(standing => standing.invoice[..])
+  Report { period, totals: totals_by_rate(postings), postings, standings }
 }
 
 // Entries outside the period are posted too. Earlier ones decide what was still unpaid, and a

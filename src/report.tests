@@ -45,3 +45,18 @@ test "postings are listed in date order across invoices" {
   expect report.postings.map(posting => "{posting.entry.id} {posting.entry.invoice}").join(", ")
     == "P1 A, P1 B, P2 B, P3 A"
 }
+
+test "an invoice's standing counts what came before the period, and nothing after it" {
+  payments = ["P1,2026-01-01,A,45", "P2,2026-04-01,A,90", "P3,2026-07-01,A,99", "P4,2026-01-01,B,1"]
+  standings = report_for("2026-Q2", payments, ["C1,2026-02-01,A,22.50"]).standings
+  expect standings == [
+    Standing {
+      invoice: "A",
+      billed: Taxed { net: 200, tax: 25 },
+      reported_earlier: Taxed { net: 40, tax: 5 },
+      reported_now: Taxed { net: 80, tax: 10 },
+      canceled: Taxed { net: 20, tax: 2.50 },
+    },
+  ]
+  expect standings[0].unpaid() == Taxed { net: 60, tax: 7.50 }
+}
