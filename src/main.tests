@@ -92,3 +92,14 @@ test "a reader that goes away ends the tool with 141" with scenarios {
     expect process.wait_for_exit(1m) == 141
   })
 }
+
+test "the largest amount goes through exactly" with scenarios {
+  with_example(() => {
+    write_file("i.csv", "invoice,date,rate,net,tax\nA,2026-01-01,20,76861433640456465.05,\n")
+    write_file("c.csv", "credit,date,invoice,amount\nC,2026-01-03,A,92233720368547758.07\n")
+    write_file("p.csv", "payment,date,invoice,amount\nP,2026-01-02,A,92233720368547758.07\n")
+    run = run_command("{files} --credits c.csv --period 2026")
+    expect run.stdout.contains("Total  76,861,433,640,456,465.05  15,372,286,728,091,293.01\n")
+    expect run.stdout.contains("settled, 0.01 overpaid, 92,233,720,368,547,758.07 of credit held\n")
+  })
+}

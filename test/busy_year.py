@@ -1,0 +1,96 @@
+#!/usr/bin/env python3
+"""Runs the built program on a busy year in which every invoice is settled, and checks that the
+four printed reports add up to the files. An argument sets the number of invoices."""
+import os
+import random
+import subprocess
+import sys
+from collections import Counter
+
+INVOICES = int(sys.argv[1]) if len(sys.argv) > 1 else 20_000
+RATES = {"20": 20_000, "9.975": 9_975, "8.875": 8_875, "5": 5_000, "0": 0}  # per 100,000
+rng = random.Random(1)
+
+
+def dollars(cents):
+    return f"{'-' if cents < 0 else ''}{abs(cents) // 100}.{abs(cents) % 100:02}"
+
+
+def cents(figure):
+    return int(figure.replace(",", "").replace(".", ""))
+
+
+def day_in(month):
+    return f"2026-{month:02}-{rng.randint(1, 28):02}"
+
+
+def save(name, header, rows):
+    rng.shuffle(rows)
+    with open(name, "w") as file:
+        file.write("\n".join([header, *rows, ""]))
+
+
+charged = Counter()  # by invoice, rate and "net" or "tax"
+overpaid = 0
+invoices, payments, credits = [], [], []
+for number in range(INVOICES):
+    invoice, owed = f"I{number}", 0
+    for rate in rng.sample(list(RATES), rng.randint(1, 4)):
+        net = rng.randint(1, 10 ** rng.randint(1, 8))
+        tax = (net * RATES[rate] + 50_000) // 100_000
+        invoices.append(f"{invoice},2025-12-01,{rate},{dollars(net)},")
+        charged.update({(invoice, f"{rate}%", "net"): net, (invoice, f"{rate}%", "tax"): tax})
+        owed += net + tax
+
+    # The first invoice is paid in a great many installments.
+    entries, balance = [], owed
+    for part in range(INVOICES if number == 0 else rng.randint(0, 6)):
+        amount = rng.randint(0, owed // (INVOICES if number == 0 else 2))
+        kind = "credit" if rng.random() < 0.2 else "payment"
+        entries.append((day_in(rng.randint(1, 8)), kind, f"E{part}", amount))
+        if kind == "payment" and rng.random() < 0.1:
+            entries.append((day_in(rng.randint(9, 11)), "refund", f"R{part}", -amount))
+        else:
+            owed -= amount
+    entries.append((day_in(12), "payment", "LAST", owed + rng.choice([0, 0, 0, 1, 5_000])))
+
+    # A payment that's refunded later may be an overpayment in the meantime.
+    for date, kind, name, amount in sorted(entries):
+        rows = credits if kind == "credit" else payments
+        rows.append(f"{name},{date},{invoice},{dollars(amount)}")
+        if kind == "payment":
+            overpaid += max(amount - max(balance, 0), 0)
+        balance -= amount
+
+save("invoices.csv", "invoice,date,rate,net,tax", invoices)
+save("payments.csv", "payment,date,invoice,amount", payments)
+save("credits.csv", "credit,date,invoice,amount", credits)
+
+flagged = 0
+for quarter in range(1, 5):
+    command = [os.environ["PROGRAM"], "--period", f"2026-Q{quarter}"]
+    for name in ["invoices", "payments", "credits"]:
+        command += [f"--{name}", f"{name}.csv"]
+    _, totals, *sections = subprocess.check_output(command, text=True).split("\n\n")
+
+    traced = Counter()
+    for section in sections:
+        title, *lines = section.splitlines()
+        for words in map(str.split, lines):
+            if words[0] == "OVERPAYMENT:":
+                flagged += cents(words[words.index("by") + 1])
+            elif title in ["Payments and refunds", "Credit notes"] and words[-3].endswith("%"):
+                invoice, (rate, net, tax) = words[3], words[-3:]
+                for part, figure in [("net", net), ("tax", tax)]:
+                    charged[invoice, rate, part] -= cents(figure)
+                    if title == "Payments and refunds":
+                        traced.update({(rate, part): cents(figure), ("Total", part): cents(figure)})
+
+    stated = {}
+    for rate, net, tax in map(str.split, totals.splitlines()[1:]):
+        stated |= {(rate, "net"): cents(net), (rate, "tax"): cents(tax)}
+    assert stated == dict(traced), f"Q{quarter}'s totals aren't the sum of its payments"
+
+left = {key: amount for key, amount in charged.items() if amount != 0}
+assert not left, f"cents were gained or lost: {list(left.items())[:5]}"
+assert flagged == overpaid, f"{flagged} cents were flagged, but {overpaid} were overpaid"
