@@ -41,6 +41,9 @@ pub spec fn is_sound(posting: Posting) -> Bool {
   // Every cent of cash is a sale, tax or an overpayment.
   posting.shares.sum(share => share.reported.net + share.reported.tax) + posting.overpaid
       == cash_received(posting.entry)
+    // Every cent of credit cancels a sale or tax, or is held.
+    and posting.shares.sum(share => share.canceled.net + share.canceled.tax) + posting.held_credit
+      == (if posting.entry.kind == :credit { posting.entry.amount } else { 0 })
     and every share in posting.shares {
       match posting.entry.kind {
         :credit => share.reported.net == 0 and share.reported.tax == 0
@@ -118,6 +121,12 @@ fn History.record(edit self, entry: Entry) {
 
   // What was posted before stays as it was.
   claim (old @postings).is_prefix_of(@postings)
+
+  // Just the part of a payment that's beyond the balance is an overpayment.
+  claim if entry.kind == :payment {
+    @postings[@postings.size - 1].overpaid
+      == max(entry.amount - total_gross(old @account.unpaid), 0)
+  }
 
   effect = apply(edit @account, entry)
   shares = List.filled_by(@invoice.charges.size, at => Share {
