@@ -18,3 +18,20 @@
 6. A refund never takes back more tax than I reported.
 7. A report that I've filed doesn't change when later payments are added, or when the rows of my
    files are put in another order.
+
+## Other rules
+- Every row is checked, even one that's dated after the period, and the first mistake stops the run.
+- These are mistakes: an entry for an invoice that isn't in the file, the same payment, refund or
+  credit twice for one invoice, a negative credit, a refund of more than the invoice had received by
+  then, and an invoice whose net or tax at a rate is negative in total.
+- An invoice's date has no effect on the tax, so a deposit counts on the day that it's paid. Its
+  lines must all have the same date, which catches two invoices that share a number.
+- Stated tax is taken as it is, and isn't compared with the rate.
+- Ids must match exactly, apart from spaces around them. Column names may be in any case.
+- An amount with a fraction of a cent, a thousands separator, a currency sign or an exponent is
+  refused. A rate has up to four decimal places, and rates that are equal are one rate.
+- One file's amounts, ignoring their signs, may add up to 92,233,720,368,547,758.07 at most.
+- An entry for 0.00 is accepted, and gets no row among the payments or the credit notes.
+- An overpayment or excess credit is flagged in the period when it arose, even if it was later
+  refunded. The table by invoice lists only invoices with an entry in the period.
+- Each option may be given only once.
