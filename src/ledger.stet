@@ -36,6 +36,10 @@ pub spec fn cash_received(entry: Entry) -> Money {
   }
 }
 
+pub spec fn credit_given(entry: Entry) -> Money {
+  if entry.kind == :credit { entry.amount } else { 0 }
+}
+
 // The rules that hold of each posting by itself.
 pub spec fn is_sound(posting: Posting) -> Bool {
   // Every cent of cash is a sale, tax or an overpayment.
@@ -43,7 +47,7 @@ pub spec fn is_sound(posting: Posting) -> Bool {
       == cash_received(posting.entry)
     // Every cent of credit cancels a sale or tax, or is held.
     and posting.shares.sum(share => share.canceled.net + share.canceled.tax) + posting.held_credit
-      == (if posting.entry.kind == :credit { posting.entry.amount } else { 0 })
+      == credit_given(posting.entry)
     and every share in posting.shares {
       match posting.entry.kind {
         :credit => share.reported.net == 0 and share.reported.tax == 0
@@ -101,6 +105,14 @@ fn History.new(invoice: Invoice) -> History {
 }
 
 fn apply(edit account: Account, entry: Entry) -> Effect {
+  claim if succeeds {
+    total_gross(result.reported) + result.overpaid == cash_received(entry)
+  }
+
+  claim if succeeds {
+    total_gross(result.canceled) + result.held_credit == credit_given(entry)
+  }
+
   match entry.kind {
     :credit => account.credit(entry.amount)
     :payment => account.pay(entry.amount)
@@ -134,6 +146,10 @@ fn History.record(edit self, entry: Entry) {
     reported: effect.reported[at],
     canceled: effect.canceled[at],
   })
+
+  // The shares only repackage the effect. The prover is slow to find that by itself.
+  prove shares.sum(share => share.reported.net + share.reported.tax) == total_gross(effect.reported)
+  prove shares.sum(share => share.canceled.net + share.canceled.tax) == total_gross(effect.canceled)
 
   @postings.push(Posting {
     entry,
