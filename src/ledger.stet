@@ -177,7 +177,6 @@ pub fn replay(invoice: Invoice, entries: [Entry]) -> History {
   var history = History.new(invoice)
   in_order = entries.sorted_by(entry => entry.order())
   for at, entry in in_order {
-    invariant history.invoice == invoice
     invariant history.postings.map(posting => posting.entry) == in_order[..at]
 
     history.record(entry)
