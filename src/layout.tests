@@ -53,6 +53,7 @@ fn printed(invoices: [Text], payments: [Text], credits: [Text], month: Month) ->
 // The model is written from README.md, in whole cents, and calls none of the program's code.
 data Pot { net: [Int; 3] = [0; 3], tax: [Int; 3] = [0; 3] }
 data Customer { unpaid: Pot = Pot {}, paid: Pot = Pot {}, overpaid: Int = 0, held: Int = 0 }
+data Change { reported: Pot, canceled: Pot, overpaid: Int, held: Int }
 
 fn Pot.at(self, rate: Int) -> Int { @net[rate] + @tax[rate] }
 fn Pot.total(self) -> Int { @at(0) + @at(1) + @at(2) }
@@ -90,8 +91,9 @@ fn Pot.remove(edit self, cents: Int) -> Pot {
   taken
 }
 
-// Returns what the step reports, or none if it's a refund of money that wasn't received.
-fn Customer.take_step(edit self, step: Step) -> Pot? {
+// Returns none for a refund of money that wasn't received.
+fn Customer.take_step(edit self, step: Step) -> Change? {
+  before = self
   var reported = Pot {}
   match step.kind {
     :payment => {
@@ -111,7 +113,7 @@ fn Customer.take_step(edit self, step: Step) -> Pot? {
 
   canceled = @unpaid.remove(min(@held, @unpaid.total()))
   @held -= canceled.total()
-  reported
+  Change { reported, canceled, overpaid: @overpaid - before.overpaid, held: @held - before.held }
 }
 
 fn customers_of(lines: [Line]) -> List<Customer> {
@@ -149,29 +151,137 @@ fn with_possible_refunds(lines: [Line], steps: [Step]) -> List<Step> {
   possible
 }
 
-// Returns the report's rate rows, its total and its number of overpayments.
-fn model(lines: [Line], steps: [Step], month: Month) -> (List<Text>, Int)? {
-  var customers = customers_of(lines), totals = Pot {}, is_touched = [false; 3], overpayments = 0
+// A step of the period, and what it changed.
+data Event { date: Text, name: Text, step: Step, change: Change }
+
+// Rows have their cells between bars, and `sides` has an l or an r for each column.
+fn columns(sides: Str, rows: [Text]) -> Text {
+  var lines: List<Text> = List.filled(rows.size, "")
+  for column, side in sides.bytes {
+    cells = rows.map(row => "{row.split('|').get(column) else ""}")
+    width = cells.map(cell => cell.size).max() else 0
+    for at, cell in cells {
+      lines[at] += "{if side == 'l' { cell.pad_end(width) } else { cell.pad_start(width) }}  "
+    }
+  }
+
+  lines.map(line => "{line.trim_end()}\n").join("")
+}
+
+fn titled(title: Str, sides: Str, header: Text, rows: List<Text>) -> Text {
+  if rows.is_empty() { "" } else { "\n{title}\n{columns(sides, [header] + rows)}" }
+}
+
+fn model_totals(events: [Event]) -> Text {
+  var totals = Pot {}, rows: List<Text> = ["Rate|Taxable sales|Tax due"]
+  for event in events { totals.add(event.change.reported, 1) }
+  for rate in 0..3 {
+    if events.any(event => event.change.reported.at(rate) != 0) {
+      rows.push("{rates[rate]}%|{dollars(totals.net[rate])}|{dollars(totals.tax[rate])}")
+    }
+  }
+
+  rows.push("Total|{dollars(totals.net.sum())}|{dollars(totals.tax.sum())}")
+  columns("lrr", rows)
+}
+
+fn model_flags(events: [Event]) -> Text {
+  var flags = ""
+  for event in events {
+    exceeds = "{event.name} on {event.date} exceeds invoice I{event.step.invoice}'s balance by"
+    if event.change.overpaid > 0 {
+      flags += "OVERPAYMENT: {exceeds} {dollars(event.change.overpaid)},"
+      flags += " which isn't a taxable sale.\n"
+    }
+
+    if event.change.held > 0 {
+      flags += "EXCESS CREDIT: {exceeds} {dollars(event.change.held)},"
+      flags += " which cancels no tax until it's refunded.\n"
+    }
+  }
+
+  if flags.is_empty() { "" } else { "\nFlags\n{flags}" }
+}
+
+// `cents` is the amount in the file, which only the first row shows.
+fn Event.rows(self, cents: Int, parts: Pot, set_aside: Int) -> List<Text> {
+  var ends = List<Text>()
+  for rate in 0..3 {
+    if parts.at(rate) != 0 {
+      ends.push("{rates[rate]}%|{dollars(parts.net[rate])}|{dollars(parts.tax[rate])}")
+    }
+  }
+
+  if set_aside != 0 { ends.push("|||{dollars(set_aside)}") }
+  List.filled_by(ends.size, at => {
+    amount = if at == 0 and cents != 0 { dollars(cents) } else { "" }
+    "{@date}|{@name}|I{@step.invoice}|{amount}|{ends[at]}"
+  })
+}
+
+fn model_traces(events: [Event]) -> Text {
+  var cash_rows = List<Text>(), credit_rows = List<Text>()
+  for event in events {
+    (cash, credit) = match event.step.kind {
+      :payment => (Int(event.step.cents), 0)
+      :refund => (-event.step.cents, 0)
+      :credit => (0, Int(event.step.cents))
+    }
+
+    cash_rows.append(event.rows(cash, event.change.reported, event.change.overpaid))
+    credit_rows.append(event.rows(credit, event.change.canceled, event.change.held))
+  }
+
+  cash_header = "Date|Entry|Invoice|Received|Rate|Taxable sales|Tax due|Overpaid"
+  credit_header = "Date|Entry|Invoice|Credited|Rate|Sales canceled|Tax canceled|Held"
+  titled("Payments and refunds", "lllrrrrr", cash_header, cash_rows)
+    + titled("Credit notes", "lllrrrrr", credit_header, credit_rows)
+}
+
+// The program adds up postings. This row comes from the balances instead: those at first, and those
+// at the start and the end of the period.
+fn model_standing(invoice: Int, at_first: Customer, at_start: Customer, at_end: Customer) -> Text {
+  charged = at_first.unpaid.tax.sum()
+  earlier = at_start.paid.tax.sum()
+  paid = at_end.paid.tax.sum()
+  unpaid = at_end.unpaid.tax.sum()
+  owed = at_end.unpaid.total()
+  var state = if owed == 0 { "settled" } else { "{dollars(owed)} unpaid" }
+  if at_end.overpaid != 0 { state += ", {dollars(at_end.overpaid)} overpaid" }
+  if at_end.held != 0 { state += ", {dollars(at_end.held)} of credit held" }
+  figures = [charged, earlier, paid - earlier, charged - paid - unpaid, unpaid]
+  "I{invoice}|{figures.map(dollars).join("|")}|{state}"
+}
+
+// Returns the whole report, or none if a refund is impossible.
+fn model(lines: [Line], steps: [Step], month: Month) -> Text? {
+  at_first = customers_of(lines)
+  var customers = at_first, at_start = at_first, at_end = at_first, events = List<Event>()
   for id in in_order(steps) {
     step = steps[id]
-    reported = try customers[step.invoice].take_step(step)
-    if step.month != month { continue }
-    totals.add(reported, 1)
-    if step.kind == :payment and reported.total() < step.cents { overpayments += 1 }
-    for rate in 0..3 {
-      is_touched[rate] = is_touched[rate] or reported.at(rate) != 0
+    change = try customers[step.invoice].take_step(step)
+    if step.month < month { at_start = customers }
+    if step.month <= month { at_end = customers }
+    if step.month == month {
+      name = "{step.kind.name} E{id.zero_pad(2)}"
+      events.push(Event { date: "2026-0{month}-01", name, step, change })
     }
   }
 
-  var rows = List<Text>()
-  for rate in 0..3 {
-    if is_touched[rate] {
-      rows.push("{rates[rate]}% {dollars(totals.net[rate])} {dollars(totals.tax[rate])}")
+  var standings = List<Text>()
+  for invoice in 0..2 {
+    if events.any(event => event.step.invoice == invoice) {
+      standings.push(model_standing(invoice, at_first[invoice], at_start[invoice], at_end[invoice]))
     }
   }
 
-  rows.push("Total {dollars(totals.net.sum())} {dollars(totals.tax.sum())}")
-  (rows, overpayments)
+  last_day = "2026-0{month}-{if month == 2 { 28 } else { 31 }}"
+  header = "Invoice|Charged|Due earlier|Due now|Canceled|Not yet due|Status"
+  "Cash-basis sales tax, 2026-0{month}-01 to {last_day}\n\n"
+    + model_totals(events)
+    + model_flags(events)
+    + model_traces(events)
+    + titled("Tax by invoice, at {last_day}", "lrrrrrl", header, standings)
 }
 
 fn expect_as_modeled(lines: [Line], steps: [Step], month: Month) {
@@ -185,13 +295,20 @@ fn expect_as_modeled(lines: [Line], steps: [Step], month: Month) {
     return
   }
 
-  rows = text.split_text("\n\n").list()[1].lines()[1..].map(row => row.words().list().join(" "))
-  expect model(lines, steps, month) == (rows, text.count("OVERPAYMENT"))
+  expect model(lines, steps, month) == text
 }
 
-test "the printed totals match a plain model" (lines: List<Line>, steps: Steps, month: Month) {
+test "the whole report matches a plain model" (lines: List<Line>, steps: Steps, month: Month) {
   expect_as_modeled(lines, steps, month)
   expect_as_modeled(lines, with_possible_refunds(lines, steps), month)
+}
+
+test "a flag gives just the amount beyond the balance" {
+  invoices: List<Text> = ["A,2026-01-01,20,100,20"]
+  text = printed(invoices, ["P,2026-01-02,A,60"], ["C,2026-01-03,A,100"], 1)
+  expect text.contains("credit C on 2026-01-03 exceeds invoice A's balance by 40.00,")
+  overpaid = printed(invoices, ["P,2026-01-03,A,100"], ["C,2026-01-02,A,60"], 1)
+  expect overpaid.contains("payment P on 2026-01-03 exceeds invoice A's balance by 40.00,")
 }
 
 test "a report doesn't depend on later entries or on the order of rows" (
