@@ -1,5 +1,5 @@
 // These tests go from the files' text to the printed report, on generated books.
-import tasks
+import random
 import ./books
 import ./ledger { ImpossibleRefund, Kind }
 import ./period { Period }
@@ -7,13 +7,25 @@ import ./period { Period }
 // Few invoices, rates and days, and small amounts, so that ties and overpayments are common.
 type InvoiceNumber = Int where 0 <= it <= 1
 type RateNumber = Int where 0 <= it <= 2
-type Month = Int where 1 <= it <= 3
+type Day = Int where 0 <= it <= 4
 type Cents = Int where 0 <= it <= 300
-data Line { invoice: InvoiceNumber, rate: RateNumber, net: Cents, tax: Cents }
-data Step { month: Month, kind: Kind, invoice: InvoiceNumber, cents: Cents }
+data Line { invoice: InvoiceNumber, rate: RateNumber, net: Cents, tax: Cents? }
+data Step { day: Day, kind: Kind, invoice: InvoiceNumber, cents: Cents }
 type Steps = List<Step> where it.size <= 12
+data Span { first: Day, last: Day } where first <= last
 
 const rates = [20, 5, 0]
+
+// A period starts and ends on one of these too, so entries fall on its ends and just beyond them.
+const days = ["2025-12-31", "2026-01-01", "2026-01-30", "2026-01-31", "2026-02-01"]
+
+fn Span.text(self) -> Text { "{days[@first]}..{days[@last]}" }
+
+// Invoices and kinds share their ids, and E10 comes before E9 in text order.
+fn id_of(steps: [Step], at: Int) -> Text {
+  step = steps[at]
+  "E{9 + steps[..at].count(other => other.kind == step.kind and other.invoice == step.invoice)}"
+}
 
 fn dollars(cents: Int) -> Text {
   "{if cents < 0 { "-" } else { "" }}{(cents.abs() / 100).with_commas()}.{(cents.abs() % 100).zero_pad(2)}"
@@ -23,31 +35,30 @@ fn dollars(cents: Int) -> Text {
 fn invoice_rows(lines: [Line]) -> List<Text> {
   var rows: List<Text> = ["I0,2026-02-01,0,0,0", "I1,2026-02-01,0,0,0"]
   for line in lines {
-    rows.push(
-      "I{line.invoice},2026-02-01,{rates[line.rate]},{dollars(line.net)},{dollars(line.tax)}"
-    )
+    tax = if line.tax is some(cents) { dollars(cents) } else { "" }
+    rows.push("I{line.invoice},2026-02-01,{rates[line.rate]},{dollars(line.net)},{tax}")
   }
 
   rows
 }
 
-// A step's id is its position. Returns the rows of the credits file, or else of the payments file.
-fn entry_rows(steps: [Step], of_credits: Bool, last_month: Int = 3) -> List<Text> {
+// Returns the rows of the credits file, or else of the payments file.
+fn entry_rows(steps: [Step], of_credits: Bool, last_day: Day = 4) -> List<Text> {
   var rows = List<Text>()
-  for id, step in steps {
-    if (step.kind == :credit) != of_credits or step.month > last_month { continue }
+  for at, step in steps {
+    if (step.kind == :credit) != of_credits or step.day > last_day { continue }
     amount = dollars(if step.kind == :refund { -step.cents } else { step.cents })
-    rows.push("E{id.zero_pad(2)},2026-0{step.month}-01,I{step.invoice},{amount}")
+    rows.push("{id_of(steps, at)},{days[step.day]},I{step.invoice},{amount}")
   }
 
   rows
 }
 
-fn printed(invoices: [Text], payments: [Text], credits: [Text], month: Month) -> Text {
+fn printed(invoices: [Text], payments: [Text], credits: [Text], period: Str) -> Text {
   known = books.read_invoices("invoice,date,rate,net,tax\n{invoices.join("\n")}")
   entries = books.read_payments("payment,date,invoice,amount\n{payments.join("\n")}", known)
     + books.read_credits("credit,date,invoice,amount\n{credits.join("\n")}", known)
-  render(report.build(known, entries, Period.read("2026-0{month}") else panic("that's a month")))
+  render(report.build(known, entries, Period.read(period) else panic("that's a period")))
 }
 
 // The model is written from README.md, in whole cents, and calls none of the program's code.
@@ -118,37 +129,57 @@ fn Customer.take_step(edit self, step: Step) -> Change? {
 
 fn customers_of(lines: [Line]) -> List<Customer> {
   var customers = List.filled(2, Customer {})
-  for line in lines {
-    customers[line.invoice].unpaid.net[line.rate] += line.net
-    customers[line.invoice].unpaid.tax[line.rate] += line.tax
+  for invoice in 0..2 {
+    for rate in 0..3 {
+      own = lines.filter(line => line.invoice == invoice and line.rate == rate)
+      blank = own.filter(line => line.tax is none).sum(line => Int(line.net))
+      edit unpaid = customers[invoice].unpaid
+      unpaid.net[rate] = own.sum(line => Int(line.net))
+      unpaid.tax[rate] = own.sum(line => Int(line.tax else 0)) + (blank * rates[rate] + 50) / 100
+    }
   }
 
   customers
 }
 
-// Returns the positions of the steps, in the order in which they're taken.
+// Returns the positions of the steps, in the order in which they're taken and listed.
 fn in_order(steps: [Step]) -> List<Int> {
-  var ids = List<Int>()
-  for month in 1..=3 {
-    for kind in [Kind.credit, Kind.payment, Kind.refund] {
-      for id, step in steps {
-        if step.month == month and step.kind == kind { ids.push(id) }
-      }
+  List.filled_by(steps.size, at => Int(at)).sorted_by(at => {
+    step = steps[at]
+    turn = match step.kind {
+      :credit => 1
+      :payment => 2
+      :refund => 3
     }
-  }
 
-  ids
+    "{days[step.day]} {turn} {id_of(steps, at)} {step.invoice}"
+  })
 }
 
 // Most generated refunds are impossible. Halving them until they fit gives books that get a report.
+// That can change the ids, and so the order, which is why it's repeated.
 fn with_possible_refunds(lines: [Line], steps: [Step]) -> List<Step> {
-  var customers = customers_of(lines), possible = copy steps
-  for id in in_order(steps) {
-    edit step = possible[id]
-    while customers[step.invoice].take_step(step) is none { step.cents /= 2 }
+  var possible = as_read(steps)
+  while model(lines, possible, Span { first: 0, last: 0 }) is none {
+    var customers = customers_of(lines)
+    for at in in_order(possible) {
+      edit step = possible[at]
+      while customers[step.invoice].take_step(step) is none { step.cents /= 2 }
+    }
+
+    possible = as_read(possible)
   }
 
   possible
+}
+
+// A file can't hold a refund of nothing, since 0.00 is a payment.
+fn as_read(steps: [Step]) -> List<Step> {
+  steps.map(step => if step.kind == :refund and step.cents == 0 {
+    Step { ..step, kind: :payment }
+  } else {
+    step
+  })
 }
 
 // A step of the period, and what it changed.
@@ -254,17 +285,17 @@ fn model_standing(invoice: Int, at_first: Customer, at_start: Customer, at_end: 
 }
 
 // Returns the whole report, or none if a refund is impossible.
-fn model(lines: [Line], steps: [Step], month: Month) -> Text? {
+fn model(lines: [Line], steps: [Step], span: Span) -> Text? {
   at_first = customers_of(lines)
   var customers = at_first, at_start = at_first, at_end = at_first, events = List<Event>()
-  for id in in_order(steps) {
-    step = steps[id]
+  for at in in_order(steps) {
+    step = steps[at]
     change = try customers[step.invoice].take_step(step)
-    if step.month < month { at_start = customers }
-    if step.month <= month { at_end = customers }
-    if step.month == month {
-      name = "{step.kind.name} E{id.zero_pad(2)}"
-      events.push(Event { date: "2026-0{month}-01", name, step, change })
+    if step.day < span.first { at_start = customers }
+    if step.day <= span.last { at_end = customers }
+    if span.first <= step.day <= span.last {
+      name = "{step.kind.name} {id_of(steps, at)}"
+      events.push(Event { date: days[step.day], name, step, change })
     }
   }
 
@@ -275,59 +306,81 @@ fn model(lines: [Line], steps: [Step], month: Month) -> Text? {
     }
   }
 
-  last_day = "2026-0{month}-{if month == 2 { 28 } else { 31 }}"
+  last_day = days[span.last]
   header = "Invoice|Charged|Due earlier|Due now|Canceled|Not yet due|Status"
-  "Cash-basis sales tax, 2026-0{month}-01 to {last_day}\n\n"
+  "Cash-basis sales tax, {days[span.first]} to {last_day}\n\n"
     + model_totals(events)
     + model_flags(events)
     + model_traces(events)
     + titled("Tax by invoice, at {last_day}", "lrrrrrl", header, standings)
 }
 
-fn expect_as_modeled(lines: [Line], steps: [Step], month: Month) {
+fn expect_as_modeled(lines: [Line], steps: [Step], span: Span) {
   text = printed(
     invoice_rows(lines),
     entry_rows(steps, false),
     entry_rows(steps, true),
-    month,
+    span.text(),
   ) catch ImpossibleRefund(_) {
-    expect model(lines, steps, month) is none
+    expect model(lines, steps, span) is none
     return
   }
 
-  expect model(lines, steps, month) == text
+  expect model(lines, steps, span) == text
 }
 
-test "the whole report matches a plain model" (lines: List<Line>, steps: Steps, month: Month) {
-  expect_as_modeled(lines, steps, month)
-  expect_as_modeled(lines, with_possible_refunds(lines, steps), month)
+test "the whole report matches a plain model" (lines: List<Line>, steps: Steps, span: Span) {
+  expect_as_modeled(lines, as_read(steps), span)
+  expect_as_modeled(lines, with_possible_refunds(lines, steps), span)
 }
 
 test "a flag gives just the amount beyond the balance" {
   invoices: List<Text> = ["A,2026-01-01,20,100,20"]
-  text = printed(invoices, ["P,2026-01-02,A,60"], ["C,2026-01-03,A,100"], 1)
+  text = printed(invoices, ["P,2026-01-02,A,60"], ["C,2026-01-03,A,100"], "2026-01")
   expect text.contains("credit C on 2026-01-03 exceeds invoice A's balance by 40.00,")
-  overpaid = printed(invoices, ["P,2026-01-03,A,100"], ["C,2026-01-02,A,60"], 1)
+  overpaid = printed(invoices, ["P,2026-01-03,A,100"], ["C,2026-01-02,A,60"], "2026-01")
   expect overpaid.contains("payment P on 2026-01-03 exceeds invoice A's balance by 40.00,")
+}
+
+test "the table by invoice counts the period's first and last days, and not the day after" {
+  payments: List<Text> = [
+    "P1,2025-12-31,A,6", "P2,2026-01-01,A,12", "P3,2026-01-31,A,24", "P4,2026-02-01,A,48",
+  ]
+  text = printed(["A,2025-12-01,20,100,20"], payments, [], "2026-01")
+  expect text.ends_with(
+    "A          20.00         1.00     6.00      0.00        13.00  78.00 unpaid\n"
+  )
+}
+
+fn shuffled(take rows: List<Text>, seed: u64) -> List<Text> {
+  var rng = random.new(seed)
+  rng.shuffle(edit rows)
+  rows
 }
 
 test "a report doesn't depend on later entries or on the order of rows" (
   lines: List<Line>,
   drawn: Steps,
-  month: Month,
+  span: Span,
+  seed: u64,
 ) {
   steps = with_possible_refunds(lines, drawn)
+  invoices = invoice_rows(lines)
   as_filed = printed(
-    invoice_rows(lines),
-    entry_rows(steps, false, month),
-    entry_rows(steps, true, month),
-    month,
+    invoices,
+    entry_rows(steps, false, span.last),
+    entry_rows(steps, true, span.last),
+    span.text(),
   )
+
+  (payments, credits) = (entry_rows(steps, false), entry_rows(steps, true))
+  expect as_filed
+    == printed(invoices.reversed(), payments.reversed(), credits.reversed(), span.text())
   expect as_filed == printed(
-    invoice_rows(lines).reversed(),
-    entry_rows(steps, false).reversed(),
-    entry_rows(steps, true).reversed(),
-    month,
+    shuffled(invoices, seed),
+    shuffled(payments, seed),
+    shuffled(credits, seed),
+    span.text(),
   )
 }
 
@@ -338,5 +391,7 @@ test "a damaged row gets a report or a refusal, and never a crash" (position: u8
   edit row = rows[position % 3]
   at = Int(position / 3) % row.size
   row = "{row[..at]}{new_text}{row[at + 1..]}"
-  _ = printed([rows[0]], [rows[1], "R,2026-01-04,A,-20"], [rows[2]], 1) catch _ { "refused" }
+  _ = printed([rows[0]], [rows[1], "R,2026-01-04,A,-20"], [rows[2]], "2026-01") catch _ {
+    "refused"
+  }
 }
