@@ -1,5 +1,5 @@
 // One invoice's running balance, and what a payment, a credit note or a refund does to it.
-import ./money { Money, Taxed, is_in_proportion, is_part_of, spread, total_gross }
+import ./money { Money, Taxed, is_in_proportion, is_part_of, is_taxed_like, spread, total_gross }
 
 // Each list has an amount for each of the invoice's rates, in the same order.
 pub type Account {
@@ -51,10 +51,12 @@ pub spec fn adds_up(before: [Taxed], changes: [Taxed], after: [Taxed]) -> Bool {
   }
 }
 
-// Whether `shares` add up to `amount`, and each is within a cent of its balance's proportion.
+// Whether `shares` add up to `amount`, and each is within a cent of its balance's proportion, and
+// has its balance's proportion of tax.
 pub spec fn is_spread(shares: [Taxed], amount: Money, balances: [Taxed]) -> Bool {
   shares.size == balances.size and total_gross(shares) == amount and every i in 0..balances.size {
     is_part_of(shares[i], balances[i])
+      and is_taxed_like(shares[i], balances[i])
       and (amount == 0
         or is_in_proportion(
           shares[i].net + shares[i].tax,
@@ -73,6 +75,8 @@ pub spec fn leads_to(before: Account, effect: Effect, after: Account) -> Bool {
     and after.overpaid == before.overpaid + effect.overpaid
     and after.held_credit == before.held_credit + effect.held_credit
 }
+
+pub spec fn negated(amounts: [Taxed]) -> [Taxed] { amounts.map(amount => Taxed {}.minus(amount)) }
 
 fn zeros(count: Size) -> List<Taxed> { List.filled(count, Taxed {}) }
 
@@ -149,6 +153,15 @@ pub fn Account.refund(edit self, amount: Money) -> Effect {
 
   claim if succeeds { total_gross(result.canceled) + result.held_credit == 0 }
 
+  // Sales are undone in proportion to what was paid, and held credit is spread over just those.
+  claim if succeeds {
+    is_spread(negated(result.reported), amount + result.overpaid, old @paid)
+  }
+
+  claim if succeeds {
+    is_spread(result.canceled, -result.held_credit, negated(result.reported))
+  }
+
   returned = min(amount, @overpaid)
   undone = amount - returned
   if undone > gross_of(@paid) {
@@ -157,13 +170,14 @@ pub fn Account.refund(edit self, amount: Money) -> Effect {
 
   reopened = transfer(undone, edit @paid, edit @unpaid)
   released = min(undone, @held_credit)
+
+  // Credit is only held while nothing is unpaid.
+  prove if @held_credit > 0 { identical(@unpaid, reopened) }
+
   canceled = transfer(released, edit @unpaid, edit @credited)
   @overpaid -= returned
   @held_credit -= released
-  Effect {
-    reported: reopened.map(share => Taxed {}.minus(share)),
-    canceled,
-    overpaid: -returned,
-    held_credit: -released,
-  }
+  reported = reopened.map(share => Taxed {}.minus(share))
+  prove identical(negated(reported), reopened)
+  Effect { reported, canceled, overpaid: -returned, held_credit: -released }
 }

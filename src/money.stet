@@ -33,12 +33,20 @@ pub spec fn is_in_proportion(share: Money, amount: Money, weight: Money, whole: 
   (share.units - 1) * whole.units < amount.units * weight.units < (share.units + 1) * whole.units
 }
 
+// Whether the tax in `part` is in the same proportion as in `whole`, to the nearest cent, with half
+// a cent rounding up.
+pub spec fn is_taxed_like(part: Taxed, whole: Taxed) -> Bool {
+  size = (whole.net + whole.tax).units
+  exact = (part.net + part.tax).units * whole.tax.units
+  size == 0 or (2 * part.tax.units - 1) * size <= 2 * exact < (2 * part.tax.units + 1) * size
+}
+
 // Returns the part of this amount that comes to `gross`. Its tax is rounded to the nearest cent.
 fn Taxed.portion(self, gross: Money) -> Taxed {
   proved require @net >= 0, @tax >= 0, 0 <= gross <= @net + @tax
   claim result.net + result.tax == gross
   claim is_part_of(result, self)
-  claim gross == 0 or is_in_proportion(result.tax, gross, @tax, @net + @tax)
+  claim is_taxed_like(result, self)
 
   if gross == 0 { return Taxed {} }
   tax = @tax.mul_div_decimal(gross, @gross(), :half_up) else panic("a part is at most the whole")
@@ -53,6 +61,7 @@ pub fn spread(amount: Money, balances: [Taxed]) -> List<Taxed> {
   claim result.size == balances.size
   claim total_gross(result) == amount
   claim every i in 0..balances.size { is_part_of(result[i], balances[i]) }
+  claim every i in 0..balances.size { is_taxed_like(result[i], balances[i]) }
   claim amount == 0 or every i in 0..balances.size {
     is_in_proportion(result[i].gross(), amount, balances[i].gross(), total_gross(balances))
   }
