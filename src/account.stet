@@ -76,7 +76,42 @@ pub spec fn leads_to(before: Account, effect: Effect, after: Account) -> Bool {
     and after.held_credit == before.held_credit + effect.held_credit
 }
 
-pub spec fn negated(amounts: [Taxed]) -> [Taxed] { amounts.map(amount => Taxed {}.minus(amount)) }
+spec fn takes_back_no_more_than(changes: [Taxed], paid: [Taxed]) -> Bool {
+  changes.size == paid.size and every i, change in changes {
+    -paid[i].net <= change.net <= 0 and -paid[i].tax <= change.tax <= 0
+  }
+}
+
+spec fn negated(amounts: [Taxed]) -> [Taxed] {
+  amounts.map(amount => Taxed { net: -amount.net, tax: -amount.tax })
+}
+
+// Just the money beyond the balance is an overpayment, and the rest is spread over what's unpaid.
+pub spec fn is_payment(effect: Effect, amount: Money, before: Account) -> Bool {
+  effect.overpaid == max(amount - total_gross(before.unpaid), 0)
+    and is_spread(effect.reported, amount - effect.overpaid, before.unpaid)
+    and are_zero(effect.canceled)
+    and effect.held_credit == 0
+}
+
+// Just the credit beyond the balance is held, and the rest is spread over what's unpaid. A credit
+// never creates tax due.
+pub spec fn is_credit(effect: Effect, amount: Money, before: Account) -> Bool {
+  effect.held_credit == max(amount - total_gross(before.unpaid), 0)
+    and is_spread(effect.canceled, amount - effect.held_credit, before.unpaid)
+    and are_zero(effect.reported)
+    and effect.overpaid == 0
+}
+
+// An overpayment is returned first. The rest undoes sales in proportion to what was paid, and held
+// credit is spread over just those.
+pub spec fn is_refund(effect: Effect, amount: Money, before: Account) -> Bool {
+  takes_back_no_more_than(effect.reported, before.paid)
+    and effect.overpaid == -min(amount, before.overpaid)
+    and is_spread(negated(effect.reported), amount + effect.overpaid, before.paid)
+    and effect.held_credit == -min(amount + effect.overpaid, before.held_credit)
+    and is_spread(effect.canceled, -effect.held_credit, negated(effect.reported))
+}
 
 fn zeros(count: Size) -> List<Taxed> { List.filled(count, Taxed {}) }
 
@@ -107,11 +142,7 @@ pub fn Account.new(billed: [Taxed]) -> Account {
 pub fn Account.pay(edit self, amount: Money) -> Effect {
   require amount >= 0
   claim leads_to(old self, result, self)
-
-  // Just the money beyond the balance is an overpayment, and the rest is spread over what's unpaid.
-  claim result.overpaid == max(amount - total_gross(old @unpaid), 0)
-  claim is_spread(result.reported, amount - result.overpaid, old @unpaid)
-  claim are_zero(result.canceled) and result.held_credit == 0
+  claim is_payment(result, amount, old self)
 
   applied = min(amount, gross_of(@unpaid))
   reported = transfer(applied, edit @unpaid, edit @paid)
@@ -122,11 +153,7 @@ pub fn Account.pay(edit self, amount: Money) -> Effect {
 pub fn Account.credit(edit self, amount: Money) -> Effect {
   require amount >= 0
   claim leads_to(old self, result, self)
-  claim result.held_credit == max(amount - total_gross(old @unpaid), 0)
-  claim is_spread(result.canceled, amount - result.held_credit, old @unpaid)
-
-  // A credit never creates tax due.
-  claim are_zero(result.reported) and result.overpaid == 0
+  claim is_credit(result, amount, old self)
 
   applied = min(amount, gross_of(@unpaid))
   canceled = transfer(applied, edit @unpaid, edit @credited)
@@ -141,26 +168,13 @@ pub fn Account.refund(edit self, amount: Money) -> Effect {
   claim fails == (amount > old @overpaid + total_gross(old @paid))
   claim if fails { identical(self, old self) }
   claim if succeeds { leads_to(old self, result, self) }
-  claim if succeeds { result.overpaid == -min(amount, old @overpaid) }
+  claim if succeeds { is_refund(result, amount, old self) }
   claim if succeeds { total_gross(result.reported) + result.overpaid == -amount }
   claim if succeeds {
     every share in result.reported { share.net <= 0 and share.tax <= 0 }
   }
 
-  claim if succeeds {
-    result.held_credit == -min(amount + result.overpaid, old @held_credit)
-  }
-
   claim if succeeds { total_gross(result.canceled) + result.held_credit == 0 }
-
-  // Sales are undone in proportion to what was paid, and held credit is spread over just those.
-  claim if succeeds {
-    is_spread(negated(result.reported), amount + result.overpaid, old @paid)
-  }
-
-  claim if succeeds {
-    is_spread(result.canceled, -result.held_credit, negated(result.reported))
-  }
 
   returned = min(amount, @overpaid)
   undone = amount - returned

@@ -1,6 +1,6 @@
 // Takes each invoice's payments, credit notes and refunds in date order, and keeps what each did.
 import time
-import ./account { Account, Effect }
+import ./account { Account, Effect, is_credit, is_payment, is_refund }
 import ./money { Amount, Money, Rate, Taxed, total_gross }
 
 // What an invoice charges at one rate.
@@ -74,15 +74,57 @@ spec fn canceled_tax(postings: [Posting], at: Int) -> Money {
   postings.sum(posting => posting.shares.get(at)?.canceled.tax else 0)
 }
 
+// Whether `account` is just what the invoice and the postings come to.
+pub spec fn is_balance(account: Account, invoice: Invoice, postings: [Posting]) -> Bool {
+  account.billed.size == invoice.charges.size
+    and account.overpaid == postings.sum(posting => posting.overpaid)
+    and account.held_credit == postings.sum(posting => posting.held_credit)
+    and every at, charge in invoice.charges {
+      account.billed[at].net == charge.net
+        and account.billed[at].tax == charge.tax
+        and account.paid[at].net == reported_net(postings, at)
+        and account.paid[at].tax == reported_tax(postings, at)
+        and account.credited[at].net == canceled_net(postings, at)
+        and account.credited[at].tax == canceled_tax(postings, at)
+    }
+}
+
+spec fn effect_of(posting: Posting) -> Effect {
+  Effect {
+    reported: posting.shares.map(share => share.reported),
+    canceled: posting.shares.map(share => share.canceled),
+    overpaid: posting.overpaid,
+    held_credit: posting.held_credit,
+  }
+}
+
+// Whether `effect` is what the rules say that the entry does to the account.
+spec fn follows_the_rules(effect: Effect, entry: Entry, before: Account) -> Bool {
+  opaque
+  match entry.kind {
+    :credit => is_credit(effect, entry.amount, before)
+    :payment => is_payment(effect, entry.amount, before)
+    :refund => is_refund(effect, entry.amount, before)
+  }
+}
+
 // An invoice, and all that has happened to it.
 pub type History {
   pub readonly invoice: Invoice,
   pub readonly postings: List<Posting> = [],
   account: Account,
+
+  // The account as it was before each posting, and then as it is now.
+  pub readonly balances: ProofOnly<List<Account>>,
 }
-  claim @account.billed.size == @invoice.charges.size
-  claim every at, charge in @invoice.charges {
-    @account.billed[at].net == charge.net and @account.billed[at].tax == charge.tax
+  claim @balances.size == @postings.size + 1 and identical(@balances[@postings.size], @account)
+
+  // At every point, the postings so far explain the whole of the account.
+  claim every count, balance in @balances { is_balance(balance, @invoice, @postings[..count]) }
+
+  // Each posting is spread over the balance that the earlier ones left.
+  claim every i, posting in @postings {
+    follows_the_rules(effect_of(posting), posting.entry, @balances[i])
   }
 
   claim every posting in @postings {
@@ -91,20 +133,14 @@ pub type History {
       and every at, charge in @invoice.charges { posting.shares[at].rate == charge.rate }
   }
 
-  // The postings explain the whole of the account.
-  claim every at in 0..@invoice.charges.size {
-    reported_net(@postings, at) == @account.paid[at].net
-      and reported_tax(@postings, at) == @account.paid[at].tax
-      and canceled_net(@postings, at) == @account.credited[at].net
-      and canceled_tax(@postings, at) == @account.credited[at].tax
-  }
-
 fn History.new(invoice: Invoice) -> History {
   billed = invoice.charges.map(charge => Taxed { net: charge.net, tax: charge.tax })
-  History { invoice, account: Account.new(billed) }
+  account = Account.new(billed)
+  History { invoice, balances: proof_only([account]), account }
 }
 
 fn apply(edit account: Account, entry: Entry) -> Effect {
+  claim if succeeds { follows_the_rules(result, entry, old account) }
   claim if succeeds {
     total_gross(result.reported) + result.overpaid == cash_received(entry)
   }
@@ -157,6 +193,9 @@ fn History.record(edit self, entry: Entry) {
     overpaid: effect.overpaid,
     held_credit: effect.held_credit,
   })
+
+  @balances = proof_only(@balances + [@account])
+  prove identical(effect_of(@postings[@postings.size - 1]), effect)
 }
 
 // Posts each of the invoice's entries once, in date order.
@@ -196,11 +235,17 @@ pub proof fn settled_invoice_adds_up(history: History) {
   }
 }
 
-// Settled or not, the tax reported at a rate is never negative, and never more than was charged
-// and not canceled.
-pub proof fn reported_tax_stays_within_the_invoice(history: History) {
+// Settled or not, and after any number of postings, the tax reported at a rate is never negative,
+// and never more than was charged and not canceled. So a refund can't take back tax that will only
+// be reported later.
+pub proof fn reported_tax_stays_within_the_invoice(history: History, count: Int) {
+  require 0 <= count <= history.postings.size
+
+  spec so_far = history.postings[..count]
   claim every at, charge in history.invoice.charges {
-    0 <= reported_tax(history.postings, at) <= charge.tax - canceled_tax(history.postings, at)
-      and canceled_tax(history.postings, at) >= 0
+    0 <= reported_tax(so_far, at) <= charge.tax - canceled_tax(so_far, at)
+      and canceled_tax(so_far, at) >= 0
   }
+
+  prove is_balance(history.balances[count], history.invoice, so_far)
 }
