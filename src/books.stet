@@ -23,6 +23,10 @@ fn too_large(line: Int) -> Mistake {
 
 // Reads a row for each line of each invoice.
 pub fn read_invoices(text: Str) -> Map<Text, Invoice> {
+  claim if succeeds {
+    every id, invoice in result { invoice.id == id }
+  }
+
   var drafts = Map<Text, Draft>(), turnover = Turnover {}
   sheet.each_row(text, ["invoice", "date", "rate", "net", "tax"], row => {
     id = row.id("invoice")

@@ -1,4 +1,6 @@
 // Takes each invoice's payments, credit notes and refunds in date order, and keeps what each did.
+part proofs/ledger
+
 import time
 import ./account { Account, Effect, is_credit, is_payment, is_refund }
 import ./money { Amount, Money, Rate, Taxed, total_gross }
@@ -27,6 +29,15 @@ pub data ImpossibleRefund { entry: Entry, received: Money }
 
 // The ids settle what the date and the kind don't, so the order of a file's rows never matters.
 pub fn Entry.order(self) -> (time.Date, Int, Str) { (@date, Int(@kind), @id[..]) }
+
+// The order again, for claims, from README.md.
+pub spec fn comes_before(a: Entry, b: Entry) -> Bool {
+  if a.date != b.date { return a.date < b.date }
+  if a.kind != b.kind { return a.kind == :credit or b.kind == :refund }
+  a.id < b.id
+}
+
+pub spec fn is_in_order(entries: [Entry]) -> Bool { entries.sorted((a, b) => comes_before(a, b)) }
 
 pub spec fn cash_received(entry: Entry) -> Money {
   match entry.kind {
@@ -211,6 +222,7 @@ pub fn replay(invoice: Invoice, entries: [Entry]) -> History {
     }
   }
 
+  claim if succeeds { is_in_order(result.postings.map(posting => posting.entry)) }
   claim if fails { entries.any(entry => entry.kind == :refund) }
 
   var history = History.new(invoice)
@@ -222,6 +234,52 @@ pub fn replay(invoice: Invoice, entries: [Entry]) -> History {
   }
 
   history
+}
+
+// Whether the history is that of one of the invoices, and has just that invoice's entries, in
+// order.
+pub spec fn is_replay_of(history: History, invoices: Map<Text, Invoice>, entries: [Entry]) -> Bool {
+  posted = history.postings.map(posting => posting.entry)
+  invoices.get(history.invoice.id) == history.invoice
+    and is_permutation(posted, entries.filter(entry => entry.invoice == history.invoice.id))
+    and is_in_order(posted)
+}
+
+pub spec fn all_postings(histories: [History]) -> [Posting] {
+  histories.flat_map(history => history.postings)
+}
+
+// Returns a history for each invoice that has entries.
+pub fn replay_all(invoices: Map<Text, Invoice>, entries: [Entry]) -> List<History> {
+  proved require every id, invoice in invoices { invoice.id == id }
+  claim if succeeds {
+    every history in result { is_replay_of(history, invoices, entries) }
+  }
+
+  claim if succeeds { result.all_distinct(history => history.invoice.id) }
+  claim if succeeds {
+    every entry in entries {
+      any history in result { history.invoice.id == entry.invoice }
+    }
+  }
+
+  // No entry is left out, and none is posted twice.
+  claim if succeeds {
+    is_permutation(all_postings(result).map(posting => posting.entry), entries)
+  }
+
+  var histories = List<History>()
+  for id, own_entries in entries.group_by(entry => entry.invoice) {
+    invoice = invoices.get(id) else panic("entries for unknown invoices were refused")
+    histories.push(replay(invoice, own_entries))
+  }
+
+  spec posted = all_postings(histories).map(posting => posting.entry)
+  prove every entry in posted + entries { posted.count_of(entry) == entries.count_of(entry) } by {
+    posted_once(histories, invoices, entries, entry)
+  }
+
+  histories
 }
 
 // Once nothing is unpaid, the tax that was reported and the tax that was canceled come to the

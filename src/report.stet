@@ -33,11 +33,16 @@ spec fn tax_at(posting: Posting, rate: Rate) -> Money {
   posting.shares.sum(share => if share.rate == rate { share.reported.tax } else { 0 })
 }
 
-fn totals_by_rate(postings: [Posting]) -> Map<Rate, Taxed> {
-  claim every rate: Rate {
-    (result.get(rate)?.net else 0) == postings.sum(posting => net_at(posting, rate))
-      and (result.get(rate)?.tax else 0) == postings.sum(posting => tax_at(posting, rate))
+// Whether each rate's totals are the sum of what the postings report at that rate.
+spec fn are_totals_of(totals: Map<Rate, Taxed>, postings: [Posting]) -> Bool {
+  every rate: Rate {
+    (totals.get(rate)?.net else 0) == postings.sum(posting => net_at(posting, rate))
+      and (totals.get(rate)?.tax else 0) == postings.sum(posting => tax_at(posting, rate))
   }
+}
+
+fn totals_by_rate(postings: [Posting]) -> Map<Rate, Taxed> {
+  claim are_totals_of(result, postings)
 
   var totals = Map<Rate, Taxed>()
   for posting in postings {
@@ -74,21 +79,19 @@ fn standing_of(history: History, period: Period) -> Standing? {
   standing
 }
 
-fn summarize(histories: [History], period: Period) -> Report {
-  // The report lists each posting of the period once, and no other.
-  claim is_permutation(
-    result.postings,
-    histories
-      .flat_map(history => history.postings)
-      .filter(posting => period.first <= posting.entry.date <= period.last),
-  )
+spec fn is_report_of(report: Report, histories: [History], period: Period) -> Bool {
+  report.period == period
+    // It lists each posting of the period once, and no other.
+    and is_permutation(
+      report.postings,
+      ledger.all_postings(histories)
+        .filter(posting => period.first <= posting.entry.date <= period.last),
+    )
+    and are_totals_of(report.totals, report.postings)
+}
 
-  // Each rate's totals are those of the postings that are listed.
-  claim every rate: Rate {
-    (result.totals.get(rate)?.net else 0) == result.postings.sum(posting => net_at(posting, rate))
-      and (result.totals.get(rate)?.tax else 0)
-        == result.postings.sum(posting => tax_at(posting, rate))
-  }
+fn summarize(histories: [History], period: Period) -> Report {
+  claim is_report_of(result, histories, period)
 
   var postings = histories
     .flat_map(history => history.postings)
@@ -102,11 +105,21 @@ fn summarize(histories: [History], period: Period) -> Report {
 // Entries outside the period are posted too. Earlier ones decide what was still unpaid, and a
 // mistake in a later one is worth knowing about before a return is filed.
 pub fn build(invoices: Map<Text, Invoice>, entries: [Entry], period: Period) -> Report {
-  var histories = List<History>()
-  for id, own_entries in entries.group_by(entry => entry.invoice) {
-    invoice = invoices.get(id) else panic("entries for unknown invoices were refused")
-    histories.push(ledger.replay(invoice, own_entries))
+  proved require every id, invoice in invoices { invoice.id == id }
+
+  // Each entry that's dated in the period is listed once, and no other is.
+  claim if succeeds {
+    is_permutation(
+      result.postings.map(posting => posting.entry),
+      entries.filter(entry => period.first <= entry.date <= period.last),
+    )
   }
 
-  summarize(histories, period)
+  // Its figures are those of each invoice's whole history.
+  claim if succeeds {
+    ledger.replay_all(invoices, entries) returns histories
+      and is_report_of(result, histories, period)
+  }
+
+  summarize(ledger.replay_all(invoices, entries), period)
 }
