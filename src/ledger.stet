@@ -51,11 +51,14 @@ pub spec fn credit_given(entry: Entry) -> Money {
   if entry.kind == :credit { entry.amount } else { 0 }
 }
 
+pub spec fn reported_gross(posting: Posting) -> Money {
+  posting.shares.sum(share => share.reported.net + share.reported.tax)
+}
+
 // The rules that hold of each posting by itself.
 pub spec fn is_sound(posting: Posting) -> Bool {
   // Every cent of cash is a sale, tax or an overpayment.
-  posting.shares.sum(share => share.reported.net + share.reported.tax) + posting.overpaid
-      == cash_received(posting.entry)
+  reported_gross(posting) + posting.overpaid == cash_received(posting.entry)
     // Every cent of credit cancels a sale or tax, or is held.
     and posting.shares.sum(share => share.canceled.net + share.canceled.tax) + posting.held_credit
       == credit_given(posting.entry)

@@ -43,6 +43,8 @@ spec fn are_totals_of(totals: Map<Rate, Taxed>, postings: [Posting]) -> Bool {
 
 fn totals_by_rate(postings: [Posting]) -> Map<Rate, Taxed> {
   claim are_totals_of(result, postings)
+  claim money.total_gross(result.values())
+    == postings.sum(posting => ledger.reported_gross(posting))
 
   var totals = Map<Rate, Taxed>()
   for posting in postings {
@@ -88,6 +90,8 @@ spec fn is_report_of(report: Report, histories: [History], period: Period) -> Bo
         .filter(posting => period.first <= posting.entry.date <= period.last),
     )
     and are_totals_of(report.totals, report.postings)
+    and money.total_gross(report.totals.values())
+      == report.postings.sum(posting => ledger.reported_gross(posting))
 }
 
 fn summarize(histories: [History], period: Period) -> Report {
@@ -115,11 +119,33 @@ pub fn build(invoices: Map<Text, Invoice>, entries: [Entry], period: Period) -> 
     )
   }
 
+  // The period's sales, tax and overpayments come to just the money that was received in it.
+  claim if succeeds {
+    money.total_gross(result.totals.values()) + result.postings.sum(posting => posting.overpaid)
+      == entries
+        .filter(entry => period.first <= entry.date <= period.last)
+        .sum(entry => ledger.cash_received(entry))
+  }
+
   // Its figures are those of each invoice's whole history.
   claim if succeeds {
     ledger.replay_all(invoices, entries) returns histories
       and is_report_of(result, histories, period)
   }
 
-  summarize(ledger.replay_all(invoices, entries), period)
+  histories = ledger.replay_all(invoices, entries)
+  report = summarize(histories, period)
+  proof ledger.all_are_sound(histories)
+  prove every posting in report.postings {
+    ledger.reported_gross(posting) + posting.overpaid == ledger.cash_received(posting.entry)
+  }
+
+  prove report.postings.sum(posting => ledger.reported_gross(posting))
+      + report.postings.sum(posting => posting.overpaid)
+    == report.postings.map(posting => posting.entry).sum(entry => ledger.cash_received(entry))
+  prove is_permutation(
+    report.postings.map(posting => posting.entry),
+    entries.filter(entry => period.first <= entry.date <= period.last),
+  )
+  report
 }

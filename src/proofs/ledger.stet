@@ -33,3 +33,7 @@ proof fn posted_once(
     all_postings(rest).map(posting => posting.entry) + posted,
   )
 }
+
+pub proof fn all_are_sound(histories: [History]) {
+  claim every posting in all_postings(histories) { is_sound(posting) }
+}
