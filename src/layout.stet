@@ -123,7 +123,7 @@ fn standings_table(standings: [Standing]) -> Text {
 
 fn status(standing: Standing) -> Text {
   owed = standing.unpaid().gross()
-  var text = if owed > 0 { "{figure(owed)} unpaid" } else { "settled" }
+  var text = if standing.is_settled() { "settled" } else { "{figure(owed)} unpaid" }
   if standing.overpaid > 0 { text += ", {figure(standing.overpaid)} overpaid" }
   if standing.held_credit > 0 { text += ", {figure(standing.held_credit)} of credit held" }
   text

@@ -147,6 +147,21 @@ pub type History {
       and every at, charge in @invoice.charges { posting.shares[at].rate == charge.rate }
   }
 
+// These count the postings that were made by the start and by the end of a day.
+pub spec fn History.count_before(self, day: time.Date) -> Int {
+  @postings.count(posting => posting.entry.date < day)
+}
+
+pub spec fn History.count_through(self, day: time.Date) -> Int {
+  @postings.count(posting => posting.entry.date <= day)
+}
+
+pub spec fn History.is_in_date_order(self) -> Bool {
+  every j in 0..@postings.size {
+    every i in 0..j { @postings[i].entry.date <= @postings[j].entry.date }
+  }
+}
+
 fn History.new(invoice: Invoice) -> History {
   billed = invoice.charges.map(charge => Taxed { net: charge.net, tax: charge.tax })
   account = Account.new(billed)
@@ -285,15 +300,23 @@ pub fn replay_all(invoices: Map<Text, Invoice>, entries: [Entry]) -> List<Histor
   histories
 }
 
-// Once nothing is unpaid, the tax that was reported and the tax that was canceled come to the
-// invoice's own tax, at every rate. So do the sales.
-pub proof fn settled_invoice_adds_up(history: History) {
-  require total_gross(history.account.unpaid) == 0
-
-  claim every at, charge in history.invoice.charges {
-    reported_tax(history.postings, at) + canceled_tax(history.postings, at) == charge.tax
-      and reported_net(history.postings, at) + canceled_net(history.postings, at) == charge.net
+// Whether the tax that was reported and the tax that was canceled come to the invoice's own tax, at
+// every rate, and so do the sales.
+pub spec fn add_up_to(postings: [Posting], invoice: Invoice) -> Bool {
+  every at, charge in invoice.charges {
+    reported_tax(postings, at) + canceled_tax(postings, at) == charge.tax
+      and reported_net(postings, at) + canceled_net(postings, at) == charge.net
   }
+}
+
+// After any number of postings, they add up to the invoice just when nothing is unpaid.
+pub proof fn settled_invoice_adds_up(history: History, count: Int) {
+  require 0 <= count <= history.postings.size
+
+  claim (total_gross(history.balances[count].unpaid) == 0)
+    == add_up_to(history.postings[..count], history.invoice)
+
+  prove is_balance(history.balances[count], history.invoice, history.postings[..count])
 }
 
 // Settled or not, and after any number of postings, the tax reported at a rate is never negative,

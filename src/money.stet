@@ -23,6 +23,10 @@ pub spec fn total_gross(amounts: [Taxed]) -> Money {
   amounts.sum(amount => amount.net + amount.tax)
 }
 
+pub spec fn is_total_of(total: Taxed, amounts: [Taxed]) -> Bool {
+  total.net == amounts.sum(amount => amount.net) and total.tax == amounts.sum(amount => amount.tax)
+}
+
 // Whether `part` can be taken from `whole` without overdrawing either its sale or its tax.
 pub spec fn is_part_of(part: Taxed, whole: Taxed) -> Bool {
   0 <= part.net <= whole.net and 0 <= part.tax <= whole.tax

@@ -1,6 +1,7 @@
 // Works out one period's figures from the whole history of every invoice.
+import ./account { Account }
 import ./ledger { Entry, History, Invoice, Posting }
-import ./money { Money, Rate, Taxed }
+import ./money { Money, Rate, Taxed, is_total_of }
 import ./period { Period }
 
 // Where an invoice stood at the end of the period.
@@ -17,6 +18,8 @@ pub data Standing {
 pub fn Standing.unpaid(self) -> Taxed {
   @billed.minus(@reported_earlier).minus(@reported_now).minus(@canceled)
 }
+
+pub fn Standing.is_settled(self) -> Bool { @unpaid().gross() == 0 }
 
 pub data Report {
   period: Period,
@@ -57,28 +60,121 @@ fn totals_by_rate(postings: [Posting]) -> Map<Rate, Taxed> {
   totals
 }
 
+// Whether the standing's figures are those of an account, as it was at a period's start and end.
+spec fn Standing.spans(self, at_start: Account, at_end: Account) -> Bool {
+  is_total_of(@billed, at_end.billed)
+    and is_total_of(@reported_earlier, at_start.paid)
+    and @reported_earlier.net + @reported_now.net == at_end.paid.sum(paid => paid.net)
+    and @reported_earlier.tax + @reported_now.tax == at_end.paid.sum(paid => paid.tax)
+    and is_total_of(@canceled, at_end.credited)
+    and @overpaid == at_end.overpaid
+    and @held_credit == at_end.held_credit
+}
+
+spec fn is_standing_of(standing: Standing, history: History, period: Period) -> Bool {
+  opaque
+  standing.invoice == history.invoice.id
+    and standing.spans(
+      history.balances[history.count_before(period.first)],
+      history.balances[history.count_through(period.last)],
+    )
+}
+
+spec fn is_active(history: History, period: Period) -> Bool {
+  any posting in history.postings { period.first <= posting.entry.date <= period.last }
+}
+
+// What a standing says is unpaid is what the account had unpaid at the end of the period. It's
+// called settled just when the postings up to then add up to the invoice, at every rate.
+pub proof fn standing_reconciles(standing: Standing, history: History, period: Period) {
+  require is_standing_of(standing, history, period)
+
+  spec count = history.count_through(period.last)
+  claim is_total_of(standing.unpaid(), history.balances[count].unpaid)
+  claim standing.is_settled() == ledger.add_up_to(history.postings[..count], history.invoice)
+
+  ledger.settled_invoice_adds_up(history, count)
+}
+
+fn Standing.add(edit self, posting: Posting, is_in_period: Bool) {
+  spec net = posting.shares.sum(share => share.reported.net)
+  spec tax = posting.shares.sum(share => share.reported.tax)
+  claim @invoice == old @invoice and @billed == old @billed
+  claim @reported_now.net == old @reported_now.net + if is_in_period { net } else { 0 }
+  claim @reported_now.tax == old @reported_now.tax + if is_in_period { tax } else { 0 }
+  claim @reported_earlier.net == old @reported_earlier.net + if is_in_period { 0 } else { net }
+  claim @reported_earlier.tax == old @reported_earlier.tax + if is_in_period { 0 } else { tax }
+  claim @canceled.net == old @canceled.net + posting.shares.sum(share => share.canceled.net)
+  claim @canceled.tax == old @canceled.tax + posting.shares.sum(share => share.canceled.tax)
+  claim @overpaid == old @overpaid + posting.overpaid
+  claim @held_credit == old @held_credit + posting.held_credit
+
+  @overpaid += posting.overpaid
+  @held_credit += posting.held_credit
+  for share in posting.shares {
+    @canceled = @canceled.plus(share.canceled)
+    if is_in_period {
+      @reported_now = @reported_now.plus(share.reported)
+    } else {
+      @reported_earlier = @reported_earlier.plus(share.reported)
+    }
+  }
+}
+
 // Returns none if nothing happened to the invoice in the period.
 fn standing_of(history: History, period: Period) -> Standing? {
+  proved require history.is_in_date_order()
+  claim (result is not none) == is_active(history, period)
+  claim if result is some(standing) { is_standing_of(standing, history, period) }
+
   if not history.postings.any(posting => period.has(posting.entry.date)) { return none }
 
   charges = history.invoice.charges
   billed = Taxed { net: charges.sum(charge => charge.net), tax: charges.sum(charge => charge.tax) }
   var standing = Standing { invoice: history.invoice.id, billed }
-  for posting in history.postings {
+  proof ledger.counted_come_first(history, period.first)
+  proof ledger.counted_come_first(history, period.last)
+  prove ledger.is_balance(history.balances[0], history.invoice, [])
+  for done, posting in history.postings {
+    invariant done <= history.count_through(period.last)
+    invariant standing.invoice == history.invoice.id
+    invariant standing.spans(
+      history.balances[min(done, history.count_before(period.first))],
+      history.balances[done],
+    )
+
     if posting.entry.date > period.last { break }
-    standing.overpaid += posting.overpaid
-    standing.held_credit += posting.held_credit
-    for share in posting.shares {
-      standing.canceled = standing.canceled.plus(share.canceled)
-      if period.has(posting.entry.date) {
-        standing.reported_now = standing.reported_now.plus(share.reported)
-      } else {
-        standing.reported_earlier = standing.reported_earlier.plus(share.reported)
-      }
-    }
+    proof ledger.moves_the_balance(history, done)
+    standing.add(posting, period.has(posting.entry.date))
   }
 
   standing
+}
+
+// Whether there's a standing for each invoice that has a posting in the period, and for no other.
+spec fn are_standings_of(standings: [Standing], histories: [History], period: Period) -> Bool {
+  opaque
+  standings.size == histories.count(history => is_active(history, period))
+    and (every standing in standings {
+      any history in histories {
+        is_active(history, period) and is_standing_of(standing, history, period)
+      }
+    })
+    and every history in histories {
+      not is_active(history, period)
+        or any standing in standings { is_standing_of(standing, history, period) }
+    }
+}
+
+fn standings_of(histories: [History], period: Period) -> List<Standing> {
+  proved require every history in histories { history.is_in_date_order() }
+  claim are_standings_of(result, histories, period)
+
+  var standings = histories.filter_map(history => standing_of(history, period))
+  prove standings.size == histories.count(history => is_active(history, period))
+  prove are_standings_of(standings, histories, period)
+  standings.sort_by(standing => standing.invoice[..])
+  standings
 }
 
 spec fn is_report_of(report: Report, histories: [History], period: Period) -> Bool {
@@ -92,17 +188,18 @@ spec fn is_report_of(report: Report, histories: [History], period: Period) -> Bo
     and are_totals_of(report.totals, report.postings)
     and money.total_gross(report.totals.values())
       == report.postings.sum(posting => ledger.reported_gross(posting))
+    and are_standings_of(report.standings, histories, period)
 }
 
 fn summarize(histories: [History], period: Period) -> Report {
+  proved require every history in histories { history.is_in_date_order() }
   claim is_report_of(result, histories, period)
 
   var postings = histories
     .flat_map(history => history.postings)
     .filter(posting => period.has(posting.entry.date))
   postings.sort_by(posting => (posting.entry.order(), posting.entry.invoice[..]))
-  var standings = histories.filter_map(history => standing_of(history, period))
-  standings.sort_by(standing => standing.invoice[..])
+  standings = standings_of(histories, period)
   Report { period, totals: totals_by_rate(postings), postings, standings }
 }
 
