@@ -30,6 +30,27 @@ pub data ImpossibleRefund { entry: Entry, received: Money }
 // The ids settle what the date and the kind don't, so the order of a file's rows never matters.
 pub fn Entry.order(self) -> (time.Date, Int, Str) { (@date, Int(@kind), @id[..]) }
 
+// These leave out an entry's place in its file, which isn't part of a report.
+pub spec fn Entry.unnumbered(self) -> Entry { Entry { ..self, line: 0 } }
+pub spec fn Posting.unnumbered(self) -> Posting { Posting { ..self, entry: @entry.unnumbered() } }
+
+// Whether no payment, refund or credit is there twice for one invoice.
+pub spec fn has_no_repeats(entries: [Entry]) -> Bool {
+  entries.all_distinct(entry => (entry.kind, entry.id, entry.invoice))
+}
+
+// Whether the two lists have the same entries up to the end of `day`, in any order and on any
+// lines.
+pub spec fn agree_through(a: [Entry], b: [Entry], day: time.Date) -> Bool {
+  is_covered_through(a, b, day) and is_covered_through(b, a, day)
+}
+
+pub spec fn is_covered_through(some_entries: [Entry], others: [Entry], day: time.Date) -> Bool {
+  every entry in some_entries {
+    entry.date > day or any other in others { identical(other.unnumbered(), entry.unnumbered()) }
+  }
+}
+
 // The order again, for claims, from README.md.
 pub spec fn comes_before(a: Entry, b: Entry) -> Bool {
   if a.date != b.date { return a.date < b.date }
@@ -122,6 +143,18 @@ spec fn follows_the_rules(effect: Effect, entry: Entry, before: Account) -> Bool
   }
 }
 
+// What an entry does, as a function that claims can call. It's none for an impossible refund.
+fn outcome(before: Account, kind: Kind, amount: Amount) -> (Account, Effect)? {
+  var after = copy before
+  effect = match kind {
+    :credit => after.credit(amount)
+    :payment => after.pay(amount)
+    :refund => after.refund(amount) catch _ { return none }
+  }
+
+  (after, effect)
+}
+
 // An invoice, and all that has happened to it.
 pub type History {
   pub readonly invoice: Invoice,
@@ -139,6 +172,13 @@ pub type History {
   // Each posting is spread over the balance that the earlier ones left.
   claim every i, posting in @postings {
     follows_the_rules(effect_of(posting), posting.entry, @balances[i])
+  }
+
+  // Nothing but that balance, the entry's kind and its amount has a say in it, even in a tie.
+  claim every i, posting in @postings {
+    outcome(@balances[i], posting.entry.kind, posting.entry.amount) is some((after, effect))
+      and identical(after, @balances[i + 1])
+      and identical(effect, effect_of(posting))
   }
 
   claim every posting in @postings {
@@ -169,6 +209,12 @@ fn History.new(invoice: Invoice) -> History {
 }
 
 fn apply(edit account: Account, entry: Entry) -> Effect {
+  claim if succeeds {
+    outcome(old account, entry.kind, entry.amount) is some((after, effect))
+      and identical(after, account)
+      and identical(effect, result)
+  }
+
   claim if succeeds { follows_the_rules(result, entry, old account) }
   claim if succeeds {
     total_gross(result.reported) + result.overpaid == cash_received(entry)

@@ -93,3 +93,157 @@ pub proof fn moves_the_balance(history: History, i: Int) {
       and after.credited[at].tax == before.credited[at].tax + share.canceled.tax
   }
 }
+
+// Two histories of one invoice that begin with the same entries begin with the same figures.
+proof fn same_entries_same_figures(a: History, b: History, count: Int) {
+  require identical(a.invoice, b.invoice), 0 <= count <= a.postings.size, count <= b.postings.size
+  require every i in 0..count {
+    identical(a.postings[i].entry.unnumbered(), b.postings[i].entry.unnumbered())
+  }
+
+  decreases count
+  claim every i in 0..=count { identical(a.balances[i], b.balances[i]) }
+  claim every i in 0..count {
+    identical(a.postings[i].unnumbered(), b.postings[i].unnumbered())
+  }
+
+  if count == 0 {
+    prove is_balance(a.balances[0], a.invoice, []) and is_balance(b.balances[0], a.invoice, [])
+    prove identical(a.balances[0].billed, b.balances[0].billed)
+    prove identical(a.balances[0].paid, b.balances[0].paid)
+    prove identical(a.balances[0].credited, b.balances[0].credited)
+    prove identical(a.balances[0].unpaid, b.balances[0].unpaid)
+    return
+  }
+
+  same_entries_same_figures(a, b, count - 1)
+  ours = a.postings[count - 1]
+  theirs = b.postings[count - 1]
+  prove identical(ours.entry.unnumbered(), theirs.entry.unnumbered())
+  prove identical(effect_of(ours), effect_of(theirs))
+  prove every at, share in ours.shares { identical(share, theirs.shares[at]) } by {
+    prove identical(effect_of(ours).reported[at], effect_of(theirs).reported[at])
+    prove identical(effect_of(ours).canceled[at], effect_of(theirs).canceled[at])
+  }
+
+  prove identical(ours.shares, theirs.shares)
+}
+
+spec fn entries_through(history: History, day: time.Date) -> [Entry] {
+  history.postings[..history.count_through(day)].map(posting => posting.entry.unnumbered())
+}
+
+// A history has each of its invoice's entries, and no other.
+pub proof fn has_its_own_entries(history: History, invoices: Map<Text, Invoice>, entries: [Entry]) {
+  require is_replay_of(history, invoices, entries)
+  claim history.is_in_date_order()
+  claim every posting in history.postings {
+    posting.entry.invoice == history.invoice.id
+      and any entry in entries { identical(entry, posting.entry) }
+  }
+
+  claim every entry in entries {
+    entry.invoice != history.invoice.id
+      or any posting in history.postings { identical(entry, posting.entry) }
+  }
+
+  permutation_has_same_items(
+    history.postings.map(posting => posting.entry),
+    entries.filter(entry => entry.invoice == history.invoice.id),
+  )
+}
+
+// Without repeats, no two of an invoice's entries tie.
+proof fn no_entries_tie(
+  history: History,
+  invoices: Map<Text, Invoice>,
+  entries: [Entry],
+  day: time.Date,
+) {
+  require is_replay_of(history, invoices, entries), has_no_repeats(entries)
+  claim entries_through(history, day).strictly_sorted((x, y) => comes_before(x, y))
+
+  own = entries.filter(entry => entry.invoice == history.invoice.id)
+  posted = history.postings.map(posting => posting.entry)
+  prove has_no_repeats(own)
+  permutation_distinct(posted, own, entry => (entry.kind, entry.id, entry.invoice))
+  has_its_own_entries(history, invoices, entries)
+  prove every j in 0..posted.size {
+    every i in 0..j { comes_before(posted[i], posted[j]) }
+  }
+}
+
+proof fn covered_entries_are_posted(
+  a: History,
+  b: History,
+  invoices: Map<Text, Invoice>,
+  ours: [Entry],
+  theirs: [Entry],
+  day: time.Date,
+) {
+  require is_replay_of(a, invoices, ours),
+    is_replay_of(b, invoices, theirs),
+    a.invoice.id == b.invoice.id
+  require is_covered_through(ours, theirs, day)
+  claim every x in entries_through(a, day) {
+    any y in entries_through(b, day) { identical(x, y) }
+  }
+
+  has_its_own_entries(a, invoices, ours)
+  has_its_own_entries(b, invoices, theirs)
+  counted_come_first(a, day)
+  counted_come_first(b, day)
+  prove every i in 0..a.count_through(day) {
+    any j in 0..b.count_through(day) {
+      identical(a.postings[i].entry.unnumbered(), b.postings[j].entry.unnumbered())
+    }
+  }
+
+  prove every j in 0..b.count_through(day) {
+    identical(entries_through(b, day)[j], b.postings[j].entry.unnumbered())
+  }
+}
+
+// Whether the two histories have the same postings and balances up to the end of `day`.
+pub spec fn History.matches_through(self, other: History, day: time.Date) -> Bool {
+  count = @count_through(day)
+  other.count_through(day) == count
+    and (every i in 0..=count { identical(@balances[i], other.balances[i]) })
+    and every i in 0..count {
+      identical(@postings[i].unnumbered(), other.postings[i].unnumbered())
+    }
+}
+
+// An invoice's history up to a day doesn't depend on later entries, or on the order of the rows.
+pub proof fn the_past_stays_as_it_was(
+  a: History,
+  b: History,
+  invoices: Map<Text, Invoice>,
+  ours: [Entry],
+  theirs: [Entry],
+  day: time.Date,
+) {
+  require is_replay_of(a, invoices, ours),
+    is_replay_of(b, invoices, theirs),
+    a.invoice.id == b.invoice.id
+  require has_no_repeats(ours), has_no_repeats(theirs), agree_through(ours, theirs, day)
+  claim a.matches_through(b, day)
+
+  no_entries_tie(a, invoices, ours, day)
+  no_entries_tie(b, invoices, theirs, day)
+  covered_entries_are_posted(a, b, invoices, ours, theirs, day)
+  covered_entries_are_posted(b, a, invoices, theirs, ours, day)
+  same_members_sorted(
+    entries_through(a, day),
+    entries_through(b, day),
+    (x, y) => comes_before(x, y),
+  )
+  prove a.count_through(day) == b.count_through(day)
+  prove every i in 0..a.count_through(day) {
+    identical(a.postings[i].entry.unnumbered(), b.postings[i].entry.unnumbered())
+  } by {
+    prove identical(entries_through(a, day)[i], entries_through(b, day)[i])
+  }
+
+  same_entries_same_figures(a, b, a.count_through(day))
+}
