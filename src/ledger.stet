@@ -313,24 +313,24 @@ pub spec fn all_postings(histories: [History]) -> [Posting] {
   histories.flat_map(history => history.postings)
 }
 
-// Returns a history for each invoice that has entries.
+// Whether there's one history for each invoice that has entries.
+pub spec fn are_replays_of(
+  histories: [History],
+  invoices: Map<Text, Invoice>,
+  entries: [Entry],
+) -> Bool {
+  (every history in histories { is_replay_of(history, invoices, entries) })
+    and histories.all_distinct(history => history.invoice.id)
+    and (every entry in entries {
+      any history in histories { history.invoice.id == entry.invoice }
+    })
+    // No entry is left out, and none is posted twice.
+    and is_permutation(all_postings(histories).map(posting => posting.entry), entries)
+}
+
 pub fn replay_all(invoices: Map<Text, Invoice>, entries: [Entry]) -> List<History> {
   proved require every id, invoice in invoices { invoice.id == id }
-  claim if succeeds {
-    every history in result { is_replay_of(history, invoices, entries) }
-  }
-
-  claim if succeeds { result.all_distinct(history => history.invoice.id) }
-  claim if succeeds {
-    every entry in entries {
-      any history in result { history.invoice.id == entry.invoice }
-    }
-  }
-
-  // No entry is left out, and none is posted twice.
-  claim if succeeds {
-    is_permutation(all_postings(result).map(posting => posting.entry), entries)
-  }
+  claim if succeeds { are_replays_of(result, invoices, entries) }
 
   var histories = List<History>()
   for id, own_entries in entries.group_by(entry => entry.invoice) {

@@ -1,6 +1,8 @@
 // Works out one period's figures from the whole history of every invoice.
+part proofs/report
+
 import ./account { Account }
-import ./ledger { Entry, History, Invoice, Posting }
+import ./ledger { Entry, History, Invoice, Posting, agree_through, comes_before, has_no_repeats }
 import ./money { Money, Rate, Taxed, is_total_of }
 import ./period { Period }
 
@@ -36,10 +38,18 @@ spec fn tax_at(posting: Posting, rate: Rate) -> Money {
   posting.shares.sum(share => if share.rate == rate { share.reported.tax } else { 0 })
 }
 
-// Whether each rate's totals are the sum of what the postings report at that rate.
+spec fn reports_at(shares: [ledger.Share], rate: Rate) -> Bool {
+  any share in shares {
+    share.rate == rate and (share.reported.net != 0 or share.reported.tax != 0)
+  }
+}
+
+// Whether each rate's totals are the sum of what the postings report at that rate. A rate at which
+// none of them reports anything is left out.
 spec fn are_totals_of(totals: Map<Rate, Taxed>, postings: [Posting]) -> Bool {
   every rate: Rate {
-    (totals.get(rate)?.net else 0) == postings.sum(posting => net_at(posting, rate))
+    totals.has(rate) == postings.any(posting => reports_at(posting.shares, rate))
+      and (totals.get(rate)?.net else 0) == postings.sum(posting => net_at(posting, rate))
       and (totals.get(rate)?.tax else 0) == postings.sum(posting => tax_at(posting, rate))
   }
 }
@@ -50,8 +60,18 @@ fn totals_by_rate(postings: [Posting]) -> Map<Rate, Taxed> {
     == postings.sum(posting => ledger.reported_gross(posting))
 
   var totals = Map<Rate, Taxed>()
-  for posting in postings {
-    for share in posting.shares {
+  for done, posting in postings {
+    invariant every rate: Rate {
+      totals.has(rate) == postings[..done].any(earlier => reports_at(earlier.shares, rate))
+    }
+
+    for at, share in posting.shares {
+      invariant every rate: Rate {
+        totals.has(rate)
+          == (postings[..done].any(earlier => reports_at(earlier.shares, rate))
+            or reports_at(posting.shares[..at], rate))
+      }
+
       if share.reported == Taxed {} { continue }
       totals[share.rate] = (totals.get(share.rate) else Taxed {}).plus(share.reported)
     }
@@ -168,13 +188,21 @@ spec fn are_standings_of(standings: [Standing], histories: [History], period: Pe
 
 fn standings_of(histories: [History], period: Period) -> List<Standing> {
   proved require every history in histories { history.is_in_date_order() }
+  proved require histories.all_distinct(history => history.invoice.id)
   claim are_standings_of(result, histories, period)
+  claim result.strictly_sorted((a, b) => a.invoice < b.invoice)
 
   var standings = histories.filter_map(history => standing_of(history, period))
   prove standings.size == histories.count(history => is_active(history, period))
   prove are_standings_of(standings, histories, period)
+  prove standings.all_distinct(standing => standing.invoice)
   standings.sort_by(standing => standing.invoice[..])
   standings
+}
+
+spec fn is_listed_before(a: Posting, b: Posting) -> Bool {
+  comes_before(a.entry, b.entry)
+    or (not comes_before(b.entry, a.entry) and a.entry.invoice < b.entry.invoice)
 }
 
 spec fn is_report_of(report: Report, histories: [History], period: Period) -> Bool {
@@ -185,14 +213,17 @@ spec fn is_report_of(report: Report, histories: [History], period: Period) -> Bo
       ledger.all_postings(histories)
         .filter(posting => period.first <= posting.entry.date <= period.last),
     )
+    and report.postings.sorted((a, b) => is_listed_before(a, b))
     and are_totals_of(report.totals, report.postings)
     and money.total_gross(report.totals.values())
       == report.postings.sum(posting => ledger.reported_gross(posting))
     and are_standings_of(report.standings, histories, period)
+    and report.standings.strictly_sorted((a, b) => a.invoice < b.invoice)
 }
 
 fn summarize(histories: [History], period: Period) -> Report {
   proved require every history in histories { history.is_in_date_order() }
+  proved require histories.all_distinct(history => history.invoice.id)
   claim is_report_of(result, histories, period)
 
   var postings = histories
@@ -232,17 +263,39 @@ pub fn build(invoices: Map<Text, Invoice>, entries: [Entry], period: Period) -> 
 
   histories = ledger.replay_all(invoices, entries)
   report = summarize(histories, period)
-  proof ledger.all_are_sound(histories)
-  prove every posting in report.postings {
-    ledger.reported_gross(posting) + posting.overpaid == ledger.cash_received(posting.entry)
+  proof accounts_for_the_entries(report, histories, entries, period)
+  report
+}
+
+// Whether the reports differ in nothing but the lines that their entries were read from.
+spec fn is_same_report(a: Report, b: Report) -> Bool {
+  a.period == b.period
+    and a.totals == b.totals
+    and identical(
+      a.postings.map(posting => posting.unnumbered()),
+      b.postings.map(posting => posting.unnumbered()),
+    )
+    and identical(a.standings, b.standings)
+}
+
+// A report doesn't change when entries are added after its period, or when they're reordered.
+pub proof fn filed_report_stays_the_same(
+  invoices: Map<Text, Invoice>,
+  then: [Entry],
+  now: [Entry],
+  period: Period,
+) {
+  require every id, invoice in invoices { invoice.id == id }
+  require has_no_repeats(then), has_no_repeats(now), agree_through(then, now, period.last)
+
+  claim if build(invoices, then, period) returns filed
+      and build(invoices, now, period) returns again {
+    is_same_report(filed, again)
   }
 
-  prove report.postings.sum(posting => ledger.reported_gross(posting))
-      + report.postings.sum(posting => posting.overpaid)
-    == report.postings.map(posting => posting.entry).sum(entry => ledger.cash_received(entry))
-  prove is_permutation(
-    report.postings.map(posting => posting.entry),
-    entries.filter(entry => period.first <= entry.date <= period.last),
-  )
-  report
+  if build(invoices, then, period) returns filed and build(invoices, now, period) returns again {
+    if ledger.replay_all(invoices, then) returns a and ledger.replay_all(invoices, now) returns b {
+      same_entries_same_report(filed, again, a, b, invoices, then, now, period)
+    }
+  }
 }

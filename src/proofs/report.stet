@@ -1,0 +1,310 @@
+// Lemmas for the claims in report.stet.
+part of report
+
+proof fn accounts_for_the_entries(
+  report: Report,
+  histories: [History],
+  entries: [Entry],
+  period: Period,
+) {
+  require is_permutation(ledger.all_postings(histories).map(posting => posting.entry), entries)
+  require is_permutation(
+    report.postings,
+    ledger.all_postings(histories)
+      .filter(posting => period.first <= posting.entry.date <= period.last),
+  )
+
+  spec dated = entries.filter(entry => period.first <= entry.date <= period.last)
+  claim is_permutation(report.postings.map(posting => posting.entry), dated)
+  claim report.postings.sum(posting => ledger.reported_gross(posting))
+      + report.postings.sum(posting => posting.overpaid)
+    == dated.sum(entry => ledger.cash_received(entry))
+
+  ledger.all_are_sound(histories)
+  prove every posting in report.postings {
+    ledger.reported_gross(posting) + posting.overpaid == ledger.cash_received(posting.entry)
+  }
+
+  prove report.postings.sum(posting => ledger.reported_gross(posting))
+      + report.postings.sum(posting => posting.overpaid)
+    == report.postings.map(posting => posting.entry).sum(entry => ledger.cash_received(entry))
+  prove is_permutation(report.postings.map(posting => posting.entry), dated)
+}
+
+// The rest of this file leads up to the claim that a filed report doesn't change.
+spec fn unnumbered(postings: [Posting]) -> [Posting] {
+  postings.map(posting => posting.unnumbered())
+}
+
+// Whether each history with a posting in the period has one in `others` that matches it until then.
+spec fn are_matched(histories: [History], others: [History], period: Period) -> Bool {
+  every history in histories {
+    history.is_in_date_order()
+      and (not is_active(history, period) or any other in others {
+        other.is_in_date_order()
+          and other.invoice.id == history.invoice.id
+          and history.matches_through(other, period.last)
+      })
+  }
+}
+
+proof fn histories_match(
+  a: [History],
+  b: [History],
+  invoices: Map<Text, Invoice>,
+  ours: [Entry],
+  theirs: [Entry],
+  period: Period,
+) {
+  require ledger.are_replays_of(a, invoices, ours), ledger.are_replays_of(b, invoices, theirs)
+  require has_no_repeats(ours), has_no_repeats(theirs), agree_through(ours, theirs, period.last)
+  claim are_matched(a, b, period)
+
+  prove every history in a {
+    history.is_in_date_order()
+      and (not is_active(history, period)
+        or any other in b { other.invoice.id == history.invoice.id })
+  } by {
+    ledger.has_its_own_entries(history, invoices, ours)
+    prove not is_active(history, period) or any entry in ours {
+      entry.date <= period.last and entry.invoice == history.invoice.id
+    }
+
+    prove not is_active(history, period)
+      or any entry in theirs { entry.invoice == history.invoice.id }
+  }
+
+  prove every other in b { other.is_in_date_order() } by {
+    ledger.has_its_own_entries(other, invoices, theirs)
+  }
+
+  prove every history in a {
+    every other in b {
+      if other.invoice.id == history.invoice.id { history.matches_through(other, period.last) }
+    }
+  } by {
+    ledger.the_past_stays_as_it_was(history, other, invoices, ours, theirs, period.last)
+  }
+}
+
+proof fn lists_just_the_period(report: Report, histories: [History], period: Period) {
+  require is_report_of(report, histories, period)
+  claim every posting in report.postings {
+    period.first <= posting.entry.date <= period.last and any history in histories {
+      any own in history.postings { identical(own, posting) }
+    }
+  }
+
+  claim every history in histories {
+    every own in history.postings {
+      if period.first <= own.entry.date <= period.last {
+        any posting in report.postings { identical(own, posting) }
+      }
+    }
+  }
+
+  permutation_has_same_items(
+    report.postings,
+    ledger.all_postings(histories)
+      .filter(posting => period.first <= posting.entry.date <= period.last),
+  )
+}
+
+proof fn posting_is_matched(posting: Posting, a: [History], b: [History], period: Period) {
+  require are_matched(a, b, period), period.first <= posting.entry.date <= period.last
+  require any history in a {
+    any own in history.postings { identical(own, posting) }
+  }
+
+  claim any other in b {
+    any own in other.postings { identical(own.unnumbered(), posting.unnumbered()) }
+  }
+
+  prove every history in a {
+    every i, own in history.postings {
+      own.entry.date > period.last or i < history.count_through(period.last)
+    }
+  } by {
+    ledger.counted_come_first(history, period.last)
+  }
+}
+
+proof fn postings_are_kept(
+  filed: Report,
+  again: Report,
+  a: [History],
+  b: [History],
+  period: Period,
+) {
+  require is_report_of(filed, a, period), is_report_of(again, b, period), are_matched(a, b, period)
+  claim every x in unnumbered(filed.postings) {
+    any y in unnumbered(again.postings) { identical(x, y) }
+  }
+
+  lists_just_the_period(filed, a, period)
+  lists_just_the_period(again, b, period)
+  prove every posting in filed.postings {
+    any other in again.postings { identical(other.unnumbered(), posting.unnumbered()) }
+  } by {
+    posting_is_matched(posting, a, b, period)
+  }
+}
+
+proof fn no_postings_tie(report: Report, histories: [History], entries: [Entry], period: Period) {
+  require is_report_of(report, histories, period), has_no_repeats(entries)
+  require is_permutation(ledger.all_postings(histories).map(posting => posting.entry), entries)
+  claim unnumbered(report.postings).strictly_sorted((x, y) => is_listed_before(x, y))
+
+  every_one = ledger.all_postings(histories)
+  listed = every_one.filter(posting => period.first <= posting.entry.date <= period.last)
+  permutation_distinct(
+    every_one.map(posting => posting.entry),
+    entries,
+    entry => (entry.kind, entry.id, entry.invoice),
+  )
+  prove every_one.all_distinct(
+    posting => (posting.entry.kind, posting.entry.id, posting.entry.invoice)
+  )
+  prove listed.all_distinct(
+    posting => (posting.entry.kind, posting.entry.id, posting.entry.invoice)
+  )
+  permutation_distinct(
+    report.postings,
+    listed,
+    posting => (posting.entry.kind, posting.entry.id, posting.entry.invoice),
+  )
+  prove every j in 0..report.postings.size {
+    every i in 0..j { is_listed_before(report.postings[i], report.postings[j]) }
+  }
+}
+
+proof fn same_postings_same_totals(filed: Report, again: Report) {
+  require are_totals_of(filed.totals, filed.postings), are_totals_of(again.totals, again.postings)
+  require identical(unnumbered(filed.postings), unnumbered(again.postings))
+  claim filed.totals == again.totals
+
+  prove filed.postings.size == again.postings.size
+  prove every i, posting in filed.postings {
+    identical(posting.shares, again.postings[i].shares)
+  } by {
+    prove identical(unnumbered(filed.postings)[i], unnumbered(again.postings)[i])
+  }
+
+  prove every rate: Rate { filed.totals.has(rate) == again.totals.has(rate) }
+  prove every rate: Rate { filed.totals.get(rate) == again.totals.get(rate) }
+}
+
+proof fn same_past_same_start(history: History, other: History, period: Period) {
+  require history.is_in_date_order(),
+    other.is_in_date_order(),
+    other.invoice.id == history.invoice.id
+  require history.matches_through(other, period.last), is_active(history, period)
+  claim is_active(other, period)
+  claim history.count_before(period.first) == other.count_before(period.first)
+
+  ledger.counted_come_first(history, period.first)
+  ledger.counted_come_first(history, period.last)
+  ledger.counted_come_first(other, period.first)
+  ledger.counted_come_first(other, period.last)
+  start = history.count_before(period.first)
+  other_start = other.count_before(period.first)
+  prove every i in 0..history.count_through(period.last) {
+    history.postings[i].entry.date == other.postings[i].entry.date
+  }
+
+  prove start < history.count_through(period.last)
+    and history.postings[start].entry.date >= period.first
+  prove other_start <= start
+  prove other.postings[other_start].entry.date >= period.first
+}
+
+proof fn same_past_same_standing(
+  x: Standing,
+  y: Standing,
+  history: History,
+  other: History,
+  period: Period,
+) {
+  require is_standing_of(x, history, period), is_standing_of(y, other, period)
+  require other.invoice.id == history.invoice.id, history.matches_through(other, period.last)
+  require history.count_before(period.first) == other.count_before(period.first)
+  claim identical(x, y)
+
+  start = history.count_before(period.first)
+  end = history.count_through(period.last)
+  prove start <= end
+  prove x.spans(history.balances[start], history.balances[end])
+  prove identical(history.balances[start], other.balances[start])
+    and identical(history.balances[end], other.balances[end])
+  prove y.spans(history.balances[start], history.balances[end])
+}
+
+proof fn standings_are_kept(
+  filed: [Standing],
+  again: [Standing],
+  a: [History],
+  b: [History],
+  period: Period,
+) {
+  require are_standings_of(filed, a, period),
+    are_standings_of(again, b, period),
+    are_matched(a, b, period)
+  claim every x in filed {
+    any y in again { identical(x, y) }
+  }
+
+  prove every x in filed {
+    any y in again { identical(x, y) }
+  } by {
+    if a.first_where(history => is_active(history, period) and is_standing_of(x, history, period))
+        is some(history) {
+      if b.first_where(
+        other => other.is_in_date_order()
+          and other.invoice.id == history.invoice.id
+          and history.matches_through(other, period.last)
+      ) is some(other) {
+        same_past_same_start(history, other, period)
+        prove any y in again { is_standing_of(y, other, period) }
+        prove every y in again {
+          if is_standing_of(y, other, period) { identical(x, y) }
+        } by {
+          same_past_same_standing(x, y, history, other, period)
+        }
+      }
+    }
+  }
+}
+
+proof fn same_entries_same_report(
+  filed: Report,
+  again: Report,
+  a: [History],
+  b: [History],
+  invoices: Map<Text, Invoice>,
+  ours: [Entry],
+  theirs: [Entry],
+  period: Period,
+) {
+  require ledger.are_replays_of(a, invoices, ours), ledger.are_replays_of(b, invoices, theirs)
+  require is_report_of(filed, a, period), is_report_of(again, b, period)
+  require has_no_repeats(ours), has_no_repeats(theirs), agree_through(ours, theirs, period.last)
+  claim is_same_report(filed, again)
+
+  histories_match(a, b, invoices, ours, theirs, period)
+  histories_match(b, a, invoices, theirs, ours, period)
+
+  postings_are_kept(filed, again, a, b, period)
+  postings_are_kept(again, filed, b, a, period)
+  no_postings_tie(filed, a, ours, period)
+  no_postings_tie(again, b, theirs, period)
+  same_members_sorted(
+    unnumbered(filed.postings),
+    unnumbered(again.postings),
+    (x, y) => is_listed_before(x, y),
+  )
+  same_postings_same_totals(filed, again)
+
+  standings_are_kept(filed.standings, again.standings, a, b, period)
+  standings_are_kept(again.standings, filed.standings, b, a, period)
+  same_members_sorted(filed.standings, again.standings, (x, y) => x.invoice < y.invoice)
+}
