@@ -1,6 +1,6 @@
 // Turns the bookkeeper's files into invoices and entries, and refuses those that make no sense.
 import time
-import ./ledger { Charge, Entry, Invoice, Kind }
+import ./ledger { Charge, Entry, Invoice, Kind, has_no_repeats }
 import ./money { Amount, Money, Rate }
 import ./sheet { Mistake }
 
@@ -81,10 +81,18 @@ fn charge_for(invoice: Str, rate: Rate, subtotal: Subtotal, edit turnover: Turno
 
 // A negative payment is a refund.
 pub fn read_payments(text: Str, invoices: Map<Text, Invoice>) -> List<Entry> {
+  claim if succeeds {
+    has_no_repeats(result) and every entry in result { entry.kind != :credit }
+  }
+
   read_entries(text, "payment", invoices, amount => if amount < 0 { :refund } else { :payment })
 }
 
 pub fn read_credits(text: Str, invoices: Map<Text, Invoice>) -> List<Entry> {
+  claim if succeeds {
+    has_no_repeats(result) and every entry in result { entry.kind == :credit }
+  }
+
   read_entries(text, "credit", invoices, amount => if amount < 0 { none } else { :credit })
 }
 
@@ -95,9 +103,22 @@ fn read_entries(
   invoices: Map<Text, Invoice>,
   kind_of: fn(Money) -> Kind?,
 ) -> List<Entry> {
+  claim if succeeds { has_no_repeats(result) }
+  claim if succeeds {
+    every entry in result {
+      any amount: Money { kind_of(amount) == entry.kind }
+    }
+  }
+
   var entries = List<Entry>(), turnover = Turnover {}
   var lines_seen = Map<(Kind, Text, Text), Int>()
   sheet.each_row(text, [id_column, "date", "invoice", "amount"], row => {
+    invariant has_no_repeats(entries)
+    invariant every entry in entries { lines_seen.has((entry.kind, entry.id, entry.invoice)) }
+    invariant every entry in entries {
+      any amount: Money { kind_of(amount) == entry.kind }
+    }
+
     id = row.id(id_column)
     date = row.date("date")
     invoice = row.id("invoice")
@@ -107,11 +128,11 @@ fn read_entries(
       fail row.mistake("invoice {invoice} isn't in the invoices file")
     }
 
-    first_line = lines_seen.get_or_insert((kind, id, invoice), row.line)
-    if first_line != row.line {
+    if lines_seen.get((kind, id, invoice)) is some(first_line) {
       fail row.mistake("{kind.name} {id} for invoice {invoice} is already on line {first_line}")
     }
 
+    lines_seen[(kind, id, invoice)] = row.line
     turnover.add(amount, row.line)
     entries.push(Entry { kind, id, date, invoice, amount: amount.abs(), line: row.line })
   })

@@ -239,6 +239,9 @@ fn summarize(histories: [History], period: Period) -> Report {
 pub fn build(invoices: Map<Text, Invoice>, entries: [Entry], period: Period) -> Report {
   proved require every id, invoice in invoices { invoice.id == id }
 
+  // Two entries that tie would be taken in the order of their rows.
+  proved require has_no_repeats(entries)
+
   // Each entry that's dated in the period is listed once, and no other is.
   claim if succeeds {
     is_permutation(
