@@ -68,6 +68,18 @@ pub spec fn cash_received(entry: Entry) -> Money {
   }
 }
 
+// Whether it's a refund of more than its invoice's entries had brought in by then.
+pub spec fn is_impossible(refund: Entry, entries: [Entry]) -> Bool {
+  refund.kind == :refund
+    and entries.sum(entry => if comes_before(refund, entry) { 0 } else { cash_received(entry) }) < 0
+}
+
+pub spec fn has_impossible_refund(entries: [Entry]) -> Bool {
+  any refund in entries {
+    is_impossible(refund, entries.filter(entry => entry.invoice == refund.invoice))
+  }
+}
+
 pub spec fn credit_given(entry: Entry) -> Money {
   if entry.kind == :credit { entry.amount } else { 0 }
 }
@@ -240,7 +252,9 @@ fn History.record(edit self, entry: Entry) {
       == (old @postings).map(posting => posting.entry) + [entry]
   }
 
-  claim if fails { entry.kind == :refund }
+  claim fails
+    == (entry.kind == :refund
+      and entry.amount > (old @postings).sum(posting => cash_received(posting.entry)))
 
   // What was posted before stays as it was.
   claim (old @postings).is_prefix_of(@postings)
@@ -251,6 +265,7 @@ fn History.record(edit self, entry: Entry) {
       == max(entry.amount - total_gross(old @account.unpaid), 0)
   }
 
+  proof holds_what_was_received(self, @postings.size)
   effect = apply(edit @account, entry)
   shares = List.filled_by(@invoice.charges.size, at => Share {
     rate: @invoice.charges[at].rate,
@@ -287,13 +302,18 @@ pub fn replay(invoice: Invoice, entries: [Entry]) -> History {
   }
 
   claim if succeeds { is_in_order(result.postings.map(posting => posting.entry)) }
-  claim if fails { entries.any(entry => entry.kind == :refund) }
+  claim if fails {
+    any refund in entries { is_impossible(refund, entries) }
+  }
 
   var history = History.new(invoice)
   in_order = entries.sorted_by(entry => entry.order())
   for at, entry in in_order {
     invariant history.postings.map(posting => posting.entry) == in_order[..at]
 
+    prove history.postings.sum(posting => cash_received(posting.entry))
+      == in_order[..at].sum(earlier => cash_received(earlier))
+    proof overdrawing_is_impossible(entries, in_order, at)
     history.record(entry)
   }
 
@@ -331,6 +351,7 @@ pub spec fn are_replays_of(
 pub fn replay_all(invoices: Map<Text, Invoice>, entries: [Entry]) -> List<History> {
   proved require every id, invoice in invoices { invoice.id == id }
   claim if succeeds { are_replays_of(result, invoices, entries) }
+  claim if fails { has_impossible_refund(entries) }
 
   var histories = List<History>()
   for id, own_entries in entries.group_by(entry => entry.invoice) {

@@ -242,6 +242,8 @@ pub fn build(invoices: Map<Text, Invoice>, entries: [Entry], period: Period) -> 
   // Two entries that tie would be taken in the order of their rows.
   proved require has_no_repeats(entries)
 
+  claim if fails { ledger.has_impossible_refund(entries) }
+
   // Each entry that's dated in the period is listed once, and no other is.
   claim if succeeds {
     is_permutation(

@@ -1,6 +1,34 @@
 // Lemmas for the claims in ledger.stet.
 part of ledger
 
+proof fn overdrawing_is_impossible(entries: [Entry], in_order: [Entry], at: Int) {
+  require is_permutation(in_order, entries), is_in_order(in_order), 0 <= at < in_order.size
+
+  spec refund = in_order[at]
+  claim if refund.kind == :refund
+      and refund.amount > in_order[..at].sum(entry => cash_received(entry)) {
+    any entry in entries { is_impossible(entry, entries) }
+  }
+
+  if refund.kind != :refund { return }
+  prove in_order[..at].sum(entry => if comes_before(refund, entry) {
+    0
+  } else {
+    cash_received(entry)
+  }) == in_order[..at].sum(entry => cash_received(entry))
+
+  prove in_order[at + 1..].sum(entry => if comes_before(refund, entry) {
+    0
+  } else {
+    cash_received(entry)
+  }) <= 0
+
+  prove in_order.sum(entry => if comes_before(refund, entry) { 0 } else { cash_received(entry) })
+    <= in_order[..at].sum(entry => cash_received(entry)) - refund.amount
+  prove is_impossible(refund, entries) == is_impossible(refund, in_order)
+  permutation_has_same_items(in_order, entries)
+}
+
 // If the histories are of different invoices, an entry is posted only by the one that it's for.
 proof fn posted_once(
   histories: [History],
@@ -92,6 +120,24 @@ pub proof fn moves_the_balance(history: History, i: Int) {
       and after.credited[at].net == before.credited[at].net + share.canceled.net
       and after.credited[at].tax == before.credited[at].tax + share.canceled.tax
   }
+}
+
+proof fn holds_what_was_received(history: History, count: Int) {
+  require 0 <= count <= history.postings.size
+  decreases count
+
+  spec balance = history.balances[count]
+  claim total_gross(balance.paid) + balance.overpaid
+    == history.postings[..count].sum(posting => cash_received(posting.entry))
+
+  if count == 0 {
+    prove is_balance(balance, history.invoice, [])
+    return
+  }
+
+  holds_what_was_received(history, count - 1)
+  moves_the_balance(history, count - 1)
+  prove is_sound(history.postings[count - 1])
 }
 
 // Two histories of one invoice that begin with the same entries begin with the same figures.
