@@ -45,6 +45,8 @@ test "two invoices can't share a number" {
     line: 3,
     message: "invoice A is dated 2026-01-01 on an earlier line",
   }
+
+  expect invoices_from("A,2026-02-01,20,1,\nA,2026-01-01,5,1,\n") fails Mistake { line: 3, .. }
 }
 
 test "amounts that can't be added up are refused" {
@@ -56,10 +58,9 @@ test "amounts that can't be added up are refused" {
     message,
   }
 
-  expect payments("P,2026-01-01,A,{largest}\nP,2026-01-01,B,0.01\n") fails Mistake {
-    line: 3,
-    message,
-  }
+  expect payments(
+    "P,2026-01-01,A,{largest}\nP,2026-01-01,B,{each("0.01", "-0.01")}\n"
+  ) fails Mistake { line: 3, message }
 }
 
 test "a negative payment is a refund, and a negative credit is a mistake" {
@@ -91,5 +92,46 @@ test "an entry needs a real date and a known invoice" {
   expect credits("C,2026-01-02,a,5\n") fails Mistake {
     line: 2,
     message: "invoice a isn't in the invoices file",
+  }
+}
+
+test "a refund or a credit can't be repeated either, even on another day" {
+  expect payments("R,2026-01-02,A,-5\nR,2026-01-03,A,-1\n") fails Mistake {
+    line: 3,
+    message: "refund R for invoice A is already on line 2",
+  }
+
+  expect credits("C,2026-01-02,A,5\nC,2026-01-03,A,1\n") fails Mistake {
+    line: 3,
+    message: "credit C for invoice A is already on line 2",
+  }
+}
+
+test "spaces around an id are ignored" {
+  expect payments(" P 1 ,2026-01-02, A ,5\n").map(entry => "{entry.id}/{entry.invoice}").join("")
+    == "P 1/A"
+}
+
+fn blanked(row: Str, column: Int) -> Text {
+  var cells = row.split(',').list()
+  cells[column] = " "
+  "{cells.join(",")}\n"
+}
+
+test "a row with a blank cell is refused, and never skipped" {
+  column = each(0..4)
+  expect invoices_from(blanked("A,2026-01-01,20,100,20", column)) fails Mistake {
+    line: 2,
+    message: "{["invoice", "date", "rate", "net"][column]} is blank",
+  }
+
+  expect payments(blanked("P,2026-01-02,A,5", column)) fails Mistake {
+    line: 2,
+    message: "{["payment", "date", "invoice", "amount"][column]} is blank",
+  }
+
+  expect credits(blanked("C,2026-01-02,A,5", column)) fails Mistake {
+    line: 2,
+    message: "{["credit", "date", "invoice", "amount"][column]} is blank",
   }
 }

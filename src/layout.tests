@@ -352,6 +352,12 @@ test "the table by invoice counts the period's first and last days, and not the 
   )
 }
 
+test "a large refund is printed with its sign and its commas" {
+  payments: List<Text> = ["P,2025-12-31,A,720000", "R,2026-01-01,A,-720000"]
+  text = printed(["A,2025-12-01,20,600000,"], payments, [], "2026-01")
+  expect text.contains("\nTotal    -600,000.00  -120,000.00\n")
+}
+
 fn shuffled(take rows: List<Text>, seed: u64) -> List<Text> {
   var rng = random.new(seed)
   rng.shuffle(edit rows)

@@ -64,6 +64,14 @@ test "a mistake in a file is named by its line, and no report is printed" with s
   })
 }
 
+test "a mistake is named by its own file and line, even if it's after the period" with scenarios {
+  with_example(() => {
+    write_file("c.csv", "{credits_csv}\nCN-3,2099-01-01,INV-1,-1\n")
+    expect run_command("{files} --credits c.csv --period 2026")
+      == refusal(1, "c.csv:5: a credit's amount can't be negative")
+  })
+}
+
 test "a wrong command line or a file that can't be read exits with 2" with scenarios {
   with_example(() => {
     expect run_command("{files} --credits x.csv --period 2026")
