@@ -382,8 +382,6 @@ pub proof fn settled_invoice_adds_up(history: History, count: Int) {
 
   claim (total_gross(history.balances[count].unpaid) == 0)
     == add_up_to(history.postings[..count], history.invoice)
-
-  prove is_balance(history.balances[count], history.invoice, history.postings[..count])
 }
 
 // Settled or not, and after any number of postings, the tax reported at a rate is never negative,

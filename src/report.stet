@@ -193,7 +193,6 @@ fn standings_of(histories: [History], period: Period) -> List<Standing> {
   claim result.strictly_sorted((a, b) => a.invoice < b.invoice)
 
   var standings = histories.filter_map(history => standing_of(history, period))
-  prove standings.size == histories.count(history => is_active(history, period))
   prove are_standings_of(standings, histories, period)
   prove standings.all_distinct(standing => standing.invoice)
   standings.sort_by(standing => standing.invoice[..])

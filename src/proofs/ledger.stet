@@ -17,16 +17,8 @@ proof fn overdrawing_is_impossible(entries: [Entry], in_order: [Entry], at: Int)
     cash_received(entry)
   }) == in_order[..at].sum(entry => cash_received(entry))
 
-  prove in_order[at + 1..].sum(entry => if comes_before(refund, entry) {
-    0
-  } else {
-    cash_received(entry)
-  }) <= 0
-
   prove in_order.sum(entry => if comes_before(refund, entry) { 0 } else { cash_received(entry) })
     <= in_order[..at].sum(entry => cash_received(entry)) - refund.amount
-  prove is_impossible(refund, entries) == is_impossible(refund, in_order)
-  permutation_has_same_items(in_order, entries)
 }
 
 // If the histories are of different invoices, an entry is posted only by the one that it's for.
@@ -48,18 +40,7 @@ proof fn posted_once(
 
   if histories.size == 0 { return }
   rest = histories[..histories.size - 1]
-  last = histories[histories.size - 1]
   posted_once(rest, invoices, entries, entry)
-  posted = last.postings.map(posting => posting.entry)
-  own = entries.filter(each => each.invoice == last.invoice.id)
-  permutation_count_of(posted, own, entry)
-  prove own.count_of(entry)
-    == if entry.invoice == last.invoice.id { entries.count_of(entry) } else { 0 }
-  prove identical(all_postings(histories), all_postings(rest) + last.postings)
-  prove identical(
-    all_postings(histories).map(posting => posting.entry),
-    all_postings(rest).map(posting => posting.entry) + posted,
-  )
 }
 
 pub proof fn all_are_sound(histories: [History]) {
@@ -167,10 +148,7 @@ proof fn same_entries_same_figures(a: History, b: History, count: Int) {
   theirs = b.postings[count - 1]
   prove identical(ours.entry.unnumbered(), theirs.entry.unnumbered())
   prove identical(effect_of(ours), effect_of(theirs))
-  prove every at, share in ours.shares { identical(share, theirs.shares[at]) } by {
-    prove identical(effect_of(ours).reported[at], effect_of(theirs).reported[at])
-    prove identical(effect_of(ours).canceled[at], effect_of(theirs).canceled[at])
-  }
+  prove every at, share in ours.shares { identical(share, theirs.shares[at]) }
 
   prove identical(ours.shares, theirs.shares)
 }
@@ -192,11 +170,6 @@ pub proof fn has_its_own_entries(history: History, invoices: Map<Text, Invoice>,
     entry.invoice != history.invoice.id
       or any posting in history.postings { identical(entry, posting.entry) }
   }
-
-  permutation_has_same_items(
-    history.postings.map(posting => posting.entry),
-    entries.filter(entry => entry.invoice == history.invoice.id),
-  )
 }
 
 // Without repeats, no two of an invoice's entries tie.
@@ -275,6 +248,7 @@ pub proof fn the_past_stays_as_it_was(
   require has_no_repeats(ours), has_no_repeats(theirs), agree_through(ours, theirs, day)
   claim a.matches_through(b, day)
 
+  // Both took the same entries, and there's only one order to take them in.
   no_entries_tie(a, invoices, ours, day)
   no_entries_tie(b, invoices, theirs, day)
   covered_entries_are_posted(a, b, invoices, ours, theirs, day)
@@ -284,12 +258,6 @@ pub proof fn the_past_stays_as_it_was(
     entries_through(b, day),
     (x, y) => comes_before(x, y),
   )
-  prove a.count_through(day) == b.count_through(day)
-  prove every i in 0..a.count_through(day) {
-    identical(a.postings[i].entry.unnumbered(), b.postings[i].entry.unnumbered())
-  } by {
-    prove identical(entries_through(a, day)[i], entries_through(b, day)[i])
-  }
 
   same_entries_same_figures(a, b, a.count_through(day))
 }

@@ -66,12 +66,6 @@ proof fn histories_match(
         or any other in b { other.invoice.id == history.invoice.id })
   } by {
     ledger.has_its_own_entries(history, invoices, ours)
-    prove not is_active(history, period) or any entry in ours {
-      entry.date <= period.last and entry.invoice == history.invoice.id
-    }
-
-    prove not is_active(history, period)
-      or any entry in theirs { entry.invoice == history.invoice.id }
   }
 
   prove every other in b { other.is_in_date_order() } by {
@@ -157,21 +151,11 @@ proof fn no_postings_tie(report: Report, histories: [History], entries: [Entry],
 
   every_one = ledger.all_postings(histories)
   listed = every_one.filter(posting => period.first <= posting.entry.date <= period.last)
-  permutation_distinct(
-    every_one.map(posting => posting.entry),
-    entries,
-    entry => (entry.kind, entry.id, entry.invoice),
-  )
   prove every_one.all_distinct(
     posting => (posting.entry.kind, posting.entry.id, posting.entry.invoice)
   )
   prove listed.all_distinct(
     posting => (posting.entry.kind, posting.entry.id, posting.entry.invoice)
-  )
-  permutation_distinct(
-    report.postings,
-    listed,
-    posting => (posting.entry.kind, posting.entry.id, posting.entry.invoice),
   )
   prove every j in 0..report.postings.size {
     every i in 0..j { is_listed_before(report.postings[i], report.postings[j]) }
@@ -183,14 +167,8 @@ proof fn same_postings_same_totals(filed: Report, again: Report) {
   require identical(unnumbered(filed.postings), unnumbered(again.postings))
   claim filed.totals == again.totals
 
-  prove filed.postings.size == again.postings.size
-  prove every i, posting in filed.postings {
-    identical(posting.shares, again.postings[i].shares)
-  } by {
-    prove identical(unnumbered(filed.postings)[i], unnumbered(again.postings)[i])
-  }
+  prove every i, posting in filed.postings { identical(posting.shares, again.postings[i].shares) }
 
-  prove every rate: Rate { filed.totals.has(rate) == again.totals.has(rate) }
   prove every rate: Rate { filed.totals.get(rate) == again.totals.get(rate) }
 }
 
@@ -203,9 +181,7 @@ proof fn same_past_same_start(history: History, other: History, period: Period) 
   claim history.count_before(period.first) == other.count_before(period.first)
 
   ledger.counted_come_first(history, period.first)
-  ledger.counted_come_first(history, period.last)
   ledger.counted_come_first(other, period.first)
-  ledger.counted_come_first(other, period.last)
   start = history.count_before(period.first)
   other_start = other.count_before(period.first)
   prove every i in 0..history.count_through(period.last) {
@@ -214,7 +190,6 @@ proof fn same_past_same_start(history: History, other: History, period: Period) 
 
   prove start < history.count_through(period.last)
     and history.postings[start].entry.date >= period.first
-  prove other_start <= start
   prove other.postings[other_start].entry.date >= period.first
 }
 
@@ -233,10 +208,6 @@ proof fn same_past_same_standing(
   start = history.count_before(period.first)
   end = history.count_through(period.last)
   prove start <= end
-  prove x.spans(history.balances[start], history.balances[end])
-  prove identical(history.balances[start], other.balances[start])
-    and identical(history.balances[end], other.balances[end])
-  prove y.spans(history.balances[start], history.balances[end])
 }
 
 proof fn standings_are_kept(
@@ -295,6 +266,8 @@ proof fn same_entries_same_report(
 
   postings_are_kept(filed, again, a, b, period)
   postings_are_kept(again, filed, b, a, period)
+
+  // Both list the same postings, and there's only one order to list them in.
   no_postings_tie(filed, a, ours, period)
   no_postings_tie(again, b, theirs, period)
   same_members_sorted(
