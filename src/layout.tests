@@ -383,8 +383,8 @@ test "a report doesn't depend on later entries or on the order of rows" (
   expect as_filed
     == printed(invoices.reversed(), payments.reversed(), credits.reversed(), span.text())
   expect as_filed == printed(
-    shuffled(invoices, seed),
-    shuffled(payments, seed),
+    shuffled(invoices + ["H,2026-01-01,10,100,"], seed),
+    shuffled(payments + ["E9,9999-12-31,H,50"], seed),
     shuffled(credits, seed),
     span.text(),
   )

@@ -51,6 +51,11 @@ pub spec fn is_covered_through(some_entries: [Entry], others: [Entry], day: time
   }
 }
 
+// Whether each invoice that's in both is the same in both.
+pub spec fn agree_where_shared(a: Map<Text, Invoice>, b: Map<Text, Invoice>) -> Bool {
+  every id, invoice in a { not b.has(id) or b.get(id) == invoice }
+}
+
 // The order again, for claims, from README.md.
 pub spec fn comes_before(a: Entry, b: Entry) -> Bool {
   if a.date != b.date { return a.date < b.date }

@@ -282,24 +282,30 @@ spec fn is_same_report(a: Report, b: Report) -> Bool {
     and identical(a.standings, b.standings)
 }
 
-// A report doesn't change when entries are added after its period, or when they're reordered.
+// A report doesn't change when invoices or entries after its period are added, or when either are
+// put in another order.
 pub proof fn filed_report_stays_the_same(
-  invoices: Map<Text, Invoice>,
+  invoices_then: Map<Text, Invoice>,
+  invoices_now: Map<Text, Invoice>,
   then: [Entry],
   now: [Entry],
   period: Period,
 ) {
-  require every id, invoice in invoices { invoice.id == id }
+  require every id, invoice in invoices_then { invoice.id == id }
+  require every id, invoice in invoices_now { invoice.id == id }
+  require ledger.agree_where_shared(invoices_then, invoices_now)
   require has_no_repeats(then), has_no_repeats(now), agree_through(then, now, period.last)
 
-  claim if build(invoices, then, period) returns filed
-      and build(invoices, now, period) returns again {
+  claim if build(invoices_then, then, period) returns filed
+      and build(invoices_now, now, period) returns again {
     is_same_report(filed, again)
   }
 
-  if build(invoices, then, period) returns filed and build(invoices, now, period) returns again {
-    if ledger.replay_all(invoices, then) returns a and ledger.replay_all(invoices, now) returns b {
-      same_entries_same_report(filed, again, a, b, invoices, then, now, period)
+  if build(invoices_then, then, period) returns filed
+      and build(invoices_now, now, period) returns again {
+    if ledger.replay_all(invoices_then, then) returns a
+        and ledger.replay_all(invoices_now, now) returns b {
+      same_entries_same_report(filed, again, a, b, invoices_then, invoices_now, then, now, period)
     }
   }
 }

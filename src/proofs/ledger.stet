@@ -195,21 +195,22 @@ proof fn no_entries_tie(
 proof fn covered_entries_are_posted(
   a: History,
   b: History,
-  invoices: Map<Text, Invoice>,
+  our_invoices: Map<Text, Invoice>,
+  their_invoices: Map<Text, Invoice>,
   ours: [Entry],
   theirs: [Entry],
   day: time.Date,
 ) {
-  require is_replay_of(a, invoices, ours),
-    is_replay_of(b, invoices, theirs),
+  require is_replay_of(a, our_invoices, ours),
+    is_replay_of(b, their_invoices, theirs),
     a.invoice.id == b.invoice.id
   require is_covered_through(ours, theirs, day)
   claim every x in entries_through(a, day) {
     any y in entries_through(b, day) { identical(x, y) }
   }
 
-  has_its_own_entries(a, invoices, ours)
-  has_its_own_entries(b, invoices, theirs)
+  has_its_own_entries(a, our_invoices, ours)
+  has_its_own_entries(b, their_invoices, theirs)
   counted_come_first(a, day)
   counted_come_first(b, day)
   prove every i in 0..a.count_through(day) {
@@ -237,22 +238,24 @@ pub spec fn History.matches_through(self, other: History, day: time.Date) -> Boo
 pub proof fn the_past_stays_as_it_was(
   a: History,
   b: History,
-  invoices: Map<Text, Invoice>,
+  our_invoices: Map<Text, Invoice>,
+  their_invoices: Map<Text, Invoice>,
   ours: [Entry],
   theirs: [Entry],
   day: time.Date,
 ) {
-  require is_replay_of(a, invoices, ours),
-    is_replay_of(b, invoices, theirs),
+  require is_replay_of(a, our_invoices, ours),
+    is_replay_of(b, their_invoices, theirs),
     a.invoice.id == b.invoice.id
   require has_no_repeats(ours), has_no_repeats(theirs), agree_through(ours, theirs, day)
+  require agree_where_shared(our_invoices, their_invoices)
   claim a.matches_through(b, day)
 
   // Both took the same entries, and there's only one order to take them in.
-  no_entries_tie(a, invoices, ours, day)
-  no_entries_tie(b, invoices, theirs, day)
-  covered_entries_are_posted(a, b, invoices, ours, theirs, day)
-  covered_entries_are_posted(b, a, invoices, theirs, ours, day)
+  no_entries_tie(a, our_invoices, ours, day)
+  no_entries_tie(b, their_invoices, theirs, day)
+  covered_entries_are_posted(a, b, our_invoices, their_invoices, ours, theirs, day)
+  covered_entries_are_posted(b, a, their_invoices, our_invoices, theirs, ours, day)
   same_members_sorted(
     entries_through(a, day),
     entries_through(b, day),

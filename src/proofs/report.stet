@@ -51,13 +51,16 @@ spec fn are_matched(histories: [History], others: [History], period: Period) -> 
 proof fn histories_match(
   a: [History],
   b: [History],
-  invoices: Map<Text, Invoice>,
+  our_invoices: Map<Text, Invoice>,
+  their_invoices: Map<Text, Invoice>,
   ours: [Entry],
   theirs: [Entry],
   period: Period,
 ) {
-  require ledger.are_replays_of(a, invoices, ours), ledger.are_replays_of(b, invoices, theirs)
+  require ledger.are_replays_of(a, our_invoices, ours),
+    ledger.are_replays_of(b, their_invoices, theirs)
   require has_no_repeats(ours), has_no_repeats(theirs), agree_through(ours, theirs, period.last)
+  require ledger.agree_where_shared(our_invoices, their_invoices)
   claim are_matched(a, b, period)
 
   prove every history in a {
@@ -65,11 +68,11 @@ proof fn histories_match(
       and (not is_active(history, period)
         or any other in b { other.invoice.id == history.invoice.id })
   } by {
-    ledger.has_its_own_entries(history, invoices, ours)
+    ledger.has_its_own_entries(history, our_invoices, ours)
   }
 
   prove every other in b { other.is_in_date_order() } by {
-    ledger.has_its_own_entries(other, invoices, theirs)
+    ledger.has_its_own_entries(other, their_invoices, theirs)
   }
 
   prove every history in a {
@@ -77,7 +80,9 @@ proof fn histories_match(
       if other.invoice.id == history.invoice.id { history.matches_through(other, period.last) }
     }
   } by {
-    ledger.the_past_stays_as_it_was(history, other, invoices, ours, theirs, period.last)
+    ledger.the_past_stays_as_it_was(
+      history, other, our_invoices, their_invoices, ours, theirs, period.last,
+    )
   }
 }
 
@@ -251,18 +256,21 @@ proof fn same_entries_same_report(
   again: Report,
   a: [History],
   b: [History],
-  invoices: Map<Text, Invoice>,
+  our_invoices: Map<Text, Invoice>,
+  their_invoices: Map<Text, Invoice>,
   ours: [Entry],
   theirs: [Entry],
   period: Period,
 ) {
-  require ledger.are_replays_of(a, invoices, ours), ledger.are_replays_of(b, invoices, theirs)
+  require ledger.are_replays_of(a, our_invoices, ours),
+    ledger.are_replays_of(b, their_invoices, theirs)
   require is_report_of(filed, a, period), is_report_of(again, b, period)
   require has_no_repeats(ours), has_no_repeats(theirs), agree_through(ours, theirs, period.last)
+  require ledger.agree_where_shared(our_invoices, their_invoices)
   claim is_same_report(filed, again)
 
-  histories_match(a, b, invoices, ours, theirs, period)
-  histories_match(b, a, invoices, theirs, ours, period)
+  histories_match(a, b, our_invoices, their_invoices, ours, theirs, period)
+  histories_match(b, a, their_invoices, our_invoices, theirs, ours, period)
 
   postings_are_kept(filed, again, a, b, period)
   postings_are_kept(again, filed, b, a, period)
