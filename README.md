@@ -75,23 +75,45 @@ invoice's blank lines at that rate, with half a cent rounding up.
   held credit cancels it. [example/2026-Q2.txt](example/2026-Q2.txt) shows one.
 
 ## What's proved
-For any invoice and any entries:
-- Once an invoice is settled, the tax reported plus the tax canceled is its original tax, at every
-  rate. Settled or not, the tax reported in total is never negative or more than was charged, even
-  with refunds.
-- Each of an invoice's entries is taken once, in date order, and every cent of a payment or a refund
-  is a sale, tax or an overpayment.
-- Each rate's share of a payment or a credit is less than a cent from its exact proportion.
-- A credit note reports no sale and no tax.
-- Just the money beyond the balance is an overpayment.
-- The report's figures for a rate are the sum of the entries that are dated in the period.
+The proofs start from the invoices and entries as they were read, and end with the report's figures
+before they're printed. For any invoices, entries and period:
+- **Every entry is posted once,** to its own invoice, in the order given above. The report lists just
+  those that are dated in the period, and a rate's figures are their sum.
+- **No cent is gained or lost.** Every cent of a payment or a refund is a sale, tax or an
+  overpayment, and a period's sales, tax and overpayments come to the money received in it.
+- **Each entry is spread over the balance that the earlier ones left.** Each rate's share of a
+  payment or a credit is less than a cent from its exact proportion of what was unpaid, and its tax
+  is in proportion to the nearest cent. A refund returns any overpayment first, and undoes sales in
+  the same way, in proportion to what was paid.
+- **A credit note reports no sale and no tax.** Just the money beyond the balance is an overpayment,
+  and just the credit beyond it is held.
+- **A refund never takes back more than was reported.** After every entry, an invoice's tax reported
+  so far at a rate is neither negative nor more than was charged and not canceled. Books that could
+  be read are only refused for a refund of more than its invoice had received by then.
+- **A settled invoice adds up.** The figures for the table by invoice are the invoice's balances at
+  the start and the end of the period. It counts as settled just when, at every rate, what was
+  reported plus what was canceled by then is its original tax, and its original sales.
+- **A filed report's figures don't change** when entries after its period or new invoices are added,
+  or when the entries are put in another order. That's if there's still a report, since a mistake in
+  a later row stops the run. The files' readers are proved to let no repeated entry through, which
+  this relies on.
+
+The claims about the whole report are on `build` in src/report.stet and below it, and those about one
+invoice are on `History` in src/ledger.stet. src/proofs/ has the lemmas.
 
 ## What's only tested
-Reading the files and the period, working out blank tax, matching entries to their invoices, the
-order within a day, and which share gets a leftover cent are only tested. So is all of the printing,
-including the flags, the Total row and the table by invoice, and that a report doesn't depend on
-later entries or on the order of rows. The tests compare the printed totals with a separate model on
-generated books, and reconcile four printed quarters of 20,000 invoices to the cent.
+- **Reading** the files and the period. That includes that no row is skipped, working out blank tax,
+  and adding up an invoice's lines by rate in whatever order they come.
+- **Which share gets a leftover cent.** It's only proved that the same balance and amount always give
+  the same answer.
+- **Printing,** including the flags and their amounts, the Total row, and which figure goes in which
+  column. So it's only tested that the same figures are printed as the same text.
 
-The proofs don't rule out a crash. Totals can't overflow because each file's amounts are limited
-as it's read, and the arithmetic is also checked at run time.
+On generated books, with entries on and around a period's ends, the tests compare the whole printed
+report with a separate model's, and with itself after rows are added and shuffled. They also
+reconcile four printed quarters of 20,000 invoices to the cent.
+
+## What's checked at run time
+The proofs don't rule out a crash, and say nothing about a run that crashes. Each file's amounts are
+limited as it's read so that totals don't overflow, but that's only tested, and the arithmetic is
+checked as it runs. So is that each entry's invoice exists.
