@@ -6,6 +6,10 @@
   the tax comes back in the period of the refund.
 - **Do sales at 0% count as taxable sales?** For now they get a row of their own, and are part of
   the total.
+- **May a credit note change how a later payment's tax is rounded?** For now it may, since a payment
+  is spread over what's still unpaid. On 100.00 plus 20.00 of tax, paying 60.02 reports 10.00 of tax,
+  but 10.01 after a credit of 0.02. So rule 4 is read as: a credit note reports no tax itself, and
+  never takes the tax reported for an invoice above what it charged.
 
 ## Rules that must always hold
 1. Once an invoice is settled, the tax that I reported in all periods plus the tax that credits

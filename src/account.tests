@@ -23,6 +23,14 @@ test "a credit cancels tax, and reports none" {
   expect account.pay(180).reported == [taxed(80, 4), taxed(80, 16)]
 }
 
+test "a credit can move a cent of tax to an earlier installment, but adds none" {
+  var plain = Account.new([taxed(100, 20)]), credited = Account.new([taxed(100, 20)])
+  expect credited.credit(0.02).canceled == [taxed(0.02, 0)]
+  expect plain.pay(60.02).reported == [taxed(50.02, 10)]
+  expect credited.pay(60.02).reported == [taxed(50.01, 10.01)]
+  expect credited.pay(59.96).reported == [taxed(49.97, 9.99)]
+}
+
 test "money beyond the balance is an overpayment" {
   var account = two_rates()
   expect account.pay(225.01)
