@@ -149,8 +149,6 @@ proof fn same_entries_same_figures(a: History, b: History, count: Int) {
   prove identical(ours.entry.unnumbered(), theirs.entry.unnumbered())
   prove identical(effect_of(ours), effect_of(theirs))
   prove every at, share in ours.shares { identical(share, theirs.shares[at]) }
-
-  prove identical(ours.shares, theirs.shares)
 }
 
 spec fn entries_through(history: History, day: time.Date) -> [Entry] {

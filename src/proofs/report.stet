@@ -188,14 +188,12 @@ proof fn same_past_same_start(history: History, other: History, period: Period) 
   ledger.counted_come_first(history, period.first)
   ledger.counted_come_first(other, period.first)
   start = history.count_before(period.first)
-  other_start = other.count_before(period.first)
   prove every i in 0..history.count_through(period.last) {
     history.postings[i].entry.date == other.postings[i].entry.date
   }
 
   prove start < history.count_through(period.last)
     and history.postings[start].entry.date >= period.first
-  prove other.postings[other_start].entry.date >= period.first
 }
 
 proof fn same_past_same_standing(
