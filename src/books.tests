@@ -63,6 +63,13 @@ test "amounts that can't be added up are refused" {
   ) fails Mistake { line: 3, message }
 }
 
+test "worked-out tax that's a cent too large is refused, even on a discount" {
+  expect charges(["200,{each("", "-")}46116860184273879.04,"]) fails Mistake {
+    line: 2,
+    message: "the file's amounts add up to more than 92,233,720,368,547,758.07",
+  }
+}
+
 test "a negative payment is a refund, and a negative credit is a mistake" {
   expect payments("P,2026-01-02,A,5\nP,2026-01-03,A,-2\n")
       .map(entry => "{entry.kind} {entry.amount}")
