@@ -13,6 +13,8 @@ data Draft { date: time.Date, subtotals: Map<Rate, Subtotal> = Map() }
 type Turnover { total: Money = 0 }
 
 fn Turnover.add(edit self, amount: Money, line: Int) {
+  claim never panics
+
   @total = @total.checked_add(amount.abs()) else fail too_large(line)
 }
 

@@ -70,6 +70,37 @@ test "worked-out tax that's a cent too large is refused, even on a discount" {
   }
 }
 
+const most_cents: i128 = 9_223_372_036_854_775_807
+
+// These are on either side of the limit, of half of it, and of nothing.
+const edge_sizes: [i128; 6] = [0, 1, most_cents / 2, most_cents / 2 + 1, most_cents - 1, most_cents]
+
+fn any_edge() -> i128 { edge_sizes[each(0..6)] * each(1, -1) }
+
+fn size_of(cents: i128) -> i128 { max(cents, -cents) }
+
+fn dollars(cents: i128) -> Text {
+  "{if cents < 0 { "-" } else { "" }}{size_of(cents) / 100}.{Int(size_of(cents) % 100).zero_pad(2)}"
+}
+
+test "an invoice at the edges of the limit is read exactly, or refused for the right reason" {
+  (rate, net, tax, untaxed) = (each(0, 50, 100, 200), any_edge(), any_edge(), any_edge())
+  worked_out = (untaxed * rate + if untaxed < 0 { -50 } else { 50 }) / 100
+  expected = if size_of(net) + size_of(tax) + size_of(untaxed) + size_of(worked_out) > most_cents {
+    "the file's amounts add up to more than 92,233,720,368,547,758.07"
+  } else if net + untaxed < 0 or tax + worked_out < 0 {
+    "invoice A has a negative net or tax in total at {rate}%"
+  } else {
+    "{rate}% {dollars(net + untaxed)} {dollars(tax + worked_out)}"
+  }
+
+  found = charges(["{rate},{dollars(net)},{dollars(tax)}", "{rate},{dollars(untaxed)},"]) catch e {
+    e.message
+  }
+
+  expect found == expected
+}
+
 test "a negative payment is a refund, and a negative credit is a mistake" {
   expect payments("P,2026-01-02,A,5\nP,2026-01-03,A,-2\n")
       .map(entry => "{entry.kind} {entry.amount}")

@@ -401,3 +401,46 @@ test "a damaged row gets a report or a refusal, and never a crash" (position: u8
     "refused"
   }
 }
+
+const most_cents = Int.max_value()
+const huge_sizes = [1, most_cents / 4, most_cents / 2, most_cents / 2 + 1, most_cents]
+type HugeSize = Int where 0 <= it <= 4
+data HugeStep { day: Day, kind: Kind, invoice: InvoiceNumber, size: HugeSize }
+type HugeSteps = List<HugeStep> where it.size <= 5
+
+fn ungrouped(cents: Int) -> Text { dollars(cents).replace(",", "") }
+
+test "books up to the limit never overflow, and only those beyond it are refused for their size" (
+  steps: HugeSteps,
+  span: Span,
+) {
+  // These come to just the limit.
+  quarter = ungrouped(most_cents / 4)
+  invoices: List<Text> = [
+    "I0,2026-01-01,100,{quarter},",
+    "I0,2026-01-01,0,{quarter},",
+    "I1,2026-01-01,5,{quarter},0.03",
+  ]
+  var payments = List<Text>(), credits = List<Text>(), cash: i128 = 0, credit: i128 = 0
+  for at, step in steps {
+    cents = huge_sizes[step.size]
+    amount = ungrouped(if step.kind == :refund { -cents } else { cents })
+    row = "E{at},{days[step.day]},I{step.invoice},{amount}"
+    if step.kind == :credit {
+      credits.push(row)
+      credit += cents
+    } else {
+      payments.push(row)
+      cash += cents
+    }
+  }
+
+  is_refused_for_size = {
+    _ = printed(invoices, payments, credits, span.text())
+    false
+  } catch failure {
+    failure is not ImpossibleRefund(_)
+  }
+
+  expect is_refused_for_size == (max(cash, credit) > most_cents)
+}
