@@ -15,7 +15,9 @@ type Turnover { total: Money = 0 }
 fn Turnover.add(edit self, amount: Money, line: Int) {
   claim never panics
 
-  @total = @total.checked_add(amount.abs()) else fail too_large(line)
+  // The most negative Money has no abs().
+  total = if amount < 0 { @total.checked_sub(amount) } else { @total.checked_add(amount) }
+  @total = total else fail too_large(line)
 }
 
 fn too_large(line: Int) -> Mistake {
