@@ -17,6 +17,12 @@ test "an amount is never rounded or guessed at" {
   expect amounts("amount\n1\n\"{cell}\"\n") fails Mistake { line: 3, message }
 }
 
+test "a point between thousands isn't taken for a decimal point" {
+  cell = each("1.500", "-12.000")
+  message = "amount \"{cell}\" isn't an amount like 1234.50, in whole cents"
+  expect amounts("amount\n60\n{cell}\n") fails Mistake { line: 3, message }
+}
+
 test "a mistake in the file's shape names its line" {
   expect amounts("total\n1\n") fails Mistake {
     line: 1,
