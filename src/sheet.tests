@@ -23,6 +23,29 @@ test "a point between thousands isn't taken for a decimal point" {
   expect amounts("amount\n60\n{cell}\n") fails Mistake { line: 3, message }
 }
 
+type Thousands = Int where 0 <= it <= 2_000
+type Units = Int where 0 <= it <= 999
+type Cents = Int where 0 <= it <= 99
+
+test "however an amount is grouped, it's read as what was meant or it's refused" (
+  thousands: Thousands,
+  units: Units,
+  cents: Cents,
+) {
+  (separator, point) = each((",", "."), (".", ","), (" ", ","), ("'", "."), ("\u{a0}", ","))
+  (sign, whole) = (each(1, -1), thousands * 1000 + units)
+  start = "{if sign < 0 { "-" } else { "" }}{whole.with_commas().replace(",", separator)}"
+  (cell, meant) =
+    each((start, whole * 100), ("{start}{point}{cents.zero_pad(2)}", whole * 100 + cents))
+  read = amounts("amount\n\"{cell}\"\n") catch _ { return }
+  expect read == [Money.units(sign * meant)]
+}
+
+test "an amount without separators is read, with two decimal places or four" (cents: i32) {
+  amount = Money.units(cents)
+  expect amounts("amount\n{amount}\n{amount}00\n") == [amount, amount]
+}
+
 test "a mistake in the file's shape names its line" {
   expect amounts("total\n1\n") fails Mistake {
     line: 1,
