@@ -33,7 +33,8 @@
 - Stated tax is taken as it is, and isn't compared with the rate.
 - Ids must match exactly, apart from spaces around them. Column names may be in any case.
 - An amount with a fraction of a cent, a thousands separator, a currency sign or an exponent is
-  refused. A rate has up to four decimal places, and rates that are equal are one rate.
+  refused. So is one with exactly three decimal places, since 1.500 may mean fifteen hundred.
+- A rate has up to four decimal places, and rates that are equal are one rate.
 - One file's amounts, ignoring their signs, may add up to 92,233,720,368,547,758.07 at most.
 - An entry for 0.00 is accepted, and gets no row among the payments or the credit notes.
 - An overpayment or excess credit is flagged in the period when it arose, even if it was later

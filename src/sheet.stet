@@ -53,8 +53,11 @@ pub fn Row.date(self, column: Str) -> time.Date {
 
 pub fn Row.money(self, column: Str) -> Money {
   cell = @cell(column)
-  size = read_unsigned<Money>(cell.trim_prefix("-"))
-    else fail @misfit(column, "an amount like 1234.50, in whole cents")
+  expected = "an amount like 1234.50, in whole cents"
+  size = read_unsigned<Money>(cell.trim_prefix("-")) else fail @misfit(column, expected)
+
+  // In much of the world, 1.500 is fifteen hundred.
+  if cell.cut('.') is (_, some(decimals)) and decimals.size == 3 { fail @misfit(column, expected) }
   if cell.starts_with("-") { -size } else { size }
 }
 
