@@ -3,6 +3,7 @@ import random
 import ./books
 import ./ledger { ImpossibleRefund, Kind }
 import ./period { Period }
+import ./sheet { Mistake }
 
 // Few invoices, rates and days, and small amounts, so that ties and overpayments are common.
 type InvoiceNumber = Int where 0 <= it <= 1
@@ -350,6 +351,15 @@ test "the table by invoice counts the period's first and last days, and not the 
   expect text.ends_with(
     "A          20.00         1.00     6.00      0.00        13.00  78.00 unpaid\n"
   )
+}
+
+test "a no-break space after an id neither splits an invoice nor hides a repeated payment" {
+  invoices: List<Text> = ["A,2026-01-01,20,100,20", "A\u{a0},2026-01-01,5,100,5"]
+  text = printed(invoices, ["P,2026-01-02,A,225"], [], "2026-01")
+  expect text.contains("\nTotal         200.00    25.00\n")
+
+  payments: List<Text> = ["P,2026-01-02,A,60", "P\u{a0},2026-01-02,A,60"]
+  expect printed(invoices, payments, [], "2026-01") fails Mistake { line: 3, .. }
 }
 
 test "a large refund is printed with its sign and its commas" {
