@@ -1,6 +1,7 @@
 // Reads the rows and cells of a CSV file, and says where one is wrong.
 import csv
 import time
+import unicode
 import ./money { Money, Rate }
 
 pub data Mistake { line: Int, message: Text }
@@ -12,14 +13,14 @@ pub type Row { pub readonly line: Int, names: [Text], cells: [Text] }
 pub fn each_row(text: Str, columns: [Str], handle: fn(Row) fails Mistake) {
   {
     var reader = csv.named_reader(text, ',')
-    reader.rename_columns(name => name.trim().lower_ascii())
+    reader.rename_columns(name => unicode.trim(name).lower_ascii())
     if columns.first_where(column => not reader.names.has(column)) is some(missing) {
       message = "there's no column named {missing} (the header needs {columns.join(", ")})"
       fail Mistake { line: 1, message }
     }
 
     while reader.next() {
-      if reader.row.all(cell => cell.is_blank()) { continue }
+      if reader.row.all(cell => unicode.trim(cell).is_empty()) { continue }
       handle(Row { line: reader.line, names: reader.names, cells: reader.row })
     }
   } catch csv.ParseError(e) {
@@ -30,7 +31,7 @@ pub fn each_row(text: Str, columns: [Str], handle: fn(Row) fails Mistake) {
 pub fn Row.mistake(self, message: Str) -> Mistake { Mistake { line: @line, message } }
 
 fn Row.cell(self, column: Str) -> Str {
-  @cells[@names.find(column) else panic("the header was checked for this column")].trim()
+  unicode.trim(@cells[@names.find(column) else panic("the header was checked for this column")])
 }
 
 fn Row.misfit(self, column: Str, expected: Str) -> Mistake {
@@ -62,7 +63,7 @@ pub fn Row.money(self, column: Str) -> Money {
 }
 
 pub fn Row.rate(self, column: Str) -> Rate {
-  read_unsigned<Rate>(@cell(column).trim_suffix("%").trim_end())
+  read_unsigned<Rate>(unicode.trim(@cell(column).trim_suffix("%")))
     else fail @misfit(column, "a percentage like 20 or 8.875, with up to four decimal places")
 }
 

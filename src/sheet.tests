@@ -11,6 +11,12 @@ test "a file is read as a spreadsheet saves it" {
   expect amounts("\u{feff}Note, Amount \r\n\"a, b\", 12.5 \r\n,\r\n\r\nc,-3\r\n") == [12.50, -3]
 }
 
+test "any kind of space around a name or a cell is ignored" {
+  space = each(" ", "\t", "\u{a0}", "\u{202f}", "\u{3000}")
+  expect amounts("note,{space}amount{space}\n{space},{space}\na,{space}5{space}\n") == [5]
+  expect rate_of("20{space}%") == 20
+}
+
 test "an amount is never rounded or guessed at" {
   cell = each("1.005", "1e3", "1,000", "$5", "--5", "-", ".", "1.2.3", "92233720368547758.08")
   message = "amount \"{cell}\" isn't an amount like 1234.50, in whole cents"
