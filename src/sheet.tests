@@ -52,6 +52,10 @@ test "an amount without separators is read, with two decimal places or four" (ce
   expect amounts("amount\n{amount}\n{amount}00\n") == [amount, amount]
 }
 
+test "columns that aren't used may share a name" {
+  expect amounts("Name,amount,{each("Name", "name")}\nAnn,5,Bo\n") == [5]
+}
+
 test "a mistake in the file's shape names its line" {
   expect amounts("total\n1\n") fails Mistake {
     line: 1,
