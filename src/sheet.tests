@@ -56,6 +56,29 @@ test "columns that aren't used may share a name" {
   expect amounts("Name,amount,{each("Name", "name")}\nAnn,5,Bo\n") == [5]
 }
 
+type Heading = Int where 0 <= it <= 6
+data Column { heading: Heading, cell: Text }
+
+const headings: [Str] = ["amount", " Amount", "amounts", "note", "Note", "", " "]
+
+fn csv_row(cells: [Text]) -> Text {
+  "{cells.map(cell => "\"{cell.replace("\"", "\"\"")}\"").join(",")}\n"
+}
+
+test "other columns make no difference, unless they have a needed column's name" (
+  before: List<Column>,
+  after: List<Column>,
+) {
+  columns = before + [Column { heading: 0, cell: "5" }] + after
+  text = csv_row(columns.map(column => "{headings[column.heading]}"))
+    + csv_row(columns.map(column => column.cell))
+  if (before + after).any(column => column.heading <= 1) {
+    expect amounts(text) fails Mistake { line: 1, .. }
+  } else {
+    expect amounts(text) == [5]
+  }
+}
+
 test "a mistake in the file's shape names its line" {
   expect amounts("total\n1\n") fails Mistake {
     line: 1,
