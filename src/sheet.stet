@@ -8,24 +8,43 @@ pub data Mistake { line: Int, message: Text }
 
 pub type Row { pub readonly line: Int, names: [Text], cells: [Text] }
 
-// Passes each row that isn't blank to `handle`. The file must have these columns, in any order and
-// any case, and may have others.
+// Passes each row that isn't blank to `handle`. The file must have each of these columns once, in
+// any order and any case, and may have others.
 pub fn each_row(text: Str, columns: [Str], handle: fn(Row) fails Mistake) {
   {
-    var reader = csv.named_reader(text, ',')
-    reader.rename_columns(name => unicode.trim(name).lower_ascii())
-    if columns.first_where(column => not reader.names.has(column)) is some(missing) {
-      message = "there's no column named {missing} (the header needs {columns.join(", ")})"
-      fail Mistake { line: 1, message }
-    }
-
+    // A named_reader would refuse a repeated name even in the columns that aren't used.
+    var reader = csv.reader(text, ',')
+    names = read_header(edit reader, columns)
     while reader.next() {
+      if reader.row.size != names.size {
+        fail csv.ParseError { line: reader.line, kind: :wrong_cell_count }
+      }
+
       if reader.row.all(cell => unicode.trim(cell).is_empty()) { continue }
-      handle(Row { line: reader.line, names: reader.names, cells: reader.row })
+      handle(Row { line: reader.line, names, cells: reader.row })
     }
   } catch csv.ParseError(e) {
     fail Mistake { line: e.line, message: "{e.kind.message()}" }
   }
+}
+
+fn read_header(edit reader: csv.Reader, columns: [Str]) -> List<Text> {
+  var names = List<Text>()
+  if reader.next() {
+    names = reader.row.map(name => unicode.trim(name).lower_ascii())
+  }
+
+  for column in columns {
+    message = match names.count(name => name == column) {
+      0 => "there's no column named {column} (the header needs {columns.join(", ")})"
+      1 => continue
+      else => "there's more than one column named {column}"
+    }
+
+    fail Mistake { line: 1, message }
+  }
+
+  names
 }
 
 pub fn Row.mistake(self, message: Str) -> Mistake { Mistake { line: @line, message } }

@@ -86,7 +86,12 @@ test "a mistake in the file's shape names its line" {
   }
 
   expect amounts("") fails Mistake { line: 1, .. }
-  expect amounts("amount,Amount\n") fails Mistake { line: 1, .. }
+  expect amounts("amount,Amount\n") fails Mistake {
+    line: 1,
+    message: "there's more than one column named amount",
+  }
+
+  expect amounts("amount,note\n1,a\n2\n") fails Mistake { line: 3, .. }
   expect amounts("amount\n1\n1,000.00\n") fails Mistake { line: 3, .. }
   expect amounts("note,amount\na,\n") fails Mistake { line: 2, message: "amount is blank" }
 }
