@@ -96,6 +96,11 @@ test "a mistake in the file's shape names its line" {
   expect amounts("note,amount\na,\n") fails Mistake { line: 2, message: "amount is blank" }
 }
 
+test "a header below blank rows is found, and a mistake in it names its own line" {
+  expect amounts("\n\nnote,total\na,1\n") fails Mistake { line: 3, .. }
+  expect amounts(",\nnote,amount\na,1\n \n") == [1]
+}
+
 test "a rate is a percentage, with or without its sign" {
   expect rate_of("8.875") == 8.875 and rate_of("20%") == 20 and rate_of("20.00 %") == 20
   expect rate_of(each("-5", "%", "high", "8.12345")) fails Mistake { .. }
