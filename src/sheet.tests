@@ -101,6 +101,29 @@ test "a header below blank rows is found, and a mistake in it names its own line
   expect amounts(",\nnote,amount\na,1\n \n") == [1]
 }
 
+type BlankRow = Int where 0 <= it <= 5
+
+fn blank_rows(rows: [BlankRow]) -> Text {
+  rows.map(row => "{["", "\r", " ", ",", ", ,,", "\"\""][row]}\n").join("")
+}
+
+test "blank rows anywhere change nothing but the line that a mistake is on" (
+  above: List<BlankRow>,
+  between: List<BlankRow>,
+  below: List<BlankRow>,
+) {
+  (top, middle, bottom) = (blank_rows(above), blank_rows(between), blank_rows(below))
+  expect amounts("{top}note,amount\n{middle}a,1\n{bottom}") == [1]
+
+  (header, row, line) = each(
+    ("note,total", "a,1", above.size + 1),
+    ("amount,amount", "1,1", above.size + 1),
+    ("note,amount", "a,x", above.size + between.size + 2),
+    ("note,amount", "1", above.size + between.size + 2),
+  )
+  expect amounts("{top}{header}\n{middle}{row}\n{bottom}") fails Mistake { line, .. }
+}
+
 test "a rate is a percentage, with or without its sign" {
   expect rate_of("8.875") == 8.875 and rate_of("20%") == 20 and rate_of("20.00 %") == 20
   expect rate_of(each("-5", "%", "high", "8.12345")) fails Mistake { .. }
