@@ -32,6 +32,7 @@
   lines must all have the same date, which catches two invoices that share a number.
 - Stated tax is taken as it is, and isn't compared with the rate.
 - Ids must match exactly, apart from spaces around them. Column names may be in any case.
+- Blank rows are skipped, even above the header. Any other row must have a cell for each column.
 - An amount with a fraction of a cent, a thousands separator, a currency sign or an exponent is
   refused. So is one with exactly three decimal places, since 1.500 may mean fifteen hundred.
 - A rate has up to four decimal places, and rates that are equal are one rate.

@@ -15,12 +15,11 @@ pub fn each_row(text: Str, columns: [Str], handle: fn(Row) fails Mistake) {
     // A named_reader would refuse a repeated name even in the columns that aren't used.
     var reader = csv.reader(text, ',')
     names = read_header(edit reader, columns)
-    while reader.next() {
+    while skip_to_row(edit reader) {
       if reader.row.size != names.size {
         fail csv.ParseError { line: reader.line, kind: :wrong_cell_count }
       }
 
-      if reader.row.all(cell => unicode.trim(cell).is_empty()) { continue }
       handle(Row { line: reader.line, names, cells: reader.row })
     }
   } catch csv.ParseError(e) {
@@ -28,9 +27,19 @@ pub fn each_row(text: Str, columns: [Str], handle: fn(Row) fails Mistake) {
   }
 }
 
+// Moves to the next row that isn't blank, and returns false if there's none.
+fn skip_to_row(edit reader: csv.Reader) -> Bool {
+  while reader.next() {
+    if reader.row.any(cell => not unicode.trim(cell).is_empty()) { return true }
+  }
+
+  false
+}
+
 fn read_header(edit reader: csv.Reader, columns: [Str]) -> List<Text> {
-  var names = List<Text>()
-  if reader.next() {
+  var names = List<Text>(), line = 1
+  if skip_to_row(edit reader) {
+    line = reader.line
     names = reader.row.map(name => unicode.trim(name).lower_ascii())
   }
 
@@ -41,7 +50,7 @@ fn read_header(edit reader: csv.Reader, columns: [Str]) -> List<Text> {
       else => "there's more than one column named {column}"
     }
 
-    fail Mistake { line: 1, message }
+    fail Mistake { line, message }
   }
 
   names
