@@ -6,10 +6,20 @@
   the tax comes back in the period of the refund.
 - **Do sales at 0% count as taxable sales?** For now they get a row of their own, and are part of
   the total.
-- **May a credit note change how a later payment's tax is rounded?** For now it may, since a payment
-  is spread over what's still unpaid. On 100.00 plus 20.00 of tax, paying 60.02 reports 10.00 of tax,
-  but 10.01 after a credit of 0.02. So rule 4 is read as: a credit note reports no tax itself, and
-  never takes the tax reported for an invoice above what it charged.
+- **May rounding build up over an invoice's entries, even where credits then add to the tax due?**
+  For now it may, by up to half a cent for each entry and rate, since each is spread over what's
+  still unpaid. So rule 4 is read as: a credit note reports no tax itself, and never takes the tax
+  reported for an invoice above what it charged.
+  - On 100.00 plus 20.00 of tax, paying 60.02 reports 10.00 of tax, but 10.01 after a credit of
+    0.02. Paying 100.00 reports 16.67 after one credit of 20.00, but 20.00 after 1,000 of 0.02.
+  - On 1,000.00 plus 200.00, 90 payments of 3.02 report 45.00, where one of 271.80 reports 45.30.
+    Later payments make that up.
+  - The alternative is to keep the unpaid tax at the invoice's own ratio, so that it's never more
+    than a cent out. That would change the figures of periods that are already filed.
+- **Should a refund come before a payment of the same day, where it can?** For now payments come
+  first. So if a payment bounces and is replaced on one day, the replacement is flagged as an
+  overpayment that the refund returns, and neither changes the tax. With refunds first there'd be no
+  flag, but a second payment that's refunded on the day would show as a sale undone and made again.
 
 ## Rules that must always hold
 1. Once an invoice is settled, the tax that I reported in all periods plus the tax that credits

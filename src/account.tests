@@ -31,6 +31,19 @@ test "a credit can move a cent of tax to an earlier installment, but adds none" 
   expect credited.pay(59.96).reported == [taxed(49.97, 9.99)]
 }
 
+test "rounding can build up over many tiny entries, until the invoice is settled" {
+  var at_once = Account.new([taxed(100, 20)]), in_pieces = Account.new([taxed(100, 20)])
+  _ = at_once.credit(20)
+  for _ in 0..1_000 { _ = in_pieces.credit(0.02) }
+  expect at_once.pay(100).reported == [taxed(83.33, 16.67)]
+  expect in_pieces.pay(100).reported == [taxed(80, 20)]
+
+  var daily = Account.new([taxed(1_000, 200)])
+  for _ in 0..90 { _ = daily.pay(3.02) }
+  expect daily.paid == [taxed(226.80, 45)]
+  expect daily.pay(928.20).reported == [taxed(773.20, 155)]
+}
+
 test "money beyond the balance is an overpayment" {
   var account = two_rates()
   expect account.pay(225.01)

@@ -353,6 +353,13 @@ test "the table by invoice counts the period's first and last days, and not the 
   )
 }
 
+test "a payment that replaces one refunded on the same day is flagged, and adds no tax" {
+  payments: List<Text> = ["P1,2026-01-02,A,120", "R,2026-02-10,A,-120", "P2,2026-02-10,A,120"]
+  text = printed(["A,2026-01-01,20,100,20"], payments, [], "2026-02")
+  expect text.contains("payment P2 on 2026-02-10 exceeds invoice A's balance by 120.00,")
+  expect text.contains("\nTotal           0.00     0.00\n") and text.ends_with("  settled\n")
+}
+
 test "a no-break space after an id neither splits an invoice nor hides a repeated payment" {
   invoices: List<Text> = ["A,2026-01-01,20,100,20", "A\u{a0},2026-01-01,5,100,5"]
   text = printed(invoices, ["P,2026-01-02,A,225"], [], "2026-01")
