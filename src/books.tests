@@ -150,6 +150,17 @@ test "spaces around an id are ignored" {
     == "P 1/A"
 }
 
+test "ids that differ in case, in leading zeros or in the spaces inside are kept apart" {
+  (a, b) = each(("x1", "X1"), ("7", "07"), ("X 1", "X1"))
+  expect invoices_from("{a},2026-01-01,20,1,\n{b},2026-01-01,20,1,\n").keys() == [a, b]
+  expect payments("{a},2026-01-02,A,5\n{b},2026-01-02,A,5\n").map(entry => entry.id) == [a, b]
+}
+
+test "rates that differ in their last place are kept apart, and named in full" {
+  expect charges(["7.0625,100,", "7.0626,100,", "100,1,"])
+    == "100% 1.00 1.00, 7.0626% 100.00 7.06, 7.0625% 100.00 7.06"
+}
+
 fn blanked(row: Str, column: Int) -> Text {
   var cells = row.split(',').list()
   cells[column] = " "
