@@ -43,8 +43,8 @@ INV-2      50.00         0.00    50.00      0.00         0.00  settled, 10.00 ov
 The period is a calendar year (`2026`), a quarter (`2026-Q1`), a month (`2026-03`) or a range that
 includes both ends (`2026-01-15..2026-04-14`). `--credits` is optional. The exit code is 0 for a
 report, even one with flags, 1 for a mistake in a file, 2 for a wrong option or a file that can't be
-read, and 3 if the report couldn't be written. A mistake is named by file and line, and no report is
-printed.
+read, and 3 if the report couldn't be written, or 141 if its pipe was closed. A mistake is named by
+file and line, and no report is printed.
 
 ## The files
 They're UTF-8 CSV with a header row. Columns may be in any order, and others are ignored. Dates are
@@ -58,7 +58,7 @@ history,** and not just the period's rows, since earlier entries decide what was
 | credits | `credit`, `date`, `invoice`, `amount` | a credit note, tax included, as a positive amount |
 
 Fill in `tax` as it was on the invoice. Where it's blank, it's worked out on the total of the
-invoice's blank lines at that rate, with half a cent rounding up.
+invoice's blank lines at that rate, with half a cent rounding up, or away from zero for a discount.
 
 ## How amounts are placed
 - **Order.** Entries are taken by date. On one day, credits come first, then payments, then refunds,
@@ -67,7 +67,8 @@ invoice's blank lines at that rate, with half a cent rounding up.
   included. Each share is rounded down, and the leftover cents go to the shares that lost most. In a
   tie, the higher rate gets the cent.
 - **Within a rate.** A share's tax is in proportion to the tax that's still unpaid at that rate, with
-  half a cent rounding up. So the last installment takes exactly what's left.
+  half a cent rounding up. So the last installment takes exactly what's left. Until then, the
+  rounding of many small entries can build up, and NOTES.md has examples.
 - **Beyond the balance.** Extra money is flagged as an overpayment, and isn't a sale. Extra credit is
   flagged and held. Neither moves to another invoice.
 - **Refunds.** A refund returns any overpayment first. The rest undoes paid sales, in proportion to
@@ -83,8 +84,9 @@ before they're printed. For any invoices, entries and period:
   overpayment, and a period's sales, tax and overpayments come to the money received in it.
 - **Each entry is spread over the balance that the earlier ones left.** Each rate's share of a
   payment or a credit is less than a cent from its exact proportion of what was unpaid, and its tax
-  is in proportion to the nearest cent. A refund returns any overpayment first, and undoes sales in
-  the same way, in proportion to what was paid.
+  is in proportion to the unpaid tax, to the nearest cent. That's of each entry by itself, and
+  doesn't say that a period's tax is within a cent of its rate. A refund returns any overpayment
+  first, and undoes sales in the same way, in proportion to what was paid.
 - **A credit note reports no sale and no tax.** Just the money beyond the balance is an overpayment,
   and just the credit beyond it is held.
 - **A refund never takes back more than was reported.** After every entry, an invoice's tax reported
@@ -104,6 +106,8 @@ invoice are on `History` in src/ledger.stet. src/proofs/ has the lemmas.
 ## What's only tested
 - **Reading** the files and the period. That includes that no row is skipped, working out blank tax,
   and adding up an invoice's lines by rate in whatever order they come.
+- **Passing on what was read.** It's only tested that the command gives `build` the entries of both
+  files and the period that was asked for, and that a mistake gets the right message and exit code.
 - **Which share gets a leftover cent.** It's only proved that the same balance and amount always give
   the same answer.
 - **Printing,** including the flags and their amounts, the Total row, and which figure goes in which
@@ -115,5 +119,6 @@ reconcile four printed quarters of 20,000 invoices to the cent.
 
 ## What's checked at run time
 The proofs don't rule out a crash, and say nothing about a run that crashes. Each file's amounts are
-limited as it's read so that totals don't overflow, but that's only tested, and the arithmetic is
-checked as it runs. So is that each entry's invoice exists.
+limited as it's read so that totals don't overflow. Checking that limit is proved not to crash, but
+that it's enough is only tested, and the arithmetic is checked as it runs. So is that each entry's
+invoice exists.
