@@ -23,25 +23,27 @@ test "a credit cancels tax, and reports none" {
   expect account.pay(180).reported == [taxed(80, 4), taxed(80, 16)]
 }
 
-test "a credit can move a cent of tax to an earlier installment, but adds none" {
+test "a credit doesn't change the tax on what's paid" {
   var plain = Account.new([taxed(100, 20)]), credited = Account.new([taxed(100, 20)])
   expect credited.credit(0.02).canceled == [taxed(0.02, 0)]
   expect plain.pay(60.02).reported == [taxed(50.02, 10)]
-  expect credited.pay(60.02).reported == [taxed(50.01, 10.01)]
-  expect credited.pay(59.96).reported == [taxed(49.97, 9.99)]
+  expect credited.pay(60.02).reported == [taxed(50.02, 10)]
+  expect credited.pay(59.96).reported == [taxed(49.96, 10)]
 }
 
-test "rounding can build up over many tiny entries, until the invoice is settled" {
+test "rounding doesn't build up over many tiny credits" {
   var at_once = Account.new([taxed(100, 20)]), in_pieces = Account.new([taxed(100, 20)])
   _ = at_once.credit(20)
   for _ in 0..1_000 { _ = in_pieces.credit(0.02) }
   expect at_once.pay(100).reported == [taxed(83.33, 16.67)]
-  expect in_pieces.pay(100).reported == [taxed(80, 20)]
+  expect in_pieces.pay(100).reported == [taxed(83.33, 16.67)]
+}
 
+test "rounding doesn't build up over many small payments" {
   var daily = Account.new([taxed(1_000, 200)])
   for _ in 0..90 { _ = daily.pay(3.02) }
-  expect daily.paid == [taxed(226.80, 45)]
-  expect daily.pay(928.20).reported == [taxed(773.20, 155)]
+  expect daily.paid == [taxed(226.50, 45.30)]
+  expect daily.pay(928.20).reported == [taxed(773.50, 154.70)]
 }
 
 test "money beyond the balance is an overpayment" {

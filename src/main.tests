@@ -23,6 +23,14 @@ fn run_with_payments(rows: Str) -> CommandResult {
   run_command("{files} --period 2026")
 }
 
+// Runs the command on files that have these rows below their headers.
+fn run_on(period: Str, invoices: [Text], payments: [Text], credits: [Text] = []) -> CommandResult {
+  write_file("i.csv", "invoice,date,rate,net,tax\n{invoices.join("\n")}\n")
+  write_file("p.csv", "payment,date,invoice,amount\n{payments.join("\n")}\n")
+  write_file("c.csv", "credit,date,invoice,amount\n{credits.join("\n")}\n")
+  run_command("{files} --credits c.csv --period {period}")
+}
+
 fn refusal(exit_code: u8, message: Str) -> CommandResult {
   CommandResult { exit_code, stderr: "cashtax: {message}\n" }
 }
@@ -109,5 +117,162 @@ test "the largest amount goes through exactly" with scenarios {
     run = run_command("{files} --credits c.csv --period 2026")
     expect run.stdout.contains("Total  76,861,433,640,456,465.05  15,372,286,728,091,293.01\n")
     expect run.stdout.contains("settled, 0.01 overpaid, 92,233,720,368,547,758.07 of credit held\n")
+  })
+}
+
+test "small credits cancel their tax between them" with scenarios {
+  stdout = """
+    Cash-basis sales tax, 2026-01-01 to 2026-03-31
+
+    Rate   Taxable sales  Tax due
+    20%            99.83    19.97
+    Total          99.83    19.97
+
+    Payments and refunds
+    Date        Entry       Invoice  Received  Rate  Taxable sales  Tax due  Overpaid
+    2026-02-01  payment P1  A          119.80   20%          99.83    19.97
+
+    Credit notes
+    Date        Entry       Invoice  Credited  Rate  Sales canceled  Tax canceled  Held
+    2026-01-02  credit C01  A            0.02   20%            0.02          0.00
+    2026-01-03  credit C02  A            0.02   20%            0.01          0.01
+    2026-01-04  credit C03  A            0.02   20%            0.02          0.00
+    2026-01-05  credit C04  A            0.02   20%            0.02          0.00
+    2026-01-06  credit C05  A            0.02   20%            0.01          0.01
+    2026-01-07  credit C06  A            0.02   20%            0.02          0.00
+    2026-01-08  credit C07  A            0.02   20%            0.02          0.00
+    2026-01-09  credit C08  A            0.02   20%            0.01          0.01
+    2026-01-10  credit C09  A            0.02   20%            0.02          0.00
+    2026-01-11  credit C10  A            0.02   20%            0.02          0.00
+
+    Tax by invoice, at 2026-03-31
+    Invoice  Charged  Due earlier  Due now  Canceled  Not yet due  Status
+    A          20.00         0.00    19.97      0.03         0.00  settled
+
+    """
+  with_example(() => {
+    expect run_on(
+      "2026-Q1",
+      ["A,2026-01-01,20,100.00,20.00"],
+      ["P1,2026-02-01,A,119.80"],
+      List.filled_by(10, i => "C{(i + 1).zero_pad(2)},2026-01-{(i + 2).zero_pad(2)},A,0.02"),
+    ) == CommandResult { stdout }
+  })
+}
+
+test "a period's rounding carries on from the one before" with scenarios {
+  stdout = """
+    Cash-basis sales tax, 2026-04-01 to 2026-06-30
+
+    Rate   Taxable sales  Tax due
+    20%            12.58     2.52
+    Total          12.58     2.52
+
+    Payments and refunds
+    Date        Entry       Invoice  Received  Rate  Taxable sales  Tax due  Overpaid
+    2026-04-01  payment P2  A            3.02   20%           2.51     0.51
+    2026-04-02  payment P3  A            3.02   20%           2.52     0.50
+    2026-04-03  payment P4  A            3.02   20%           2.52     0.50
+    2026-04-04  payment P5  A            3.02   20%           2.51     0.51
+    2026-04-05  payment P6  A            3.02   20%           2.52     0.50
+
+    Tax by invoice, at 2026-06-30
+    Invoice  Charged  Due earlier  Due now  Canceled  Not yet due  Status
+    A         200.00         0.50     2.52      0.00       196.98  1,181.88 unpaid
+
+    """
+  with_example(() => {
+    expect run_on(
+      "2026-Q2",
+      ["A,2026-01-01,20,1000.00,200.00"],
+      List.filled_by(5, i => "P{i + 2},2026-04-0{i + 1},A,3.02") + ["P1,2026-03-31,A,3.02"],
+    ) == CommandResult { stdout }
+  })
+}
+
+test "half a cent is reported and not canceled, whichever comes first" with scenarios {
+  stdout = """
+    Cash-basis sales tax, 2026-01-01 to 2026-03-31
+
+    Rate   Taxable sales  Tax due
+    20%           199.94    40.00
+    Total         199.94    40.00
+
+    Payments and refunds
+    Date        Entry       Invoice  Received  Rate  Taxable sales  Tax due  Overpaid
+    2026-02-01  payment P1  A          119.97   20%          99.97    20.00
+    2026-02-01  payment P2  B          119.97   20%          99.97    20.00
+
+    Credit notes
+    Date        Entry      Invoice  Credited  Rate  Sales canceled  Tax canceled  Held
+    2026-01-10  credit C1  A            0.03   20%            0.03          0.00
+    2026-03-10  credit C2  B            0.03   20%            0.03          0.00
+
+    Tax by invoice, at 2026-03-31
+    Invoice  Charged  Due earlier  Due now  Canceled  Not yet due  Status
+    A          20.00         0.00    20.00      0.00         0.00  settled
+    B          20.00         0.00    20.00      0.00         0.00  settled
+
+    """
+  with_example(() => {
+    expect run_on(
+      "2026-Q1",
+      ["A,2026-01-01,20,100.00,20.00", "B,2026-01-01,20,100.00,20.00"],
+      ["P1,2026-02-01,A,119.97", "P2,2026-02-01,B,119.97"],
+      ["C1,2026-01-10,A,0.03", "C2,2026-03-10,B,0.03"],
+    ) == CommandResult { stdout }
+  })
+}
+
+test "refunds and the credit that they release keep to the invoice's ratio" with scenarios {
+  stdout = """
+    Cash-basis sales tax, 2026-04-01 to 2026-06-30
+
+    Rate   Taxable sales  Tax due
+    20%            -7.55    -1.51
+    5%             -7.54    -0.38
+    Total         -15.09    -1.89
+
+    Flags
+    EXCESS CREDIT: credit C1 on 2026-04-01 exceeds invoice A's balance by 15.00, which cancels no tax until it's refunded.
+
+    Payments and refunds
+    Date        Entry      Invoice  Received  Rate  Taxable sales  Tax due  Overpaid
+    2026-04-10  refund R1  A          -10.66   20%          -2.52    -0.50
+    2026-04-10  refund R1  A                    5%          -2.51    -0.13
+    2026-04-10  refund R1  A                                                   -5.00
+    2026-04-11  refund R2  A           -5.66   20%          -2.51    -0.51
+    2026-04-11  refund R2  A                    5%          -2.52    -0.12
+    2026-04-12  refund R3  A           -5.66   20%          -2.52    -0.50
+    2026-04-12  refund R3  A                    5%          -2.51    -0.13
+
+    Credit notes
+    Date        Entry      Invoice  Credited  Rate  Sales canceled  Tax canceled   Held
+    2026-04-01  credit C1  A           15.00                                      15.00
+    2026-04-10  refund R1  A                   20%            2.52          0.50
+    2026-04-10  refund R1  A                    5%            2.51          0.13
+    2026-04-10  refund R1  A                                                      -5.66
+    2026-04-11  refund R2  A                   20%            2.51          0.51
+    2026-04-11  refund R2  A                    5%            2.52          0.12
+    2026-04-11  refund R2  A                                                      -5.66
+    2026-04-12  refund R3  A                   20%            1.64          0.32
+    2026-04-12  refund R3  A                    5%            1.64          0.08
+    2026-04-12  refund R3  A                                                      -3.68
+
+    Tax by invoice, at 2026-06-30
+    Invoice  Charged  Due earlier  Due now  Canceled  Not yet due  Status
+    A          25.00        25.00    -1.89      1.66         0.23  1.98 unpaid
+
+    """
+  with_example(() => {
+    expect run_on(
+      "2026-Q2",
+      ["A,2026-01-01,20,100.00,20.00", "A,2026-01-01,5,100.00,5.00"],
+      [
+        "P1,2026-01-10,A,230.00", "R1,2026-04-10,A,-10.66", "R2,2026-04-11,A,-5.66",
+        "R3,2026-04-12,A,-5.66",
+      ],
+      ["C1,2026-04-01,A,15.00"],
+    ) == CommandResult { stdout }
   })
 }
