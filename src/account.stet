@@ -21,6 +21,9 @@ pub type Account {
       and @unpaid[i].tax + @paid[i].tax + @credited[i].tax == @billed[i].tax
   }
 
+  // The tax on what's been paid keeps to the invoice's own ratio, whatever came before.
+  claim every i in 0..@billed.size { is_taxed_like(@paid[i], @billed[i]) }
+
   // Nothing is set aside while something is still owed.
   claim @overpaid >= 0 and @held_credit >= 0
   claim total_gross(@unpaid) == 0 or (@overpaid == 0 and @held_credit == 0)

@@ -64,7 +64,15 @@ fn printed(invoices: [Text], payments: [Text], credits: [Text], period: Str) -> 
 
 // The model is written from README.md, in whole cents, and calls none of the program's code.
 data Pot { net: [Int; 3] = [0; 3], tax: [Int; 3] = [0; 3] }
-data Customer { unpaid: Pot = Pot {}, paid: Pot = Pot {}, overpaid: Int = 0, held: Int = 0 }
+
+data Customer {
+  billed: Pot = Pot {},
+  paid: Pot = Pot {},
+  credited: Pot = Pot {},
+  overpaid: Int = 0,
+  held: Int = 0,
+}
+
 data Change { reported: Pot, canceled: Pot, overpaid: Int, held: Int }
 
 fn Pot.at(self, rate: Int) -> Int { @net[rate] + @tax[rate] }
@@ -77,9 +85,14 @@ fn Pot.add(edit self, other: Pot, sign: Int) {
   }
 }
 
-fn Pot.remove(edit self, cents: Int) -> Pot {
-  var taken = Pot {}
-  if cents == 0 { return taken }
+fn Pot.less(self, other: Pot) -> Pot {
+  var rest = self
+  rest.add(other, -1)
+  rest
+}
+
+fn Pot.shares(self, cents: Int) -> List<Int> {
+  if cents == 0 { return [0, 0, 0] }
   var shares = List.filled_by(3, rate => cents * @at(rate) / @total())
   while shares.sum() < cents {
     var neediest = 0
@@ -93,39 +106,51 @@ fn Pot.remove(edit self, cents: Int) -> Pot {
     shares[neediest] += 1
   }
 
-  for rate, share in shares {
-    if share == 0 { continue }
-    taken.tax[rate] = (2 * share * @tax[rate] + @at(rate)) / (2 * @at(rate))
-    taken.net[rate] = share - taken.tax[rate]
-  }
-
-  @add(taken, -1)
-  taken
+  shares
 }
+
+// Changes what's at each rate by its share, and works out the tax in that from the start.
+fn Pot.shift(edit self, shares: [Int], sign: Int, billed: Pot, half_goes_up: Bool) {
+  for rate, share in shares {
+    whole = billed.at(rate)
+    if whole == 0 { continue }
+    cents = @at(rate) + sign * share
+    twice_the_rest = 2 * (cents * billed.tax[rate] % whole)
+    @tax[rate] = cents * billed.tax[rate] / whole
+    if twice_the_rest > whole or (twice_the_rest == whole and half_goes_up) { @tax[rate] += 1 }
+    @net[rate] = cents - @tax[rate]
+  }
+}
+
+fn Customer.unpaid(self) -> Pot { @billed.less(@paid).less(@credited) }
 
 // Returns none for a refund of money that wasn't received.
 fn Customer.take_step(edit self, step: Step) -> Change? {
   before = self
-  var reported = Pot {}
   match step.kind {
     :payment => {
-      reported = @unpaid.remove(min(step.cents, @unpaid.total()))
-      @overpaid += step.cents - reported.total()
-      @paid.add(reported, 1)
+      shares = @unpaid().shares(min(step.cents, @unpaid().total()))
+      @overpaid += step.cents - shares.sum()
+      @paid.shift(shares, 1, @billed, half_goes_up: true)
     }
     :credit => @held += step.cents
     :refund => {
       if step.cents > @overpaid + @paid.total() { return none }
-      undone = @paid.remove(max(step.cents - @overpaid, 0))
-      @overpaid -= step.cents - undone.total()
-      @unpaid.add(undone, 1)
-      reported.add(undone, -1)
+      shares = @paid.shares(max(step.cents - @overpaid, 0))
+      @overpaid -= step.cents - shares.sum()
+      @paid.shift(shares, -1, @billed, half_goes_up: true)
     }
   }
 
-  canceled = @unpaid.remove(min(@held, @unpaid.total()))
-  @held -= canceled.total()
-  Change { reported, canceled, overpaid: @overpaid - before.overpaid, held: @held - before.held }
+  used = @unpaid().shares(min(@held, @unpaid().total()))
+  @held -= used.sum()
+  @credited.shift(used, 1, @billed, half_goes_up: false)
+  Change {
+    reported: @paid.less(before.paid),
+    canceled: @credited.less(before.credited),
+    overpaid: @overpaid - before.overpaid,
+    held: @held - before.held,
+  }
 }
 
 fn customers_of(lines: [Line]) -> List<Customer> {
@@ -134,9 +159,9 @@ fn customers_of(lines: [Line]) -> List<Customer> {
     for rate in 0..3 {
       own = lines.filter(line => line.invoice == invoice and line.rate == rate)
       blank = own.filter(line => line.tax is none).sum(line => Int(line.net))
-      edit unpaid = customers[invoice].unpaid
-      unpaid.net[rate] = own.sum(line => Int(line.net))
-      unpaid.tax[rate] = own.sum(line => Int(line.tax else 0)) + (blank * rates[rate] + 50) / 100
+      edit billed = customers[invoice].billed
+      billed.net[rate] = own.sum(line => Int(line.net))
+      billed.tax[rate] = own.sum(line => Int(line.tax else 0)) + (blank * rates[rate] + 50) / 100
     }
   }
 
@@ -273,11 +298,11 @@ fn model_traces(events: [Event]) -> Text {
 // The program adds up postings. This row comes from the balances instead: those at first, and those
 // at the start and the end of the period.
 fn model_standing(invoice: Int, at_first: Customer, at_start: Customer, at_end: Customer) -> Text {
-  charged = at_first.unpaid.tax.sum()
+  charged = at_first.billed.tax.sum()
   earlier = at_start.paid.tax.sum()
   paid = at_end.paid.tax.sum()
-  unpaid = at_end.unpaid.tax.sum()
-  owed = at_end.unpaid.total()
+  unpaid = at_end.unpaid().tax.sum()
+  owed = at_end.unpaid().total()
   var state = if owed == 0 { "settled" } else { "{dollars(owed)} unpaid" }
   if at_end.overpaid != 0 { state += ", {dollars(at_end.overpaid)} overpaid" }
   if at_end.held != 0 { state += ", {dollars(at_end.held)} of credit held" }

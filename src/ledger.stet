@@ -403,3 +403,24 @@ pub proof fn reported_tax_stays_within_the_invoice(history: History, count: Int)
 
   prove is_balance(history.balances[count], history.invoice, so_far)
 }
+
+// After any number of postings, the tax reported at a rate is within half a cent of the invoice's
+// proportion of what's been paid there. The same goes for the tax in what credits canceled.
+pub proof fn tax_never_drifts(history: History, count: Int) {
+  require 0 <= count <= history.postings.size
+
+  spec so_far = history.postings[..count]
+  claim every at, charge in history.invoice.charges {
+    is_within_half_a_cent(reported_net(so_far, at), reported_tax(so_far, at), charge)
+      and is_within_half_a_cent(canceled_net(so_far, at), canceled_tax(so_far, at), charge)
+  }
+
+  prove is_balance(history.balances[count], history.invoice, so_far)
+}
+
+// Whether `tax` is at most half a cent from the charge's proportion of tax in `net + tax`.
+spec fn is_within_half_a_cent(net: Money, tax: Money, charge: Charge) -> Bool {
+  size = (charge.net + charge.tax).units
+  exact = (net + tax).units * charge.tax.units
+  (2 * tax.units - 1) * size <= 2 * exact <= (2 * tax.units + 1) * size
+}

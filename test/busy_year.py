@@ -1,6 +1,7 @@
 #!/usr/bin/env python3
 """Runs the built program on a busy year in which every invoice is settled, and checks that the
-four printed reports add up to the files. An argument sets the number of invoices."""
+four printed reports add up to the files, and that no invoice's tax drifts on the way. An argument
+sets the number of invoices."""
 import os
 import random
 import subprocess
@@ -66,6 +67,8 @@ save("invoices.csv", "invoice,date,rate,net,tax", invoices)
 save("payments.csv", "payment,date,invoice,amount", payments)
 save("credits.csv", "credit,date,invoice,amount", credits)
 
+billed = charged.copy()
+reported = Counter()  # so far, with the same keys
 flagged = 0
 for quarter in range(1, 5):
     command = [os.environ["PROGRAM"], "--period", f"2026-Q{quarter}"]
@@ -84,12 +87,19 @@ for quarter in range(1, 5):
                 for part, figure in [("net", net), ("tax", tax)]:
                     charged[invoice, rate, part] -= cents(figure)
                     if title == "Payments and refunds":
+                        reported[invoice, rate, part] += cents(figure)
                         traced.update({(rate, part): cents(figure), ("Total", part): cents(figure)})
 
     stated = {}
     for rate, net, tax in map(str.split, totals.splitlines()[1:]):
         stated |= {(rate, "net"): cents(net), (rate, "tax"): cents(tax)}
     assert stated == dict(traced), f"Q{quarter}'s totals aren't the sum of its payments"
+
+    for invoice, rate in {key[:2] for key in billed}:
+        net, tax = (invoice, rate, "net"), (invoice, rate, "tax")
+        whole, paid = billed[net] + billed[tax], reported[net] + reported[tax]
+        drift = abs(reported[tax] * whole - paid * billed[tax])
+        assert 2 * drift <= whole, f"{invoice}'s tax at {rate} has drifted by the end of Q{quarter}"
 
 left = {key: amount for key, amount in charged.items() if amount != 0}
 assert not left, f"cents were gained or lost: {list(left.items())[:5]}"
