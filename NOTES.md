@@ -6,16 +6,11 @@
   the tax comes back in the period of the refund.
 - **Do sales at 0% count as taxable sales?** For now they get a row of their own, and are part of
   the total.
-- **May rounding build up over an invoice's entries, even where credits then add to the tax due?**
-  For now it may, by up to half a cent for each entry and rate, since each is spread over what's
-  still unpaid. So rule 4 is read as: a credit note reports no tax itself, and never takes the tax
-  reported for an invoice above what it charged.
-  - On 100.00 plus 20.00 of tax, paying 60.02 reports 10.00 of tax, but 10.01 after a credit of
-    0.02. Paying 100.00 reports 16.67 after one credit of 20.00, but 20.00 after 1,000 of 0.02.
-  - On 1,000.00 plus 200.00, 90 payments of 3.02 report 45.00, where one of 271.80 reports 45.30.
-    Later payments make that up.
-  - The alternative is to keep the unpaid tax at the invoice's own ratio, so that it's never more
-    than a cent out. That would change the figures of periods that are already filed.
+- **May leftover cents build up across an invoice's rates?** For now they may, since each entry is
+  spread over what's still unpaid, and a credit of 0.01 always goes to the largest balance. On 100.00
+  at 0% and 50.00 plus 10.00 at 20%, paying 70.00 reports 4.38 of tax after one credit of 20.00, but
+  5.00 after 2,000 of 0.01. So rule 4 is read as: a credit note reports no tax itself, and never
+  changes the tax on what's paid at a rate.
 - **Should a refund come before a payment of the same day, where it can?** For now payments come
   first. So if a payment bounces and is replaced on one day, the replacement is flagged as an
   overpayment that the refund returns, and neither changes the tax. With refunds first there'd be no
@@ -32,6 +27,8 @@
 6. A refund never takes back more tax than I reported.
 7. A report that I've filed doesn't change when later payments are added, or when the rows of my
    files are put in another order.
+8. At each rate of an invoice, the tax that I've reported so far is within half a cent of its
+   proportion of what's been paid there, however many payments, credits and refunds there were.
 
 ## Other rules
 - Every row is checked, even one that's dated after the period, and the first mistake stops the run.

@@ -32,11 +32,11 @@ Date        Entry        Invoice  Received  Rate  Taxable sales  Tax due  Overpa
 Credit notes
 Date        Entry        Invoice  Credited  Rate  Sales canceled  Tax canceled  Held
 2026-03-01  credit CN-1  INV-1      100.00   20%           61.73         12.34
-2026-03-01  credit CN-1  INV-1                5%           24.69          1.24
+2026-03-01  credit CN-1  INV-1                5%           24.70          1.23
 
 Tax by invoice, at 2026-03-31
 Invoice  Charged  Due earlier  Due now  Canceled  Not yet due  Status
-INV-1     220.00         0.00    67.90     13.58       138.52  1,020.00 unpaid
+INV-1     220.00         0.00    67.90     13.57       138.53  1,020.00 unpaid
 INV-2      50.00         0.00    50.00      0.00         0.00  settled, 10.00 overpaid
 ```
 
@@ -66,14 +66,23 @@ invoice's blank lines at that rate, with half a cent rounding up, or away from z
 - **Across rates.** A payment or a credit is spread in proportion to what's unpaid at each rate, tax
   included. Each share is rounded down, and the leftover cents go to the shares that lost most. In a
   tie, the higher rate gets the cent.
-- **Within a rate.** A share's tax is in proportion to the tax that's still unpaid at that rate, with
-  half a cent rounding up. So the last installment takes exactly what's left. Until then, the
-  rounding of many small entries can build up, and NOTES.md has examples.
+- **Within a rate.** The ratio is the invoice's original tax at that rate, divided by its original net
+  plus tax there. After every entry, the tax reported so far is what's been paid at that rate, less
+  what refunds undid, times the ratio, to the nearest cent, with half a cent rounding up. The tax
+  canceled so far is worked out the same way from what credits canceled, including held credit that a
+  refund released, but half a cent rounds down, so that a settled invoice adds up. An entry's tax is
+  the change in these figures, and the rest of its share is sales. A rate whose net and tax are both
+  zero gets nothing.
 - **Beyond the balance.** Extra money is flagged as an overpayment, and isn't a sale. Extra credit is
   flagged and held. Neither moves to another invoice.
 - **Refunds.** A refund returns any overpayment first. The rest undoes paid sales, in proportion to
   what was paid, and lowers the tax of the refund's own period. That much is then owed again, unless
   held credit cancels it. [example/2026-Q2.txt](example/2026-Q2.txt) shows one.
+
+**Figures for past periods may differ from those that you filed.** Earlier versions rounded each
+entry's tax by itself, which could build up. Every period is now worked out as above, and so is "Due
+earlier". The command doesn't know what you filed, and a later report won't make up the difference,
+so run past periods again to find it.
 
 ## What's proved
 The proofs start from the invoices and entries as they were read, and end with the report's figures
@@ -83,10 +92,12 @@ before they're printed. For any invoices, entries and period:
 - **No cent is gained or lost.** Every cent of a payment or a refund is a sale, tax or an
   overpayment, and a period's sales, tax and overpayments come to the money received in it.
 - **Each entry is spread over the balance that the earlier ones left.** Each rate's share of a
-  payment or a credit is less than a cent from its exact proportion of what was unpaid, and its tax
-  is in proportion to the unpaid tax, to the nearest cent. That's of each entry by itself, and
-  doesn't say that a period's tax is within a cent of its rate. A refund returns any overpayment
-  first, and undoes sales in the same way, in proportion to what was paid.
+  payment or a credit is less than a cent from its exact proportion of what was unpaid. A refund
+  returns any overpayment first, and undoes sales in the same way, in proportion to what was paid.
+- **Tax doesn't drift.** After every entry, at each rate of an invoice, the tax reported so far is
+  within half a cent of its proportion of what's been paid there, and the tax canceled is within half
+  a cent of its proportion of what's been credited. Exact halves round as given above. That bound is
+  for each invoice and rate, and not for a report's total over many.
 - **A credit note reports no sale and no tax.** Just the money beyond the balance is an overpayment,
   and just the credit beyond it is held.
 - **A refund never takes back more than was reported.** After every entry, an invoice's tax reported
@@ -101,7 +112,8 @@ before they're printed. For any invoices, entries and period:
   this relies on.
 
 The claims about the whole report are on `build` in src/report.stet and below it, and those about one
-invoice are on `History` in src/ledger.stet. src/proofs/ has the lemmas.
+invoice are on `History` and below it in src/ledger.stet, and on `Account` in src/account.stet. src/proofs/
+has the lemmas.
 
 ## What's only tested
 - **Reading** the files and the period. That includes that no row is skipped, working out blank tax,

@@ -20,9 +20,9 @@ Date        Entry        Invoice  Received  Rate  Taxable sales  Tax due  Overpa
 Credit notes
 Date        Entry        Invoice  Credited  Rate  Sales canceled  Tax canceled  Held
 2026-03-01  credit CN-1  INV-1      100.00   20%           61.73         12.34
-2026-03-01  credit CN-1  INV-1                5%           24.69          1.24
+2026-03-01  credit CN-1  INV-1                5%           24.70          1.23
 
 Tax by invoice, at 2026-03-31
 Invoice  Charged  Due earlier  Due now  Canceled  Not yet due  Status
-INV-1     220.00         0.00    67.90     13.58       138.52  1,020.00 unpaid
+INV-1     220.00         0.00    67.90     13.57       138.53  1,020.00 unpaid
 INV-2      50.00         0.00    50.00      0.00         0.00  settled, 10.00 overpaid

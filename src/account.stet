@@ -1,4 +1,6 @@
 // One invoice's running balance, and what a payment, a credit note or a refund does to it.
+part proofs/account
+
 import ./money { Money, Taxed, is_in_proportion, is_part_of, is_taxed_like, spread, total_gross }
 
 // Each list has an amount for each of the invoice's rates, in the same order.
@@ -21,8 +23,9 @@ pub type Account {
       and @unpaid[i].tax + @paid[i].tax + @credited[i].tax == @billed[i].tax
   }
 
-  // The tax on what's been paid keeps to the invoice's own ratio, whatever came before.
-  claim every i in 0..@billed.size { is_taxed_like(@paid[i], @billed[i]) }
+  // The tax on what's been paid and on what's been credited keeps to the invoice's own ratio,
+  // whatever came before. Half a cent goes opposite ways, so that the two never both count it.
+  claim are_portions(@paid, @billed, :half_up) and are_portions(@credited, @billed, :half_down)
 
   // Nothing is set aside while something is still owed.
   claim @overpaid >= 0 and @held_credit >= 0
@@ -46,6 +49,13 @@ pub spec fn are_zero(amounts: [Taxed]) -> Bool {
   every amount in amounts { amount.net == 0 and amount.tax == 0 }
 }
 
+// Whether each amount is a part of what was billed at its rate, with the same proportion of tax.
+spec fn are_portions(parts: [Taxed], billed: [Taxed], rounding: Round) -> Bool {
+  parts.size == billed.size and every i in 0..billed.size {
+    is_part_of(parts[i], billed[i]) and is_taxed_like(parts[i], billed[i], rounding)
+  }
+}
+
 // Whether each amount in `after` is the one in `before` plus its change.
 pub spec fn adds_up(before: [Taxed], changes: [Taxed], after: [Taxed]) -> Bool {
   changes.size == before.size and after.size == before.size and every i in 0..before.size {
@@ -54,12 +64,11 @@ pub spec fn adds_up(before: [Taxed], changes: [Taxed], after: [Taxed]) -> Bool {
   }
 }
 
-// Whether `shares` add up to `amount`, and each is within a cent of its balance's proportion, and
-// has its balance's proportion of tax.
+// Whether `shares` add up to `amount`, and each is within a cent of its balance's proportion. How
+// much of a share is tax follows from Account's claims.
 pub spec fn is_spread(shares: [Taxed], amount: Money, balances: [Taxed]) -> Bool {
   shares.size == balances.size and total_gross(shares) == amount and every i in 0..balances.size {
     is_part_of(shares[i], balances[i])
-      and is_taxed_like(shares[i], balances[i])
       and (amount == 0
         or is_in_proportion(
           shares[i].net + shares[i].tax,
@@ -120,18 +129,39 @@ fn zeros(count: Size) -> List<Taxed> { List.filled(count, Taxed {}) }
 
 fn gross_of(amounts: [Taxed]) -> Money { amounts.sum(amount => amount.gross()) }
 
-// Moves `amount` from one list to the other, and returns what was moved at each rate.
-fn transfer(amount: Money, edit source: List<Taxed>, edit target: List<Taxed>) -> List<Taxed> {
-  proved require source.size == target.size, are_not_negative(source)
-  proved require 0 <= amount <= total_gross(source)
-  claim is_spread(result, amount, old source)
-  claim adds_up(source, result, old source) and adds_up(old target, result, target)
-  claim total_gross(source) == total_gross(old source) - amount
+// Moves each rate's share from `unpaid` to `totals`, or back if it's negative, and returns the
+// changes in `totals`. Each total's tax is worked out afresh from what was billed, since rounding
+// the shares one by one would build up.
+fn transfer(
+  shares: [Money],
+  edit unpaid: List<Taxed>,
+  edit totals: List<Taxed>,
+  billed: [Taxed],
+  rounding: Round,
+) -> List<Taxed> {
+  proved require shares.size == billed.size, unpaid.size == billed.size
+  proved require rounding is :half_up | :half_down, are_portions(totals, billed, rounding)
+  proved require every i, share in shares {
+    0 <= totals[i].net + totals[i].tax + share <= billed[i].net + billed[i].tax
+  }
 
-  shares = spread(amount, source)
-  source = List.filled_by(shares.size, i => source[i].minus(shares[i]))
-  target = List.filled_by(shares.size, i => target[i].plus(shares[i]))
-  shares
+  claim adds_up(unpaid, result, old unpaid) and adds_up(old totals, result, totals)
+  claim every i, share in shares { result[i].net + result[i].tax == share }
+  claim every change in result {
+    (change.net >= 0 and change.tax >= 0) or (change.net <= 0 and change.tax <= 0)
+  }
+
+  claim are_portions(totals, billed, rounding)
+  claim total_gross(result) == shares.sum()
+  claim total_gross(unpaid) == total_gross(old unpaid) - shares.sum()
+
+  changes = List.filled_by(
+    shares.size,
+    i => billed[i].portion(totals[i].gross() + shares[i], rounding).minus(totals[i]),
+  )
+  unpaid = List.filled_by(shares.size, i => unpaid[i].minus(changes[i]))
+  totals = List.filled_by(shares.size, i => totals[i].plus(changes[i]))
+  changes
 }
 
 pub fn Account.new(billed: [Taxed]) -> Account {
@@ -148,7 +178,8 @@ pub fn Account.pay(edit self, amount: Money) -> Effect {
   claim is_payment(result, amount, old self)
 
   applied = min(amount, gross_of(@unpaid))
-  reported = transfer(applied, edit @unpaid, edit @paid)
+  reported = transfer(spread(applied, @unpaid), edit @unpaid, edit @paid, @billed, :half_up)
+  proof parts_never_overlap(@paid, @credited, @billed)
   @overpaid += amount - applied
   Effect { reported, canceled: zeros(@billed.size), overpaid: amount - applied }
 }
@@ -159,7 +190,8 @@ pub fn Account.credit(edit self, amount: Money) -> Effect {
   claim is_credit(result, amount, old self)
 
   applied = min(amount, gross_of(@unpaid))
-  canceled = transfer(applied, edit @unpaid, edit @credited)
+  canceled = transfer(spread(applied, @unpaid), edit @unpaid, edit @credited, @billed, :half_down)
+  proof parts_never_overlap(@paid, @credited, @billed)
   @held_credit += amount - applied
   Effect { reported: zeros(@billed.size), canceled, held_credit: amount - applied }
 }
@@ -185,16 +217,17 @@ pub fn Account.refund(edit self, amount: Money) -> Effect {
     fail RefundTooLarge { received: gross_of(@paid) + @overpaid }
   }
 
-  reopened = transfer(undone, edit @paid, edit @unpaid)
+  taken_back = spread(undone, @paid).map(share => -share)
+  reported = transfer(taken_back, edit @unpaid, edit @paid, @billed, :half_up)
+  proof parts_never_overlap(@paid, @credited, @billed)
   released = min(undone, @held_credit)
 
   // Credit is only held while nothing is unpaid.
-  prove if @held_credit > 0 { identical(@unpaid, reopened) }
+  prove if @held_credit > 0 { identical(@unpaid, negated(reported)) }
 
-  canceled = transfer(released, edit @unpaid, edit @credited)
+  canceled = transfer(spread(released, @unpaid), edit @unpaid, edit @credited, @billed, :half_down)
+  proof parts_never_overlap(@paid, @credited, @billed)
   @overpaid -= returned
   @held_credit -= released
-  reported = reopened.map(share => Taxed {}.minus(share))
-  prove identical(negated(reported), reopened)
   Effect { reported, canceled, overpaid: -returned, held_credit: -released }
 }

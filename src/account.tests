@@ -6,8 +6,8 @@ fn two_rates() -> Account { Account.new([taxed(100, 5), taxed(100, 20)]) }
 test "the last installment reports just the tax that's left" {
   var account = Account.new([taxed(100, 20), taxed(10, 0.70)])
   expect account.pay(43.57).reported == [taxed(33.33, 6.67), taxed(3.34, 0.23)]
-  expect account.pay(43.57).reported == [taxed(33.33, 6.67), taxed(3.33, 0.24)]
-  expect account.pay(43.56).reported == [taxed(33.34, 6.66), taxed(3.33, 0.23)]
+  expect account.pay(43.57).reported == [taxed(33.34, 6.66), taxed(3.33, 0.24)]
+  expect account.pay(43.56).reported == [taxed(33.33, 6.67), taxed(3.33, 0.23)]
   expect account.paid == account.billed
 }
 

@@ -37,41 +37,44 @@ pub spec fn is_in_proportion(share: Money, amount: Money, weight: Money, whole: 
   (share.units - 1) * whole.units < amount.units * weight.units < (share.units + 1) * whole.units
 }
 
-// Whether the tax in `part` is in the same proportion as in `whole`, to the nearest cent, with half
-// a cent rounding up.
-pub spec fn is_taxed_like(part: Taxed, whole: Taxed) -> Bool {
+// Whether the tax in `part` is in the same proportion as in `whole`, to the nearest cent. Half a
+// cent goes the way that `rounding` says.
+pub spec fn is_taxed_like(part: Taxed, whole: Taxed, rounding: Round) -> Bool {
   size = (whole.net + whole.tax).units
   exact = (part.net + part.tax).units * whole.tax.units
-  size == 0 or (2 * part.tax.units - 1) * size <= 2 * exact < (2 * part.tax.units + 1) * size
+  size == 0 or match rounding {
+    :half_up => (2 * part.tax.units - 1) * size <= 2 * exact < (2 * part.tax.units + 1) * size
+    :half_down => (2 * part.tax.units - 1) * size < 2 * exact <= (2 * part.tax.units + 1) * size
+    else => false
+  }
 }
 
 // Returns the part of this amount that comes to `gross`. Its tax is rounded to the nearest cent.
-fn Taxed.portion(self, gross: Money) -> Taxed {
+pub fn Taxed.portion(self, gross: Money, rounding: Round) -> Taxed {
   proved require @net >= 0, @tax >= 0, 0 <= gross <= @net + @tax
+  proved require rounding is :half_up | :half_down
   claim result.net + result.tax == gross
   claim is_part_of(result, self)
-  claim is_taxed_like(result, self)
+  claim is_taxed_like(result, self, rounding)
 
   if gross == 0 { return Taxed {} }
-  tax = @tax.mul_div_decimal(gross, @gross(), :half_up) else panic("a part is at most the whole")
+  tax = @tax.mul_div_decimal(gross, @gross(), rounding) else panic("a part is at most the whole")
   Taxed { net: gross - tax, tax }
 }
 
 // Spreads `amount` over the balances in proportion to their sizes, and returns a share for each.
 // Leftover cents go to the shares that lost most by rounding down, and in a tie to the earlier one.
-pub fn spread(amount: Money, balances: [Taxed]) -> List<Taxed> {
+pub fn spread(amount: Money, balances: [Taxed]) -> List<Money> {
   proved require every balance in balances { balance.net >= 0 and balance.tax >= 0 }
   proved require 0 <= amount <= total_gross(balances)
   claim result.size == balances.size
-  claim total_gross(result) == amount
-  claim every i in 0..balances.size { is_part_of(result[i], balances[i]) }
-  claim every i in 0..balances.size { is_taxed_like(result[i], balances[i]) }
+  claim result.sum() == amount
+  claim every i in 0..balances.size { 0 <= result[i] <= balances[i].net + balances[i].tax }
   claim amount == 0 or every i in 0..balances.size {
-    is_in_proportion(result[i].gross(), amount, balances[i].gross(), total_gross(balances))
+    is_in_proportion(result[i], amount, balances[i].gross(), total_gross(balances))
   }
 
-  if amount == 0 { return List.filled(balances.size, Taxed {}) }
-  shares = amount.split_by_weights(balances.map(balance => balance.gross().units))
+  if amount == 0 { return List.filled(balances.size, Money(0)) }
+  amount.split_by_weights(balances.map(balance => balance.gross().units))
     else panic("the balances are at least the amount")
-  List.filled_by(balances.size, i => balances[i].portion(shares[i]))
 }
