@@ -276,3 +276,52 @@ test "refunds and the credit that they release keep to the invoice's ratio" with
     ) == CommandResult { stdout }
   })
 }
+
+// Three invoices are paid in full, by rows that have these cells for their notes.
+fn run_with_notes(notes: [Str; 3]) -> CommandResult {
+  var invoices = "invoice,date,rate,net,tax\n", payments = "payment,date,invoice,amount,notes\n"
+  for at, invoice in ["A", "B", "C"] {
+    invoices += "{invoice},2026-01-01,20,1000.00,200.00\n"
+    payments += "P{at + 1},2026-01-1{at},{invoice},1200.00,{notes[at]}\n"
+  }
+
+  write_file("i.csv", invoices)
+  write_file("p.csv", payments)
+  run_command("{files} --period 2026-Q1")
+}
+
+const joined_rows = "a quote may have joined rows: two or more of this row's lines have enough"
+  + " commas for a whole row"
+
+test "ditto marks that would hide a payment are refused" with scenarios {
+  with_example(() => {
+    expect run_with_notes(["bank", `"`, `"`]) == refusal(1, "p.csv:3: {joined_rows}")
+  })
+}
+
+test "an address of several lines is accepted, and so are quoted ditto marks" with scenarios {
+  stdout = """
+    Cash-basis sales tax, 2026-01-01 to 2026-03-31
+
+    Rate   Taxable sales  Tax due
+    20%         3,000.00   600.00
+    Total       3,000.00   600.00
+
+    Payments and refunds
+    Date        Entry       Invoice  Received  Rate  Taxable sales  Tax due  Overpaid
+    2026-01-10  payment P1  A        1,200.00   20%       1,000.00   200.00
+    2026-01-11  payment P2  B        1,200.00   20%       1,000.00   200.00
+    2026-01-12  payment P3  C        1,200.00   20%       1,000.00   200.00
+
+    Tax by invoice, at 2026-03-31
+    Invoice  Charged  Due earlier  Due now  Canceled  Not yet due  Status
+    A         200.00         0.00   200.00      0.00         0.00  settled
+    B         200.00         0.00   200.00      0.00         0.00  settled
+    C         200.00         0.00   200.00      0.00         0.00  settled
+
+    """
+  with_example(() => {
+    expect run_with_notes(["\"Unit 4,\nMill Lane, rear door\"", `""""`, `""""`])
+      == CommandResult { stdout }
+  })
+}
