@@ -184,3 +184,11 @@ test "a row with a blank cell is refused, and never skipped" {
     message: "{["credit", "date", "invoice", "amount"][column]} is blank",
   }
 }
+
+test "ditto marks are refused in each of the three files" {
+  invoices = "invoice,date,rate,net,tax,note\nA,2026-01-01,20,1,,\"\nB,2026-01-01,20,1,,\"\n"
+  entries = "date,invoice,amount,note\nX,2026-01-02,A,1,\"\nY,2026-01-02,B,1,\"\n"
+  expect read_invoices(invoices) fails Mistake { line: 2, .. }
+  expect read_payments("payment,{entries}", two_invoices()) fails Mistake { line: 2, .. }
+  expect read_credits("credit,{entries}", two_invoices()) fails Mistake { line: 2, .. }
+}

@@ -65,18 +65,88 @@ fn csv_row(cells: [Text]) -> Text {
   "{cells.map(cell => "\"{cell.replace("\"", "\"\"")}\"").join(",")}\n"
 }
 
-test "other columns make no difference, unless they have a needed column's name" (
+// README.md's rule, on a row as it's written in the file.
+fn has_two_whole_rows(row: Str, columns: Int) -> Bool {
+  row.lines().count(line => line.split(',').count() >= columns) >= 2
+}
+
+test "other columns make no difference, unless they have a needed name or could hide a row" (
   before: List<Column>,
   after: List<Column>,
 ) {
   columns = before + [Column { heading: 0, cell: "5" }] + after
-  text = csv_row(columns.map(column => "{headings[column.heading]}"))
-    + csv_row(columns.map(column => column.cell))
+  row = csv_row(columns.map(column => column.cell))
+  text = csv_row(columns.map(column => "{headings[column.heading]}")) + row
   if (before + after).any(column => column.heading <= 1) {
     expect amounts(text) fails Mistake { line: 1, .. }
+  } else if has_two_whole_rows(row, columns.size) {
+    expect amounts(text) fails Mistake { line: 2, .. }
   } else {
     expect amounts(text) == [5]
   }
+}
+
+type Note = Int where 0 <= it <= 5
+data Notes { before: Note, after: Note }
+type NotedRows = List<Notes> where it.size <= 5
+
+const notes: [Str] = ["", `"`, "bank", `""`, `""""`, `"a, b"`]
+
+test "whatever quotes are in the rows' notes, every row is read or the file is refused" (
+  rows: NotedRows,
+) {
+  ending = each("\n", "\r\n", "\n\n")
+  var text = "note,amount,note{ending}"
+  for at, row in rows {
+    text += "{notes[row.before]},{at},{notes[row.after]}{ending}"
+  }
+
+  found = amounts(text) catch _ {
+    expect rows.any(row => notes[row.before] == `"` or notes[row.after] == `"`)
+    return
+  }
+
+  expect found == List.filled_by(rows.size, at => Money(at))
+}
+
+type Piece = Int where 0 <= it <= 4
+type Pieces = List<Piece> where it.size <= 8
+
+fn note_of(pieces: [Piece]) -> Text {
+  pieces.map(piece => "{[",", "\n", "\r\n", "x", `"`][piece]}").join("")
+}
+
+test "a row or a header of several lines is refused just when two could be whole rows" (
+  before: Pieces,
+  after: Pieces,
+) {
+  is_header = each(false, true)
+  row = csv_row([note_of(before), if is_header { "amount" } else { "5" }, note_of(after)])
+  (text, line) = if is_header { ("\n{row}a,5,b\n", 2) } else { ("\na,amount,b\n{row}", 3) }
+  found = "{amounts(text)}" catch e { "{e.line}: {e.message.cut(':').0}" }
+  expect found
+    == if has_two_whole_rows(row, 3) { "{line}: a quote may have joined rows" } else { "[5.00]" }
+}
+
+test "joined rows are named as such, even if they have too many cells or hide a column" {
+  (text, line) = each(
+    ("a,amount,b\nx,1,\"\n\",2,x\n", 2),
+    ("a,amount,b\n\",1,x\nx,2,\"\n", 2),
+    ("\",amount\n\",1\n", 1),
+  )
+  found = "{amounts(text)}" catch e { "{e.line}: {e.message}" }
+  expect found.starts_with("{line}: a quote may have joined rows")
+}
+
+// This is a limit of the rule, which NOTES.md asks about.
+test "a header of several lines is measured against all of its columns" {
+  expect amounts("note,amount,\"\n\",1,x\n") == []
+  expect amounts("note,amount,\"\n\",1,x\nx,2,x\n") fails Mistake { line: 3, .. }
+}
+
+test "a blank row of several lines is still skipped" {
+  blank = ",\"\n\",\n"
+  expect amounts("{blank}note,amount\n{blank}a,1\n") == [1]
 }
 
 test "a mistake in the file's shape names its line" {
