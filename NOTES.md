@@ -11,6 +11,10 @@
   at 0% and 50.00 plus 10.00 at 20%, paying 70.00 reports 4.38 of tax after one credit of 20.00, but
   5.00 after 2,000 of 0.01. So rule 4 is read as: a credit note reports no tax itself, and never
   changes the tax on what's paid at a rate.
+- **Should any header of several lines be refused?** For now only README.md's rule on ditto marks
+  applies. A lone quote in the header that's closed in an earlier column of a row makes the header
+  wider, so that no line has enough commas. A row after that is refused for its length, but if there's
+  none, the file is read as having no rows.
 - **Should a refund come before a payment of the same day, where it can?** For now payments come
   first. So if a payment bounces and is replaced on one day, the replacement is flagged as an
   overpayment that the refund returns, and neither changes the tax. With refunds first there'd be no
@@ -40,6 +44,8 @@
 - Stated tax is taken as it is, and isn't compared with the rate.
 - Ids must match exactly, apart from spaces around them. Column names may be in any case.
 - Blank rows are skipped, even above the header. Any other row must have a cell for each column.
+- Quotes that aren't valid CSV, such as a single ditto mark, are refused as that, and not as joined
+  rows.
 - An amount with a fraction of a cent, a thousands separator, a currency sign or an exponent is
   refused. So is one with exactly three decimal places, since 1.500 may mean fifteen hundred.
 - A rate has up to four decimal places, and rates that are equal are one rate.

@@ -60,6 +60,13 @@ history,** and not just the period's rows, since earlier entries decide what was
 Fill in `tax` as it was on the invoice. Where it's blank, it's worked out on the total of the
 invoice's blank lines at that rate, with half a cent rounding up, or away from zero for a discount.
 
+**Ditto marks.** To CSV, a lone `"` in each of two rows makes one long cell, which would hide a row.
+So a row that isn't blank, the header included, is a mistake if it runs over several lines and two or
+more of those lines each have enough commas for a whole row. That's at least the header's number of
+columns less one, counting commas inside quotes too. Other cells of several lines, such as addresses,
+are accepted. The rule can refuse a real note with many commas, so take out its commas or its line
+breaks.
+
 ## How amounts are placed
 - **Order.** Entries are taken by date. On one day, credits come first, then payments, then refunds,
   each in the text order of their ids.
@@ -116,8 +123,8 @@ invoice are on `History` and below it in src/ledger.stet, and on `Account` in sr
 has the lemmas.
 
 ## What's only tested
-- **Reading** the files and the period. That includes that no row is skipped, working out blank tax,
-  and adding up an invoice's lines by rate in whatever order they come.
+- **Reading** the files and the period. That includes that no row is skipped, refusing joined rows,
+  working out blank tax, and adding up an invoice's lines by rate in whatever order they come.
 - **Passing on what was read.** It's only tested that the command gives `build` the entries of both
   files and the period that was asked for, and that a mistake gets the right message and exit code.
 - **Which share gets a leftover cent.** It's only proved that the same balance and amount always give

@@ -16,6 +16,7 @@ pub fn each_row(text: Str, columns: [Str], handle: fn(Row) fails Mistake) {
     var reader = csv.reader(text, ',')
     names = read_header(edit reader, columns)
     while skip_to_row(edit reader) {
+      refuse_joined_rows(reader, names.size)
       if reader.row.size != names.size {
         fail csv.ParseError { line: reader.line, kind: :wrong_cell_count }
       }
@@ -36,9 +37,24 @@ fn skip_to_row(edit reader: csv.Reader) -> Bool {
   false
 }
 
+// Lone quotes in two rows, such as ditto marks, are valid CSV for one cell that swallows what's
+// between them.
+fn refuse_joined_rows(reader: csv.Reader, column_count: Int) {
+  if not reader.row.any(cell => cell.has('\n')) { return }
+
+  // This has the commas and the line breaks that the row has in the file.
+  unquoted = reader.row.join(",")
+  if unquoted.split('\n').list().count(line => line.count(",") >= column_count - 1) >= 2 {
+    message = "a quote may have joined rows: two or more of this row's lines have enough commas"
+      + " for a whole row"
+    fail Mistake { line: reader.line, message }
+  }
+}
+
 fn read_header(edit reader: csv.Reader, columns: [Str]) -> List<Text> {
   var names = List<Text>(), line = 1
   if skip_to_row(edit reader) {
+    refuse_joined_rows(reader, reader.row.size)
     line = reader.line
     names = reader.row.map(name => unicode.trim(name).lower_ascii())
   }
