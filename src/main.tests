@@ -325,3 +325,41 @@ test "an address of several lines is accepted, and so are quoted ditto marks" wi
       == CommandResult { stdout }
   })
 }
+
+test "an invisible character doesn't split an invoice" with scenarios {
+  stdout = """
+    Cash-basis sales tax, 2026-01-01 to 2026-03-31
+
+    Rate   Taxable sales  Tax due
+    20%         1,000.00   200.00
+    0%            100.00     0.00
+    Total       1,100.00   200.00
+
+    Payments and refunds
+    Date        Entry       Invoice  Received  Rate  Taxable sales  Tax due  Overpaid
+    2026-02-01  payment P1  INV-1    1,300.00   20%       1,000.00   200.00
+    2026-02-01  payment P1  INV-1                0%         100.00     0.00
+
+    Tax by invoice, at 2026-03-31
+    Invoice  Charged  Due earlier  Due now  Canceled  Not yet due  Status
+    INV-1     200.00         0.00   200.00      0.00         0.00  settled
+
+    """
+  with_example(() => {
+    expect run_on(
+      "2026-Q1",
+      ["INV-1,2026-01-01,0,100.00,0.00", "INV-1\u{200b},2026-01-01,20,1000.00,200.00"],
+      ["P\u{ad}1,2026-02-01,\u{202a} INV-1 \u{202c},1300.00"],
+    ) == CommandResult { stdout }
+  })
+}
+
+test "an invisible character doesn't hide a repeated payment" with scenarios {
+  with_example(() => {
+    expect run_on(
+      "2026-Q1",
+      ["A,2026-01-01,20,1000.00,200.00"],
+      ["P1,2026-02-01,A,600.00", "P1\u{200b},2026-02-01,A,600.00"],
+    ) == refusal(1, "p.csv:3: payment P1 for invoice A is already on line 2")
+  })
+}
