@@ -156,6 +156,19 @@ test "ids that differ in case, in leading zeros or in the spaces inside are kept
   expect payments("{a},2026-01-02,A,5\n{b},2026-01-02,A,5\n").map(entry => entry.id) == [a, b]
 }
 
+test "ids that only look alike are kept apart" {
+  (a, b) = each(("A1", "\u{410}1"), ("X-1", "X\u{2011}1"), ("\u{e9}", "e\u{301}"))
+  expect invoices_from("{a},2026-01-01,20,1,\n{b},2026-01-01,20,1,\n").keys() == [a, b]
+}
+
+test "an id with nothing visible is refused as blank, even in an otherwise empty row" {
+  id = each("\u{200b}", "\u{feff} \u{ad}\u{a0}\u{2060}")
+  expect invoices_from("{id},2026-01-01,20,1,\n") fails Mistake { message: "invoice is blank", .. }
+  expect payments("P,2026-01-02,{id},5\n") fails Mistake { line: 2, message: "invoice is blank" }
+  expect payments("{id},,,\n") fails Mistake { line: 2, message: "payment is blank" }
+  expect credits("{id},2026-01-02,A,5\n") fails Mistake { line: 2, message: "credit is blank" }
+}
+
 test "rates that differ in their last place are kept apart, and named in full" {
   expect charges(["7.0625,100,", "7.0626,100,", "100,1,"])
     == "100% 1.00 1.00, 7.0626% 100.00 7.06, 7.0625% 100.00 7.06"

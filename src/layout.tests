@@ -432,6 +432,48 @@ test "a report doesn't depend on later entries or on the order of rows" (
   )
 }
 
+const invisible = "\u{ad}\u{200b}\u{200c}\u{200d}\u{200e}\u{200f}\u{202a}\u{202b}\u{202c}\u{202d}"
+  + "\u{202e}\u{2060}\u{2061}\u{2062}\u{2063}\u{2064}\u{2065}\u{2066}\u{2067}\u{2068}\u{2069}"
+  + "\u{feff}"
+
+// Puts spaces around each id, and then invisible characters anywhere in its cell.
+fn disguised(rows: [Text], id_columns: [Int], seed: u64) -> List<Text> {
+  var rng = random.new(seed), changed = List<Text>()
+  choices = invisible.char_list()
+  for row in rows {
+    var cells = row.split(',').map(cell => "{cell}")
+    for column in id_columns {
+      var chars = " {cells[column]} ".char_list()
+      for _ in 0..rng.below(4) {
+        chars.insert(rng.below(chars.size + 1), choices[rng.below(choices.size)])
+      }
+
+      cells[column] = Text.from_chars(chars)
+    }
+
+    changed.push(cells.join(","))
+  }
+
+  changed
+}
+
+test "invisible characters in ids never change a report" (
+  lines: List<Line>,
+  drawn: Steps,
+  span: Span,
+  seed: u64,
+) {
+  steps = with_possible_refunds(lines, drawn)
+  invoices = invoice_rows(lines)
+  (payments, credits) = (entry_rows(steps, false), entry_rows(steps, true))
+  expect printed(invoices, payments, credits, span.text()) == printed(
+    disguised(invoices, [0], seed),
+    disguised(payments, [0, 2], seed),
+    disguised(credits, [0, 2], seed),
+    span.text(),
+  )
+}
+
 test "a damaged row gets a report or a refusal, and never a crash" (position: u8, new_text: Text) {
   var rows: List<Text> = [
     "A,2026-01-01,8.875%,100.00,", "P,2026-01-02,A,50.00", "C,2026-01-03,A,70",

@@ -198,3 +198,21 @@ test "a rate is a percentage, with or without its sign" {
   expect rate_of("8.875") == 8.875 and rate_of("20%") == 20 and rate_of("20.00 %") == 20
   expect rate_of(each("-5", "%", "high", "8.12345")) fails Mistake { .. }
 }
+
+test "of all characters, just the listed ones are dropped from inside an id" {
+  var dropped = List<Text>()
+  for code in 0..=0x10ffff {
+    char = Char.of(u32(code)) else continue
+    cell = "a{char}b"
+    id = Row { line: 2, names: ["id"], cells: [cell] }.id("id")
+    if id == "ab" { dropped.push(code.hex(4)) } else { expect id == cell }
+  }
+
+  expect dropped.join(" ")
+    == "00ad 200b 200c 200d 200e 200f 202a 202b 202c 202d 202e"
+      + " 2060 2061 2062 2063 2064 2065 2066 2067 2068 2069 feff"
+}
+
+test "an invisible character in an amount is still a mistake" {
+  expect amounts("amount\n1\u{200b}5\n") fails Mistake { line: 2, .. }
+}
