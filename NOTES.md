@@ -1,11 +1,6 @@
 # Notes
 
 ## Open questions
-- **Should a credit note on a paid invoice give tax back before the money is refunded?** SPEC.md
-  only speaks of crediting unpaid amounts. For now it doesn't: the credit is flagged and held, and
-  the tax comes back in the period of the refund.
-- **Do sales at 0% count as taxable sales?** For now they get a row of their own, and are part of
-  the total.
 - **May leftover cents build up across an invoice's rates?** For now they may, since each entry is
   spread over what's still unpaid, and a credit of 0.01 always goes to the largest balance. On 100.00
   at 0% and 50.00 plus 10.00 at 20%, paying 70.00 reports 4.38 of tax after one credit of 20.00, but
@@ -15,10 +10,6 @@
   applies. A lone quote in the header that's closed in an earlier column of a row makes the header
   wider, so that no line has enough commas. A row after that is refused for its length, but if there's
   none, the file is read as having no rows.
-- **Should a refund come before a payment of the same day, where it can?** For now payments come
-  first. So if a payment bounces and is replaced on one day, the replacement is flagged as an
-  overpayment that the refund returns, and neither changes the tax. With refunds first there'd be no
-  flag, but a second payment that's refunded on the day would show as a sale undone and made again.
 
 ## Rules that must always hold
 1. Once an invoice is settled, the tax that I reported in all periods plus the tax that credits
@@ -33,8 +24,13 @@
    files are put in another order.
 8. At each rate of an invoice, the tax that I've reported so far is within half a cent of its
    proportion of what's been paid there, however many payments, credits and refunds there were.
+9. Putting any of the invisible characters that README.md lists into an id never changes my report.
 
 ## Other rules
+- A credit on a paid invoice is held, and gives no tax back until the money is refunded.
+- Sales at 0% have their own row, and count in the total.
+- On one day, payments come before refunds, even where that flags a bounced payment's replacement as
+  an overpayment. The refund then returns it, and neither changes the tax.
 - Every row is checked, even one that's dated after the period, and the first mistake stops the run.
 - These are mistakes: an entry for an invoice that isn't in the file, the same payment, refund or
   credit twice for one invoice, a negative credit, a refund of more than the invoice had received by
@@ -42,7 +38,8 @@
 - An invoice's date has no effect on the tax, so a deposit counts on the day that it's paid. Its
   lines must all have the same date, which catches two invoices that share a number.
 - Stated tax is taken as it is, and isn't compared with the rate.
-- Ids must match exactly, apart from spaces around them. Column names may be in any case.
+- Ids must match in case, and column names needn't. Invisible characters are dropped only from ids,
+  and a row that has one isn't blank.
 - Blank rows are skipped, even above the header. Any other row must have a cell for each column.
 - Quotes that aren't valid CSV, such as a single ditto mark, are refused as that, and not as joined
   rows.

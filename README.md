@@ -60,6 +60,11 @@ history,** and not just the period's rows, since earlier entries decide what was
 Fill in `tax` as it was on the invoice. Where it's blank, it's worked out on the total of the
 invoice's blank lines at that rate, with half a cent rounding up, or away from zero for a discount.
 
+**Ids.** These invisible characters are dropped from invoice, payment and credit ids, wherever they
+stand: U+00AD, U+200B to U+200F, U+202A to U+202E, U+2060 to U+2069, and U+FEFF. Then spaces around the
+id are trimmed. What remains is matched, ordered and printed, and if nothing remains, it's refused as
+blank. Other look-alikes stay different, such as a Latin and a Cyrillic A, or two kinds of hyphen.
+
 **Ditto marks.** To CSV, a lone `"` in each of two rows makes one long cell, which would hide a row.
 So a row that isn't blank, the header included, is a mistake if it runs over several lines and two or
 more of those lines each have enough commas for a whole row. That's at least the header's number of
@@ -124,7 +129,8 @@ has the lemmas.
 
 ## What's only tested
 - **Reading** the files and the period. That includes that no row is skipped, refusing joined rows,
-  working out blank tax, and adding up an invoice's lines by rate in whatever order they come.
+  dropping invisible characters from ids, working out blank tax, and adding up an invoice's lines by
+  rate in whatever order they come.
 - **Passing on what was read.** It's only tested that the command gives `build` the entries of both
   files and the period that was asked for, and that a mistake gets the right message and exit code.
 - **Which share gets a leftover cent.** It's only proved that the same balance and amount always give
@@ -133,8 +139,9 @@ has the lemmas.
   column. So it's only tested that the same figures are printed as the same text.
 
 On generated books, with entries on and around a period's ends, the tests compare the whole printed
-report with a separate model's, and with itself after rows are added and shuffled. They also
-reconcile four printed quarters of 20,000 invoices to the cent.
+report with a separate model's, and with itself after rows are added and shuffled, or invisible
+characters are put into its ids. They also reconcile four printed quarters of 20,000 invoices to the
+cent.
 
 ## What's checked at run time
 The proofs don't rule out a crash, and say nothing about a run that crashes. Each file's amounts are

@@ -88,8 +88,20 @@ fn Row.misfit(self, column: Str, expected: Str) -> Mistake {
 pub fn Row.is_blank(self, column: Str) -> Bool { @cell(column).is_empty() }
 
 pub fn Row.id(self, column: Str) -> Text {
-  if @is_blank(column) { fail @misfit(column, "an id") }
-  @cell(column)
+  var visible = ""
+  for char in @cell(column).chars {
+    if not is_invisible(char) { visible.push_char(char) }
+  }
+
+  // Spaces that were behind an invisible character may now be at the ends.
+  id = unicode.trim(visible)
+  if id.is_empty() { fail @mistake("{column} is blank") }
+  id
+}
+
+// These are the soft hyphen, zero-width characters and marks of text direction.
+fn is_invisible(char: Char) -> Bool {
+  Int(char) is 0xad | 0x200b..=0x200f | 0x202a..=0x202e | 0x2060..=0x2069 | 0xfeff
 }
 
 pub fn Row.date(self, column: Str) -> time.Date {
