@@ -124,8 +124,8 @@ before they're printed. For any invoices, entries and period:
   this relies on.
 
 The claims about the whole report are on `build` in src/report.stet and below it, and those about one
-invoice are on `History` and below it in src/ledger.stet, and on `Account` in src/account.stet. src/proofs/
-has the lemmas.
+invoice are on `History` and below it in src/ledger.stet, and on `Account` in src/account.stet.
+src/proofs/ has the lemmas.
 
 ## What's only tested
 - **Reading** the files and the period. That includes that no row is skipped, refusing joined rows,

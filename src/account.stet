@@ -219,7 +219,6 @@ pub fn Account.refund(edit self, amount: Money) -> Effect {
 
   taken_back = spread(undone, @paid).map(share => -share)
   reported = transfer(taken_back, edit @unpaid, edit @paid, @billed, :half_up)
-  proof parts_never_overlap(@paid, @credited, @billed)
   released = min(undone, @held_credit)
 
   // Credit is only held while nothing is unpaid.

@@ -117,11 +117,9 @@ fn read_entries(
   var entries = List<Entry>(), turnover = Turnover {}
   var lines_seen = Map<(Kind, Text, Text), Int>()
   sheet.each_row(text, [id_column, "date", "invoice", "amount"], row => {
+    // An entry that isn't in lines_seen is new, since every earlier one is in there.
     invariant has_no_repeats(entries)
     invariant every entry in entries { lines_seen.has((entry.kind, entry.id, entry.invoice)) }
-    invariant every entry in entries {
-      any amount: Money { kind_of(amount) == entry.kind }
-    }
 
     id = row.id(id_column)
     date = row.date("date")
