@@ -75,7 +75,8 @@ test "other columns make no difference, unless they have a needed name or could 
   after: List<Column>,
 ) {
   columns = before + [Column { heading: 0, cell: "5" }] + after
-  row = csv_row(columns.map(column => column.cell))
+  tail = each("", ",,,\n,,,")
+  row = csv_row(columns.map(column => "{column.cell}{if column.heading == 0 { "" } else { tail }}"))
   text = csv_row(columns.map(column => "{headings[column.heading]}")) + row
   if (before + after).any(column => column.heading <= 1) {
     expect amounts(text) fails Mistake { line: 1, .. }
