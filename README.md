@@ -70,14 +70,18 @@ So a row that isn't blank, the header included, is a mistake if it runs over sev
 more of those lines each have enough commas for a whole row. That's at least the header's number of
 columns less one, counting commas inside quotes too. Other cells of several lines, such as addresses,
 are accepted. The rule can refuse a real note with many commas, so take out its commas or its line
-breaks.
+breaks. It also has a limit: a lone quote in the header that's closed in an earlier column of a row
+makes the header wider, so that no line has enough commas. A row after that is refused for its length,
+but if there's none, the file is read as having no rows.
 
 ## How amounts are placed
 - **Order.** Entries are taken by date. On one day, credits come first, then payments, then refunds,
   each in the text order of their ids.
 - **Across rates.** A payment or a credit is spread in proportion to what's unpaid at each rate, tax
   included. Each share is rounded down, and the leftover cents go to the shares that lost most. In a
-  tie, the higher rate gets the cent.
+  tie, the higher rate gets the cent. Leftover cents may build up across rates, since a credit of 0.01
+  always goes to the largest balance. On 100.00 at 0% and 50.00 plus 10.00 at 20%, paying 70.00 reports
+  4.38 of tax after one credit of 20.00, but 5.00 after 2,000 of 0.01.
 - **Within a rate.** The ratio is the invoice's original tax at that rate, divided by its original net
   plus tax there. After every entry, the tax reported so far is what's been paid at that rate, less
   what refunds undid, times the ratio, to the nearest cent, with half a cent rounding up. The tax
