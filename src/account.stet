@@ -1,7 +1,9 @@
 // One invoice's running balance, and what a payment, a credit note or a refund does to it.
 part proofs/account
 
-import ./money { Money, Taxed, is_in_proportion, is_part_of, is_taxed_like, spread, total_gross }
+import ./money {
+  Money, Taxed, is_in_proportion, is_part_of, is_split, is_taxed_like, split, spread, total_gross,
+}
 
 // Each list has an amount for each of the invoice's rates, in the same order.
 pub type Account {
@@ -11,10 +13,12 @@ pub type Account {
   pub readonly credited: List<Taxed>,
   pub readonly overpaid: Money = 0,     // money received beyond the balance
   pub readonly held_credit: Money = 0,  // credit given beyond the balance
+  pub readonly held_at: List<Money>,    // the part of held_credit that named each rate
 }
   claim @unpaid.size == @billed.size
     and @paid.size == @billed.size
     and @credited.size == @billed.size
+    and @held_at.size == @billed.size
   claim are_not_negative(@unpaid) and are_not_negative(@paid) and are_not_negative(@credited)
 
   // At each rate, every cent that was billed is unpaid, paid or credited.
@@ -27,9 +31,13 @@ pub type Account {
   // whatever came before. Half a cent goes opposite ways, so that the two never both count it.
   claim are_portions(@paid, @billed, :half_up) and are_portions(@credited, @billed, :half_down)
 
-  // Nothing is set aside while something is still owed.
-  claim @overpaid >= 0 and @held_credit >= 0
-  claim total_gross(@unpaid) == 0 or (@overpaid == 0 and @held_credit == 0)
+  // While something is still owed, nothing is set aside but credit that named another rate.
+  claim @overpaid >= 0 and @held_credit >= @held_at.sum()
+  claim total_gross(@unpaid) == 0 or (@overpaid == 0 and @held_credit == @held_at.sum())
+  claim every i in 0..@billed.size { @held_at[i] == 0 or @unpaid[i].net + @unpaid[i].tax == 0 }
+
+  // There are always paid sales for the credit that's held at a rate to undo.
+  claim every i in 0..@billed.size { 0 <= @held_at[i] <= @paid[i].net + @paid[i].tax }
 
 // What one entry changed. The lists have an amount for each of the invoice's rates.
 pub data Effect {
@@ -39,7 +47,8 @@ pub data Effect {
   held_credit: Money = 0,
 }
 
-pub data RefundTooLarge { received: Money }
+// `most` is the largest amount that would have been accepted.
+pub data TooLarge { most: Money }
 
 pub spec fn are_not_negative(amounts: [Taxed]) -> Bool {
   every amount in amounts { amount.net >= 0 and amount.tax >= 0 }
@@ -99,30 +108,81 @@ spec fn negated(amounts: [Taxed]) -> [Taxed] {
 }
 
 // Just the money beyond the balance is an overpayment, and the rest is spread over what's unpaid.
-pub spec fn is_payment(effect: Effect, amount: Money, before: Account) -> Bool {
+pub spec fn is_payment(effect: Effect, amount: Money, before: Account, after: Account) -> Bool {
   effect.overpaid == max(amount - total_gross(before.unpaid), 0)
     and is_spread(effect.reported, amount - effect.overpaid, before.unpaid)
     and are_zero(effect.canceled)
     and effect.held_credit == 0
+    and identical(after.held_at, before.held_at)
 }
 
 // Just the credit beyond the balance is held, and the rest is spread over what's unpaid. A credit
 // never creates tax due.
-pub spec fn is_credit(effect: Effect, amount: Money, before: Account) -> Bool {
+pub spec fn is_credit(effect: Effect, amount: Money, before: Account, after: Account) -> Bool {
   effect.held_credit == max(amount - total_gross(before.unpaid), 0)
     and is_spread(effect.canceled, amount - effect.held_credit, before.unpaid)
     and are_zero(effect.reported)
     and effect.overpaid == 0
+    and identical(after.held_at, before.held_at)
 }
 
-// An overpayment is returned first. The rest undoes sales in proportion to what was paid, and held
-// credit is spread over just those.
-pub spec fn is_refund(effect: Effect, amount: Money, before: Account) -> Bool {
+// A rate's net plus tax, less what's canceled or held there.
+pub spec fn left_to_credit(account: Account, at: Int) -> Money {
+  if not (0 <= at < account.billed.size) { return 0 }
+  account.billed[at].net
+    + account.billed[at].tax
+    - (account.credited[at].net + account.credited[at].tax)
+    - account.held_at[at]
+}
+
+// The credit cancels what's unpaid at its own rate, and the rest is held there. It touches no other
+// rate, and never creates tax due.
+pub spec fn is_credit_at(
+  effect: Effect,
+  at: Int,
+  amount: Money,
+  before: Account,
+  after: Account,
+) -> Bool {
+  0 <= at < before.billed.size
+    and effect.held_credit == max(amount - (before.unpaid[at].net + before.unpaid[at].tax), 0)
+    and effect.canceled.size == before.billed.size
+    and after.held_at.size == before.billed.size
+    and (every i, share in effect.canceled {
+      is_part_of(share, before.unpaid[i])
+        and share.net + share.tax == (if i == at { amount - effect.held_credit } else { 0 })
+        and after.held_at[i] == before.held_at[i] + if i == at { effect.held_credit } else { 0 }
+    })
+    and are_zero(effect.reported)
+    and effect.overpaid == 0
+}
+
+// An overpayment is returned first. Next, credit that named a rate is released in proportion to
+// what's held at each, and each share undoes and cancels sales at its own rate. The rest undoes
+// sales in proportion to what's still paid, and other held credit is spread over just those.
+pub spec fn is_refund(effect: Effect, amount: Money, before: Account, after: Account) -> Bool {
+  size = before.billed.size
+  if effect.reported.size != size or effect.canceled.size != size or after.held_at.size != size {
+    return false
+  }
+
+  named_total = min(amount + effect.overpaid, before.held_at.sum())
+  rest = amount + effect.overpaid - named_total
+  unnamed_total = min(rest, before.held_credit - before.held_at.sum())
+
+  rates = range_list(0, size)
+  named = rates.map(i => before.held_at[i] - after.held_at[i])
+  still_paid = rates.map(i => before.paid[i].net + before.paid[i].tax - named[i])
+  others = rates.map(i => -(effect.reported[i].net + effect.reported[i].tax) - named[i])
+  unnamed = rates.map(i => effect.canceled[i].net + effect.canceled[i].tax - named[i])
+
   takes_back_no_more_than(effect.reported, before.paid)
     and effect.overpaid == -min(amount, before.overpaid)
-    and is_spread(negated(effect.reported), amount + effect.overpaid, before.paid)
-    and effect.held_credit == -min(amount + effect.overpaid, before.held_credit)
-    and is_spread(effect.canceled, -effect.held_credit, negated(effect.reported))
+    and is_split(named, named_total, before.held_at)
+    and is_split(others, rest, still_paid)
+    and is_split(unnamed, unnamed_total, others)
+    and effect.held_credit == -(named_total + unnamed_total)
+    and every i, share in effect.canceled { is_part_of(share, negated(effect.reported)[i]) }
 }
 
 fn zeros(count: Size) -> List<Taxed> { List.filled(count, Taxed {}) }
@@ -132,7 +192,7 @@ fn gross_of(amounts: [Taxed]) -> Money { amounts.sum(amount => amount.gross()) }
 // Moves each rate's share from `unpaid` to `totals`, or back if it's negative, and returns the
 // changes in `totals`. Each total's tax is worked out afresh from what was billed, since rounding
 // the shares one by one would build up.
-fn transfer(
+fn shift(
   shares: [Money],
   edit unpaid: List<Taxed>,
   edit totals: List<Taxed>,
@@ -169,16 +229,22 @@ pub fn Account.new(billed: [Taxed]) -> Account {
   claim result.billed == billed and are_zero(result.paid) and are_zero(result.credited)
   claim result.overpaid == 0 and result.held_credit == 0
 
-  Account { billed, unpaid: billed, paid: zeros(billed.size), credited: zeros(billed.size) }
+  Account {
+    billed,
+    unpaid: billed,
+    paid: zeros(billed.size),
+    credited: zeros(billed.size),
+    held_at: List.filled(billed.size, Money(0)),
+  }
 }
 
 pub fn Account.pay(edit self, amount: Money) -> Effect {
   require amount >= 0
   claim leads_to(old self, result, self)
-  claim is_payment(result, amount, old self)
+  claim is_payment(result, amount, old self, self)
 
   applied = min(amount, gross_of(@unpaid))
-  reported = transfer(spread(applied, @unpaid), edit @unpaid, edit @paid, @billed, :half_up)
+  reported = shift(spread(applied, @unpaid), edit @unpaid, edit @paid, @billed, :half_up)
   proof parts_never_overlap(@paid, @credited, @billed)
   @overpaid += amount - applied
   Effect { reported, canceled: zeros(@billed.size), overpaid: amount - applied }
@@ -187,23 +253,46 @@ pub fn Account.pay(edit self, amount: Money) -> Effect {
 pub fn Account.credit(edit self, amount: Money) -> Effect {
   require amount >= 0
   claim leads_to(old self, result, self)
-  claim is_credit(result, amount, old self)
+  claim is_credit(result, amount, old self, self)
 
   applied = min(amount, gross_of(@unpaid))
-  canceled = transfer(spread(applied, @unpaid), edit @unpaid, edit @credited, @billed, :half_down)
+  canceled = shift(spread(applied, @unpaid), edit @unpaid, edit @credited, @billed, :half_down)
   proof parts_never_overlap(@paid, @credited, @billed)
   @held_credit += amount - applied
   Effect { reported: zeros(@billed.size), canceled, held_credit: amount - applied }
 }
 
+// A credit at just one of the invoice's rates, which `at` names by its position.
+pub fn Account.credit_at(edit self, at: Int, amount: Money) -> Effect {
+  require 0 <= at < @billed.size, amount >= 0
+  claim fails == (amount > left_to_credit(old self, at))
+  claim if fails { identical(self, old self) }
+  claim if succeeds { leads_to(old self, result, self) }
+  claim if succeeds { is_credit_at(result, at, amount, old self, self) }
+  claim if succeeds { total_gross(result.canceled) + result.held_credit == amount }
+
+  most = @billed[at].gross() - @credited[at].gross() - @held_at[at]
+  if amount > most { fail TooLarge { most } }
+
+  applied = min(amount, @unpaid[at].gross())
+  var shares = List.filled(@billed.size, Money(0))
+  shares[at] = applied
+  canceled = shift(shares, edit @unpaid, edit @credited, @billed, :half_down)
+  proof parts_never_overlap(@paid, @credited, @billed)
+  @held_at[at] += amount - applied
+  @held_credit += amount - applied
+  Effect { reported: zeros(@billed.size), canceled, held_credit: amount - applied }
+}
+
 // Money that goes back to the customer comes out of any overpayment first. The rest undoes paid
-// sales, which are then owed again, unless held credit cancels them.
+// sales, starting with those that credit is held against at a named rate. They're then owed again,
+// unless held credit cancels them.
 pub fn Account.refund(edit self, amount: Money) -> Effect {
   require amount >= 0
   claim fails == (amount > old @overpaid + total_gross(old @paid))
   claim if fails { identical(self, old self) }
   claim if succeeds { leads_to(old self, result, self) }
-  claim if succeeds { is_refund(result, amount, old self) }
+  claim if succeeds { is_refund(result, amount, old self, self) }
   claim if succeeds { total_gross(result.reported) + result.overpaid == -amount }
   claim if succeeds {
     every share in result.reported { share.net <= 0 and share.tax <= 0 }
@@ -213,20 +302,20 @@ pub fn Account.refund(edit self, amount: Money) -> Effect {
 
   returned = min(amount, @overpaid)
   undone = amount - returned
-  if undone > gross_of(@paid) {
-    fail RefundTooLarge { received: gross_of(@paid) + @overpaid }
-  }
+  if undone > gross_of(@paid) { fail TooLarge { most: gross_of(@paid) + @overpaid } }
 
-  taken_back = spread(undone, @paid).map(share => -share)
-  reported = transfer(taken_back, edit @unpaid, edit @paid, @billed, :half_up)
-  released = min(undone, @held_credit)
+  size = @billed.size
+  named = split(min(undone, @held_at.sum()), @held_at)
+  others = split(undone - named.sum(), List.filled_by(size, i => @paid[i].gross() - named[i]))
+  unnamed = split(min(others.sum(), @held_credit - @held_at.sum()), others)
 
-  // Credit is only held while nothing is unpaid.
-  prove if @held_credit > 0 { identical(@unpaid, negated(reported)) }
-
-  canceled = transfer(spread(released, @unpaid), edit @unpaid, edit @credited, @billed, :half_down)
+  taken_back = List.filled_by(size, i => -(named[i] + others[i]))
+  released = List.filled_by(size, i => named[i] + unnamed[i])
+  reported = shift(taken_back, edit @unpaid, edit @paid, @billed, :half_up)
+  canceled = shift(released, edit @unpaid, edit @credited, @billed, :half_down)
   proof parts_never_overlap(@paid, @credited, @billed)
   @overpaid -= returned
-  @held_credit -= released
-  Effect { reported, canceled, overpaid: -returned, held_credit: -released }
+  @held_at = List.filled_by(size, i => @held_at[i] - named[i])
+  @held_credit -= released.sum()
+  Effect { reported, canceled, overpaid: -returned, held_credit: -released.sum() }
 }

@@ -86,7 +86,54 @@ test "held credit cancels what a refund undoes" {
 test "no more can be refunded than was received" {
   var account = two_rates()
   _ = account.pay(230)
-  expect account.refund(230.01) fails RefundTooLarge { received: 230 }
+  expect account.refund(230.01) fails TooLarge { most: 230 }
   _ = account.refund(230)
   expect account == two_rates()
+}
+
+test "a credit at a rate cancels only what's unpaid there, and the rest is held" {
+  var account = two_rates()
+  _ = account.pay(180)
+  expect account.credit_at(0, 42)
+    == Effect { reported: zeros(2), canceled: [taxed(20, 1), taxed(0, 0)], held_credit: 21 }
+  expect account.unpaid == [taxed(0, 0), taxed(20, 4)] and account.held_at == [21, 0]
+}
+
+test "no more can be credited at a rate than isn't yet canceled or held there" {
+  var account = two_rates()
+  _ = account.pay(180)
+  _ = account.credit_at(0, 42)
+  _ = account.credit(500)  // What this leaves held isn't at any rate.
+  expect account.credit_at(0, 63.01) fails TooLarge { most: 63 }
+  expect account.credit_at(0, 63).held_credit == 63
+}
+
+test "a refund releases credit at named rates in proportion to what's held, after an overpayment" {
+  var account = two_rates()
+  _ = account.pay(230)
+  _ = account.credit_at(0, 21)
+  _ = account.credit_at(1, 96)
+  _ = account.credit(45)
+  expect account.refund(63.50) == Effect {
+    reported: [taxed(-10, -0.50), taxed(-40, -8)],
+    canceled: [taxed(10, 0.50), taxed(40, 8)],
+    overpaid: -5,
+    held_credit: -58.50,
+  }
+
+  expect account.held_at == [10.50, 48] and account.unpaid == zeros(2)
+}
+
+test "the rest of a refund is spread over what's still paid after that" {
+  var account = two_rates()
+  _ = account.pay(225)
+  _ = account.credit_at(0, 105)
+  _ = account.credit(12)
+  expect account.refund(165) == Effect {
+    reported: [taxed(-100, -5), taxed(-50, -10)],
+    canceled: [taxed(100, 5), taxed(10, 2)],
+    held_credit: -117,
+  }
+
+  expect account.unpaid == [taxed(0, 0), taxed(40, 8)]
 }

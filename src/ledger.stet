@@ -151,12 +151,12 @@ spec fn effect_of(posting: Posting) -> Effect {
 }
 
 // Whether `effect` is what the rules say that the entry does to the account.
-spec fn follows_the_rules(effect: Effect, entry: Entry, before: Account) -> Bool {
+spec fn follows_the_rules(effect: Effect, entry: Entry, before: Account, after: Account) -> Bool {
   opaque
   match entry.kind {
-    :credit => is_credit(effect, entry.amount, before)
-    :payment => is_payment(effect, entry.amount, before)
-    :refund => is_refund(effect, entry.amount, before)
+    :credit => is_credit(effect, entry.amount, before, after)
+    :payment => is_payment(effect, entry.amount, before, after)
+    :refund => is_refund(effect, entry.amount, before, after)
   }
 }
 
@@ -188,7 +188,7 @@ pub type History {
 
   // Each posting is spread over the balance that the earlier ones left.
   claim every i, posting in @postings {
-    follows_the_rules(effect_of(posting), posting.entry, @balances[i])
+    follows_the_rules(effect_of(posting), posting.entry, @balances[i], @balances[i + 1])
   }
 
   // Nothing but that balance, the entry's kind and its amount has a say in it, even in a tie.
@@ -232,7 +232,7 @@ fn apply(edit account: Account, entry: Entry) -> Effect {
       and identical(effect, result)
   }
 
-  claim if succeeds { follows_the_rules(result, entry, old account) }
+  claim if succeeds { follows_the_rules(result, entry, old account, account) }
   claim if succeeds {
     total_gross(result.reported) + result.overpaid == cash_received(entry)
   }
@@ -245,7 +245,7 @@ fn apply(edit account: Account, entry: Entry) -> Effect {
     :credit => account.credit(entry.amount)
     :payment => account.pay(entry.amount)
     :refund => account.refund(entry.amount) catch e {
-      fail ImpossibleRefund { entry, received: e.received }
+      fail ImpossibleRefund { entry, received: e.most }
     }
   }
 }

@@ -62,8 +62,27 @@ pub fn Taxed.portion(self, gross: Money, rounding: Round) -> Taxed {
   Taxed { net: gross - tax, tax }
 }
 
-// Spreads `amount` over the balances in proportion to their sizes, and returns a share for each.
-// Leftover cents go to the shares that lost most by rounding down, and in a tie to the earlier one.
+// Whether `shares` add up to `amount`, and each is within a cent of its size's proportion.
+pub spec fn is_split(shares: [Money], amount: Money, sizes: [Money]) -> Bool {
+  shares.size == sizes.size and shares.sum() == amount and every i in 0..sizes.size {
+    0 <= shares[i] <= sizes[i]
+      and (amount == 0 or is_in_proportion(shares[i], amount, sizes[i], sizes.sum()))
+  }
+}
+
+// Splits `amount` in proportion to the sizes, and returns a share for each. Leftover cents go to
+// the shares that lost most by rounding down, and in a tie to the earlier one.
+pub fn split(amount: Money, sizes: [Money]) -> List<Money> {
+  proved require every size in sizes { size >= 0 }
+  proved require 0 <= amount <= sizes.sum()
+  claim is_split(result, amount, sizes)
+
+  if amount == 0 { return List.filled(sizes.size, Money(0)) }
+  amount.split_by_weights(sizes.map(size => size.units))
+    else panic("the sizes are at least the amount")
+}
+
+// Splits `amount` by what each balance comes to with its tax.
 pub fn spread(amount: Money, balances: [Taxed]) -> List<Money> {
   proved require every balance in balances { balance.net >= 0 and balance.tax >= 0 }
   proved require 0 <= amount <= total_gross(balances)
@@ -74,7 +93,5 @@ pub fn spread(amount: Money, balances: [Taxed]) -> List<Money> {
     is_in_proportion(result[i], amount, balances[i].gross(), total_gross(balances))
   }
 
-  if amount == 0 { return List.filled(balances.size, Money(0)) }
-  amount.split_by_weights(balances.map(balance => balance.gross().units))
-    else panic("the balances are at least the amount")
+  split(amount, balances.map(balance => balance.gross()))
 }
