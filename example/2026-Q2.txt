@@ -7,7 +7,7 @@ Rate   Taxable sales  Tax due
 Total         821.47   128.53
 
 Flags
-EXCESS CREDIT: credit CN-2 on 2026-04-15 exceeds invoice INV-2's balance by 70.00, which cancels no tax until it's refunded.
+EXCESS CREDIT: credit CN-2 on 2026-04-15 exceeds invoice INV-2's balance by 70.00, which cancels no tax until it's refunded or transferred.
 
 Payments and refunds
 Date        Entry        Invoice  Received  Rate  Taxable sales  Tax due  Overpaid

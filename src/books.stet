@@ -32,7 +32,7 @@ pub fn read_invoices(text: Str) -> Map<Text, Invoice> {
   }
 
   var drafts = Map<Text, Draft>(), turnover = Turnover {}
-  sheet.each_row(text, ["invoice", "date", "rate", "net", "tax"], row => {
+  sheet.each_row(text, ["invoice", "date", "rate", "net", "tax"], [], row => {
     id = row.id("invoice")
     date = row.date("date")
     edit draft = drafts.get_or_insert(id, Draft { date })
@@ -89,7 +89,11 @@ pub fn read_payments(text: Str, invoices: Map<Text, Invoice>) -> List<Entry> {
     has_no_repeats(result) and every entry in result { entry.kind != :credit }
   }
 
-  read_entries(text, "payment", invoices, amount => if amount < 0 { :refund } else { :payment })
+  read_entries(text, "payment", invoices, may_name_rate: false, kind_of: amount => if amount < 0 {
+    :refund
+  } else {
+    :payment
+  })
 }
 
 pub fn read_credits(text: Str, invoices: Map<Text, Invoice>) -> List<Entry> {
@@ -97,7 +101,11 @@ pub fn read_credits(text: Str, invoices: Map<Text, Invoice>) -> List<Entry> {
     has_no_repeats(result) and every entry in result { entry.kind == :credit }
   }
 
-  read_entries(text, "credit", invoices, amount => if amount < 0 { none } else { :credit })
+  read_entries(text, "credit", invoices, may_name_rate: true, kind_of: amount => if amount < 0 {
+    none
+  } else {
+    :credit
+  })
 }
 
 // `kind_of` returns none for an amount that this file can't have.
@@ -105,6 +113,7 @@ fn read_entries(
   text: Str,
   id_column: Str,
   invoices: Map<Text, Invoice>,
+  may_name_rate: Bool,
   kind_of: fn(Money) -> Kind?,
 ) -> List<Entry> {
   claim if succeeds { has_no_repeats(result) }
@@ -115,28 +124,33 @@ fn read_entries(
   }
 
   var entries = List<Entry>(), turnover = Turnover {}
-  var lines_seen = Map<(Kind, Text, Text), Int>()
-  sheet.each_row(text, [id_column, "date", "invoice", "amount"], row => {
+  var lines_seen = Map<(Kind, Text, Text, Rate?), Int>()
+  optional: List<Str> = if may_name_rate { ["rate"] } else { [] }
+  sheet.each_row(text, [id_column, "date", "invoice", "amount"], optional, row => {
     // An entry that isn't in lines_seen is new, since every earlier one is in there.
     invariant has_no_repeats(entries)
-    invariant every entry in entries { lines_seen.has((entry.kind, entry.id, entry.invoice)) }
+    invariant every entry in entries { lines_seen.has(entry.identity()) }
 
     id = row.id(id_column)
     date = row.date("date")
     invoice = row.id("invoice")
     amount = row.money("amount")
+    rate: Rate? = if may_name_rate and not row.is_blank("rate") { row.rate("rate") } else { none }
     kind = kind_of(amount) else fail row.mistake("a {id_column}'s amount can't be negative")
-    if not invoices.has(invoice) {
-      fail row.mistake("invoice {invoice} isn't in the invoices file")
+    known =
+      invoices.get(invoice) else fail row.mistake("invoice {invoice} isn't in the invoices file")
+    if rate is some(named) and known.find_rate(named) is none {
+      fail row.mistake("invoice {invoice} has no line at {money.percent(named)}")
     }
 
-    if lines_seen.get((kind, id, invoice)) is some(first_line) {
-      fail row.mistake("{kind.name} {id} for invoice {invoice} is already on line {first_line}")
+    if lines_seen.get((kind, id, invoice, rate)) is some(first_line) {
+      name = "{kind.name} {id} for invoice {invoice}{money.at_rate(rate)}"
+      fail row.mistake("{name} is already on line {first_line}")
     }
 
-    lines_seen[(kind, id, invoice)] = row.line
+    lines_seen[(kind, id, invoice, rate)] = row.line
     turnover.add(amount, row.line)
-    entries.push(Entry { kind, id, date, invoice, amount: amount.abs(), line: row.line })
+    entries.push(Entry { kind, id, date, invoice, amount: amount.abs(), rate, line: row.line })
   })
 
   entries

@@ -205,3 +205,42 @@ test "ditto marks are refused in each of the three files" {
   expect read_payments("payment,{entries}", two_invoices()) fails Mistake { line: 2, .. }
   expect read_credits("credit,{entries}", two_invoices()) fails Mistake { line: 2, .. }
 }
+
+fn rated_credits(rows: Str) -> List<Entry> {
+  read_credits("credit,date,invoice,amount,Rate\n{rows}", two_invoices())
+}
+
+test "a note may have one row for each rate of an invoice, and one blank row" {
+  expect rated_credits("C,2026-01-02,A,5,20 %\nC,2026-01-02,A,5, \n").map(entry => entry.rate)
+    == [some(20), none]
+  expect rated_credits("C,2026-01-02,A,5,20\nC,2026-01-03,A,1,20.0%\n") fails Mistake {
+    line: 3,
+    message: "credit C for invoice A at 20% is already on line 2",
+  }
+
+  expect rated_credits("C,2026-01-02,A,5,\nC,2026-01-03,A,1,\n") fails Mistake {
+    line: 3,
+    message: "credit C for invoice A is already on line 2",
+  }
+}
+
+test "a credit's rate must be one of its invoice's, even on a credit for nothing" {
+  expect rated_credits("C,2026-01-02,A,{each("5", "0")},5\n") fails Mistake {
+    line: 2,
+    message: "invoice A has no line at 5%",
+  }
+
+  expect rated_credits("C,2026-01-02,A,5,{each("-20", "standard", "%")}\n") fails Mistake {
+    line: 2,
+    ..,
+  }
+}
+
+test "only the credits file has a rate column, and at most one" {
+  rest = "date,invoice,amount,rate,rate\nX,2026-01-02,A,5,1.08,n/a\n"
+  expect read_payments("payment,{rest}", two_invoices())[0].rate is none
+  expect read_credits("credit,{rest}", two_invoices()) fails Mistake {
+    line: 1,
+    message: "there's more than one column named rate",
+  }
+}

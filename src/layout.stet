@@ -61,13 +61,17 @@ fn flag(posting: Posting) -> Text? {
   (label, excess, outcome) = if posting.overpaid > 0 {
     ("OVERPAYMENT", posting.overpaid, "which isn't a taxable sale")
   } else if posting.held_credit > 0 {
-    ("EXCESS CREDIT", posting.held_credit, "which cancels no tax until it's refunded")
+    (
+      "EXCESS CREDIT",
+      posting.held_credit,
+      "which cancels no tax until it's refunded or transferred",
+    )
   } else {
     return none
   }
 
   sentence = "{label}: {name(entry)} on {entry.date} exceeds invoice {entry.invoice}'s balance"
-    + " by {figure(excess)}, {outcome}."
+    + "{money.at_rate(entry.rate)} by {figure(excess)}, {outcome}."
   "{printf.replace_control_chars(sentence)}\n"
 }
 

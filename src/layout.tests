@@ -1,7 +1,7 @@
 // These tests go from the files' text to the printed report, on generated books.
 import random
 import ./books
-import ./ledger { ImpossibleRefund, Kind }
+import ./ledger { ImpossibleEntry, Kind }
 import ./period { Period }
 import ./sheet { Mistake }
 
@@ -253,7 +253,7 @@ fn model_flags(events: [Event]) -> Text {
 
     if event.change.held > 0 {
       flags += "EXCESS CREDIT: {exceeds} {dollars(event.change.held)},"
-      flags += " which cancels no tax until it's refunded.\n"
+      flags += " which cancels no tax until it's refunded or transferred.\n"
     }
   }
 
@@ -347,7 +347,7 @@ fn expect_as_modeled(lines: [Line], steps: [Step], span: Span) {
     entry_rows(steps, false),
     entry_rows(steps, true),
     span.text(),
-  ) catch ImpossibleRefund(_) {
+  ) catch ImpossibleEntry(_) {
     expect model(lines, steps, span) is none
     return
   }
@@ -523,7 +523,7 @@ test "books up to the limit never overflow, and only those beyond it are refused
     _ = printed(invoices, payments, credits, span.text())
     false
   } catch failure {
-    failure is not ImpossibleRefund(_)
+    failure is not ImpossibleEntry(_)
   }
 
   expect is_refused_for_size == (max(cash, credit) > most_cents)

@@ -2,7 +2,7 @@
 part proofs/ledger
 
 import time
-import ./account { Account, Effect, is_credit, is_payment, is_refund }
+import ./account { Account, Effect, is_credit, is_credit_at, is_payment, is_refund, left_to_credit }
 import ./money { Amount, Money, Rate, Taxed, total_gross }
 
 // What an invoice charges at one rate.
@@ -11,12 +11,28 @@ pub data Charge { rate: Rate, net: Amount, tax: Amount }
 // The charges are in the order that breaks a tie for a leftover cent.
 pub data Invoice { id: Text, charges: List<Charge> }
 
+// Returns the position of the charge at this rate.
+pub fn Invoice.find_rate(self, rate: Rate) -> Int? {
+  claim (result is not none) == @charges.any(charge => charge.rate == rate)
+  claim if result is some(at) { 0 <= at < @charges.size and @charges[at].rate == rate }
+
+  @charges.find_where(charge => charge.rate == rate)
+}
+
 // The entries of one day are taken in this order. Credits come first, so that a credit and a
 // payment of the same day never report tax on the credited part.
 pub type Kind = credit | payment | refund
 
-// A credit note, a payment or a refund. `line` is its place in its file.
-pub data Entry { kind: Kind, id: Text, date: time.Date, invoice: Text, amount: Amount, line: Int }
+// A credit note, a payment or a refund.
+pub data Entry {
+  kind: Kind,
+  id: Text,
+  date: time.Date,
+  invoice: Text,
+  amount: Amount,
+  rate: Rate? = none,  // the only rate that a credit is for
+  line: Int,           // its place in its file
+}
 
 // What an entry did at one rate.
 pub data Share { rate: Rate, reported: Taxed, canceled: Taxed }
@@ -24,19 +40,24 @@ pub data Share { rate: Rate, reported: Taxed, canceled: Taxed }
 // What an entry did. `overpaid` and `held_credit` are changes, which a refund makes negative.
 pub data Posting { entry: Entry, shares: List<Share>, overpaid: Money, held_credit: Money }
 
-// `received` is the most that could have been refunded.
-pub data ImpossibleRefund { entry: Entry, received: Money }
+// An entry that's more than its invoice allowed by then. `most` would have been accepted.
+pub data ImpossibleEntry { entry: Entry, most: Money }
 
-// The ids settle what the date and the kind don't, so the order of a file's rows never matters.
-pub fn Entry.order(self) -> (time.Date, Int, Str) { (@date, Int(@kind), @id[..]) }
+// The ids and the rate settle what the date and the kind don't, so the order of a file's rows never
+// matters.
+pub fn Entry.order(self) -> (time.Date, Int, Str, Str, Bool, Rate) {
+  (@date, Int(@kind), @id[..], @invoice[..], @rate is none, -(@rate else 0))
+}
 
 // These leave out an entry's place in its file, which isn't part of a report.
 pub spec fn Entry.unnumbered(self) -> Entry { Entry { ..self, line: 0 } }
 pub spec fn Posting.unnumbered(self) -> Posting { Posting { ..self, entry: @entry.unnumbered() } }
 
-// Whether no payment, refund or credit is there twice for one invoice.
+pub spec fn Entry.identity(self) -> (Kind, Text, Text, Rate?) { (@kind, @id, @invoice, @rate) }
+
+// Whether no entry is there twice for one invoice and rate.
 pub spec fn has_no_repeats(entries: [Entry]) -> Bool {
-  entries.all_distinct(entry => (entry.kind, entry.id, entry.invoice))
+  entries.all_distinct(entry => entry.identity())
 }
 
 // Whether the two lists have the same entries up to the end of `day`, in any order and on any
@@ -60,7 +81,9 @@ pub spec fn agree_where_shared(a: Map<Text, Invoice>, b: Map<Text, Invoice>) -> 
 pub spec fn comes_before(a: Entry, b: Entry) -> Bool {
   if a.date != b.date { return a.date < b.date }
   if a.kind != b.kind { return a.kind == :credit or b.kind == :refund }
-  a.id < b.id
+  if a.id != b.id { return a.id < b.id }
+  if a.invoice != b.invoice { return a.invoice < b.invoice }
+  a.rate is some(rate) and not (b.rate is some(other) and other >= rate)
 }
 
 pub spec fn is_in_order(entries: [Entry]) -> Bool { entries.sorted((a, b) => comes_before(a, b)) }
@@ -70,18 +93,6 @@ pub spec fn cash_received(entry: Entry) -> Money {
     :credit => 0
     :payment => entry.amount
     :refund => -entry.amount
-  }
-}
-
-// Whether it's a refund of more than its invoice's entries had brought in by then.
-pub spec fn is_impossible(refund: Entry, entries: [Entry]) -> Bool {
-  refund.kind == :refund
-    and entries.sum(entry => if comes_before(refund, entry) { 0 } else { cash_received(entry) }) < 0
-}
-
-pub spec fn has_impossible_refund(entries: [Entry]) -> Bool {
-  any refund in entries {
-    is_impossible(refund, entries.filter(entry => entry.invoice == refund.invoice))
   }
 }
 
@@ -150,26 +161,51 @@ spec fn effect_of(posting: Posting) -> Effect {
   }
 }
 
-// Whether `effect` is what the rules say that the entry does to the account.
-spec fn follows_the_rules(effect: Effect, entry: Entry, before: Account, after: Account) -> Bool {
+// Whether `effect` is what the rules say that the entry does to the invoice's account.
+spec fn follows_the_rules(
+  effect: Effect,
+  entry: Entry,
+  invoice: Invoice,
+  before: Account,
+  after: Account,
+) -> Bool {
   opaque
   match entry.kind {
-    :credit => is_credit(effect, entry.amount, before, after)
+    :credit => match entry.rate {
+      none => is_credit(effect, entry.amount, before, after)
+      some(rate) => any at, charge in invoice.charges {
+        charge.rate == rate and is_credit_at(effect, at, entry.amount, before, after)
+      }
+    }
     :payment => is_payment(effect, entry.amount, before, after)
     :refund => is_refund(effect, entry.amount, before, after)
   }
 }
 
-// What an entry does, as a function that claims can call. It's none for an impossible refund.
-fn outcome(before: Account, kind: Kind, amount: Amount) -> (Account, Effect)? {
+// What an entry does, as a function that claims can call. It's none for an impossible one.
+fn outcome(
+  before: Account,
+  invoice: Invoice,
+  kind: Kind,
+  amount: Amount,
+  rate: Rate?,
+) -> (Account, Effect)? {
   var after = copy before
   effect = match kind {
-    :credit => after.credit(amount)
+    :credit => credit(edit after, invoice, amount, rate)
     :payment => after.pay(amount)
-    :refund => after.refund(amount) catch _ { return none }
+    :refund => after.refund(amount)
+  } catch _ {
+    return none
   }
 
   (after, effect)
+}
+
+fn credit(edit account: Account, invoice: Invoice, amount: Amount, rate: Rate?) -> Effect {
+  named = rate else return account.credit(amount)
+  at = invoice.find_rate(named) else panic("credits at unknown rates were refused")
+  account.credit_at(at, amount)
 }
 
 // An invoice, and all that has happened to it.
@@ -188,12 +224,13 @@ pub type History {
 
   // Each posting is spread over the balance that the earlier ones left.
   claim every i, posting in @postings {
-    follows_the_rules(effect_of(posting), posting.entry, @balances[i], @balances[i + 1])
+    follows_the_rules(effect_of(posting), posting.entry, @invoice, @balances[i], @balances[i + 1])
   }
 
-  // Nothing but that balance, the entry's kind and its amount has a say in it, even in a tie.
+  // Nothing but that balance, the entry's kind, amount and rate has a say in it, even in a tie.
   claim every i, posting in @postings {
-    outcome(@balances[i], posting.entry.kind, posting.entry.amount) is some((after, effect))
+    outcome(@balances[i], @invoice, posting.entry.kind, posting.entry.amount, posting.entry.rate)
+        is some((after, effect))
       and identical(after, @balances[i + 1])
       and identical(effect, effect_of(posting))
   }
@@ -225,14 +262,17 @@ fn History.new(invoice: Invoice) -> History {
   History { invoice, balances: proof_only([account]), account }
 }
 
-fn apply(edit account: Account, entry: Entry) -> Effect {
+fn apply(edit account: Account, invoice: Invoice, entry: Entry) -> Effect {
   claim if succeeds {
-    outcome(old account, entry.kind, entry.amount) is some((after, effect))
+    outcome(old account, invoice, entry.kind, entry.amount, entry.rate) is some((after, effect))
       and identical(after, account)
       and identical(effect, result)
   }
 
-  claim if succeeds { follows_the_rules(result, entry, old account, account) }
+  claim if succeeds {
+    follows_the_rules(result, entry, invoice, old account, account)
+  }
+
   claim if succeeds {
     total_gross(result.reported) + result.overpaid == cash_received(entry)
   }
@@ -242,11 +282,39 @@ fn apply(edit account: Account, entry: Entry) -> Effect {
   }
 
   match entry.kind {
-    :credit => account.credit(entry.amount)
+    :credit => credit(edit account, invoice, entry.amount, entry.rate)
     :payment => account.pay(entry.amount)
-    :refund => account.refund(entry.amount) catch e {
-      fail ImpossibleRefund { entry, received: e.most }
-    }
+    :refund => account.refund(entry.amount)
+  } catch e {
+    fail ImpossibleEntry { entry, most: e.most }
+  }
+}
+
+// Whether the entry is more than the rules allow after this history.
+spec fn History.refuses(self, entry: Entry) -> Bool {
+  match entry.kind {
+    :credit => entry.rate is some(rate)
+      and @invoice.find_rate(rate) is some(at)
+      and entry.amount > left_to_credit(@account, at)
+    :payment => false
+    :refund => entry.amount > @postings.sum(posting => cash_received(posting.entry))
+  }
+}
+
+// Whether an invoice's entries, taken in order, come to one that's more than the rules allow.
+spec fn lead_to_a_refusal(entries: [Entry], invoice: Invoice) -> Bool {
+  in_order = entries.sorted_by(entry => entry.order())
+  any history: History {
+    history.invoice == invoice
+      and history.postings.size < in_order.size
+      and history.postings.map(posting => posting.entry) == in_order[..history.postings.size]
+      and history.refuses(in_order[history.postings.size])
+  }
+}
+
+pub spec fn has_impossible_entry(invoices: Map<Text, Invoice>, entries: [Entry]) -> Bool {
+  any id, invoice in invoices {
+    lead_to_a_refusal(entries.filter(entry => entry.invoice == id), invoice)
   }
 }
 
@@ -257,9 +325,7 @@ fn History.record(edit self, entry: Entry) {
       == (old @postings).map(posting => posting.entry) + [entry]
   }
 
-  claim fails
-    == (entry.kind == :refund
-      and entry.amount > (old @postings).sum(posting => cash_received(posting.entry)))
+  claim fails == (old self).refuses(entry)
 
   // What was posted before stays as it was.
   claim (old @postings).is_prefix_of(@postings)
@@ -271,7 +337,7 @@ fn History.record(edit self, entry: Entry) {
   }
 
   proof holds_what_was_received(self, @postings.size)
-  effect = apply(edit @account, entry)
+  effect = apply(edit @account, @invoice, entry)
   shares = List.filled_by(@invoice.charges.size, at => Share {
     rate: @invoice.charges[at].rate,
     reported: effect.reported[at],
@@ -307,18 +373,13 @@ pub fn replay(invoice: Invoice, entries: [Entry]) -> History {
   }
 
   claim if succeeds { is_in_order(result.postings.map(posting => posting.entry)) }
-  claim if fails {
-    any refund in entries { is_impossible(refund, entries) }
-  }
+  claim if fails { lead_to_a_refusal(entries, invoice) }
 
   var history = History.new(invoice)
   in_order = entries.sorted_by(entry => entry.order())
   for at, entry in in_order {
     invariant history.postings.map(posting => posting.entry) == in_order[..at]
 
-    prove history.postings.sum(posting => cash_received(posting.entry))
-      == in_order[..at].sum(earlier => cash_received(earlier))
-    proof overdrawing_is_impossible(entries, in_order, at)
     history.record(entry)
   }
 
@@ -356,7 +417,7 @@ pub spec fn are_replays_of(
 pub fn replay_all(invoices: Map<Text, Invoice>, entries: [Entry]) -> List<History> {
   proved require every id, invoice in invoices { invoice.id == id }
   claim if succeeds { are_replays_of(result, invoices, entries) }
-  claim if fails { has_impossible_refund(entries) }
+  claim if fails { has_impossible_entry(invoices, entries) }
 
   var histories = List<History>()
   for id, own_entries in entries.group_by(entry => entry.invoice) {

@@ -29,5 +29,5 @@ test "payments of one day are taken by id" {
 
 test "a refund can't come before the money that it returns" {
   refund = entry(:refund, "R", 1, 10)
-  expect taxes([entry(:payment, "P", 2, 120), refund]) fails ImpossibleRefund { received: 0, .. }
+  expect taxes([entry(:payment, "P", 2, 120), refund]) fails ImpossibleEntry { most: 0, .. }
 }

@@ -4,7 +4,8 @@ import io
 import system
 import ./books
 import ./layout
-import ./ledger { Entry }
+import ./ledger { ImpossibleEntry }
+import ./money
 import ./period { Period }
 import ./report
 import ./sheet { Mistake }
@@ -13,7 +14,7 @@ import ./sheet { Mistake }
 data Options {
   invoices: cli.File,  // CSV with the columns invoice, date, rate, net, tax
   payments: cli.File,  // CSV with payment, date, invoice, amount (negative for a refund)
-  credits: cli.File?,  // CSV with credit, date, invoice, amount
+  credits: cli.File?,  // CSV with credit, date, invoice, amount, and optionally rate
   period: Period,      // 2026, 2026-Q1, 2026-03 or 2026-01-15..2026-04-14
 }
 
@@ -33,12 +34,23 @@ fn make_report(options: Options) -> report.Report {
     entries.append(load(file, text => books.read_credits(text, invoices)))
   }
 
-  report.build(invoices, entries, options.period) catch refund {
-    entry = refund.entry
-    message = "refund {entry.id} of {entry.amount} is more than the {refund.received}"
-      + " that invoice {entry.invoice} had received by {entry.date}"
-    fail BadFile { name: options.payments.text(), mistake: Mistake { line: entry.line, message } }
+  report.build(invoices, entries, options.period) catch e { fail blame(e, options) }
+}
+
+fn blame(impossible: ImpossibleEntry, options: Options) -> BadFile {
+  ImpossibleEntry { entry, most } = impossible
+  (file, limit) = match entry.kind {
+    :credit => (
+      options.credits?.text(),
+      "invoice {entry.invoice} had left to credit{money.at_rate(entry.rate)}",
+    )
+    :payment | :refund => (options.payments.text(), "invoice {entry.invoice} had received")
   }
+
+  message = "{entry.kind.name} {entry.id} of {entry.amount} is more than the {most} that {limit}"
+    + " by {entry.date}"
+  name = file else panic("the entry was read from that file")
+  BadFile { name, mistake: Mistake { line: entry.line, message } }
 }
 
 fn stop(exit_code: u8, message: Str) -> u8 {

@@ -234,7 +234,7 @@ test "refunds and the credit that they release keep to the invoice's ratio" with
     Total         -15.09    -1.89
 
     Flags
-    EXCESS CREDIT: credit C1 on 2026-04-01 exceeds invoice A's balance by 15.00, which cancels no tax until it's refunded.
+    EXCESS CREDIT: credit C1 on 2026-04-01 exceeds invoice A's balance by 15.00, which cancels no tax until it's refunded or transferred.
 
     Payments and refunds
     Date        Entry      Invoice  Received  Rate  Taxable sales  Tax due  Overpaid
@@ -361,5 +361,131 @@ test "an invisible character doesn't hide a repeated payment" with scenarios {
       ["A,2026-01-01,20,1000.00,200.00"],
       ["P1,2026-02-01,A,600.00", "P1\u{200b},2026-02-01,A,600.00"],
     ) == refusal(1, "p.csv:3: payment P1 for invoice A is already on line 2")
+  })
+}
+
+// The same as run_on, but the credits have a rate column.
+fn run_with_rates(
+  period: Str,
+  invoices: [Text],
+  payments: [Text],
+  credits: [Text],
+) -> CommandResult {
+  write_file("i.csv", "invoice,date,rate,net,tax\n{invoices.join("\n")}\n")
+  write_file("p.csv", "payment,date,invoice,amount\n{payments.join("\n")}\n")
+  write_file("c.csv", "credit,date,invoice,amount,rate\n{credits.join("\n")}\n")
+  run_command("{files} --credits c.csv --period {period}")
+}
+
+const three_rates: List<Text> = [
+  "A,2026-01-05,20,500.00,100.00", "A,2026-01-05,5,400.00,20.00", "A,2026-01-05,0,180.00,0.00",
+]
+
+const half_exempt: List<Text> = ["A,2026-01-05,20,1000.00,200.00", "A,2026-01-05,0,1000.00,0.00"]
+
+test "a note's rows are taken highest rate first, and blank last" with scenarios {
+  stdout = """
+    Cash-basis sales tax, 2026-01-01 to 2026-03-31
+
+    Rate   Taxable sales  Tax due
+    20%           360.00    72.00
+    5%            360.00    18.00
+    Total         720.00    90.00
+
+    Payments and refunds
+    Date        Entry       Invoice  Received  Rate  Taxable sales  Tax due  Overpaid
+    2026-02-10  payment P1  A          810.00   20%         360.00    72.00
+    2026-02-10  payment P1  A                    5%         360.00    18.00
+
+    Credit notes
+    Date        Entry      Invoice  Credited  Rate  Sales canceled  Tax canceled  Held
+    2026-01-20  credit C1  A          120.00   20%          100.00         20.00
+    2026-01-20  credit C1  A          180.00    0%          180.00          0.00
+    2026-01-20  credit C1  A           90.00   20%           40.00          8.00
+    2026-01-20  credit C1  A                    5%           40.00          2.00
+
+    Tax by invoice, at 2026-03-31
+    Invoice  Charged  Due earlier  Due now  Canceled  Not yet due  Status
+    A         120.00         0.00    90.00     30.00         0.00  settled
+
+    """
+  with_example(() => {
+    expect run_with_rates(
+      "2026-Q1",
+      three_rates,
+      ["P1,2026-02-10,A,810.00"],
+      ["C1,2026-01-20,A,90.00,", "C1,2026-01-20,A,180.00,0%", "C1,2026-01-20,A,120.00,20.0"],
+    ) == CommandResult { stdout }
+  })
+}
+
+test "refunds release credit at named rates before other held credit" with scenarios {
+  stdout = """
+    Cash-basis sales tax, 2026-01-01 to 2026-03-31
+
+    Rate   Taxable sales  Tax due
+    20%           356.92    71.39
+    5%            267.70    13.38
+    0%            160.61     0.00
+    Total         785.23    84.77
+
+    Flags
+    OVERPAYMENT: payment P1 on 2026-01-10 exceeds invoice A's balance by 10.00, which isn't a taxable sale.
+    EXCESS CREDIT: credit C1 on 2026-02-01 exceeds invoice A's balance at 20% by 120.00, which cancels no tax until it's refunded or transferred.
+    EXCESS CREDIT: credit C1 on 2026-02-01 exceeds invoice A's balance at 5% by 105.00, which cancels no tax until it's refunded or transferred.
+    EXCESS CREDIT: credit C2 on 2026-02-01 exceeds invoice A's balance by 42.00, which cancels no tax until it's refunded or transferred.
+
+    Payments and refunds
+    Date        Entry       Invoice  Received  Rate  Taxable sales  Tax due  Overpaid
+    2026-01-10  payment P1  A        1,210.00   20%         500.00   100.00
+    2026-01-10  payment P1  A                    5%         400.00    20.00
+    2026-01-10  payment P1  A                    0%         180.00     0.00
+    2026-01-10  payment P1  A                                                   10.00
+    2026-02-10  refund R1   A          -85.00   20%         -33.33    -6.67
+    2026-02-10  refund R1   A                    5%         -33.33    -1.67
+    2026-02-10  refund R1   A                                                  -10.00
+    2026-03-10  refund R2   A         -255.00   20%        -109.75   -21.94
+    2026-03-10  refund R2   A                    5%         -98.97    -4.95
+    2026-03-10  refund R2   A                    0%         -19.39     0.00
+
+    Credit notes
+    Date        Entry      Invoice  Credited  Rate  Sales canceled  Tax canceled     Held
+    2026-02-01  credit C1  A          120.00                                       120.00
+    2026-02-01  credit C1  A          105.00                                       105.00
+    2026-02-01  credit C2  A           42.00                                        42.00
+    2026-02-10  refund R1  A                   20%           33.33          6.67
+    2026-02-10  refund R1  A                    5%           33.33          1.67
+    2026-02-10  refund R1  A                                                       -75.00
+    2026-03-10  refund R2  A                   20%           83.90         16.78
+    2026-03-10  refund R2  A                    5%           79.59          3.98
+    2026-03-10  refund R2  A                    0%            7.75          0.00
+    2026-03-10  refund R2  A                                                      -192.00
+
+    Tax by invoice, at 2026-03-31
+    Invoice  Charged  Due earlier  Due now  Canceled  Not yet due  Status
+    A         120.00         0.00    84.77     29.10         6.13  63.00 unpaid
+
+    """
+  with_example(() => {
+    expect run_with_rates(
+      "2026-Q1",
+      three_rates,
+      ["P1,2026-01-10,A,1210.00", "R1,2026-02-10,A,-85.00", "R2,2026-03-10,A,-255.00"],
+      ["C1,2026-02-01,A,120.00,20", "C1,2026-02-01,A,105.00,5", "C2,2026-02-01,A,42.00,"],
+    ) == CommandResult { stdout }
+  })
+}
+
+test "a credit beyond what's left at its rate, or at a rate that isn't there, is refused"
+    with scenarios {
+  payments: List<Text> = ["P1,2026-02-10,A,1200.00"]
+  with_example(() => {
+    credits: List<Text> = ["C1,2026-03-20,A,900.00,0", "C2,2026-03-21,A,100.01,0"]
+    expect run_with_rates("2026-Q1", half_exempt, payments, credits) == refusal(
+      1,
+      "c.csv:3: credit C2 of 100.01 is more than the 100.00 that invoice A had left to credit at 0% by 2026-03-21",
+    )
+    expect run_with_rates("2026-Q1", half_exempt, payments, ["C1,2026-03-20,A,10.50,5"])
+      == refusal(1, "c.csv:2: invoice A has no line at 5%")
   })
 }

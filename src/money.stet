@@ -6,6 +6,11 @@ pub type Rate = Decimal(4)  // a percentage, such as 8.875
 
 pub fn percent(rate: Rate) -> Text { "{rate.text().without_trailing_zeros()}%" }
 
+// The words that name a rate in a sentence, if there is one.
+pub fn at_rate(rate: Rate?) -> Text {
+  if rate is some(named) { " at {percent(named)}" } else { "" }
+}
+
 // An amount, as the part that is a sale and the part that is tax.
 pub data Taxed { net: Money = 0, tax: Money = 0 }
 

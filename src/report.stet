@@ -199,10 +199,7 @@ fn standings_of(histories: [History], period: Period) -> List<Standing> {
   standings
 }
 
-spec fn is_listed_before(a: Posting, b: Posting) -> Bool {
-  comes_before(a.entry, b.entry)
-    or (not comes_before(b.entry, a.entry) and a.entry.invoice < b.entry.invoice)
-}
+spec fn is_listed_before(a: Posting, b: Posting) -> Bool { comes_before(a.entry, b.entry) }
 
 spec fn is_report_of(report: Report, histories: [History], period: Period) -> Bool {
   report.period == period
@@ -228,7 +225,7 @@ fn summarize(histories: [History], period: Period) -> Report {
   var postings = histories
     .flat_map(history => history.postings)
     .filter(posting => period.has(posting.entry.date))
-  postings.sort_by(posting => (posting.entry.order(), posting.entry.invoice[..]))
+  postings.sort_by(posting => posting.entry.order())
   standings = standings_of(histories, period)
   Report { period, totals: totals_by_rate(postings), postings, standings }
 }
@@ -241,7 +238,7 @@ pub fn build(invoices: Map<Text, Invoice>, entries: [Entry], period: Period) -> 
   // Two entries that tie would be taken in the order of their rows.
   proved require has_no_repeats(entries)
 
-  claim if fails { ledger.has_impossible_refund(entries) }
+  claim if fails { ledger.has_impossible_entry(invoices, entries) }
 
   // Each entry that's dated in the period is listed once, and no other is.
   claim if succeeds {

@@ -9,12 +9,12 @@ pub data Mistake { line: Int, message: Text }
 pub type Row { pub readonly line: Int, names: [Text], cells: [Text] }
 
 // Passes each row that isn't blank to `handle`. The file must have each of these columns once, in
-// any order and any case, and may have others.
-pub fn each_row(text: Str, columns: [Str], handle: fn(Row) fails Mistake) {
+// any order and any case, and each optional one at most once. It may have others.
+pub fn each_row(text: Str, columns: [Str], optional: [Str], handle: fn(Row) fails Mistake) {
   {
     // A named_reader would refuse a repeated name even in the columns that aren't used.
     var reader = csv.reader(text, ',')
-    names = read_header(edit reader, columns)
+    names = read_header(edit reader, columns, optional)
     while skip_to_row(edit reader) {
       refuse_joined_rows(reader, names.size)
       if reader.row.size != names.size {
@@ -51,7 +51,7 @@ fn refuse_joined_rows(reader: csv.Reader, column_count: Int) {
   }
 }
 
-fn read_header(edit reader: csv.Reader, columns: [Str]) -> List<Text> {
+fn read_header(edit reader: csv.Reader, columns: [Str], optional: [Str]) -> List<Text> {
   var names = List<Text>(), line = 1
   if skip_to_row(edit reader) {
     refuse_joined_rows(reader, reader.row.size)
@@ -59,8 +59,9 @@ fn read_header(edit reader: csv.Reader, columns: [Str]) -> List<Text> {
     names = reader.row.map(name => unicode.trim(name).lower_ascii())
   }
 
-  for column in columns {
+  for column in columns + optional {
     message = match names.count(name => name == column) {
+      0 if optional.has(column) => continue
       0 => "there's no column named {column} (the header needs {columns.join(", ")})"
       1 => continue
       else => "there's more than one column named {column}"
@@ -85,7 +86,10 @@ fn Row.misfit(self, column: Str, expected: Str) -> Mistake {
   )
 }
 
-pub fn Row.is_blank(self, column: Str) -> Bool { @cell(column).is_empty() }
+// An optional column that the file lacks is blank.
+pub fn Row.is_blank(self, column: Str) -> Bool {
+  not @names.has(column) or @cell(column).is_empty()
+}
 
 pub fn Row.id(self, column: Str) -> Text {
   var visible = ""

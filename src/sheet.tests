@@ -1,7 +1,7 @@
 // Returns the amounts of a file whose only required column is `amount`.
 fn amounts(text: Str) -> List<Money> {
   var found = List<Money>()
-  each_row(text, ["amount"], row => found.push(row.money("amount")))
+  each_row(text, ["amount"], [], row => found.push(row.money("amount")))
   found
 }
 

@@ -1,26 +1,6 @@
 // Lemmas for the claims in ledger.stet.
 part of ledger
 
-proof fn overdrawing_is_impossible(entries: [Entry], in_order: [Entry], at: Int) {
-  require is_permutation(in_order, entries), is_in_order(in_order), 0 <= at < in_order.size
-
-  spec refund = in_order[at]
-  claim if refund.kind == :refund
-      and refund.amount > in_order[..at].sum(entry => cash_received(entry)) {
-    any entry in entries { is_impossible(entry, entries) }
-  }
-
-  if refund.kind != :refund { return }
-  prove in_order[..at].sum(entry => if comes_before(refund, entry) {
-    0
-  } else {
-    cash_received(entry)
-  }) == in_order[..at].sum(entry => cash_received(entry))
-
-  prove in_order.sum(entry => if comes_before(refund, entry) { 0 } else { cash_received(entry) })
-    <= in_order[..at].sum(entry => cash_received(entry)) - refund.amount
-}
-
 // If the histories are of different invoices, an entry is posted only by the one that it's for.
 proof fn posted_once(
   histories: [History],
@@ -183,7 +163,7 @@ proof fn no_entries_tie(
   own = entries.filter(entry => entry.invoice == history.invoice.id)
   posted = history.postings.map(posting => posting.entry)
   prove has_no_repeats(own)
-  permutation_distinct(posted, own, entry => (entry.kind, entry.id, entry.invoice))
+  permutation_distinct(posted, own, entry => entry.identity())
   has_its_own_entries(history, invoices, entries)
   prove every j in 0..posted.size {
     every i in 0..j { comes_before(posted[i], posted[j]) }

@@ -156,12 +156,8 @@ proof fn no_postings_tie(report: Report, histories: [History], entries: [Entry],
 
   every_one = ledger.all_postings(histories)
   listed = every_one.filter(posting => period.first <= posting.entry.date <= period.last)
-  prove every_one.all_distinct(
-    posting => (posting.entry.kind, posting.entry.id, posting.entry.invoice)
-  )
-  prove listed.all_distinct(
-    posting => (posting.entry.kind, posting.entry.id, posting.entry.invoice)
-  )
+  prove every_one.all_distinct(posting => posting.entry.identity())
+  prove listed.all_distinct(posting => posting.entry.identity())
   prove every j in 0..report.postings.size {
     every i in 0..j { is_listed_before(report.postings[i], report.postings[j]) }
   }
