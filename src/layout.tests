@@ -11,7 +11,7 @@ type RateNumber = Int where 0 <= it <= 2
 type Day = Int where 0 <= it <= 4
 type Cents = Int where 0 <= it <= 300
 data Line { invoice: InvoiceNumber, rate: RateNumber, net: Cents, tax: Cents? }
-data Step { day: Day, kind: Kind, invoice: InvoiceNumber, cents: Cents }
+data Step { day: Day, kind: Kind, invoice: InvoiceNumber, cents: Cents, rate: RateNumber? }
 type Steps = List<Step> where it.size <= 12
 data Span { first: Day, last: Day } where first <= last
 
@@ -22,10 +22,13 @@ const days = ["2025-12-31", "2026-01-01", "2026-01-30", "2026-01-31", "2026-02-0
 
 fn Span.text(self) -> Text { "{days[@first]}..{days[@last]}" }
 
-// Invoices and kinds share their ids, and E10 comes before E9 in text order.
+// Invoices, kinds and rates share their ids, and E10 comes before E9 in text order.
 fn id_of(steps: [Step], at: Int) -> Text {
   step = steps[at]
-  "E{9 + steps[..at].count(other => other.kind == step.kind and other.invoice == step.invoice)}"
+  earlier = steps[..at].count(
+    other => other.kind == step.kind and other.invoice == step.invoice and other.rate == step.rate
+  )
+  "E{9 + earlier}"
 }
 
 fn dollars(cents: Int) -> Text {
@@ -49,7 +52,9 @@ fn entry_rows(steps: [Step], of_credits: Bool, last_day: Day = 4) -> List<Text> 
   for at, step in steps {
     if (step.kind == :credit) != of_credits or step.day > last_day { continue }
     amount = dollars(if step.kind == :refund { -step.cents } else { step.cents })
-    rows.push("{id_of(steps, at)},{days[step.day]},I{step.invoice},{amount}")
+    row = "{id_of(steps, at)},{days[step.day]},I{step.invoice},{amount}"
+    rate = if step.rate is some(named) { "{rates[named]}" } else { "" }
+    rows.push(if of_credits { "{row},{rate}" } else { row })
   }
 
   rows
@@ -58,7 +63,7 @@ fn entry_rows(steps: [Step], of_credits: Bool, last_day: Day = 4) -> List<Text> 
 fn printed(invoices: [Text], payments: [Text], credits: [Text], period: Str) -> Text {
   known = books.read_invoices("invoice,date,rate,net,tax\n{invoices.join("\n")}")
   entries = books.read_payments("payment,date,invoice,amount\n{payments.join("\n")}", known)
-    + books.read_credits("credit,date,invoice,amount\n{credits.join("\n")}", known)
+    + books.read_credits("credit,date,invoice,amount,rate\n{credits.join("\n")}", known)
   render(report.build(known, entries, Period.read(period) else panic("that's a period")))
 }
 
@@ -70,7 +75,8 @@ data Customer {
   paid: Pot = Pot {},
   credited: Pot = Pot {},
   overpaid: Int = 0,
-  held: Int = 0,
+  held: Int = 0,        // of credit that named no rate
+  named: Pot = Pot {},  // the credit that's held at each rate, all of it as net
 }
 
 data Change { reported: Pot, canceled: Pot, overpaid: Int, held: Int }
@@ -124,7 +130,21 @@ fn Pot.shift(edit self, shares: [Int], sign: Int, billed: Pot, half_goes_up: Boo
 
 fn Customer.unpaid(self) -> Pot { @billed.less(@paid).less(@credited) }
 
-// Returns none for a refund of money that wasn't received.
+fn Customer.give_back(edit self, cents: Int) {
+  returned = min(cents, @overpaid)
+  @overpaid -= returned
+
+  released = @named.shares(min(cents - returned, @named.total()))
+  for rate in 0..3 { @named.net[rate] -= released[rate] }
+  @paid.shift(released, -1, @billed, half_goes_up: true)
+  @credited.shift(released, 1, @billed, half_goes_up: false)
+
+  @paid.shift(@paid.shares(cents - returned - released.sum()), -1, @billed, half_goes_up: true)
+}
+
+fn Customer.all_held(self) -> Int { @held + @named.total() }
+
+// Returns none for a refund of money that wasn't received, or a credit of more than is left.
 fn Customer.take_step(edit self, step: Step) -> Change? {
   before = self
   match step.kind {
@@ -133,12 +153,20 @@ fn Customer.take_step(edit self, step: Step) -> Change? {
       @overpaid += step.cents - shares.sum()
       @paid.shift(shares, 1, @billed, half_goes_up: true)
     }
-    :credit => @held += step.cents
+    :credit => {
+      if step.rate is some(rate) {
+        if step.cents > @billed.at(rate) - @credited.at(rate) - @named.at(rate) { return none }
+        var shares = [0, 0, 0]
+        shares[rate] = min(step.cents, @unpaid().at(rate))
+        @named.net[rate] += step.cents - shares[rate]
+        @credited.shift(shares, 1, @billed, half_goes_up: false)
+      } else {
+        @held += step.cents
+      }
+    }
     :refund => {
       if step.cents > @overpaid + @paid.total() { return none }
-      shares = @paid.shares(max(step.cents - @overpaid, 0))
-      @overpaid -= step.cents - shares.sum()
-      @paid.shift(shares, -1, @billed, half_goes_up: true)
+      @give_back(step.cents)
     }
   }
 
@@ -149,7 +177,7 @@ fn Customer.take_step(edit self, step: Step) -> Change? {
     reported: @paid.less(before.paid),
     canceled: @credited.less(before.credited),
     overpaid: @overpaid - before.overpaid,
-    held: @held - before.held,
+    held: @all_held() - before.all_held(),
   }
 }
 
@@ -178,14 +206,24 @@ fn in_order(steps: [Step]) -> List<Int> {
       :refund => 3
     }
 
-    "{days[step.day]} {turn} {id_of(steps, at)} {step.invoice}"
+    "{days[step.day]} {turn} {id_of(steps, at)} {step.invoice} {step.rate else 3}"
   })
 }
 
-// Most generated refunds are impossible. Halving them until they fit gives books that get a report.
-// That can change the ids, and so the order, which is why it's repeated.
-fn with_possible_refunds(lines: [Line], steps: [Step]) -> List<Step> {
+fn lacks_its_rate(lines: [Line], step: Step) -> Bool {
+  step.rate is some(rate)
+    and rates[rate] != 0
+    and not lines.any(line => line.invoice == step.invoice and line.rate == rate)
+}
+
+// Most generated refunds, and credits at a rate, are impossible. Halving them until they fit gives
+// books that get a report. That can change the ids, and so the order, which is why it's repeated.
+fn made_possible(lines: [Line], steps: [Step]) -> List<Step> {
   var possible = as_read(steps)
+  for edit step in possible {
+    if lacks_its_rate(lines, step) { step.rate = none }
+  }
+
   while model(lines, possible, Span { first: 0, last: 0 }) is none {
     var customers = customers_of(lines)
     for at in in_order(possible) {
@@ -199,12 +237,12 @@ fn with_possible_refunds(lines: [Line], steps: [Step]) -> List<Step> {
   possible
 }
 
-// A file can't hold a refund of nothing, since 0.00 is a payment.
+// A file can't hold a refund of nothing, since 0.00 is a payment. Only a credit has a rate.
 fn as_read(steps: [Step]) -> List<Step> {
-  steps.map(step => if step.kind == :refund and step.cents == 0 {
-    Step { ..step, kind: :payment }
-  } else {
-    step
+  steps.map(step => Step {
+    ..step,
+    kind: if step.kind == :refund and step.cents == 0 { :payment } else { step.kind },
+    rate: if step.kind == :credit { step.rate } else { none },
   })
 }
 
@@ -245,7 +283,8 @@ fn model_totals(events: [Event]) -> Text {
 fn model_flags(events: [Event]) -> Text {
   var flags = ""
   for event in events {
-    exceeds = "{event.name} on {event.date} exceeds invoice I{event.step.invoice}'s balance by"
+    balance = if event.step.rate is some(rate) { "balance at {rates[rate]}%" } else { "balance" }
+    exceeds = "{event.name} on {event.date} exceeds invoice I{event.step.invoice}'s {balance} by"
     if event.change.overpaid > 0 {
       flags += "OVERPAYMENT: {exceeds} {dollars(event.change.overpaid)},"
       flags += " which isn't a taxable sale.\n"
@@ -305,12 +344,12 @@ fn model_standing(invoice: Int, at_first: Customer, at_start: Customer, at_end: 
   owed = at_end.unpaid().total()
   var state = if owed == 0 { "settled" } else { "{dollars(owed)} unpaid" }
   if at_end.overpaid != 0 { state += ", {dollars(at_end.overpaid)} overpaid" }
-  if at_end.held != 0 { state += ", {dollars(at_end.held)} of credit held" }
+  if at_end.all_held() != 0 { state += ", {dollars(at_end.all_held())} of credit held" }
   figures = [charged, earlier, paid - earlier, charged - paid - unpaid, unpaid]
   "I{invoice}|{figures.map(dollars).join("|")}|{state}"
 }
 
-// Returns the whole report, or none if a refund is impossible.
+// Returns the whole report, or none if a step is impossible.
 fn model(lines: [Line], steps: [Step], span: Span) -> Text? {
   at_first = customers_of(lines)
   var customers = at_first, at_start = at_first, at_end = at_first, events = List<Event>()
@@ -347,25 +386,54 @@ fn expect_as_modeled(lines: [Line], steps: [Step], span: Span) {
     entry_rows(steps, false),
     entry_rows(steps, true),
     span.text(),
-  ) catch ImpossibleEntry(_) {
-    expect model(lines, steps, span) is none
+  ) catch failure {
+    match failure {
+      ImpossibleEntry(_) => expect model(lines, steps, span) is none
+      Mistake(_) => expect steps.any(step => lacks_its_rate(lines, step))
+    }
+
     return
   }
 
+  expect not steps.any(step => lacks_its_rate(lines, step))
   expect model(lines, steps, span) == text
 }
 
 test "the whole report matches a plain model" (lines: List<Line>, steps: Steps, span: Span) {
   expect_as_modeled(lines, as_read(steps), span)
-  expect_as_modeled(lines, with_possible_refunds(lines, steps), span)
+  expect_as_modeled(lines, made_possible(lines, steps), span)
+}
+
+// Drawn lists are mostly too short for credit to be held at several rates and then released.
+test "long books with every rate match the model too" (seed: u64, span: Span) {
+  var rng = random.new(seed)
+  lines =
+    List.filled_by(6, at => Line { invoice: at / 3, rate: at % 3, net: rng.below(200), tax: none })
+  steps = List.filled_by(30, _ => Step {
+    day: rng.below(5),
+    kind: Kind.all[rng.below(Kind.all.size)],
+    invoice: rng.below(2),
+    cents: rng.below(301),
+    rate: RateNumber.of(rng.below(4)),
+  })
+
+  expect_as_modeled(lines, made_possible(lines, steps), span)
 }
 
 test "a flag gives just the amount beyond the balance" {
   invoices: List<Text> = ["A,2026-01-01,20,100,20"]
-  text = printed(invoices, ["P,2026-01-02,A,60"], ["C,2026-01-03,A,100"], "2026-01")
+  text = printed(invoices, ["P,2026-01-02,A,60"], ["C,2026-01-03,A,100,"], "2026-01")
   expect text.contains("credit C on 2026-01-03 exceeds invoice A's balance by 40.00,")
-  overpaid = printed(invoices, ["P,2026-01-03,A,100"], ["C,2026-01-02,A,60"], "2026-01")
+  overpaid = printed(invoices, ["P,2026-01-03,A,100"], ["C,2026-01-02,A,60,"], "2026-01")
   expect overpaid.contains("payment P on 2026-01-03 exceeds invoice A's balance by 40.00,")
+}
+
+test "a note for several invoices is listed by invoice, and then by rate" {
+  invoices: List<Text> = ["A,2026-01-01,0,9,", "A,2026-01-01,5,9,", "B,2026-01-01,20,9,"]
+  credits: List<Text> = ["C,2026-01-02,B,3,20", "C,2026-01-02,A,2,0", "C,2026-01-02,A,1,5"]
+  rows = printed(invoices, [], credits, "2026-01").lines().filter(line => line.contains("credit C"))
+  expect rows.map(row => row.words().list()[3..6].join(" ")).join(", ")
+    == "A 1.00 5%, A 2.00 0%, B 3.00 20%"
 }
 
 test "the table by invoice counts the period's first and last days, and not the day after" {
@@ -412,7 +480,7 @@ test "a report doesn't depend on later entries or on the order of rows" (
   span: Span,
   seed: u64,
 ) {
-  steps = with_possible_refunds(lines, drawn)
+  steps = made_possible(lines, drawn)
   invoices = invoice_rows(lines)
   as_filed = printed(
     invoices,
@@ -463,7 +531,7 @@ test "invisible characters in ids never change a report" (
   span: Span,
   seed: u64,
 ) {
-  steps = with_possible_refunds(lines, drawn)
+  steps = made_possible(lines, drawn)
   invoices = invoice_rows(lines)
   (payments, credits) = (entry_rows(steps, false), entry_rows(steps, true))
   expect printed(invoices, payments, credits, span.text()) == printed(
@@ -476,7 +544,7 @@ test "invisible characters in ids never change a report" (
 
 test "a damaged row gets a report or a refusal, and never a crash" (position: u8, new_text: Text) {
   var rows: List<Text> = [
-    "A,2026-01-01,8.875%,100.00,", "P,2026-01-02,A,50.00", "C,2026-01-03,A,70",
+    "A,2026-01-01,8.875%,100.00,", "P,2026-01-02,A,50.00", "C,2026-01-03,A,70,8.875",
   ]
   edit row = rows[position % 3]
   at = Int(position / 3) % row.size
@@ -511,7 +579,7 @@ test "books up to the limit never overflow, and only those beyond it are refused
     amount = ungrouped(if step.kind == :refund { -cents } else { cents })
     row = "E{at},{days[step.day]},I{step.invoice},{amount}"
     if step.kind == :credit {
-      credits.push(row)
+      credits.push("{row},")
       credit += cents
     } else {
       payments.push(row)
