@@ -319,3 +319,17 @@ pub fn Account.refund(edit self, amount: Money) -> Effect {
   @held_credit -= released.sum()
   Effect { reported, canceled, overpaid: -returned, held_credit: -released.sum() }
 }
+
+// A refund of no more than what's set aside, so that nothing is owed again.
+pub fn Account.transfer_out(edit self, amount: Money) -> Effect {
+  require amount >= 0
+  claim fails == (amount > old @overpaid + min(old @held_credit, total_gross(old @paid)))
+  claim if fails { identical(self, old self) }
+  claim if succeeds { leads_to(old self, result, self) }
+  claim if succeeds { is_refund(result, amount, old self, self) }
+  claim total_gross(@unpaid) == total_gross(old @unpaid)
+
+  most = @overpaid + min(@held_credit, gross_of(@paid))
+  if amount > most { fail TooLarge { most } }
+  @refund(amount)
+}

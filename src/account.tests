@@ -137,3 +137,20 @@ test "the rest of a refund is spread over what's still paid after that" {
 
   expect account.unpaid == [taxed(0, 0), taxed(40, 8)]
 }
+
+test "a transfer takes at most the overpayment and the held credit, and leaves nothing more owed" {
+  var account = two_rates()
+  _ = account.pay(230)
+  _ = account.credit_at(1, 24)
+  _ = account.credit(6)
+  expect account.transfer_out(35.01) fails TooLarge { most: 35 }
+  expect account.transfer_out(35).held_credit == -30
+  expect account.unpaid == zeros(2) and account.overpaid == 0
+}
+
+test "held credit can't move more money than was paid" {
+  var account = two_rates()
+  _ = account.pay(45)
+  _ = account.credit(1_000)
+  expect account.transfer_out(45.01) fails TooLarge { most: 45 }
+}

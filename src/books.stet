@@ -144,7 +144,7 @@ fn read_entries(
     }
 
     if lines_seen.get((kind, id, invoice, rate)) is some(first_line) {
-      name = "{kind.name} {id} for invoice {invoice}{money.at_rate(rate)}"
+      name = "{kind.noun} {id} for invoice {invoice}{money.at_rate(rate)}"
       fail row.mistake("{name} is already on line {first_line}")
     }
 

@@ -75,7 +75,7 @@ fn flag(posting: Posting) -> Text? {
   "{printf.replace_control_chars(sentence)}\n"
 }
 
-fn name(entry: Entry) -> Text { "{entry.kind.name} {entry.id}" }
+fn name(entry: Entry) -> Text { "{entry.kind.noun} {entry.id}" }
 
 fn trace_table(trace: Trace, postings: [Posting]) -> Text {
   var header: List<Text> = ["Date", "Entry", "Invoice"]

@@ -1,7 +1,7 @@
 // These tests go from the files' text to the printed report, on generated books.
 import random
 import ./books
-import ./ledger { ImpossibleEntry, Kind }
+import ./ledger { ImpossibleEntry }
 import ./period { Period }
 import ./sheet { Mistake }
 
@@ -10,6 +10,7 @@ type InvoiceNumber = Int where 0 <= it <= 1
 type RateNumber = Int where 0 <= it <= 2
 type Day = Int where 0 <= it <= 4
 type Cents = Int where 0 <= it <= 300
+type Kind = credit | payment | refund
 data Line { invoice: InvoiceNumber, rate: RateNumber, net: Cents, tax: Cents? }
 data Step { day: Day, kind: Kind, invoice: InvoiceNumber, cents: Cents, rate: RateNumber? }
 type Steps = List<Step> where it.size <= 12

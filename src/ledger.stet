@@ -1,4 +1,4 @@
-// Takes each invoice's payments, credit notes and refunds in date order, and keeps what each did.
+// Takes each invoice's entries in date order, and keeps what each did.
 part proofs/ledger
 
 import time
@@ -19,11 +19,17 @@ pub fn Invoice.find_rate(self, rate: Rate) -> Int? {
   @charges.find_where(charge => charge.rate == rate)
 }
 
-// The entries of one day are taken in this order. Credits come first, so that a credit and a
+// The entries of one day are taken by their turns. Credits come first, so that a credit and a
 // payment of the same day never report tax on the credited part.
-pub type Kind = credit | payment | refund
+pub table Kind | noun: Str  | turn: Int {
+  credit       | "credit"   | 0
+  payment      | "payment"  | 1
+  refund       | "refund"   | 2
+  transfer_out | "transfer" | 3
+  transfer_in  | "transfer" | 3
+}
 
-// A credit note, a payment or a refund.
+// A credit note, a payment, a refund or one side of a transfer.
 pub data Entry {
   kind: Kind,
   id: Text,
@@ -44,10 +50,12 @@ pub data Posting { entry: Entry, shares: List<Share>, overpaid: Money, held_cred
 pub data ImpossibleEntry { entry: Entry, most: Money }
 
 // The ids and the rate settle what the date and the kind don't, so the order of a file's rows never
-// matters.
-pub fn Entry.order(self) -> (time.Date, Int, Str, Str, Bool, Rate) {
-  (@date, Int(@kind), @id[..], @invoice[..], @rate is none, -(@rate else 0))
+// matters. A transfer's two sides come together, with the one that it's from first.
+pub fn Entry.order(self) -> (time.Date, Int, Str, Int, Str, Bool, Rate) {
+  (@date, @kind.turn, @id[..], Int(@kind), @invoice[..], @rate is none, -(@rate else 0))
 }
+
+pub fn Entry.is_transfer(self) -> Bool { @kind is :transfer_out | :transfer_in }
 
 // These leave out an entry's place in its file, which isn't part of a report.
 pub spec fn Entry.unnumbered(self) -> Entry { Entry { ..self, line: 0 } }
@@ -80,8 +88,10 @@ pub spec fn agree_where_shared(a: Map<Text, Invoice>, b: Map<Text, Invoice>) -> 
 // The order again, for claims, from README.md.
 pub spec fn comes_before(a: Entry, b: Entry) -> Bool {
   if a.date != b.date { return a.date < b.date }
-  if a.kind != b.kind { return a.kind == :credit or b.kind == :refund }
+  if a.is_transfer() != b.is_transfer() { return b.is_transfer() }
+  if a.kind != b.kind and not a.is_transfer() { return a.kind == :credit or b.kind == :refund }
   if a.id != b.id { return a.id < b.id }
+  if a.kind != b.kind { return a.kind == :transfer_out }
   if a.invoice != b.invoice { return a.invoice < b.invoice }
   a.rate is some(rate) and not (b.rate is some(other) and other >= rate)
 }
@@ -91,8 +101,8 @@ pub spec fn is_in_order(entries: [Entry]) -> Bool { entries.sorted((a, b) => com
 pub spec fn cash_received(entry: Entry) -> Money {
   match entry.kind {
     :credit => 0
-    :payment => entry.amount
-    :refund => -entry.amount
+    :payment | :transfer_in => entry.amount
+    :refund | :transfer_out => -entry.amount
   }
 }
 
@@ -114,8 +124,8 @@ pub spec fn is_sound(posting: Posting) -> Bool {
     and every share in posting.shares {
       match posting.entry.kind {
         :credit => share.reported.net == 0 and share.reported.tax == 0
-        :payment => share.reported.net >= 0 and share.reported.tax >= 0
-        :refund => share.reported.net <= 0 and share.reported.tax <= 0
+        :payment | :transfer_in => share.reported.net >= 0 and share.reported.tax >= 0
+        :refund | :transfer_out => share.reported.net <= 0 and share.reported.tax <= 0
       }
     }
 }
@@ -177,8 +187,10 @@ spec fn follows_the_rules(
         charge.rate == rate and is_credit_at(effect, at, entry.amount, before, after)
       }
     }
-    :payment => is_payment(effect, entry.amount, before, after)
+    :payment | :transfer_in => is_payment(effect, entry.amount, before, after)
     :refund => is_refund(effect, entry.amount, before, after)
+    :transfer_out => is_refund(effect, entry.amount, before, after)
+      and entry.amount <= before.overpaid + min(before.held_credit, total_gross(before.paid))
   }
 }
 
@@ -193,8 +205,9 @@ fn outcome(
   var after = copy before
   effect = match kind {
     :credit => credit(edit after, invoice, amount, rate)
-    :payment => after.pay(amount)
+    :payment | :transfer_in => after.pay(amount)
     :refund => after.refund(amount)
+    :transfer_out => after.transfer_out(amount)
   } catch _ {
     return none
   }
@@ -283,8 +296,9 @@ fn apply(edit account: Account, invoice: Invoice, entry: Entry) -> Effect {
 
   match entry.kind {
     :credit => credit(edit account, invoice, entry.amount, entry.rate)
-    :payment => account.pay(entry.amount)
+    :payment | :transfer_in => account.pay(entry.amount)
     :refund => account.refund(entry.amount)
+    :transfer_out => account.transfer_out(entry.amount)
   } catch e {
     fail ImpossibleEntry { entry, most: e.most }
   }
@@ -296,8 +310,10 @@ spec fn History.refuses(self, entry: Entry) -> Bool {
     :credit => entry.rate is some(rate)
       and @invoice.find_rate(rate) is some(at)
       and entry.amount > left_to_credit(@account, at)
-    :payment => false
+    :payment | :transfer_in => false
     :refund => entry.amount > @postings.sum(posting => cash_received(posting.entry))
+    :transfer_out =>
+      entry.amount > @account.overpaid + min(@account.held_credit, total_gross(@account.paid))
   }
 }
 

@@ -31,3 +31,30 @@ test "a refund can't come before the money that it returns" {
   refund = entry(:refund, "R", 1, 10)
   expect taxes([entry(:payment, "P", 2, 120), refund]) fails ImpossibleEntry { most: 0, .. }
 }
+
+test "transfers come last in a day, by id, and each is finished before the next" {
+  expect taxes([
+    entry(:transfer_in, "B", 1, 6),
+    entry(:transfer_out, "B", 1, 6),
+    entry(:transfer_in, "A", 1, 12),
+    entry(:transfer_out, "A", 1, 12),
+    entry(:refund, "R", 1, 6),
+    entry(:payment, "P", 1, 138),
+  ]) == "P 20.00, R 0.00, A 0.00, A 0.00, B 0.00, B 0.00"
+}
+
+test "a transfer can't bring in the money that it takes out" {
+  expect taxes([
+    entry(:transfer_in, "T", 1, 130),
+    entry(:transfer_out, "T", 1, 10),
+  ]) fails ImpossibleEntry { most: 0, .. }
+}
+
+test "what was transferred in can be refunded, and what was transferred out can't" {
+  expect taxes([entry(:transfer_in, "T", 1, 12), entry(:refund, "R", 2, 12)]) == "T 2.00, R -2.00"
+  expect taxes([
+    entry(:payment, "P", 1, 130),
+    entry(:transfer_out, "T", 1, 10),
+    entry(:refund, "R", 2, 130),
+  ]) fails ImpossibleEntry { most: 120, .. }
+}

@@ -44,7 +44,7 @@ fn blame(impossible: ImpossibleEntry, options: Options) -> BadFile {
       options.credits?.text(),
       "invoice {entry.invoice} had left to credit{money.at_rate(entry.rate)}",
     )
-    :payment | :refund => (options.payments.text(), "invoice {entry.invoice} had received")
+    else => (options.payments.text(), "invoice {entry.invoice} had received")
   }
 
   message = "{entry.kind.name} {entry.id} of {entry.amount} is more than the {most} that {limit}"
