@@ -86,7 +86,7 @@ fn charge_for(invoice: Str, rate: Rate, subtotal: Subtotal, edit turnover: Turno
 // A negative payment is a refund.
 pub fn read_payments(text: Str, invoices: Map<Text, Invoice>) -> List<Entry> {
   claim if succeeds {
-    has_no_repeats(result) and every entry in result { entry.kind != :credit }
+    has_no_repeats(result) and every entry in result { entry.kind is :payment | :refund }
   }
 
   read_entries(text, "payment", invoices, may_name_rate: false, kind_of: amount => if amount < 0 {
@@ -106,6 +106,41 @@ pub fn read_credits(text: Str, invoices: Map<Text, Invoice>) -> List<Entry> {
   } else {
     :credit
   })
+}
+
+// Returns an entry for each side of each transfer.
+pub fn read_transfers(text: Str, invoices: Map<Text, Invoice>) -> List<Entry> {
+  claim if succeeds {
+    has_no_repeats(result) and every entry in result { entry.is_transfer() }
+  }
+
+  var entries = List<Entry>(), turnover = Turnover {}
+  var lines_seen = Map<Text, Int>()
+  sheet.each_row(text, ["transfer", "date", "from", "to", "amount"], [], row => {
+    invariant has_no_repeats(entries)
+    invariant every entry in entries { entry.is_transfer() and lines_seen.has(entry.id) }
+
+    id = row.id("transfer")
+    date = row.date("date")
+    from = find_invoice(row, row.id("from"), invoices).id
+    to = find_invoice(row, row.id("to"), invoices).id
+    amount =
+      Amount.of(row.money("amount")) else fail row.mistake("a transfer's amount can't be negative")
+    if lines_seen.get(id) is some(first_line) {
+      fail row.mistake("transfer {id} is already on line {first_line}")
+    }
+
+    lines_seen[id] = row.line
+    turnover.add(amount, row.line)
+    entries.push(Entry { kind: :transfer_out, id, date, invoice: from, amount, line: row.line })
+    entries.push(Entry { kind: :transfer_in, id, date, invoice: to, amount, line: row.line })
+  })
+
+  entries
+}
+
+fn find_invoice(row: sheet.Row, id: Str, invoices: Map<Text, Invoice>) -> read Invoice {
+  invoices.get(id) else fail row.mistake("invoice {id} isn't in the invoices file")
 }
 
 // `kind_of` returns none for an amount that this file can't have.
@@ -137,8 +172,7 @@ fn read_entries(
     amount = row.money("amount")
     rate: Rate? = if may_name_rate and not row.is_blank("rate") { row.rate("rate") } else { none }
     kind = kind_of(amount) else fail row.mistake("a {id_column}'s amount can't be negative")
-    known =
-      invoices.get(invoice) else fail row.mistake("invoice {invoice} isn't in the invoices file")
+    known = find_invoice(row, invoice, invoices)
     if rate is some(named) and known.find_rate(named) is none {
       fail row.mistake("invoice {invoice} has no line at {money.percent(named)}")
     }

@@ -198,12 +198,14 @@ test "a row with a blank cell is refused, and never skipped" {
   }
 }
 
-test "ditto marks are refused in each of the three files" {
+test "ditto marks are refused in each of the four files" {
   invoices = "invoice,date,rate,net,tax,note\nA,2026-01-01,20,1,,\"\nB,2026-01-01,20,1,,\"\n"
   entries = "date,invoice,amount,note\nX,2026-01-02,A,1,\"\nY,2026-01-02,B,1,\"\n"
   expect read_invoices(invoices) fails Mistake { line: 2, .. }
   expect read_payments("payment,{entries}", two_invoices()) fails Mistake { line: 2, .. }
   expect read_credits("credit,{entries}", two_invoices()) fails Mistake { line: 2, .. }
+  moves = "transfer,date,from,to,amount,note\nX,2026-01-02,A,B,1,\"\nY,2026-01-02,B,A,1,\"\n"
+  expect read_transfers(moves, two_invoices()) fails Mistake { line: 2, .. }
 }
 
 fn rated_credits(rows: Str) -> List<Entry> {
@@ -242,5 +244,38 @@ test "only the credits file has a rate column, and at most one" {
   expect read_credits("credit,{rest}", two_invoices()) fails Mistake {
     line: 1,
     message: "there's more than one column named rate",
+  }
+}
+
+fn transfers(rows: Str) -> List<Entry> {
+  read_transfers("transfer,date,from,to,amount\n{rows}", two_invoices())
+}
+
+test "a transfer is read as an entry for each side" {
+  expect transfers("T\u{200b}1,2026-01-02, B\u{ad},\u{feff}A,5\n")
+      .map(entry => "{entry.kind} {entry.id} {entry.date} {entry.invoice} {entry.amount}")
+      .join(", ")
+    == "transfer_out T1 2026-01-02 B 5.00, transfer_in T1 2026-01-02 A 5.00"
+}
+
+test "a transfer needs known invoices, an amount that isn't negative, and an id of its own" {
+  (row, message) = each(
+    ("U,2026-01-02,X,B,5", "invoice X isn't in the invoices file"),
+    ("U,2026-01-02,A,X,5", "invoice X isn't in the invoices file"),
+    ("U,2026-01-02,A,B,-0.01", "a transfer's amount can't be negative"),
+    ("T,2026-05-05,B,B,1", "transfer T is already on line 2"),
+    (
+      "U,2026-01-02,A,B,92233720368547758.07",
+      "the file's amounts add up to more than 92,233,720,368,547,758.07",
+    ),
+  )
+  expect transfers("T,2026-01-02,A,A,5\n{row}\n") fails Mistake { line: 3, message }
+}
+
+test "a transfer with a blank cell is refused, and never skipped" {
+  column = each(0..5)
+  expect transfers(blanked("T,2026-01-02,A,B,5", column)) fails Mistake {
+    line: 2,
+    message: "{["transfer", "date", "from", "to", "amount"][column]} is blank",
   }
 }

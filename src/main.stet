@@ -12,10 +12,11 @@ import ./sheet { Mistake }
 
 // Prints taxable sales and tax due per rate for a period, on a cash basis.
 data Options {
-  invoices: cli.File,  // CSV with the columns invoice, date, rate, net, tax
-  payments: cli.File,  // CSV with payment, date, invoice, amount (negative for a refund)
-  credits: cli.File?,  // CSV with credit, date, invoice, amount, and optionally rate
-  period: Period,      // 2026, 2026-Q1, 2026-03 or 2026-01-15..2026-04-14
+  invoices: cli.File,    // CSV with the columns invoice, date, rate, net, tax
+  payments: cli.File,    // CSV with payment, date, invoice, amount (negative for a refund)
+  credits: cli.File?,    // CSV with credit, date, invoice, amount, and optionally rate
+  transfers: cli.File?,  // CSV with transfer, date, from, to, amount
+  period: Period,        // 2026, 2026-Q1, 2026-03 or 2026-01-15..2026-04-14
 }
 
 Options is cli.Cli { period as "--period PERIOD" }
@@ -34,6 +35,10 @@ fn make_report(options: Options) -> report.Report {
     entries.append(load(file, text => books.read_credits(text, invoices)))
   }
 
+  if options.transfers is some(file) {
+    entries.append(load(file, text => books.read_transfers(text, invoices)))
+  }
+
   report.build(invoices, entries, options.period) catch e { fail blame(e, options) }
 }
 
@@ -44,10 +49,12 @@ fn blame(impossible: ImpossibleEntry, options: Options) -> BadFile {
       options.credits?.text(),
       "invoice {entry.invoice} had left to credit{money.at_rate(entry.rate)}",
     )
-    else => (options.payments.text(), "invoice {entry.invoice} had received")
+    :payment | :refund => (options.payments.text(), "invoice {entry.invoice} had received")
+    :transfer_out | :transfer_in =>
+      (options.transfers?.text(), "invoice {entry.invoice} had free to move")
   }
 
-  message = "{entry.kind.name} {entry.id} of {entry.amount} is more than the {most} that {limit}"
+  message = "{entry.kind.noun} {entry.id} of {entry.amount} is more than the {most} that {limit}"
     + " by {entry.date}"
   name = file else panic("the entry was read from that file")
   BadFile { name, mistake: Mistake { line: entry.line, message } }

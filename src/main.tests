@@ -364,17 +364,20 @@ test "an invisible character doesn't hide a repeated payment" with scenarios {
   })
 }
 
-// The same as run_on, but the credits have a rate column.
+// The same as run_on, but the credits have a rate column, and there may be transfers.
 fn run_with_rates(
   period: Str,
   invoices: [Text],
   payments: [Text],
   credits: [Text],
+  transfers: [Text] = [],
 ) -> CommandResult {
   write_file("i.csv", "invoice,date,rate,net,tax\n{invoices.join("\n")}\n")
   write_file("p.csv", "payment,date,invoice,amount\n{payments.join("\n")}\n")
   write_file("c.csv", "credit,date,invoice,amount,rate\n{credits.join("\n")}\n")
-  run_command("{files} --credits c.csv --period {period}")
+  write_file("t.csv", "transfer,date,from,to,amount\n{transfers.join("\n")}\n")
+  more = if transfers.is_empty() { "" } else { " --transfers t.csv" }
+  run_command("{files} --credits c.csv{more} --period {period}")
 }
 
 const three_rates: List<Text> = [
@@ -487,5 +490,141 @@ test "a credit beyond what's left at its rate, or at a rate that isn't there, is
     )
     expect run_with_rates("2026-Q1", half_exempt, payments, ["C1,2026-03-20,A,10.50,5"])
       == refusal(1, "c.csv:2: invoice A has no line at 5%")
+  })
+}
+
+fn run_short_payment(period: Str) -> CommandResult {
+  run_with_rates(
+    period,
+    half_exempt,
+    ["P1,2026-02-10,A,1200.00"],
+    ["C1,2026-03-20,A,1000.00,0"],
+    ["T1,2026-04-02,A,A,545.45"],
+  )
+}
+
+test "credit is held at its own rate while another is unpaid" with scenarios {
+  stdout = """
+    Cash-basis sales tax, 2026-01-01 to 2026-03-31
+
+    Rate   Taxable sales  Tax due
+    20%           545.46   109.09
+    0%            545.45     0.00
+    Total       1,090.91   109.09
+
+    Flags
+    EXCESS CREDIT: credit C1 on 2026-03-20 exceeds invoice A's balance at 0% by 545.45, which cancels no tax until it's refunded or transferred.
+
+    Payments and refunds
+    Date        Entry       Invoice  Received  Rate  Taxable sales  Tax due  Overpaid
+    2026-02-10  payment P1  A        1,200.00   20%         545.46   109.09
+    2026-02-10  payment P1  A                    0%         545.45     0.00
+
+    Credit notes
+    Date        Entry      Invoice  Credited  Rate  Sales canceled  Tax canceled    Held
+    2026-03-20  credit C1  A        1,000.00    0%          454.55          0.00
+    2026-03-20  credit C1  A                                                      545.45
+
+    Tax by invoice, at 2026-03-31
+    Invoice  Charged  Due earlier  Due now  Canceled  Not yet due  Status
+    A         200.00         0.00   109.09      0.00        90.91  545.45 unpaid, 545.45 of credit held
+
+    """
+  with_example(() => {
+    expect run_short_payment("2026-Q1") == CommandResult { stdout }
+  })
+}
+
+test "a transfer from an invoice to itself settles it" with scenarios {
+  stdout = """
+    Cash-basis sales tax, 2026-04-01 to 2026-06-30
+
+    Rate   Taxable sales  Tax due
+    20%           454.54    90.91
+    0%           -545.45     0.00
+    Total         -90.91    90.91
+
+    Payments and refunds
+    Date        Entry        Invoice  Received  Rate  Taxable sales  Tax due  Overpaid
+    2026-04-02  transfer T1  A         -545.45    0%        -545.45     0.00
+    2026-04-02  transfer T1  A          545.45   20%         454.54    90.91
+
+    Credit notes
+    Date        Entry        Invoice  Credited  Rate  Sales canceled  Tax canceled     Held
+    2026-04-02  transfer T1  A                    0%          545.45          0.00
+    2026-04-02  transfer T1  A                                                      -545.45
+
+    Tax by invoice, at 2026-06-30
+    Invoice  Charged  Due earlier  Due now  Canceled  Not yet due  Status
+    A         200.00       109.09    90.91      0.00         0.00  settled
+
+    """
+  with_example(() => {
+    expect run_short_payment("2026-Q2") == CommandResult { stdout }
+  })
+}
+
+const three_invoices: List<Text> = [
+  "A,2026-01-05,20,100.00,20.00", "B,2026-02-05,5,200.00,10.00", "C,2026-02-06,20,50.00,10.00",
+]
+
+test "one transfer can pass on what another overpaid" with scenarios {
+  stdout = """
+    Cash-basis sales tax, 2026-02-01 to 2026-02-28
+
+    Rate   Taxable sales  Tax due
+    20%           -27.50    -5.50
+    5%            200.00    10.00
+    Total         172.50     4.50
+
+    Flags
+    OVERPAYMENT: transfer T1 on 2026-02-10 exceeds invoice B's balance by 27.00, which isn't a taxable sale.
+
+    Payments and refunds
+    Date        Entry        Invoice  Received  Rate  Taxable sales  Tax due  Overpaid
+    2026-02-10  payment P2   B          147.00    5%         140.00     7.00
+    2026-02-10  transfer T1  A          -90.00   20%         -50.00   -10.00
+    2026-02-10  transfer T1  A                                                  -30.00
+    2026-02-10  transfer T1  B           90.00    5%          60.00     3.00
+    2026-02-10  transfer T1  B                                                   27.00
+    2026-02-10  transfer T2  B          -27.00                                  -27.00
+    2026-02-10  transfer T2  C           27.00   20%          22.50     4.50
+
+    Credit notes
+    Date        Entry        Invoice  Credited  Rate  Sales canceled  Tax canceled    Held
+    2026-02-10  transfer T1  A                   20%           50.00         10.00
+    2026-02-10  transfer T1  A                                                      -60.00
+
+    Tax by invoice, at 2026-02-28
+    Invoice  Charged  Due earlier  Due now  Canceled  Not yet due  Status
+    A          20.00        20.00   -10.00     10.00         0.00  settled
+    B          10.00         0.00    10.00      0.00         0.00  settled
+    C          10.00         0.00     4.50      0.00         5.50  33.00 unpaid
+
+    """
+  with_example(() => {
+    expect run_with_rates(
+      "2026-02",
+      three_invoices,
+      ["P1,2026-01-10,A,150.00", "P2,2026-02-10,B,147.00"],
+      ["C1,2026-01-20,A,60.00,"],
+      ["T2,2026-02-10,B,C,27.00", "T1,2026-02-10,A,B,90.00"],
+    ) == CommandResult { stdout }
+  })
+}
+
+test "a transfer that's too large is refused with the most that could move" with scenarios {
+  with_example(() => {
+    expect run_with_rates(
+      "2026-Q1",
+      three_invoices,
+      ["P1,2026-01-10,A,30.00"],
+      ["C1,2026-01-20,A,150.00,"],
+      ["T1,2026-02-10,A,B,20.00", "T2,2026-02-11,A,C,10.01"],
+    )
+      == refusal(
+        1,
+        "t.csv:3: transfer T2 of 10.01 is more than the 10.00 that invoice A had free to move by 2026-02-11",
+      )
   })
 }
