@@ -10,9 +10,18 @@ type InvoiceNumber = Int where 0 <= it <= 1
 type RateNumber = Int where 0 <= it <= 2
 type Day = Int where 0 <= it <= 4
 type Cents = Int where 0 <= it <= 300
-type Kind = credit | payment | refund
+type Kind = credit | payment | refund | transfer
 data Line { invoice: InvoiceNumber, rate: RateNumber, net: Cents, tax: Cents? }
-data Step { day: Day, kind: Kind, invoice: InvoiceNumber, cents: Cents, rate: RateNumber? }
+
+data Step {
+  day: Day,
+  kind: Kind,
+  invoice: InvoiceNumber,
+  cents: Cents,
+  rate: RateNumber?,  // of a credit
+  to: InvoiceNumber,  // of a transfer
+}
+
 type Steps = List<Step> where it.size <= 12
 data Span { first: Day, last: Day } where first <= last
 
@@ -27,7 +36,8 @@ fn Span.text(self) -> Text { "{days[@first]}..{days[@last]}" }
 fn id_of(steps: [Step], at: Int) -> Text {
   step = steps[at]
   earlier = steps[..at].count(
-    other => other.kind == step.kind and other.invoice == step.invoice and other.rate == step.rate
+    other => other.kind == step.kind
+      and (step.kind == :transfer or (other.invoice == step.invoice and other.rate == step.rate))
   )
   "E{9 + earlier}"
 }
@@ -51,6 +61,7 @@ fn invoice_rows(lines: [Line]) -> List<Text> {
 fn entry_rows(steps: [Step], of_credits: Bool, last_day: Day = 4) -> List<Text> {
   var rows = List<Text>()
   for at, step in steps {
+    if step.kind == :transfer { continue }
     if (step.kind == :credit) != of_credits or step.day > last_day { continue }
     amount = dollars(if step.kind == :refund { -step.cents } else { step.cents })
     row = "{id_of(steps, at)},{days[step.day]},I{step.invoice},{amount}"
@@ -61,10 +72,28 @@ fn entry_rows(steps: [Step], of_credits: Bool, last_day: Day = 4) -> List<Text> 
   rows
 }
 
-fn printed(invoices: [Text], payments: [Text], credits: [Text], period: Str) -> Text {
+fn transfer_rows(steps: [Step], last_day: Day = 4) -> List<Text> {
+  var rows = List<Text>()
+  for at, step in steps {
+    if step.kind != :transfer or step.day > last_day { continue }
+    sides = "I{step.invoice},I{step.to}"
+    rows.push("{id_of(steps, at)},{days[step.day]},{sides},{dollars(step.cents)}")
+  }
+
+  rows
+}
+
+fn printed(
+  invoices: [Text],
+  payments: [Text],
+  credits: [Text],
+  period: Str,
+  transfers: [Text] = [],
+) -> Text {
   known = books.read_invoices("invoice,date,rate,net,tax\n{invoices.join("\n")}")
   entries = books.read_payments("payment,date,invoice,amount\n{payments.join("\n")}", known)
     + books.read_credits("credit,date,invoice,amount,rate\n{credits.join("\n")}", known)
+    + books.read_transfers("transfer,date,from,to,amount\n{transfers.join("\n")}", known)
   render(report.build(known, entries, Period.read(period) else panic("that's a period")))
 }
 
@@ -145,7 +174,7 @@ fn Customer.give_back(edit self, cents: Int) {
 
 fn Customer.all_held(self) -> Int { @held + @named.total() }
 
-// Returns none for a refund of money that wasn't received, or a credit of more than is left.
+// Returns none for a step of more than is allowed. Of a transfer, this is just the first side.
 fn Customer.take_step(edit self, step: Step) -> Change? {
   before = self
   match step.kind {
@@ -169,6 +198,10 @@ fn Customer.take_step(edit self, step: Step) -> Change? {
       if step.cents > @overpaid + @paid.total() { return none }
       @give_back(step.cents)
     }
+    :transfer => {
+      if step.cents > @overpaid + min(@all_held(), @paid.total()) { return none }
+      @give_back(step.cents)
+    }
   }
 
   used = @unpaid().shares(min(@held, @unpaid().total()))
@@ -181,6 +214,9 @@ fn Customer.take_step(edit self, step: Step) -> Change? {
     held: @all_held() - before.all_held(),
   }
 }
+
+// The second side of a transfer.
+fn Step.arrival(self) -> Step { Step { ..self, kind: :payment, invoice: @to } }
 
 fn customers_of(lines: [Line]) -> List<Customer> {
   var customers = List.filled(2, Customer {})
@@ -205,6 +241,7 @@ fn in_order(steps: [Step]) -> List<Int> {
       :credit => 1
       :payment => 2
       :refund => 3
+      :transfer => 4
     }
 
     "{days[step.day]} {turn} {id_of(steps, at)} {step.invoice} {step.rate else 3}"
@@ -217,8 +254,8 @@ fn lacks_its_rate(lines: [Line], step: Step) -> Bool {
     and not lines.any(line => line.invoice == step.invoice and line.rate == rate)
 }
 
-// Most generated refunds, and credits at a rate, are impossible. Halving them until they fit gives
-// books that get a report. That can change the ids, and so the order, which is why it's repeated.
+// Most generated refunds, transfers and credits at a rate are impossible. Halving them until they
+// fit gives books that get a report. That can change the ids, and so the order, so it's repeated.
 fn made_possible(lines: [Line], steps: [Step]) -> List<Step> {
   var possible = as_read(steps)
   for edit step in possible {
@@ -230,6 +267,7 @@ fn made_possible(lines: [Line], steps: [Step]) -> List<Step> {
     for at in in_order(possible) {
       edit step = possible[at]
       while customers[step.invoice].take_step(step) is none { step.cents /= 2 }
+      if step.kind == :transfer { _ = customers[step.to].take_step(step.arrival()) }
     }
 
     possible = as_read(possible)
@@ -321,7 +359,7 @@ fn model_traces(events: [Event]) -> Text {
   for event in events {
     (cash, credit) = match event.step.kind {
       :payment => (Int(event.step.cents), 0)
-      :refund => (-event.step.cents, 0)
+      :refund | :transfer => (-event.step.cents, 0)
       :credit => (0, Int(event.step.cents))
     }
 
@@ -356,13 +394,18 @@ fn model(lines: [Line], steps: [Step], span: Span) -> Text? {
   var customers = at_first, at_start = at_first, at_end = at_first, events = List<Event>()
   for at in in_order(steps) {
     step = steps[at]
-    change = try customers[step.invoice].take_step(step)
+    name = "{step.kind.name} {id_of(steps, at)}"
+    var sides: List<Step> = [step]
+    if step.kind == :transfer { sides.push(step.arrival()) }
+    for side in sides {
+      change = try customers[side.invoice].take_step(side)
+      if span.first <= step.day <= span.last {
+        events.push(Event { date: days[step.day], name, step: side, change })
+      }
+    }
+
     if step.day < span.first { at_start = customers }
     if step.day <= span.last { at_end = customers }
-    if span.first <= step.day <= span.last {
-      name = "{step.kind.name} {id_of(steps, at)}"
-      events.push(Event { date: days[step.day], name, step, change })
-    }
   }
 
   var standings = List<Text>()
@@ -387,6 +430,7 @@ fn expect_as_modeled(lines: [Line], steps: [Step], span: Span) {
     entry_rows(steps, false),
     entry_rows(steps, true),
     span.text(),
+    transfer_rows(steps),
   ) catch failure {
     match failure {
       ImpossibleEntry(_) => expect model(lines, steps, span) is none
@@ -410,12 +454,13 @@ test "long books with every rate match the model too" (seed: u64, span: Span) {
   var rng = random.new(seed)
   lines =
     List.filled_by(6, at => Line { invoice: at / 3, rate: at % 3, net: rng.below(200), tax: none })
-  steps = List.filled_by(30, _ => Step {
+  steps = List.filled_by(40, _ => Step {
     day: rng.below(5),
     kind: Kind.all[rng.below(Kind.all.size)],
     invoice: rng.below(2),
     cents: rng.below(301),
     rate: RateNumber.of(rng.below(4)),
+    to: rng.below(2),
   })
 
   expect_as_modeled(lines, made_possible(lines, steps), span)
@@ -488,16 +533,24 @@ test "a report doesn't depend on later entries or on the order of rows" (
     entry_rows(steps, false, span.last),
     entry_rows(steps, true, span.last),
     span.text(),
+    transfer_rows(steps, span.last),
   )
 
   (payments, credits) = (entry_rows(steps, false), entry_rows(steps, true))
-  expect as_filed
-    == printed(invoices.reversed(), payments.reversed(), credits.reversed(), span.text())
+  transfers = transfer_rows(steps)
+  expect as_filed == printed(
+    invoices.reversed(),
+    payments.reversed(),
+    credits.reversed(),
+    span.text(),
+    transfers.reversed(),
+  )
   expect as_filed == printed(
     shuffled(invoices + ["H,2026-01-01,10,100,"], seed),
-    shuffled(payments + ["E9,9999-12-31,H,50"], seed),
+    shuffled(payments + ["E9,9999-12-31,H,150"], seed),
     shuffled(credits, seed),
     span.text(),
+    shuffled(transfers + ["A,9999-12-31,H,I0,40"], seed),
   )
 }
 
@@ -535,22 +588,25 @@ test "invisible characters in ids never change a report" (
   steps = made_possible(lines, drawn)
   invoices = invoice_rows(lines)
   (payments, credits) = (entry_rows(steps, false), entry_rows(steps, true))
-  expect printed(invoices, payments, credits, span.text()) == printed(
+  transfers = transfer_rows(steps)
+  expect printed(invoices, payments, credits, span.text(), transfers) == printed(
     disguised(invoices, [0], seed),
     disguised(payments, [0, 2], seed),
     disguised(credits, [0, 2], seed),
     span.text(),
+    disguised(transfers, [0, 2, 3], seed),
   )
 }
 
 test "a damaged row gets a report or a refusal, and never a crash" (position: u8, new_text: Text) {
   var rows: List<Text> = [
     "A,2026-01-01,8.875%,100.00,", "P,2026-01-02,A,50.00", "C,2026-01-03,A,70,8.875",
+    "T,2026-01-05,A,A,1",
   ]
-  edit row = rows[position % 3]
-  at = Int(position / 3) % row.size
+  edit row = rows[position % 4]
+  at = Int(position / 4) % row.size
   row = "{row[..at]}{new_text}{row[at + 1..]}"
-  _ = printed([rows[0]], [rows[1], "R,2026-01-04,A,-20"], [rows[2]], "2026-01") catch _ {
+  _ = printed([rows[0]], [rows[1], "R,2026-01-04,A,-20"], [rows[2]], "2026-01", [rows[3]]) catch _ {
     "refused"
   }
 }
@@ -558,7 +614,16 @@ test "a damaged row gets a report or a refusal, and never a crash" (position: u8
 const most_cents = Int.max_value()
 const huge_sizes = [1, most_cents / 4, most_cents / 2, most_cents / 2 + 1, most_cents]
 type HugeSize = Int where 0 <= it <= 4
-data HugeStep { day: Day, kind: Kind, invoice: InvoiceNumber, size: HugeSize }
+
+data HugeStep {
+  day: Day,
+  kind: Kind,
+  invoice: InvoiceNumber,
+  size: HugeSize,
+  to: InvoiceNumber,
+  is_rated: Bool,
+}
+
 type HugeSteps = List<HugeStep> where it.size <= 5
 
 fn ungrouped(cents: Int) -> Text { dollars(cents).replace(",", "") }
@@ -575,13 +640,17 @@ test "books up to the limit never overflow, and only those beyond it are refused
     "I1,2026-01-01,5,{quarter},0.03",
   ]
   var payments = List<Text>(), credits = List<Text>(), cash: i128 = 0, credit: i128 = 0
+  var transfers = List<Text>(), moved: i128 = 0
   for at, step in steps {
     cents = huge_sizes[step.size]
     amount = ungrouped(if step.kind == :refund { -cents } else { cents })
     row = "E{at},{days[step.day]},I{step.invoice},{amount}"
     if step.kind == :credit {
-      credits.push("{row},")
+      credits.push("{row},{if step.is_rated { ["100", "5"][step.invoice] } else { "" }}")
       credit += cents
+    } else if step.kind == :transfer {
+      transfers.push("E{at},{days[step.day]},I{step.invoice},I{step.to},{amount}")
+      moved += cents
     } else {
       payments.push(row)
       cash += cents
@@ -589,11 +658,11 @@ test "books up to the limit never overflow, and only those beyond it are refused
   }
 
   is_refused_for_size = {
-    _ = printed(invoices, payments, credits, span.text())
+    _ = printed(invoices, payments, credits, span.text(), transfers)
     false
   } catch failure {
     failure is not ImpossibleEntry(_)
   }
 
-  expect is_refused_for_size == (max(cash, credit) > most_cents)
+  expect is_refused_for_size == (max(max(cash, credit), moved) > most_cents)
 }
