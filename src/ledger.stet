@@ -269,9 +269,12 @@ pub spec fn History.is_in_date_order(self) -> Bool {
   }
 }
 
+fn Invoice.new_account(self) -> Account {
+  Account.new(@charges.map(charge => Taxed { net: charge.net, tax: charge.tax }))
+}
+
 fn History.new(invoice: Invoice) -> History {
-  billed = invoice.charges.map(charge => Taxed { net: charge.net, tax: charge.tax })
-  account = Account.new(billed)
+  account = invoice.new_account()
   History { invoice, balances: proof_only([account]), account }
 }
 
@@ -430,10 +433,36 @@ pub spec fn are_replays_of(
     and is_permutation(all_postings(histories).map(posting => posting.entry), entries)
 }
 
+// Goes through the invoices that have transfers side by side, and returns the one with the earliest
+// impossible entry.
+fn first_to_fail(invoices: Map<Text, Invoice>, entries: [Entry]) -> Text? {
+  var accounts = Map<Text, Account>()
+  for entry in entries {
+    if entry.is_transfer() {
+      accounts[entry.invoice] = invoices[entry.invoice].new_account()
+    }
+  }
+
+  linked = entries.filter(entry => accounts.has(entry.invoice))
+  for entry in linked.sorted_by(entry => entry.order()) {
+    _ = apply(edit accounts[entry.invoice], invoices[entry.invoice], entry) catch _ {
+      return entry.invoice
+    }
+  }
+
+  none
+}
+
 pub fn replay_all(invoices: Map<Text, Invoice>, entries: [Entry]) -> List<History> {
   proved require every id, invoice in invoices { invoice.id == id }
   claim if succeeds { are_replays_of(result, invoices, entries) }
   claim if fails { has_impossible_entry(invoices, entries) }
+
+  // A replay takes the transfers into its invoice on trust. So an impossible one has to be refused
+  // first, or its money would mislead a later refusal, or overflow a balance.
+  if first_to_fail(invoices, entries) is some(id) {
+    _ = replay(invoices[id], entries.filter(entry => entry.invoice == id))
+  }
 
   var histories = List<History>()
   for id, own_entries in entries.group_by(entry => entry.invoice) {

@@ -628,3 +628,29 @@ test "a transfer that's too large is refused with the most that could move" with
       )
   })
 }
+
+test "the transfer that's named is the first that's too large, and not one that relies on it"
+    with scenarios {
+  with_example(() => {
+    transfers: List<Text> = ["T2,2026-02-10,B,C,60", "T1,2026-02-10,A,B,50"]
+    expect run_with_rates("2026", three_invoices, ["P,2026-01-10,B,210"], [], transfers) == refusal(
+      1,
+      "t.csv:3: transfer T1 of 50.00 is more than the 0.00 that invoice A had free to move by 2026-02-10",
+    )
+  })
+}
+
+test "the largest transfer is made or refused, and never overflows" with scenarios {
+  largest = "92233720368547758.07"
+  payments: List<Text> = ["P,2026-01-10,B,{largest}"]
+  with_example(() => {
+    invoices: List<Text> = ["A,2026-01-01,0,1,", "B,2026-01-01,0,0,"]
+    run = run_with_rates("2026", invoices, payments, [], ["T,2026-02-10,B,A,{largest}"])
+    expect run.stdout.contains("settled, 92,233,720,368,547,757.07 overpaid\n")
+    expect run_with_rates("2026", invoices, payments, [], ["T,2026-02-10,A,B,{largest}"])
+      == refusal(
+        1,
+        "t.csv:2: transfer T of {largest} is more than the 0.00 that invoice A had free to move by 2026-02-10",
+      )
+  })
+}
