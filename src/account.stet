@@ -306,17 +306,49 @@ pub fn Account.refund(edit self, amount: Money) -> Effect {
 
   size = @billed.size
   named = split(min(undone, @held_at.sum()), @held_at)
-  others = split(undone - named.sum(), List.filled_by(size, i => @paid[i].gross() - named[i]))
+  still_paid = List.filled_by(size, i => @paid[i].gross() - named[i])
+  others = split(undone - named.sum(), still_paid)
   unnamed = split(min(others.sum(), @held_credit - @held_at.sum()), others)
+
+  // Other sales are only undone once all the credit that named a rate is released.
+  prove if others.sum() > 0 {
+    every i in 0..size { named[i] == @held_at[i] }
+  } by {
+    all_of_each(named, @held_at)
+  }
+
+  prove every i in 0..size { named[i] == @held_at[i] or others[i] == 0 }
+  prove every i in 0..size {
+    named[i] + unnamed[i] == 0 or @unpaid[i].net + @unpaid[i].tax == 0
+  }
 
   taken_back = List.filled_by(size, i => -(named[i] + others[i]))
   released = List.filled_by(size, i => named[i] + unnamed[i])
+  prove taken_back.sum() == -undone
+  prove released.sum() == named.sum() + unnamed.sum()
+  prove named.sum() == min(undone, @held_at.sum()) and others.sum() == undone - named.sum()
+  prove unnamed.sum() == min(others.sum(), @held_credit - @held_at.sum())
   reported = shift(taken_back, edit @unpaid, edit @paid, @billed, :half_up)
+  prove every i in 0..size {
+    released[i] == 0 or (@unpaid[i].net == -reported[i].net and @unpaid[i].tax == -reported[i].tax)
+  }
+
   canceled = shift(released, edit @unpaid, edit @credited, @billed, :half_down)
   proof parts_never_overlap(@paid, @credited, @billed)
   @overpaid -= returned
   @held_at = List.filled_by(size, i => @held_at[i] - named[i])
+  prove @held_at.sum() == (old @held_at).sum() - named.sum()
   @held_credit -= released.sum()
+  prove every i in 0..size { @held_at[i] == 0 or @unpaid[i].net + @unpaid[i].tax == 0 }
+  prove every i, share in canceled { is_part_of(share, negated(reported)[i]) }
+  spec rates = range_list(0, size)
+  prove identical(
+    rates.map(i => (old @paid)[i].net + (old @paid)[i].tax - named[i]),
+    still_paid[..],
+  )
+  prove identical(rates.map(i => (old @held_at)[i] - @held_at[i]), named[..])
+  prove identical(rates.map(i => -(reported[i].net + reported[i].tax) - named[i]), others[..])
+  prove identical(rates.map(i => canceled[i].net + canceled[i].tax - named[i]), unnamed[..])
   Effect { reported, canceled, overpaid: -returned, held_credit: -released.sum() }
 }
 
@@ -327,9 +359,11 @@ pub fn Account.transfer_out(edit self, amount: Money) -> Effect {
   claim if fails { identical(self, old self) }
   claim if succeeds { leads_to(old self, result, self) }
   claim if succeeds { is_refund(result, amount, old self, self) }
-  claim total_gross(@unpaid) == total_gross(old @unpaid)
+  claim every at, owed in old @unpaid { @unpaid[at].net + @unpaid[at].tax == owed.net + owed.tax }
 
   most = @overpaid + min(@held_credit, gross_of(@paid))
   if amount > most { fail TooLarge { most } }
-  @refund(amount)
+  effect = @refund(amount)
+  proof nothing_is_owed_again(effect, amount, old self, self)
+  effect
 }

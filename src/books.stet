@@ -1,6 +1,6 @@
 // Turns the bookkeeper's files into invoices and entries, and refuses those that make no sense.
 import time
-import ./ledger { Charge, Entry, Invoice, Kind, has_no_repeats }
+import ./ledger { Charge, Entry, Invoice, Kind, has_no_repeats, transfers_cancel_out }
 import ./money { Amount, Money, Rate }
 import ./sheet { Mistake }
 
@@ -114,10 +114,13 @@ pub fn read_transfers(text: Str, invoices: Map<Text, Invoice>) -> List<Entry> {
     has_no_repeats(result) and every entry in result { entry.is_transfer() }
   }
 
+  claim if succeeds { transfers_cancel_out(result) }
+
   var entries = List<Entry>(), turnover = Turnover {}
   var lines_seen = Map<Text, Int>()
   sheet.each_row(text, ["transfer", "date", "from", "to", "amount"], [], row => {
     invariant has_no_repeats(entries)
+    invariant transfers_cancel_out(entries)
     invariant every entry in entries { entry.is_transfer() and lines_seen.has(entry.id) }
 
     id = row.id("transfer")

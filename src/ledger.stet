@@ -4,6 +4,7 @@ part proofs/ledger
 import time
 import ./account { Account, Effect, is_credit, is_credit_at, is_payment, is_refund, left_to_credit }
 import ./money { Amount, Money, Rate, Taxed, total_gross }
+import ./period { Period }
 
 // What an invoice charges at one rate.
 pub data Charge { rate: Rate, net: Amount, tax: Amount }
@@ -103,6 +104,19 @@ pub spec fn cash_received(entry: Entry) -> Money {
     :credit => 0
     :payment | :transfer_in => entry.amount
     :refund | :transfer_out => -entry.amount
+  }
+}
+
+// Whether, over any run of days, transfers bring in just what they take out.
+pub spec fn transfers_cancel_out(entries: [Entry]) -> Bool {
+  every period: Period { entries.sum(entry => cash_transferred(entry, period)) == 0 }
+}
+
+pub spec fn cash_transferred(entry: Entry, period: Period) -> Money {
+  if entry.is_transfer() and period.first <= entry.date <= period.last {
+    cash_received(entry)
+  } else {
+    0
   }
 }
 
@@ -320,14 +334,20 @@ spec fn History.refuses(self, entry: Entry) -> Bool {
   }
 }
 
+// Whether the history has taken the first of these entries, and refuses the next.
+spec fn History.stops_within(self, in_order: [Entry]) -> Bool {
+  @postings.size < in_order.size
+    and @postings.map(posting => posting.entry) == in_order[..@postings.size]
+    and @refuses(in_order[@postings.size])
+}
+
 // Whether an invoice's entries, taken in order, come to one that's more than the rules allow.
 spec fn lead_to_a_refusal(entries: [Entry], invoice: Invoice) -> Bool {
-  in_order = entries.sorted_by(entry => entry.order())
-  any history: History {
-    history.invoice == invoice
-      and history.postings.size < in_order.size
-      and history.postings.map(posting => posting.entry) == in_order[..history.postings.size]
-      and history.refuses(in_order[history.postings.size])
+  opaque
+  any in_order: List<Entry> {
+    is_permutation(in_order, entries) and is_in_order(in_order) and any history: History {
+      history.invoice == invoice and history.stops_within(in_order)
+    }
   }
 }
 
@@ -399,6 +419,7 @@ pub fn replay(invoice: Invoice, entries: [Entry]) -> History {
   for at, entry in in_order {
     invariant history.postings.map(posting => posting.entry) == in_order[..at]
 
+    proof refusal_is_reached(history, in_order, entries)
     history.record(entry)
   }
 
@@ -433,6 +454,16 @@ pub spec fn are_replays_of(
     and is_permutation(all_postings(histories).map(posting => posting.entry), entries)
 }
 
+// A replay takes the transfers into its invoice on trust. So an impossible one has to be refused
+// first, or its money would mislead a later refusal, or overflow a balance.
+fn check_transfers(invoices: Map<Text, Invoice>, entries: [Entry]) {
+  claim if fails { has_impossible_entry(invoices, entries) }
+
+  if first_to_fail(invoices, entries) is some(id) {
+    _ = replay(invoices[id], entries.filter(entry => entry.invoice == id))
+  }
+}
+
 // Goes through the invoices that have transfers side by side, and returns the one with the earliest
 // impossible entry.
 fn first_to_fail(invoices: Map<Text, Invoice>, entries: [Entry]) -> Text? {
@@ -458,12 +489,7 @@ pub fn replay_all(invoices: Map<Text, Invoice>, entries: [Entry]) -> List<Histor
   claim if succeeds { are_replays_of(result, invoices, entries) }
   claim if fails { has_impossible_entry(invoices, entries) }
 
-  // A replay takes the transfers into its invoice on trust. So an impossible one has to be refused
-  // first, or its money would mislead a later refusal, or overflow a balance.
-  if first_to_fail(invoices, entries) is some(id) {
-    _ = replay(invoices[id], entries.filter(entry => entry.invoice == id))
-  }
-
+  check_transfers(invoices, entries)
   var histories = List<History>()
   for id, own_entries in entries.group_by(entry => entry.invoice) {
     invoice = invoices.get(id) else panic("entries for unknown invoices were refused")
@@ -522,6 +548,54 @@ pub proof fn tax_never_drifts(history: History, count: Int) {
   }
 
   prove is_balance(history.balances[count], history.invoice, so_far)
+}
+
+// The sum of the credits that name this rate, or that name none.
+spec fn credit_naming(postings: [Posting], rate: Rate?) -> Money {
+  postings.sum(posting => if posting.entry.rate == rate { credit_given(posting.entry) } else { 0 })
+}
+
+// After any number of postings, what's canceled at a rate is covered by the credits that named that
+// rate or none. So one that names a rate never cancels anything at another, even once it's
+// released.
+pub proof fn credit_stays_at_its_rate(history: History, count: Int) {
+  require 0 <= count <= history.postings.size
+
+  spec so_far = history.postings[..count]
+  claim every at, charge in history.invoice.charges {
+    canceled_net(so_far, at) + canceled_tax(so_far, at)
+      <= credit_naming(so_far, charge.rate) + credit_naming(so_far, none)
+  }
+
+  prove is_balance(history.balances[count], history.invoice, so_far)
+  prove every at, charge in history.invoice.charges {
+    account.credit_in_reach(history.balances[count], at)
+      <= credit_naming(so_far, charge.rate) + credit_naming(so_far, none)
+  } by {
+    covered_by_credits(history, count, at)
+  }
+}
+
+// At every rate, an invoice owes just as much after a transfer out of it as before.
+pub proof fn transfer_leaves_no_more_owed(history: History, i: Int) {
+  require 0 <= i < history.postings.size, history.postings[i].entry.kind == :transfer_out
+
+  claim every at, before in history.balances[i].unpaid {
+    after = history.balances[i + 1].unpaid[at]
+    after.net + after.tax == before.net + before.tax
+  }
+
+  spec entry = history.postings[i].entry
+  spec effect = effect_of(history.postings[i])
+  posting_leads_on(history, i)
+  prove follows_the_rules(
+    effect,
+    entry,
+    history.invoice,
+    history.balances[i],
+    history.balances[i + 1],
+  )
+  account.nothing_is_owed_again(effect, entry.amount, history.balances[i], history.balances[i + 1])
 }
 
 // Whether `tax` is at most half a cent from the charge's proportion of tax in `net + tax`.

@@ -237,6 +237,7 @@ pub fn build(invoices: Map<Text, Invoice>, entries: [Entry], period: Period) -> 
 
   // Two entries that tie would be taken in the order of their rows.
   proved require has_no_repeats(entries)
+  proved require ledger.transfers_cancel_out(entries)
 
   claim if fails { ledger.has_impossible_entry(invoices, entries) }
 
@@ -249,11 +250,12 @@ pub fn build(invoices: Map<Text, Invoice>, entries: [Entry], period: Period) -> 
   }
 
   // The period's sales, tax and overpayments come to just the money that was received in it.
+  // Transfers add nothing to that.
   claim if succeeds {
     money.total_gross(result.totals.values()) + result.postings.sum(posting => posting.overpaid)
       == entries
         .filter(entry => period.first <= entry.date <= period.last)
-        .sum(entry => ledger.cash_received(entry))
+        .sum(entry => if entry.is_transfer() { 0 } else { ledger.cash_received(entry) })
   }
 
   // Its figures are those of each invoice's whole history.
@@ -265,6 +267,7 @@ pub fn build(invoices: Map<Text, Invoice>, entries: [Entry], period: Period) -> 
   histories = ledger.replay_all(invoices, entries)
   report = summarize(histories, period)
   proof accounts_for_the_entries(report, histories, entries, period)
+  proof transfers_bring_nothing(entries, period)
   report
 }
 
@@ -292,6 +295,7 @@ pub proof fn filed_report_stays_the_same(
   require every id, invoice in invoices_now { invoice.id == id }
   require ledger.agree_where_shared(invoices_then, invoices_now)
   require has_no_repeats(then), has_no_repeats(now), agree_through(then, now, period.last)
+  require ledger.transfers_cancel_out(then), ledger.transfers_cancel_out(now)
 
   claim if build(invoices_then, then, period) returns filed
       and build(invoices_now, now, period) returns again {

@@ -13,3 +13,73 @@ proof fn parts_never_overlap(paid: [Taxed], credited: [Taxed], billed: [Taxed]) 
       and paid[i].tax + credited[i].tax <= billed[i].tax
   }
 }
+
+// The credit that's canceled or held at a rate, and the held credit that could still go to any.
+pub spec fn credit_in_reach(account: Account, at: Int) -> Money {
+  if not (0 <= at < account.billed.size) { return 0 }
+  account.credited[at].net
+    + account.credited[at].tax
+    + account.held_at[at]
+    + (account.held_credit - account.held_at.sum())
+}
+
+pub proof fn credit_reaches_one_rate(
+  effect: Effect,
+  named: Int,
+  amount: Money,
+  before: Account,
+  after: Account,
+  at: Int,
+) {
+  require is_credit_at(effect, named, amount, before, after), leads_to(before, effect, after)
+  require 0 <= at < before.billed.size
+  claim credit_in_reach(after, at) - credit_in_reach(before, at)
+    == if named == at { amount } else { 0 }
+
+  prove identical(
+    after.held_at[..],
+    before.held_at.with_item_at(named, before.held_at[named] + effect.held_credit),
+  )
+  prove after.held_at.sum() == before.held_at.sum() + effect.held_credit
+}
+
+pub proof fn refund_adds_no_credit(
+  effect: Effect,
+  amount: Money,
+  before: Account,
+  after: Account,
+  at: Int,
+) {
+  require is_refund(effect, amount, before, after), leads_to(before, effect, after)
+  require 0 <= at < before.billed.size
+  claim credit_in_reach(after, at) <= credit_in_reach(before, at)
+
+  rates = range_list(0, before.billed.size)
+  named = rates.map(i => before.held_at[i] - after.held_at[i])
+  unnamed = rates.map(i => effect.canceled[i].net + effect.canceled[i].tax - named[i])
+  prove named.sum() == before.held_at.sum() - after.held_at.sum()
+  prove every share in unnamed { share >= 0 }
+  prove unnamed[at] <= unnamed.sum()
+}
+
+// If held credit covers all that a refund undoes, every rate has as much unpaid as before.
+pub proof fn nothing_is_owed_again(effect: Effect, amount: Money, before: Account, after: Account) {
+  require is_refund(effect, amount, before, after), leads_to(before, effect, after)
+  require amount <= before.overpaid + before.held_credit
+  claim every at, owed in before.unpaid {
+    after.unpaid[at].net + after.unpaid[at].tax == owed.net + owed.tax
+  }
+
+  rates = range_list(0, before.billed.size)
+  named = rates.map(i => before.held_at[i] - after.held_at[i])
+  others = rates.map(i => -(effect.reported[i].net + effect.reported[i].tax) - named[i])
+  unnamed = rates.map(i => effect.canceled[i].net + effect.canceled[i].tax - named[i])
+  all_of_each(unnamed, others)
+}
+
+// Parts that add up to their wholes are those wholes.
+proof fn all_of_each(parts: [Money], wholes: [Money]) {
+  require parts.size == wholes.size, parts.sum() == wholes.sum()
+  require every i in 0..parts.size { parts[i] <= wholes[i] }
+  claim every i in 0..parts.size { parts[i] == wholes[i] }
+}

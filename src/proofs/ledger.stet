@@ -1,6 +1,13 @@
 // Lemmas for the claims in ledger.stet.
 part of ledger
 
+proof fn refusal_is_reached(history: History, in_order: List<Entry>, entries: [Entry]) {
+  require is_permutation(in_order, entries),
+    is_in_order(in_order),
+    in_order.size <= Size.max_items()
+  claim if history.stops_within(in_order) { lead_to_a_refusal(entries, history.invoice) }
+}
+
 // If the histories are of different invoices, an entry is posted only by the one that it's for.
 proof fn posted_once(
   histories: [History],
@@ -99,6 +106,83 @@ proof fn holds_what_was_received(history: History, count: Int) {
   holds_what_was_received(history, count - 1)
   moves_the_balance(history, count - 1)
   prove is_sound(history.postings[count - 1])
+}
+
+proof fn posting_leads_on(history: History, i: Int) {
+  require 0 <= i < history.postings.size
+  claim account.leads_to(
+    history.balances[i],
+    effect_of(history.postings[i]),
+    history.balances[i + 1],
+  )
+
+  prove is_balance(history.balances[i], history.invoice, history.postings[..i])
+  prove is_balance(history.balances[i + 1], history.invoice, history.postings[..i + 1])
+}
+
+// Only a credit that names a rate, or none, adds to what can be canceled there.
+proof fn only_its_credits_reach(
+  effect: Effect,
+  entry: Entry,
+  invoice: Invoice,
+  before: Account,
+  after: Account,
+  at: Int,
+) {
+  require follows_the_rules(effect, entry, invoice, before, after),
+    account.leads_to(before, effect, after)
+  require before.billed.size == invoice.charges.size, 0 <= at < invoice.charges.size
+  claim account.credit_in_reach(after, at) - account.credit_in_reach(before, at)
+    <= if entry.rate is none or entry.rate == invoice.charges[at].rate {
+      credit_given(entry)
+    } else {
+      0
+    }
+
+  match entry.kind {
+    :credit => if entry.rate is some(rate) {
+      prove every named, charge in invoice.charges {
+        if charge.rate == rate and is_credit_at(effect, named, entry.amount, before, after) {
+          account.credit_in_reach(after, at) - account.credit_in_reach(before, at)
+            == if named == at { entry.amount } else { 0 }
+        }
+      } by {
+        account.credit_reaches_one_rate(effect, named, entry.amount, before, after, at)
+      }
+    } else {
+      prove is_credit(effect, entry.amount, before, after)
+    }
+    :payment | :transfer_in => prove is_payment(effect, entry.amount, before, after)
+    :refund | :transfer_out =>
+      account.refund_adds_no_credit(effect, entry.amount, before, after, at)
+  }
+}
+
+proof fn covered_by_credits(history: History, count: Int, at: Int) {
+  require 0 <= count <= history.postings.size, 0 <= at < history.invoice.charges.size
+  decreases count
+
+  spec so_far = history.postings[..count]
+  claim account.credit_in_reach(history.balances[count], at)
+    <= credit_naming(so_far, history.invoice.charges[at].rate) + credit_naming(so_far, none)
+
+  if count == 0 {
+    prove is_balance(history.balances[0], history.invoice, [])
+    return
+  }
+
+  covered_by_credits(history, count - 1, at)
+  posting_leads_on(history, count - 1)
+  posting = history.postings[count - 1]
+  prove is_balance(history.balances[count - 1], history.invoice, history.postings[..count - 1])
+  only_its_credits_reach(
+    effect_of(posting),
+    posting.entry,
+    history.invoice,
+    history.balances[count - 1],
+    history.balances[count],
+    at,
+  )
 }
 
 // Two histories of one invoice that begin with the same entries begin with the same figures.

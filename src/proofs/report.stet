@@ -31,6 +31,30 @@ proof fn accounts_for_the_entries(
   prove is_permutation(report.postings.map(posting => posting.entry), dated)
 }
 
+proof fn transfers_bring_nothing(entries: [Entry], period: Period) {
+  require ledger.transfers_cancel_out(entries)
+
+  spec dated = entries.filter(entry => period.first <= entry.date <= period.last)
+  claim dated.sum(entry => ledger.cash_received(entry))
+    == dated.sum(entry => if entry.is_transfer() { 0 } else { ledger.cash_received(entry) })
+
+  prove entries.sum(entry => ledger.cash_transferred(entry, period)) == 0
+  prove dated.sum(entry => ledger.cash_transferred(entry, period)) == 0
+  cash_is_received_or_transferred(dated, period)
+}
+
+proof fn cash_is_received_or_transferred(dated: [Entry], period: Period) {
+  require every entry in dated { period.first <= entry.date <= period.last }
+  decreases dated.size
+  claim dated.sum(entry => ledger.cash_received(entry))
+    == dated.sum(entry => if entry.is_transfer() { 0 } else { ledger.cash_received(entry) })
+      + dated.sum(entry => ledger.cash_transferred(entry, period))
+
+  if dated.size > 0 {
+    cash_is_received_or_transferred(dated[..dated.size - 1], period)
+  }
+}
+
 // The rest of this file leads up to the claim that a filed report doesn't change.
 spec fn unnumbered(postings: [Posting]) -> [Posting] {
   postings.map(posting => posting.unnumbered())
