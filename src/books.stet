@@ -119,8 +119,6 @@ pub fn read_transfers(text: Str, invoices: Map<Text, Invoice>) -> List<Entry> {
   var entries = List<Entry>(), turnover = Turnover {}
   var lines_seen = Map<Text, Int>()
   sheet.each_row(text, ["transfer", "date", "from", "to", "amount"], [], row => {
-    invariant has_no_repeats(entries)
-    invariant transfers_cancel_out(entries)
     invariant every entry in entries { entry.is_transfer() and lines_seen.has(entry.id) }
 
     id = row.id("transfer")

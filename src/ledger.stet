@@ -394,6 +394,10 @@ fn History.record(edit self, entry: Entry) {
     held_credit: effect.held_credit,
   })
 
+  // Taking the new balance apart from the earlier ones keeps the search short.
+  prove is_balance(@account, @invoice, @postings)
+  prove every count, balance in @balances { is_balance(balance, @invoice, @postings[..count]) }
+
   @balances = proof_only(@balances + [@account])
   prove identical(effect_of(@postings[@postings.size - 1]), effect)
 }
@@ -567,7 +571,6 @@ pub proof fn credit_stays_at_its_rate(history: History, count: Int) {
       <= credit_naming(so_far, charge.rate) + credit_naming(so_far, none)
   }
 
-  prove is_balance(history.balances[count], history.invoice, so_far)
   prove every at, charge in history.invoice.charges {
     account.credit_in_reach(history.balances[count], at)
       <= credit_naming(so_far, charge.rate) + credit_naming(so_far, none)
@@ -584,18 +587,6 @@ pub proof fn transfer_leaves_no_more_owed(history: History, i: Int) {
     after = history.balances[i + 1].unpaid[at]
     after.net + after.tax == before.net + before.tax
   }
-
-  spec entry = history.postings[i].entry
-  spec effect = effect_of(history.postings[i])
-  posting_leads_on(history, i)
-  prove follows_the_rules(
-    effect,
-    entry,
-    history.invoice,
-    history.balances[i],
-    history.balances[i + 1],
-  )
-  account.nothing_is_owed_again(effect, entry.amount, history.balances[i], history.balances[i + 1])
 }
 
 // Whether `tax` is at most half a cent from the charge's proportion of tax in `net + tax`.

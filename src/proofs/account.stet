@@ -35,12 +35,6 @@ pub proof fn credit_reaches_one_rate(
   require 0 <= at < before.billed.size
   claim credit_in_reach(after, at) - credit_in_reach(before, at)
     == if named == at { amount } else { 0 }
-
-  prove identical(
-    after.held_at[..],
-    before.held_at.with_item_at(named, before.held_at[named] + effect.held_credit),
-  )
-  prove after.held_at.sum() == before.held_at.sum() + effect.held_credit
 }
 
 pub proof fn refund_adds_no_credit(
@@ -57,8 +51,6 @@ pub proof fn refund_adds_no_credit(
   rates = range_list(0, before.billed.size)
   named = rates.map(i => before.held_at[i] - after.held_at[i])
   unnamed = rates.map(i => effect.canceled[i].net + effect.canceled[i].tax - named[i])
-  prove named.sum() == before.held_at.sum() - after.held_at.sum()
-  prove every share in unnamed { share >= 0 }
   prove unnamed[at] <= unnamed.sum()
 }
 

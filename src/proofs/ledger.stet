@@ -108,18 +108,6 @@ proof fn holds_what_was_received(history: History, count: Int) {
   prove is_sound(history.postings[count - 1])
 }
 
-proof fn posting_leads_on(history: History, i: Int) {
-  require 0 <= i < history.postings.size
-  claim account.leads_to(
-    history.balances[i],
-    effect_of(history.postings[i]),
-    history.balances[i + 1],
-  )
-
-  prove is_balance(history.balances[i], history.invoice, history.postings[..i])
-  prove is_balance(history.balances[i + 1], history.invoice, history.postings[..i + 1])
-}
-
 // Only a credit that names a rate, or none, adds to what can be canceled there.
 proof fn only_its_credits_reach(
   effect: Effect,
@@ -172,9 +160,7 @@ proof fn covered_by_credits(history: History, count: Int, at: Int) {
   }
 
   covered_by_credits(history, count - 1, at)
-  posting_leads_on(history, count - 1)
   posting = history.postings[count - 1]
-  prove is_balance(history.balances[count - 1], history.invoice, history.postings[..count - 1])
   only_its_credits_reach(
     effect_of(posting),
     posting.entry,

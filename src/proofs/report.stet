@@ -38,8 +38,6 @@ proof fn transfers_bring_nothing(entries: [Entry], period: Period) {
   claim dated.sum(entry => ledger.cash_received(entry))
     == dated.sum(entry => if entry.is_transfer() { 0 } else { ledger.cash_received(entry) })
 
-  prove entries.sum(entry => ledger.cash_transferred(entry, period)) == 0
-  prove dated.sum(entry => ledger.cash_transferred(entry, period)) == 0
   cash_is_received_or_transferred(dated, period)
 }
 
