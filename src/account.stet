@@ -304,6 +304,8 @@ pub fn Account.refund(edit self, amount: Money) -> Effect {
   undone = amount - returned
   if undone > gross_of(@paid) { fail TooLarge { most: gross_of(@paid) + @overpaid } }
 
+  // At each rate, `named` is undone and canceled, and `others` is undone. `unnamed` is the part of
+  // `others` that credit with no rate cancels.
   size = @billed.size
   named = split(min(undone, @held_at.sum()), @held_at)
   still_paid = List.filled_by(size, i => @paid[i].gross() - named[i])
@@ -341,6 +343,8 @@ pub fn Account.refund(edit self, amount: Money) -> Effect {
   @held_credit -= released.sum()
   prove every i in 0..size { @held_at[i] == 0 or @unpaid[i].net + @unpaid[i].tax == 0 }
   prove every i, share in canceled { is_part_of(share, negated(reported)[i]) }
+
+  // These are the lists that is_refund works out from the effect.
   spec rates = range_list(0, size)
   prove identical(
     rates.map(i => (old @paid)[i].net + (old @paid)[i].tax - named[i]),
