@@ -41,10 +41,10 @@ INV-2      50.00         0.00    50.00      0.00         0.00  settled, 10.00 ov
 ```
 
 The period is a calendar year (`2026`), a quarter (`2026-Q1`), a month (`2026-03`) or a range that
-includes both ends (`2026-01-15..2026-04-14`). `--credits` is optional. The exit code is 0 for a
-report, even one with flags, 1 for a mistake in a file, 2 for a wrong option or a file that can't be
-read, and 3 if the report couldn't be written, or 141 if its pipe was closed. A mistake is named by
-file and line, and no report is printed.
+includes both ends (`2026-01-15..2026-04-14`). `--credits` and `--transfers` are optional. The exit
+code is 0 for a report, even one with flags, 1 for a mistake in a file, 2 for a wrong option or a file
+that can't be read, and 3 if the report couldn't be written, or 141 if its pipe was closed. A mistake
+is named by file and line, and no report is printed.
 
 ## The files
 They're UTF-8 CSV with a header row. Columns may be in any order, and others are ignored. Dates are
@@ -55,12 +55,17 @@ history,** and not just the period's rows, since earlier entries decide what was
 |-|-|-|
 | invoices | `invoice`, `date`, `rate`, `net`, `tax` | one line of an invoice. `rate` is a percentage, so `20` or `20%` and not `0.2`. A discount line is negative |
 | payments | `payment`, `date`, `invoice`, `amount` | money received, tax included, or a refund if it's negative. A payment for several invoices has a row for each |
-| credits | `credit`, `date`, `invoice`, `amount` | a credit note, tax included, as a positive amount |
+| credits | `credit`, `date`, `invoice`, `amount`, and optionally `rate` | a credit note, tax included, as a positive amount. With a `rate`, written as on invoices, it's for just that rate. A note may have a row for each rate of an invoice, and one where it's blank |
+| transfers | `transfer`, `date`, `from`, `to`, `amount` | money that's held on the invoice `from`, moved to the invoice `to`, which may be the same one. The amount can't be negative, and an id can be used only once |
+
+**A `rate` column among credits used to be ignored.** If your credits file already has one, it now
+counts, for past periods too. To keep the figures that you filed, rename the column or blank its old
+cells.
 
 Fill in `tax` as it was on the invoice. Where it's blank, it's worked out on the total of the
 invoice's blank lines at that rate, with half a cent rounding up, or away from zero for a discount.
 
-**Ids.** These invisible characters are dropped from invoice, payment and credit ids, wherever they
+**Ids.** These invisible characters are dropped from the ids in all four files, wherever they
 stand: U+00AD, U+200B to U+200F, U+202A to U+202E, U+2060 to U+2069, and U+FEFF. Then spaces around the
 id are trimmed. What remains is matched, ordered and printed, and if nothing remains, it's refused as
 blank. Other look-alikes stay different, such as a Latin and a Cyrillic A, or two kinds of hyphen.
@@ -76,12 +81,17 @@ but if there's none, the file is read as having no rows.
 
 ## How amounts are placed
 - **Order.** Entries are taken by date. On one day, credits come first, then payments, then refunds,
-  each in the text order of their ids.
-- **Across rates.** A payment or a credit is spread in proportion to what's unpaid at each rate, tax
-  included. Each share is rounded down, and the leftover cents go to the shares that lost most. In a
-  tie, the higher rate gets the cent. Leftover cents may build up across rates, since a credit of 0.01
-  always goes to the largest balance. On 100.00 at 0% and 50.00 plus 10.00 at 20%, paying 70.00 reports
-  4.38 of tax after one credit of 20.00, but 5.00 after 2,000 of 0.01.
+  then transfers, each in the text order of their ids. A note's rows for an invoice are separate
+  entries, taken highest rate first and blank last. Each transfer is finished before the next begins.
+- **Across rates.** A payment, or a credit that names no rate, is spread in proportion to what's unpaid
+  at each rate, tax included. Each share is rounded down, and the leftover cents go to the shares that
+  lost most. In a tie, the higher rate gets the cent.
+  Leftover cents may build up across rates, since a credit of 0.01 always goes to the largest balance.
+  On 100.00 at 0% and 50.00 plus 10.00 at 20%, paying 70.00 reports 4.38 of tax after one credit of
+  20.00, but 5.00 after 2,000 of 0.01.
+- **A credit at a rate** cancels only what's unpaid at that rate. The rest is held at that rate, even
+  while others are unpaid. It's a mistake if the invoice lacks the rate, or if the credit is more than
+  the rate's net plus tax, less what's canceled or held there by then.
 - **Within a rate.** The ratio is the invoice's original tax at that rate, divided by its original net
   plus tax there. After every entry, the tax reported so far is what's been paid at that rate, less
   what refunds undid, times the ratio, to the nearest cent, with half a cent rounding up. The tax
@@ -90,11 +100,57 @@ but if there's none, the file is read as having no rows.
   the change in these figures, and the rest of its share is sales. A rate whose net and tax are both
   zero gets nothing.
 - **Beyond the balance.** Extra money is flagged as an overpayment, and isn't a sale. Extra credit is
-  flagged and held. Neither moves to another invoice.
-- **Refunds.** A refund returns any overpayment first. The rest undoes paid sales, in proportion to
-  what was paid, and lowers the tax of the refund's own period. That much is then owed again, unless
-  held credit cancels it. [example/2026-Q2.txt](example/2026-Q2.txt) shows one.
+  flagged and held. Neither moves to another invoice without a transfer.
+- **Refunds.** A refund returns any overpayment first. Next it releases credit that's held at named
+  rates, in proportion to what's held at each, and each share undoes paid sales at its own rate and
+  cancels them. The rest undoes paid sales, in proportion to what's still paid. That much is then owed
+  again, unless other held credit cancels it. Undoing a sale lowers the tax of the refund's own period.
+  [example/2026-Q2.txt](example/2026-Q2.txt) shows one.
+- **Transfers.** On its date, a transfer acts as a refund on `from`, and then as a payment on `to`,
+  where any excess is an overpayment. It can take at most `from`'s overpayment, plus the lesser of all
+  its held credit and what's been paid on its sales, tax included and less what was undone. More than
+  that is a mistake, whose message gives the most that could move.
 
+### A customer who pays short before the credit note is written
+Invoice A is for 1,000.00 at 20% and 1,000.00 at 0%. The customer sends the 0% goods back and pays the
+1,200.00 that's left, and you write the credit note afterward:
+
+```text
+payment,date,invoice,amount
+P1,2026-02-10,A,1200.00
+
+credit,date,invoice,amount,rate
+C1,2026-03-20,A,1000.00,0
+```
+
+The payment came first, so it was spread over both rates, and Q1 has 109.09 of tax. The credit cancels
+the 454.55 that's unpaid at 0%, and A stands at "545.45 unpaid, 545.45 of credit held". A transfer from
+the invoice to itself settles it:
+
+```text
+transfer,date,from,to,amount
+T1,2026-04-02,A,A,545.45
+```
+
+With `--transfers`, Q1 stays as it was, and Q2 has the rest of the 200.00:
+
+```text
+Payments and refunds
+Date        Entry        Invoice  Received  Rate  Taxable sales  Tax due  Overpaid
+2026-04-02  transfer T1  A         -545.45    0%        -545.45     0.00
+2026-04-02  transfer T1  A          545.45   20%         454.54    90.91
+
+Credit notes
+Date        Entry        Invoice  Credited  Rate  Sales canceled  Tax canceled     Held
+2026-04-02  transfer T1  A                    0%          545.45          0.00
+2026-04-02  transfer T1  A                                                      -545.45
+
+Tax by invoice, at 2026-06-30
+Invoice  Charged  Due earlier  Due now  Canceled  Not yet due  Status
+A         200.00       109.09    90.91      0.00         0.00  settled
+```
+
+### Past periods
 **Figures for past periods may differ from those that you filed.** Earlier versions rounded each
 entry's tax by itself, which could build up. Every period is now worked out as above, and so is "Due
 earlier". The command doesn't know what you filed, and a later report won't make up the difference,
@@ -102,30 +158,39 @@ so run past periods again to find it.
 
 ## What's proved
 The proofs start from the invoices and entries as they were read, and end with the report's figures
-before they're printed. For any invoices, entries and period:
+before they're printed. Each side of a transfer counts as an entry. For any invoices, entries and
+period:
 - **Every entry is posted once,** to its own invoice, in the order given above. The report lists just
   those that are dated in the period, and a rate's figures are their sum.
-- **No cent is gained or lost.** Every cent of a payment or a refund is a sale, tax or an
-  overpayment, and a period's sales, tax and overpayments come to the money received in it.
+- **No cent is gained or lost.** Every cent of a payment, a refund or a side of a transfer is a sale,
+  tax or an overpayment. A period's sales, tax and overpayments come to its payments less its refunds,
+  whatever was transferred. The transfers' reader is proved to give sides that cancel out in any period.
 - **Each entry is spread over the balance that the earlier ones left.** Each rate's share of a
-  payment or a credit is less than a cent from its exact proportion of what was unpaid. A refund
-  returns any overpayment first, and undoes sales in the same way, in proportion to what was paid.
+  payment, or of a credit with no rate, is less than a cent from its exact proportion of what was
+  unpaid. A refund takes the steps given above, and each step's shares are as close to their own
+  proportions. A transfer's sides follow the rules for a refund and a payment.
+- **A credit that names a rate stays at that rate.** It cancels what's unpaid there, holds the rest
+  there, and touches no other. After every entry, including refunds and transfers that release it, what's
+  canceled at a rate is no more than the credits that named that rate or none.
+- **A transfer never leaves `from` owing more.** It's within the limit given above, and taking it out
+  leaves the same amount unpaid at every rate.
 - **Tax doesn't drift.** After every entry, at each rate of an invoice, the tax reported so far is
   within half a cent of its proportion of what's been paid there, and the tax canceled is within half
   a cent of its proportion of what's been credited. Exact halves round as given above. That bound is
   for each invoice and rate, and not for a report's total over many.
 - **A credit note reports no sale and no tax.** Just the money beyond the balance is an overpayment,
-  and just the credit beyond it is held.
+  and just the credit beyond it, or beyond its named rate's, is held.
 - **A refund never takes back more than was reported.** After every entry, an invoice's tax reported
-  so far at a rate is neither negative nor more than was charged and not canceled. Books that could
-  be read are only refused for a refund of more than its invoice had received by then.
+  so far at a rate is neither negative nor more than was charged and not canceled.
+- **Books that could be read are only refused** for a refund of more than its invoice had received by
+  then, a credit of more than was left at its rate, or a transfer beyond its limit.
 - **A settled invoice adds up.** The figures for the table by invoice are the invoice's balances at
   the start and the end of the period. It counts as settled just when, at every rate, what was
   reported plus what was canceled by then is its original tax, and its original sales.
-- **A filed report's figures don't change** when entries after its period or new invoices are added,
-  or when the entries are put in another order. That's if there's still a report, since a mistake in
-  a later row stops the run. The files' readers are proved to let no repeated entry through, which
-  this relies on.
+- **A filed report's figures don't change** when entries or transfers after its period or new invoices
+  are added, or when the entries are put in another order. That's if there's still a report, since a
+  mistake in a later row stops the run. The files' readers are proved to let no repeated entry through,
+  which this relies on.
 
 The claims about the whole report are on `build` in src/report.stet and below it, and those about one
 invoice are on `History` and below it in src/ledger.stet, and on `Account` in src/account.stet.
@@ -135,8 +200,9 @@ src/proofs/ has the lemmas.
 - **Reading** the files and the period. That includes that no row is skipped, refusing joined rows,
   dropping invisible characters from ids, working out blank tax, and adding up an invoice's lines by
   rate in whatever order they come.
-- **Passing on what was read.** It's only tested that the command gives `build` the entries of both
-  files and the period that was asked for, and that a mistake gets the right message and exit code.
+- **Passing on what was read.** It's only tested that the command gives `build` the entries of all
+  the files and the period that was asked for, and that a mistake gets the right message and exit code.
+  That includes which entry is named when several are too large, and the most that it could have been.
 - **Which share gets a leftover cent.** It's only proved that the same balance and amount always give
   the same answer.
 - **Printing,** including the flags and their amounts, the Total row, and which figure goes in which
@@ -145,10 +211,10 @@ src/proofs/ has the lemmas.
 On generated books, with entries on and around a period's ends, the tests compare the whole printed
 report with a separate model's, and with itself after rows are added and shuffled, or invisible
 characters are put into its ids. They also reconcile four printed quarters of 20,000 invoices to the
-cent.
+cent, and settle 20,000 more by transfers.
 
 ## What's checked at run time
 The proofs don't rule out a crash, and say nothing about a run that crashes. Each file's amounts are
 limited as it's read so that totals don't overflow. Checking that limit is proved not to crash, but
 that it's enough is only tested, and the arithmetic is checked as it runs. So is that each entry's
-invoice exists.
+invoice exists, and has the rate that a credit names.
