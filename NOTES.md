@@ -1,7 +1,11 @@
 # Notes
 
 ## Open questions
-None.
+- Should the table by invoice list an invoice that's dated after the period, and has no entry by the
+  period's end? The ticket asks for "every invoice in my invoices file that's still open". But then
+  each new sale and its payment would add a row to every report that I've filed, and raise its "Not yet
+  due", against rule 7. So such an invoice stays out. With a deposit by the period's end, it's treated
+  like any other.
 
 ## Rules that must always hold
 1. Once an invoice is settled, the tax that I reported in all periods plus the tax that credits
@@ -14,8 +18,8 @@ None.
    paid at a rate.
 5. Money beyond an invoice's balance is flagged, and is never a taxable sale.
 6. A refund never takes back more tax than I reported.
-7. A report that I've filed doesn't change when later payments or transfers are added, or when the
-   rows of my files are put in another order.
+7. A report that I've filed doesn't change when later invoices, payments or transfers are added, or
+   when the rows of my files are put in another order.
 8. At each rate of an invoice, the tax that I've reported so far is within half a cent of its
    proportion of what's been paid there, however many payments, credits and refunds there were.
 9. Putting any of the invisible characters that README.md lists into an id never changes my report.
@@ -24,6 +28,9 @@ None.
 11. A transfer neither makes nor loses a cent: a period's sales, tax and overpayments still come to
     the money received in it.
 12. A transfer never leaves the invoice that it's from owing more than before.
+13. In the table by invoice, the Total's "Due now" is the total tax due at the top of the report, to
+    the cent.
+14. In every row of that table, the Total included, "Charged" is the sum of the other four figures.
 
 ## Other rules
 - A credit on a paid invoice is held, and gives no tax back until the money is refunded or
@@ -53,6 +60,9 @@ None.
 - One file's amounts, ignoring their signs, may add up to 92,233,720,368,547,758.07 at most.
 - An entry or a transfer for 0.00 is accepted, and gets no row among the payments or the credit notes.
 - An overpayment or excess credit is flagged in the period when it arose, even if it was later
-  refunded or transferred. The table by invoice lists only invoices with an entry or a transfer in the
-  period.
+  refunded or transferred.
+- The table by invoice lists each invoice that has an entry or a transfer in the period, even for
+  0.00, and each that's open at the period's end, even if it has been settled since.
+- Adding an invoice that's dated in or before a filed period can add its row to that period's table by
+  invoice, and change that table's Total. It changes nothing else.
 - Each option may be given only once.
