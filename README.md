@@ -38,6 +38,7 @@ Tax by invoice, at 2026-03-31
 Invoice  Charged  Due earlier  Due now  Canceled  Not yet due  Status
 INV-1     220.00         0.00    67.90     13.57       138.53  1,020.00 unpaid
 INV-2      50.00         0.00    50.00      0.00         0.00  settled, 10.00 overpaid
+Total     270.00         0.00   117.90     13.57       138.53
 ```
 
 The period is a calendar year (`2026`), a quarter (`2026-Q1`), a month (`2026-03`) or a range that
@@ -148,6 +149,7 @@ Date        Entry        Invoice  Credited  Rate  Sales canceled  Tax canceled  
 Tax by invoice, at 2026-06-30
 Invoice  Charged  Due earlier  Due now  Canceled  Not yet due  Status
 A         200.00       109.09    90.91      0.00         0.00  settled
+Total     200.00       109.09    90.91      0.00         0.00
 ```
 
 ### Past periods

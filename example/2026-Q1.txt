@@ -26,3 +26,4 @@ Tax by invoice, at 2026-03-31
 Invoice  Charged  Due earlier  Due now  Canceled  Not yet due  Status
 INV-1     220.00         0.00    67.90     13.57       138.53  1,020.00 unpaid
 INV-2      50.00         0.00    50.00      0.00         0.00  settled, 10.00 overpaid
+Total     270.00         0.00   117.90     13.57       138.53

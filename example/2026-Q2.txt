@@ -28,3 +28,4 @@ Tax by invoice, at 2026-06-30
 Invoice  Charged  Due earlier  Due now  Canceled  Not yet due  Status
 INV-1     220.00        67.90   138.53     13.57         0.00  settled
 INV-2      50.00        50.00   -10.00     10.00         0.00  settled
+Total     270.00       117.90   128.53     23.57         0.00

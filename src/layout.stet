@@ -3,7 +3,7 @@ import printf
 import unicode { Align }
 import ./ledger { Entry, Posting, Share }
 import ./money { Money, Taxed, percent }
-import ./report { Report, Standing }
+import ./report { Report, Standing, TaxColumns, tax_columns }
 
 // The two tables of postings. In both, an entry's amount is its shares plus what it set aside.
 table Trace | title: Str             | headings: [Str] {
@@ -111,18 +111,23 @@ fn standings_table(standings: [Standing]) -> Text {
     ["Invoice", "Charged", "Due earlier", "Due now", "Canceled", "Not yet due", "Status"],
   ]
   for standing in standings {
-    rows.push([
-      standing.invoice,
-      figure(standing.billed.tax),
-      figure(standing.reported_earlier.tax),
-      figure(standing.reported_now.tax),
-      figure(standing.canceled.tax),
-      figure(standing.unpaid().tax),
-      status(standing),
-    ])
+    rows.push(tax_row(standing.invoice, tax_columns([standing]), status(standing)))
   }
 
+  rows.push(tax_row("Total", tax_columns(standings), ""))
   unicode.format_table(rows, [:left, :right, :right, :right, :right, :right, :left])
+}
+
+fn tax_row(label: Str, tax: TaxColumns, state: Str) -> List<Text> {
+  [
+    label,
+    figure(tax.charged),
+    figure(tax.due_earlier),
+    figure(tax.due_now),
+    figure(tax.canceled),
+    figure(tax.not_yet_due),
+    state,
+  ]
 }
 
 fn status(standing: Standing) -> Text {

@@ -373,9 +373,16 @@ fn model_traces(events: [Event]) -> Text {
     + titled("Credit notes", "lllrrrrr", credit_header, credit_rows)
 }
 
+data InvoiceRow { label: Text, figures: [Int; 5], state: Text }
+
 // The program adds up postings. This row comes from the balances instead: those at first, and those
 // at the start and the end of the period.
-fn model_standing(invoice: Int, at_first: Customer, at_start: Customer, at_end: Customer) -> Text {
+fn model_standing(
+  invoice: Int,
+  at_first: Customer,
+  at_start: Customer,
+  at_end: Customer,
+) -> InvoiceRow {
   charged = at_first.billed.tax.sum()
   earlier = at_start.paid.tax.sum()
   paid = at_end.paid.tax.sum()
@@ -385,7 +392,14 @@ fn model_standing(invoice: Int, at_first: Customer, at_start: Customer, at_end: 
   if at_end.overpaid != 0 { state += ", {dollars(at_end.overpaid)} overpaid" }
   if at_end.all_held() != 0 { state += ", {dollars(at_end.all_held())} of credit held" }
   figures = [charged, earlier, paid - earlier, charged - paid - unpaid, unpaid]
-  "I{invoice}|{figures.map(dollars).join("|")}|{state}"
+  InvoiceRow { label: "I{invoice}", figures, state }
+}
+
+fn with_total(rows: List<InvoiceRow>) -> List<Text> {
+  if rows.is_empty() { return [] }
+  var total = InvoiceRow { label: "Total", figures: [0; 5], state: "" }
+  for column in 0..5 { total.figures[column] = rows.sum(row => row.figures[column]) }
+  (rows + [total]).map(row => "{row.label}|{row.figures.map(dollars).join("|")}|{row.state}")
 }
 
 // Returns the whole report, or none if a step is impossible.
@@ -408,7 +422,7 @@ fn model(lines: [Line], steps: [Step], span: Span) -> Text? {
     if step.day <= span.last { at_end = customers }
   }
 
-  var standings = List<Text>()
+  var standings = List<InvoiceRow>()
   for invoice in 0..2 {
     if events.any(event => event.step.invoice == invoice) {
       standings.push(model_standing(invoice, at_first[invoice], at_start[invoice], at_end[invoice]))
@@ -421,7 +435,7 @@ fn model(lines: [Line], steps: [Step], span: Span) -> Text? {
     + model_totals(events)
     + model_flags(events)
     + model_traces(events)
-    + titled("Tax by invoice, at {last_day}", "lrrrrrl", header, standings)
+    + titled("Tax by invoice, at {last_day}", "lrrrrrl", header, with_total(standings))
 }
 
 fn expect_as_modeled(lines: [Line], steps: [Step], span: Span) {
@@ -489,6 +503,7 @@ test "the table by invoice counts the period's first and last days, and not the 
   text = printed(["A,2025-12-01,20,100,20"], payments, [], "2026-01")
   expect text.ends_with(
     "A          20.00         1.00     6.00      0.00        13.00  78.00 unpaid\n"
+      + "Total      20.00         1.00     6.00      0.00        13.00\n"
   )
 }
 
@@ -496,7 +511,10 @@ test "a payment that replaces one refunded on the same day is flagged, and adds 
   payments: List<Text> = ["P1,2026-01-02,A,120", "R,2026-02-10,A,-120", "P2,2026-02-10,A,120"]
   text = printed(["A,2026-01-01,20,100,20"], payments, [], "2026-02")
   expect text.contains("payment P2 on 2026-02-10 exceeds invoice A's balance by 120.00,")
-  expect text.contains("\nTotal           0.00     0.00\n") and text.ends_with("  settled\n")
+  expect text.contains("\nTotal           0.00     0.00\n")
+  expect text.ends_with(
+    "  settled\nTotal      20.00        20.00     0.00      0.00         0.00\n"
+  )
 }
 
 test "a no-break space after an id neither splits an invoice nor hides a repeated payment" {

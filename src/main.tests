@@ -97,7 +97,9 @@ test "an id can't forge a line of the report or control the terminal" with scena
     run = run_with_payments("\"P\nTotal\u{1b}[2J\",2026-01-01,INV-2,999\n")
     expect run.exit_code == 0 and run.stdout.contains("OVERPAYMENT")
     expect not run.stdout.contains("\u{1b}")
-    expect run.stdout.lines().count(line => line.starts_with("Total")) == 1
+
+    // One ends the table by rate, and one the table by invoice.
+    expect run.stdout.lines().count(line => line.starts_with("Total")) == 2
   })
 }
 
@@ -148,6 +150,7 @@ test "small credits cancel their tax between them" with scenarios {
     Tax by invoice, at 2026-03-31
     Invoice  Charged  Due earlier  Due now  Canceled  Not yet due  Status
     A          20.00         0.00    19.97      0.03         0.00  settled
+    Total      20.00         0.00    19.97      0.03         0.00
 
     """
   with_example(() => {
@@ -179,6 +182,7 @@ test "a period's rounding carries on from the one before" with scenarios {
     Tax by invoice, at 2026-06-30
     Invoice  Charged  Due earlier  Due now  Canceled  Not yet due  Status
     A         200.00         0.50     2.52      0.00       196.98  1,181.88 unpaid
+    Total     200.00         0.50     2.52      0.00       196.98
 
     """
   with_example(() => {
@@ -212,6 +216,7 @@ test "half a cent is reported and not canceled, whichever comes first" with scen
     Invoice  Charged  Due earlier  Due now  Canceled  Not yet due  Status
     A          20.00         0.00    20.00      0.00         0.00  settled
     B          20.00         0.00    20.00      0.00         0.00  settled
+    Total      40.00         0.00    40.00      0.00         0.00
 
     """
   with_example(() => {
@@ -262,6 +267,7 @@ test "refunds and the credit that they release keep to the invoice's ratio" with
     Tax by invoice, at 2026-06-30
     Invoice  Charged  Due earlier  Due now  Canceled  Not yet due  Status
     A          25.00        25.00    -1.89      1.66         0.23  1.98 unpaid
+    Total      25.00        25.00    -1.89      1.66         0.23
 
     """
   with_example(() => {
@@ -318,6 +324,7 @@ test "an address of several lines is accepted, and so are quoted ditto marks" wi
     A         200.00         0.00   200.00      0.00         0.00  settled
     B         200.00         0.00   200.00      0.00         0.00  settled
     C         200.00         0.00   200.00      0.00         0.00  settled
+    Total     600.00         0.00   600.00      0.00         0.00
 
     """
   with_example(() => {
@@ -343,6 +350,7 @@ test "an invisible character doesn't split an invoice" with scenarios {
     Tax by invoice, at 2026-03-31
     Invoice  Charged  Due earlier  Due now  Canceled  Not yet due  Status
     INV-1     200.00         0.00   200.00      0.00         0.00  settled
+    Total     200.00         0.00   200.00      0.00         0.00
 
     """
   with_example(() => {
@@ -410,6 +418,7 @@ test "a note's rows are taken highest rate first, and blank last" with scenarios
     Tax by invoice, at 2026-03-31
     Invoice  Charged  Due earlier  Due now  Canceled  Not yet due  Status
     A         120.00         0.00    90.00     30.00         0.00  settled
+    Total     120.00         0.00    90.00     30.00         0.00
 
     """
   with_example(() => {
@@ -467,6 +476,7 @@ test "refunds release credit at named rates before other held credit" with scena
     Tax by invoice, at 2026-03-31
     Invoice  Charged  Due earlier  Due now  Canceled  Not yet due  Status
     A         120.00         0.00    84.77     29.10         6.13  63.00 unpaid
+    Total     120.00         0.00    84.77     29.10         6.13
 
     """
   with_example(() => {
@@ -528,6 +538,7 @@ test "credit is held at its own rate while another is unpaid" with scenarios {
     Tax by invoice, at 2026-03-31
     Invoice  Charged  Due earlier  Due now  Canceled  Not yet due  Status
     A         200.00         0.00   109.09      0.00        90.91  545.45 unpaid, 545.45 of credit held
+    Total     200.00         0.00   109.09      0.00        90.91
 
     """
   with_example(() => {
@@ -557,6 +568,7 @@ test "a transfer from an invoice to itself settles it" with scenarios {
     Tax by invoice, at 2026-06-30
     Invoice  Charged  Due earlier  Due now  Canceled  Not yet due  Status
     A         200.00       109.09    90.91      0.00         0.00  settled
+    Total     200.00       109.09    90.91      0.00         0.00
 
     """
   with_example(() => {
@@ -600,6 +612,7 @@ test "one transfer can pass on what another overpaid" with scenarios {
     A          20.00        20.00   -10.00     10.00         0.00  settled
     B          10.00         0.00    10.00      0.00         0.00  settled
     C          10.00         0.00     4.50      0.00         5.50  33.00 unpaid
+    Total      40.00        20.00     4.50     10.00         5.50
 
     """
   with_example(() => {

@@ -23,6 +23,27 @@ pub fn Standing.unpaid(self) -> Taxed {
 
 pub fn Standing.is_settled(self) -> Bool { @unpaid().gross() == 0 }
 
+// The figures in one row of the table by invoice.
+pub type TaxColumns {
+  pub readonly charged: Money,
+  pub readonly due_earlier: Money,
+  pub readonly due_now: Money,
+  pub readonly canceled: Money,
+  pub readonly not_yet_due: Money,
+}
+  claim @charged == @due_earlier + @due_now + @canceled + @not_yet_due
+
+// Adds up the tax of these standings: of one for its own row, or of all for the Total.
+pub fn tax_columns(standings: [Standing]) -> TaxColumns {
+  TaxColumns {
+    charged: standings.sum(standing => standing.billed.tax),
+    due_earlier: standings.sum(standing => standing.reported_earlier.tax),
+    due_now: standings.sum(standing => standing.reported_now.tax),
+    canceled: standings.sum(standing => standing.canceled.tax),
+    not_yet_due: standings.sum(standing => standing.unpaid().tax),
+  }
+}
+
 pub data Report {
   period: Period,
   totals: Map<Rate, Taxed>,   // the taxable sales and the tax due

@@ -74,5 +74,5 @@ year = report("2026")
 rates = totals(year)
 assert rates["20%"] == (kept_net, kept_tax) and rates["0%"] == (0, 0), rates
 assert rates["5%"] == (100 * CUSTOMERS, 5 * CUSTOMERS), rates
-statuses = [row.split("  ")[-1] for row in year.split("\n\n")[-1].splitlines()[2:]]
+statuses = [row.split("  ")[-1] for row in year.split("\n\n")[-1].splitlines()[2:-1]]
 assert statuses == ["settled"] * (2 * CUSTOMERS), "an invoice wasn't settled"
