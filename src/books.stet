@@ -64,7 +64,7 @@ pub fn read_invoices(text: Str) -> Map<Text, Invoice> {
     }
 
     charges.sort_by(charge => -charge.rate)
-    invoices[id] = Invoice { id, charges }
+    invoices[id] = Invoice { id, date: draft.date, charges }
   }
 
   invoices

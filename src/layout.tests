@@ -23,6 +23,7 @@ data Step {
 }
 
 type Steps = List<Step> where it.size <= 12
+type InvoiceDates = [Day; 2]
 data Span { first: Day, last: Day } where first <= last
 
 const rates = [20, 5, 0]
@@ -47,11 +48,12 @@ fn dollars(cents: Int) -> Text {
 }
 
 // Both invoices always exist, if only with a line for nothing.
-fn invoice_rows(lines: [Line]) -> List<Text> {
-  var rows: List<Text> = ["I0,2026-02-01,0,0,0", "I1,2026-02-01,0,0,0"]
+fn invoice_rows(lines: [Line], dates: InvoiceDates) -> List<Text> {
+  starts = List.filled_by(2, invoice => "I{invoice},{days[dates[invoice]]}")
+  var rows = starts.map(start => "{start},0,0,0")
   for line in lines {
     tax = if line.tax is some(cents) { dollars(cents) } else { "" }
-    rows.push("I{line.invoice},2026-02-01,{rates[line.rate]},{dollars(line.net)},{tax}")
+    rows.push("{starts[line.invoice]},{rates[line.rate]},{dollars(line.net)},{tax}")
   }
 
   rows
@@ -174,6 +176,8 @@ fn Customer.give_back(edit self, cents: Int) {
 
 fn Customer.all_held(self) -> Int { @held + @named.total() }
 
+fn Customer.is_open(self) -> Bool { @unpaid().total() + @overpaid + @all_held() != 0 }
+
 // Returns none for a step of more than is allowed. Of a transfer, this is just the first side.
 fn Customer.take_step(edit self, step: Step) -> Change? {
   before = self
@@ -217,6 +221,10 @@ fn Customer.take_step(edit self, step: Step) -> Change? {
 
 // The second side of a transfer.
 fn Step.arrival(self) -> Step { Step { ..self, kind: :payment, invoice: @to } }
+
+fn Step.touches(self, invoice: Int) -> Bool {
+  @invoice == invoice or (@kind == :transfer and @to == invoice)
+}
 
 fn customers_of(lines: [Line]) -> List<Customer> {
   var customers = List.filled(2, Customer {})
@@ -262,7 +270,7 @@ fn made_possible(lines: [Line], steps: [Step]) -> List<Step> {
     if lacks_its_rate(lines, step) { step.rate = none }
   }
 
-  while model(lines, possible, Span { first: 0, last: 0 }) is none {
+  while model(lines, [0, 0], possible, Span { first: 0, last: 0 }) is none {
     var customers = customers_of(lines)
     for at in in_order(possible) {
       edit step = possible[at]
@@ -403,7 +411,7 @@ fn with_total(rows: List<InvoiceRow>) -> List<Text> {
 }
 
 // Returns the whole report, or none if a step is impossible.
-fn model(lines: [Line], steps: [Step], span: Span) -> Text? {
+fn model(lines: [Line], dates: InvoiceDates, steps: [Step], span: Span) -> Text? {
   at_first = customers_of(lines)
   var customers = at_first, at_start = at_first, at_end = at_first, events = List<Event>()
   for at in in_order(steps) {
@@ -424,7 +432,9 @@ fn model(lines: [Line], steps: [Step], span: Span) -> Text? {
 
   var standings = List<InvoiceRow>()
   for invoice in 0..2 {
-    if events.any(event => event.step.invoice == invoice) {
+    had_entry = steps.any(step => step.day <= span.last and step.touches(invoice))
+    is_open = (dates[invoice] <= span.last or had_entry) and at_end[invoice].is_open()
+    if is_open or events.any(event => event.step.invoice == invoice) {
       standings.push(model_standing(invoice, at_first[invoice], at_start[invoice], at_end[invoice]))
     }
   }
@@ -438,16 +448,16 @@ fn model(lines: [Line], steps: [Step], span: Span) -> Text? {
     + titled("Tax by invoice, at {last_day}", "lrrrrrl", header, with_total(standings))
 }
 
-fn expect_as_modeled(lines: [Line], steps: [Step], span: Span) {
+fn expect_as_modeled(lines: [Line], dates: InvoiceDates, steps: [Step], span: Span) {
   text = printed(
-    invoice_rows(lines),
+    invoice_rows(lines, dates),
     entry_rows(steps, false),
     entry_rows(steps, true),
     span.text(),
     transfer_rows(steps),
   ) catch failure {
     match failure {
-      ImpossibleEntry(_) => expect model(lines, steps, span) is none
+      ImpossibleEntry(_) => expect model(lines, dates, steps, span) is none
       Mistake(_) => expect steps.any(step => lacks_its_rate(lines, step))
     }
 
@@ -455,16 +465,21 @@ fn expect_as_modeled(lines: [Line], steps: [Step], span: Span) {
   }
 
   expect not steps.any(step => lacks_its_rate(lines, step))
-  expect model(lines, steps, span) == text
+  expect model(lines, dates, steps, span) == text
 }
 
-test "the whole report matches a plain model" (lines: List<Line>, steps: Steps, span: Span) {
-  expect_as_modeled(lines, as_read(steps), span)
-  expect_as_modeled(lines, made_possible(lines, steps), span)
+test "the whole report matches a plain model" (
+  lines: List<Line>,
+  dates: InvoiceDates,
+  steps: Steps,
+  span: Span,
+) {
+  expect_as_modeled(lines, dates, as_read(steps), span)
+  expect_as_modeled(lines, dates, made_possible(lines, steps), span)
 }
 
 // Drawn lists are mostly too short for credit to be held at several rates and then released.
-test "long books with every rate match the model too" (seed: u64, span: Span) {
+test "long books with every rate match the model too" (seed: u64, dates: InvoiceDates, span: Span) {
   var rng = random.new(seed)
   lines =
     List.filled_by(6, at => Line { invoice: at / 3, rate: at % 3, net: rng.below(200), tax: none })
@@ -477,7 +492,7 @@ test "long books with every rate match the model too" (seed: u64, span: Span) {
     to: rng.below(2),
   })
 
-  expect_as_modeled(lines, made_possible(lines, steps), span)
+  expect_as_modeled(lines, dates, made_possible(lines, steps), span)
 }
 
 test "a flag gives just the amount beyond the balance" {
@@ -532,20 +547,37 @@ test "a large refund is printed with its sign and its commas" {
   expect text.contains("\nTotal    -600,000.00  -120,000.00\n")
 }
 
+const by_invoice = "\nTax by invoice"
+
+// Returns the invoices' rows in the table by invoice, with single spaces.
+fn listed(text: Str) -> List<Text> {
+  rows = (text.cut_text(by_invoice).1 else return []).lines()
+  rows[2..rows.size - 1].map(row => row.words().list().join(" "))
+}
+
+test "an unpaid invoice is listed from its date, or from a deposit before that" {
+  invoices: List<Text> = ["A,2026-03-31,20,100,", "B,2026-04-01,20,100,", "C,2026-04-01,20,100,"]
+  payments: List<Text> = ["P1,2026-04-01,A,120", "P2,2026-04-01,B,12", "P3,2026-02-10,C,12"]
+  expect listed(printed(invoices, payments, [], "2026-01")).is_empty()
+  expect listed(printed(invoices, payments, [], "2026-03"))
+    == ["A 20.00 0.00 0.00 0.00 20.00 120.00 unpaid", "C 20.00 2.00 0.00 0.00 18.00 108.00 unpaid"]
+}
+
 fn shuffled(take rows: List<Text>, seed: u64) -> List<Text> {
   var rng = random.new(seed)
   rng.shuffle(edit rows)
   rows
 }
 
-test "a report doesn't depend on later entries or on the order of rows" (
+test "a report doesn't depend on later invoices or entries, or on the order of rows" (
   lines: List<Line>,
+  dates: InvoiceDates,
   drawn: Steps,
   span: Span,
   seed: u64,
 ) {
   steps = made_possible(lines, drawn)
-  invoices = invoice_rows(lines)
+  invoices = invoice_rows(lines, dates)
   as_filed = printed(
     invoices,
     entry_rows(steps, false, span.last),
@@ -563,13 +595,23 @@ test "a report doesn't depend on later entries or on the order of rows" (
     span.text(),
     transfers.reversed(),
   )
-  expect as_filed == printed(
-    shuffled(invoices + ["H,2026-01-01,10,100,"], seed),
+
+  // A new invoice that's dated by the period's end adds its own row, and changes only the Total.
+  dated = each(0..days.size)
+  again = printed(
+    shuffled(invoices + ["H,{days[dated]},10,100,"], seed),
     shuffled(payments + ["E9,9999-12-31,H,150"], seed),
     shuffled(credits, seed),
     span.text(),
     shuffled(transfers + ["A,9999-12-31,H,I0,40"], seed),
   )
+  if dated > span.last {
+    expect again == as_filed
+  } else {
+    new_row: List<Text> = ["H 10.00 0.00 0.00 0.00 10.00 110.00 unpaid"]
+    expect again.cut_text(by_invoice).0 == as_filed.cut_text(by_invoice).0
+    expect listed(again) == new_row + listed(as_filed)
+  }
 }
 
 const invisible = "\u{ad}\u{200b}\u{200c}\u{200d}\u{200e}\u{200f}\u{202a}\u{202b}\u{202c}\u{202d}"
@@ -599,12 +641,13 @@ fn disguised(rows: [Text], id_columns: [Int], seed: u64) -> List<Text> {
 
 test "invisible characters in ids never change a report" (
   lines: List<Line>,
+  dates: InvoiceDates,
   drawn: Steps,
   span: Span,
   seed: u64,
 ) {
   steps = made_possible(lines, drawn)
-  invoices = invoice_rows(lines)
+  invoices = invoice_rows(lines, dates)
   (payments, credits) = (entry_rows(steps, false), entry_rows(steps, true))
   transfers = transfer_rows(steps)
   expect printed(invoices, payments, credits, span.text(), transfers) == printed(

@@ -10,7 +10,7 @@ import ./period { Period }
 pub data Charge { rate: Rate, net: Amount, tax: Amount }
 
 // The charges are in the order that breaks a tie for a leftover cent.
-pub data Invoice { id: Text, charges: List<Charge> }
+pub data Invoice { id: Text, date: time.Date, charges: List<Charge> }
 
 // Returns the position of the charge at this rate.
 pub fn Invoice.find_rate(self, rate: Rate) -> Int? {
@@ -443,7 +443,7 @@ pub spec fn all_postings(histories: [History]) -> [Posting] {
   histories.flat_map(history => history.postings)
 }
 
-// Whether there's one history for each invoice that has entries.
+// Whether there's one history for each invoice.
 pub spec fn are_replays_of(
   histories: [History],
   invoices: Map<Text, Invoice>,
@@ -451,6 +451,9 @@ pub spec fn are_replays_of(
 ) -> Bool {
   (every history in histories { is_replay_of(history, invoices, entries) })
     and histories.all_distinct(history => history.invoice.id)
+    and (every id, _ in invoices {
+      any history in histories { history.invoice.id == id }
+    })
     and (every entry in entries {
       any history in histories { history.invoice.id == entry.invoice }
     })
@@ -495,9 +498,14 @@ pub fn replay_all(invoices: Map<Text, Invoice>, entries: [Entry]) -> List<Histor
 
   check_transfers(invoices, entries)
   var histories = List<History>()
-  for id, own_entries in entries.group_by(entry => entry.invoice) {
+  by_invoice = entries.group_by(entry => entry.invoice)
+  for id, own_entries in by_invoice {
     invoice = invoices.get(id) else panic("entries for unknown invoices were refused")
     histories.push(replay(invoice, own_entries))
+  }
+
+  for id, invoice in invoices {
+    if not by_invoice.has(id) { histories.push(History.new(invoice)) }
   }
 
   spec posted = all_postings(histories).map(posting => posting.entry)

@@ -1,10 +1,13 @@
+fn january(day: Int) -> time.Date {
+  time.Date.of(2026, 1, day) else panic("that's a day in January")
+}
+
 fn entry(kind: Kind, id: Str, day: Int, amount: Amount) -> Entry {
-  date = time.Date.of(2026, 1, day) else panic("that's a day in January")
-  Entry { kind, id, date, invoice: "A", amount, line: 2 }
+  Entry { kind, id, date: january(day), invoice: "A", amount, line: 2 }
 }
 
 fn invoice() -> Invoice {
-  Invoice { id: "A", charges: [Charge { rate: 20, net: 100, tax: 20 }] }
+  Invoice { id: "A", date: january(1), charges: [Charge { rate: 20, net: 100, tax: 20 }] }
 }
 
 // Returns each entry's id and the tax that it reported, in the order of posting.

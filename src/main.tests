@@ -51,6 +51,11 @@ test "a period with no payments owes nothing" with scenarios {
     Rate   Taxable sales  Tax due
     Total           0.00     0.00
 
+    Tax by invoice, at 2025-12-31
+    Invoice  Charged  Due earlier  Due now  Canceled  Not yet due  Status
+    INV-1     220.00         0.00     0.00      0.00       220.00  1,620.00 unpaid
+    Total     220.00         0.00     0.00      0.00       220.00
+
     """
   with_example(() => {
     expect run_command("{files} --period 2025") == CommandResult { stdout }
@@ -665,5 +670,178 @@ test "the largest transfer is made or refused, and never overflows" with scenari
         1,
         "t.csv:2: transfer T of {largest} is more than the 0.00 that invoice A had free to move by 2026-02-10",
       )
+  })
+}
+
+test "an invoice that nobody has paid is listed" with scenarios {
+  stdout = """
+    Cash-basis sales tax, 2026-01-01 to 2026-03-31
+
+    Rate   Taxable sales  Tax due
+    20%           100.00    20.00
+    Total         100.00    20.00
+
+    Payments and refunds
+    Date        Entry       Invoice  Received  Rate  Taxable sales  Tax due  Overpaid
+    2026-01-10  payment P1  A          120.00   20%         100.00    20.00
+
+    Tax by invoice, at 2026-03-31
+    Invoice   Charged  Due earlier  Due now  Canceled  Not yet due  Status
+    A           20.00         0.00    20.00      0.00         0.00  settled
+    B        1,210.00         0.00     0.00      0.00     1,210.00  7,410.00 unpaid
+    Total    1,230.00         0.00    20.00      0.00     1,210.00
+
+    """
+  with_example(() => {
+    expect run_with_rates(
+      "2026-Q1",
+      ["A,2026-01-05,20,100.00,20.00", "B,2026-02-05,20,6000.00,1200.00", "B,2026-02-05,5,200.00,"],
+      ["P1,2026-01-10,A,120.00"],
+      [],
+    ) == CommandResult { stdout }
+  })
+}
+
+test "open invoices go among the others by id, even at 0%" with scenarios {
+  stdout = """
+    Cash-basis sales tax, 2026-04-01 to 2026-06-30
+
+    Rate   Taxable sales  Tax due
+    5%            100.00     5.00
+    Total         100.00     5.00
+
+    Payments and refunds
+    Date        Entry       Invoice  Received  Rate  Taxable sales  Tax due  Overpaid
+    2026-05-01  payment P3  INV-10     105.00    5%         100.00     5.00
+
+    Tax by invoice, at 2026-06-30
+    Invoice  Charged  Due earlier  Due now  Canceled  Not yet due  Status
+    INV-1       0.00         0.00     0.00      0.00         0.00  75.00 unpaid
+    INV-10     10.00         0.00     5.00      0.00         5.00  105.00 unpaid
+    INV-9     100.00        40.00     0.00     10.00        50.00  300.00 unpaid
+    Total     110.00        40.00     5.00     10.00        55.00
+
+    """
+  with_example(() => {
+    expect run_with_rates(
+      "2026-Q2",
+      [
+        "INV-9,2026-01-05,20,500.00,100.00", "INV-10,2026-04-05,5,200.00,10.00",
+        "INV-8,2026-01-04,20,100.00,20.00", "INV-1,2025-11-20,0,75.00,0.00",
+      ],
+      ["P1,2026-01-20,INV-8,120.00", "P2,2026-02-10,INV-9,240.00", "P3,2026-05-01,INV-10,105.00"],
+      ["C1,2026-03-01,INV-9,60.00,"],
+    ) == CommandResult { stdout }
+  })
+}
+
+test "what's still held from an earlier period is listed, and isn't flagged again" with scenarios {
+  stdout = """
+    Cash-basis sales tax, 2026-04-01 to 2026-06-30
+
+    Rate   Taxable sales  Tax due
+    Total           0.00     0.00
+
+    Tax by invoice, at 2026-06-30
+    Invoice  Charged  Due earlier  Due now  Canceled  Not yet due  Status
+    A          20.00        20.00     0.00      0.00         0.00  settled, 30.00 overpaid
+    B          40.00        40.00     0.00      0.00         0.00  settled, 60.00 of credit held
+    C         200.00       109.09     0.00      0.00        90.91  545.45 unpaid, 545.45 of credit held
+    Total     260.00       169.09     0.00      0.00        90.91
+
+    """
+  with_example(() => {
+    expect run_with_rates(
+      "2026-Q2",
+      [
+        "A,2026-01-05,20,100.00,20.00", "B,2026-01-06,20,200.00,40.00",
+        "C,2026-01-07,20,1000.00,200.00", "C,2026-01-07,0,1000.00,0.00",
+      ],
+      ["P1,2026-01-10,A,150.00", "P2,2026-01-11,B,240.00", "P3,2026-02-10,C,1200.00"],
+      ["C1,2026-02-01,B,60.00,", "C2,2026-03-20,C,1000.00,0"],
+    ) == CommandResult { stdout }
+  })
+}
+
+test "an earlier transfer or refund can close or open an invoice" with scenarios {
+  stdout = """
+    Cash-basis sales tax, 2026-04-01 to 2026-06-30
+
+    Rate   Taxable sales  Tax due
+    Total           0.00     0.00
+
+    Credit notes
+    Date        Entry      Invoice  Credited  Rate  Sales canceled  Tax canceled  Held
+    2026-04-10  credit C1  D           60.00   20%           50.00         10.00
+
+    Tax by invoice, at 2026-06-30
+    Invoice  Charged  Due earlier  Due now  Canceled  Not yet due  Status
+    B          20.00         5.00     0.00      0.00        15.00  90.00 unpaid
+    C           5.00         0.00     0.00      0.00         5.00  105.00 unpaid
+    D          10.00         0.00     0.00     10.00         0.00  settled
+    Total      35.00         5.00     0.00     10.00        20.00
+
+    """
+  with_example(() => {
+    expect run_with_rates(
+      "2026-Q2",
+      [
+        "A,2026-01-05,20,100.00,20.00", "B,2026-02-05,20,100.00,20.00",
+        "C,2026-02-06,5,100.00,5.00", "D,2026-04-02,20,50.00,10.00",
+      ],
+      ["P1,2026-01-10,A,150.00", "P2,2026-02-20,C,105.00", "R1,2026-02-25,C,-105.00"],
+      ["C1,2026-04-10,D,60.00,20"],
+      ["T1,2026-02-05,A,B,30.00"],
+    ) == CommandResult { stdout }
+  })
+}
+
+test "finished invoices and one for nothing leave no table" with scenarios {
+  stdout = """
+    Cash-basis sales tax, 2026-04-01 to 2026-06-30
+
+    Rate   Taxable sales  Tax due
+    Total           0.00     0.00
+
+    """
+  with_example(() => {
+    expect run_with_rates(
+      "2026-Q2",
+      ["A,2026-01-05,20,100.00,20.00", "B,2026-01-06,5,100.00,5.00", "Z,2026-04-06,20,0.00,0.00"],
+      ["P1,2026-01-10,A,130.00", "R1,2026-01-20,A,-10.00"],
+      ["C1,2026-02-01,B,105.00,"],
+    ) == CommandResult { stdout }
+  })
+}
+
+test "a cent that's unpaid keeps an invoice open" with scenarios {
+  stdout = """
+    Cash-basis sales tax, 2026-03-01 to 2026-03-31
+
+    Rate   Taxable sales  Tax due
+    Total           0.00     0.00
+
+    Tax by invoice, at 2026-03-31
+    Invoice  Charged  Due earlier  Due now  Canceled  Not yet due  Status
+    A          20.00        20.00     0.00      0.00         0.00  0.01 unpaid
+    Total      20.00        20.00     0.00      0.00         0.00
+
+    """
+  with_example(() => {
+    expect run_with_rates(
+      "2026-03",
+      ["A,2026-01-05,20,100.00,20.00"],
+      ["P1,2026-01-10,A,119.99"],
+      [],
+    ) == CommandResult { stdout }
+  })
+}
+
+test "open invoices with the most tax that a file can have are totaled exactly" with scenarios {
+  invoices: List<Text> = ["A,2026-01-01,20,0,92233720368547758.06", "B,2026-01-01,20,0,0.01"]
+  largest = "92,233,720,368,547,758.07"
+  with_example(() => {
+    total = run_on("2026", invoices, []).stdout.lines().last()?.words().list().join(" ")
+    expect total == "Total {largest} 0.00 0.00 0.00 {largest}"
   })
 }

@@ -23,6 +23,8 @@ pub fn Standing.unpaid(self) -> Taxed {
 
 pub fn Standing.is_settled(self) -> Bool { @unpaid().gross() == 0 }
 
+fn Standing.is_open(self) -> Bool { not @is_settled() or @overpaid > 0 or @held_credit > 0 }
+
 // The figures in one row of the table by invoice.
 pub type TaxColumns {
   pub readonly charged: Money,
@@ -48,7 +50,7 @@ pub data Report {
   period: Period,
   totals: Map<Rate, Taxed>,   // the taxable sales and the tax due
   postings: List<Posting>,    // those of the period, in date order
-  standings: List<Standing>,  // of the invoices that those postings are for
+  standings: List<Standing>,  // of the invoices that those postings are for, and the open ones
 }
 
 spec fn net_at(posting: Posting, rate: Rate) -> Money {
@@ -162,13 +164,17 @@ fn Standing.add(edit self, posting: Posting, is_in_period: Bool) {
   }
 }
 
-// Returns none if nothing happened to the invoice in the period.
+// Returns none if nothing happened to the invoice in the period, and it wasn't open at the end.
 fn standing_of(history: History, period: Period) -> Standing? {
   proved require history.is_in_date_order()
   claim (result is not none) == is_active(history, period)
   claim if result is some(standing) { is_standing_of(standing, history, period) }
 
-  if not history.postings.any(posting => period.has(posting.entry.date)) { return none }
+  // Listing a later invoice would change a report that was filed before it was written.
+  if history.invoice.date > period.last
+      and history.postings.all(posting => posting.entry.date > period.last) {
+    return none
+  }
 
   charges = history.invoice.charges
   billed = Taxed { net: charges.sum(charge => charge.net), tax: charges.sum(charge => charge.tax) }
@@ -189,7 +195,8 @@ fn standing_of(history: History, period: Period) -> Standing? {
     standing.add(posting, period.has(posting.entry.date))
   }
 
-  standing
+  has_entry = history.postings.any(posting => period.has(posting.entry.date))
+  if has_entry or standing.is_open() { standing } else { none }
 }
 
 // Whether there's a standing for each invoice that has a posting in the period, and for no other.

@@ -57,6 +57,11 @@ test "an invoice's standing counts what came before the period, and nothing afte
       reported_now: Taxed { net: 80, tax: 10 },
       canceled: Taxed { net: 20, tax: 2.50 },
     },
+    Standing {
+      invoice: "B",
+      billed: Taxed { net: 50, tax: 10 },
+      reported_earlier: Taxed { net: 0.83, tax: 0.17 },
+    },
   ]
   expect standings[0].unpaid() == Taxed { net: 60, tax: 7.50 }
 }
