@@ -1,7 +1,7 @@
 #!/usr/bin/env python3
 """Runs the built program on a busy year in which every invoice is settled, and checks that the
-four printed reports add up to the files, and that no invoice's tax drifts on the way. An argument
-sets the number of invoices."""
+four printed reports add up to the files, that no invoice's tax drifts on the way, and that each
+table by invoice ties to the tax that's left. An argument sets the number of invoices."""
 import os
 import random
 import subprocess
@@ -94,6 +94,16 @@ for quarter in range(1, 5):
     for rate, net, tax in map(str.split, totals.splitlines()[1:]):
         stated |= {(rate, "net"): cents(net), (rate, "tax"): cents(tax)}
     assert stated == dict(traced), f"Q{quarter}'s totals aren't the sum of its payments"
+
+    rows = map(str.split, sections[-1].splitlines()[2:])
+    table = {words[0]: [cents(figure) for figure in words[1:6]] for words in rows}
+    assert all(row[0] == sum(row[1:]) for row in table.values()), "a row doesn't add up to Charged"
+    total = table.pop("Total")
+    assert total == [sum(column) for column in zip(*table.values())], "the Total isn't the rows' sum"
+    _, _, due_now, _, not_yet_due = total
+    assert due_now == stated["Total", "tax"], f"Q{quarter}'s two totals of tax due differ"
+    assert not_yet_due == sum(amount for key, amount in charged.items() if key[2] == "tax")
+    assert all(key[0] in table for key, amount in charged.items() if amount), "an invoice is missing"
 
     for invoice, rate in {key[:2] for key in billed}:
         net, tax = (invoice, rate, "net"), (invoice, rate, "tax")
