@@ -86,6 +86,11 @@ pub spec fn agree_where_shared(a: Map<Text, Invoice>, b: Map<Text, Invoice>) -> 
   every id, invoice in a { not b.has(id) or b.get(id) == invoice }
 }
 
+// Whether `b` has each of the invoices in `a` that's dated by the end of `day`.
+pub spec fn are_kept_through(a: Map<Text, Invoice>, b: Map<Text, Invoice>, day: time.Date) -> Bool {
+  every id, invoice in a { invoice.date > day or b.has(id) }
+}
+
 // The order again, for claims, from README.md.
 pub spec fn comes_before(a: Entry, b: Entry) -> Bool {
   if a.date != b.date { return a.date < b.date }
@@ -505,6 +510,13 @@ pub fn replay_all(invoices: Map<Text, Invoice>, entries: [Entry]) -> List<Histor
   }
 
   for id, invoice in invoices {
+    invariant every history in histories { is_replay_of(history, invoices, entries) }
+    invariant histories.all_distinct(history => history.invoice.id)
+    invariant every other, _ in invoices {
+      histories.any(history => history.invoice.id == other)
+        == (by_invoice.has(other) or not _rest.has(other))
+    }
+
     if not by_invoice.has(id) { histories.push(History.new(invoice)) }
   }
 

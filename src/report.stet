@@ -127,6 +127,19 @@ spec fn is_active(history: History, period: Period) -> Bool {
   any posting in history.postings { period.first <= posting.entry.date <= period.last }
 }
 
+// Whether the invoice had been written, or had had an entry, by the end of the period.
+spec fn has_begun(history: History, period: Period) -> Bool {
+  history.invoice.date <= period.last or history.count_through(period.last) > 0
+}
+
+// Whether the invoice belongs in the table by invoice.
+spec fn is_listed(history: History, period: Period) -> Bool {
+  opaque
+  at_end = history.balances[history.count_through(period.last)]
+  is_open = money.total_gross(at_end.unpaid) > 0 or at_end.overpaid > 0 or at_end.held_credit > 0
+  is_active(history, period) or (is_open and has_begun(history, period))
+}
+
 // What a standing says is unpaid is what the account had unpaid at the end of the period. It's
 // called settled just when the postings up to then add up to the invoice, at every rate.
 pub proof fn standing_reconciles(standing: Standing, history: History, period: Period) {
@@ -167,7 +180,7 @@ fn Standing.add(edit self, posting: Posting, is_in_period: Bool) {
 // Returns none if nothing happened to the invoice in the period, and it wasn't open at the end.
 fn standing_of(history: History, period: Period) -> Standing? {
   proved require history.is_in_date_order()
-  claim (result is not none) == is_active(history, period)
+  claim (result is not none) == is_listed(history, period)
   claim if result is some(standing) { is_standing_of(standing, history, period) }
 
   // Listing a later invoice would change a report that was filed before it was written.
@@ -195,21 +208,22 @@ fn standing_of(history: History, period: Period) -> Standing? {
     standing.add(posting, period.has(posting.entry.date))
   }
 
+  proof standing_reconciles(standing, history, period)
   has_entry = history.postings.any(posting => period.has(posting.entry.date))
   if has_entry or standing.is_open() { standing } else { none }
 }
 
-// Whether there's a standing for each invoice that has a posting in the period, and for no other.
+// Whether there's a standing for each invoice that belongs in the table, and for no other.
 spec fn are_standings_of(standings: [Standing], histories: [History], period: Period) -> Bool {
   opaque
-  standings.size == histories.count(history => is_active(history, period))
+  standings.size == histories.count(history => is_listed(history, period))
     and (every standing in standings {
       any history in histories {
-        is_active(history, period) and is_standing_of(standing, history, period)
+        is_listed(history, period) and is_standing_of(standing, history, period)
       }
     })
     and every history in histories {
-      not is_active(history, period)
+      not is_listed(history, period)
         or any standing in standings { is_standing_of(standing, history, period) }
     }
 }
@@ -299,19 +313,27 @@ pub fn build(invoices: Map<Text, Invoice>, entries: [Entry], period: Period) -> 
   report
 }
 
-// Whether the reports differ in nothing but the lines that their entries were read from.
-spec fn is_same_report(a: Report, b: Report) -> Bool {
+// Whether, above the table by invoice, the reports differ in nothing but the lines that their
+// entries were read from.
+spec fn is_same_return(a: Report, b: Report) -> Bool {
   a.period == b.period
     and a.totals == b.totals
     and identical(
       a.postings.map(posting => posting.unnumbered()),
       b.postings.map(posting => posting.unnumbered()),
     )
-    and identical(a.standings, b.standings)
+}
+
+// Whether each row that was filed for one of these invoices is there again.
+spec fn keeps_rows(filed: [Standing], again: [Standing], invoices: Map<Text, Invoice>) -> Bool {
+  every row in filed {
+    not invoices.has(row.invoice) or any other in again { identical(row, other) }
+  }
 }
 
 // A report doesn't change when invoices or entries after its period are added, or when either are
-// put in another order.
+// put in another order. An invoice that's added with an earlier date can only add a row to the
+// table by invoice.
 pub proof fn filed_report_stays_the_same(
   invoices_then: Map<Text, Invoice>,
   invoices_now: Map<Text, Invoice>,
@@ -327,14 +349,23 @@ pub proof fn filed_report_stays_the_same(
 
   claim if build(invoices_then, then, period) returns filed
       and build(invoices_now, now, period) returns again {
-    is_same_report(filed, again)
+    is_same_return(filed, again)
+      and keeps_rows(filed.standings, again.standings, invoices_now)
+      and keeps_rows(again.standings, filed.standings, invoices_then)
+      and if ledger.are_kept_through(invoices_then, invoices_now, period.last)
+          and ledger.are_kept_through(invoices_now, invoices_then, period.last) {
+            identical(filed.standings, again.standings)
+          }
   }
 
   if build(invoices_then, then, period) returns filed
       and build(invoices_now, now, period) returns again {
     if ledger.replay_all(invoices_then, then) returns a
         and ledger.replay_all(invoices_now, now) returns b {
-      same_entries_same_report(filed, again, a, b, invoices_then, invoices_now, then, now, period)
+      same_entries_same_return(filed, again, a, b, invoices_then, invoices_now, then, now, period)
+      same_entries_same_standings(
+        filed.standings, again.standings, a, b, invoices_then, invoices_now, then, now, period,
+      )
     }
   }
 }

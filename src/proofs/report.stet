@@ -196,22 +196,26 @@ proof fn same_postings_same_totals(filed: Report, again: Report) {
 }
 
 proof fn same_past_same_start(history: History, other: History, period: Period) {
-  require history.is_in_date_order(),
-    other.is_in_date_order(),
-    other.invoice.id == history.invoice.id
-  require history.matches_through(other, period.last), is_active(history, period)
-  claim is_active(other, period)
+  require history.is_in_date_order(), other.is_in_date_order(), other.invoice == history.invoice
+  require history.matches_through(other, period.last)
+  claim is_listed(other, period) == is_listed(history, period)
   claim history.count_before(period.first) == other.count_before(period.first)
 
   ledger.counted_come_first(history, period.first)
   ledger.counted_come_first(other, period.first)
-  start = history.count_before(period.first)
+  ledger.counted_come_first(history, period.last)
+  ledger.counted_come_first(other, period.last)
   prove every i in 0..history.count_through(period.last) {
     history.postings[i].entry.date == other.postings[i].entry.date
   }
 
-  prove start < history.count_through(period.last)
-    and history.postings[start].entry.date >= period.first
+  start = min(history.count_before(period.first), other.count_before(period.first))
+  prove history.count_before(period.first) <= history.count_through(period.last)
+  prove other.count_before(period.first) <= other.count_through(period.last)
+  prove if start < history.count_through(period.last) {
+    history.postings[start].entry.date >= period.first
+      and other.postings[start].entry.date >= period.first
+  }
 }
 
 proof fn same_past_same_standing(
@@ -236,25 +240,33 @@ proof fn standings_are_kept(
   again: [Standing],
   a: [History],
   b: [History],
+  our_invoices: Map<Text, Invoice>,
+  their_invoices: Map<Text, Invoice>,
+  ours: [Entry],
+  theirs: [Entry],
   period: Period,
 ) {
-  require are_standings_of(filed, a, period),
-    are_standings_of(again, b, period),
-    are_matched(a, b, period)
-  claim every x in filed {
-    any y in again { identical(x, y) }
-  }
+  require ledger.are_replays_of(a, our_invoices, ours),
+    ledger.are_replays_of(b, their_invoices, theirs)
+  require are_standings_of(filed, a, period), are_standings_of(again, b, period)
+  require has_no_repeats(ours), has_no_repeats(theirs), agree_through(ours, theirs, period.last)
+  require ledger.agree_where_shared(our_invoices, their_invoices)
+  claim keeps_rows(filed, again, their_invoices)
 
   prove every x in filed {
-    any y in again { identical(x, y) }
+    if their_invoices.has(x.invoice) {
+      any y in again { identical(x, y) }
+    }
   } by {
-    if a.first_where(history => is_active(history, period) and is_standing_of(x, history, period))
+    if a.first_where(history => is_listed(history, period) and is_standing_of(x, history, period))
         is some(history) {
-      if b.first_where(
-        other => other.is_in_date_order()
-          and other.invoice.id == history.invoice.id
-          and history.matches_through(other, period.last)
-      ) is some(other) {
+      prove x.invoice == history.invoice.id
+      if b.first_where(other => other.invoice.id == history.invoice.id) is some(other) {
+        ledger.has_its_own_entries(history, our_invoices, ours)
+        ledger.has_its_own_entries(other, their_invoices, theirs)
+        ledger.the_past_stays_as_it_was(
+          history, other, our_invoices, their_invoices, ours, theirs, period.last,
+        )
         same_past_same_start(history, other, period)
         prove any y in again { is_standing_of(y, other, period) }
         prove every y in again {
@@ -267,7 +279,77 @@ proof fn standings_are_kept(
   }
 }
 
-proof fn same_entries_same_report(
+// An invoice that's listed is in the other books too, by its date or by one of its entries.
+proof fn listed_invoice_is_shared(
+  history: History,
+  b: [History],
+  our_invoices: Map<Text, Invoice>,
+  their_invoices: Map<Text, Invoice>,
+  ours: [Entry],
+  theirs: [Entry],
+  period: Period,
+) {
+  require ledger.is_replay_of(history, our_invoices, ours), is_listed(history, period)
+  require ledger.are_replays_of(b, their_invoices, theirs)
+  require ledger.is_covered_through(ours, theirs, period.last)
+  require ledger.are_kept_through(our_invoices, their_invoices, period.last)
+  claim their_invoices.has(history.invoice.id)
+
+  prove has_begun(history, period)
+
+  if history.invoice.date <= period.last { return }
+  ledger.has_its_own_entries(history, our_invoices, ours)
+  ledger.counted_come_first(history, period.last)
+  prove history.postings[0].entry.date <= period.last
+  prove any entry in theirs { entry.invoice == history.invoice.id }
+}
+
+proof fn same_entries_same_standings(
+  filed: [Standing],
+  again: [Standing],
+  a: [History],
+  b: [History],
+  our_invoices: Map<Text, Invoice>,
+  their_invoices: Map<Text, Invoice>,
+  ours: [Entry],
+  theirs: [Entry],
+  period: Period,
+) {
+  require ledger.are_replays_of(a, our_invoices, ours),
+    ledger.are_replays_of(b, their_invoices, theirs)
+  require are_standings_of(filed, a, period), are_standings_of(again, b, period)
+  require has_no_repeats(ours), has_no_repeats(theirs), agree_through(ours, theirs, period.last)
+  require ledger.agree_where_shared(our_invoices, their_invoices)
+  require filed.strictly_sorted((x, y) => x.invoice < y.invoice)
+  require again.strictly_sorted((x, y) => x.invoice < y.invoice)
+
+  spec are_same_invoices = ledger.are_kept_through(our_invoices, their_invoices, period.last)
+    and ledger.are_kept_through(their_invoices, our_invoices, period.last)
+  claim keeps_rows(filed, again, their_invoices) and keeps_rows(again, filed, our_invoices)
+  claim if are_same_invoices { identical(filed, again) }
+
+  standings_are_kept(filed, again, a, b, our_invoices, their_invoices, ours, theirs, period)
+  standings_are_kept(again, filed, b, a, their_invoices, our_invoices, theirs, ours, period)
+  if not are_same_invoices { return }
+
+  prove every history in a {
+    if is_listed(history, period) { their_invoices.has(history.invoice.id) }
+  } by {
+    listed_invoice_is_shared(history, b, our_invoices, their_invoices, ours, theirs, period)
+  }
+
+  prove every history in b {
+    if is_listed(history, period) { our_invoices.has(history.invoice.id) }
+  } by {
+    listed_invoice_is_shared(history, a, their_invoices, our_invoices, theirs, ours, period)
+  }
+
+  prove every row in filed { their_invoices.has(row.invoice) }
+  prove every row in again { our_invoices.has(row.invoice) }
+  same_members_sorted(filed, again, (x, y) => x.invoice < y.invoice)
+}
+
+proof fn same_entries_same_return(
   filed: Report,
   again: Report,
   a: [History],
@@ -283,7 +365,7 @@ proof fn same_entries_same_report(
   require is_report_of(filed, a, period), is_report_of(again, b, period)
   require has_no_repeats(ours), has_no_repeats(theirs), agree_through(ours, theirs, period.last)
   require ledger.agree_where_shared(our_invoices, their_invoices)
-  claim is_same_report(filed, again)
+  claim is_same_return(filed, again)
 
   histories_match(a, b, our_invoices, their_invoices, ours, theirs, period)
   histories_match(b, a, their_invoices, our_invoices, theirs, ours, period)
@@ -300,8 +382,4 @@ proof fn same_entries_same_report(
     (x, y) => is_listed_before(x, y),
   )
   same_postings_same_totals(filed, again)
-
-  standings_are_kept(filed.standings, again.standings, a, b, period)
-  standings_are_kept(again.standings, filed.standings, b, a, period)
-  same_members_sorted(filed.standings, again.standings, (x, y) => x.invoice < y.invoice)
 }
