@@ -37,6 +37,11 @@ pub type TaxColumns {
 
 // Adds up the tax of these standings: of one for its own row, or of all for the Total.
 pub fn tax_columns(standings: [Standing]) -> TaxColumns {
+  claim result.charged == standings.sum(standing => standing.billed.tax)
+  claim result.due_earlier == standings.sum(standing => standing.reported_earlier.tax)
+  claim result.due_now == standings.sum(standing => standing.reported_now.tax)
+  claim result.canceled == standings.sum(standing => standing.canceled.tax)
+
   TaxColumns {
     charged: standings.sum(standing => standing.billed.tax),
     due_earlier: standings.sum(standing => standing.reported_earlier.tax),
@@ -61,6 +66,16 @@ spec fn tax_at(posting: Posting, rate: Rate) -> Money {
   posting.shares.sum(share => if share.rate == rate { share.reported.tax } else { 0 })
 }
 
+spec fn tax_of(posting: Posting) -> Money { posting.shares.sum(share => share.reported.tax) }
+
+spec fn tax_due_in(postings: [Posting], period: Period) -> Money {
+  postings.sum(posting => if period.first <= posting.entry.date <= period.last {
+    tax_of(posting)
+  } else {
+    0
+  })
+}
+
 spec fn reports_at(shares: [ledger.Share], rate: Rate) -> Bool {
   any share in shares {
     share.rate == rate and (share.reported.net != 0 or share.reported.tax != 0)
@@ -79,6 +94,7 @@ spec fn are_totals_of(totals: Map<Rate, Taxed>, postings: [Posting]) -> Bool {
 
 fn totals_by_rate(postings: [Posting]) -> Map<Rate, Taxed> {
   claim are_totals_of(result, postings)
+  claim result.values().sum(total => total.tax) == postings.sum(posting => tax_of(posting))
   claim money.total_gross(result.values())
     == postings.sum(posting => ledger.reported_gross(posting))
 
@@ -182,6 +198,7 @@ fn standing_of(history: History, period: Period) -> Standing? {
   proved require history.is_in_date_order()
   claim (result is not none) == is_listed(history, period)
   claim if result is some(standing) { is_standing_of(standing, history, period) }
+  claim (result?.reported_now.tax else 0) == tax_due_in(history.postings, period)
 
   // Listing a later invoice would change a report that was filed before it was written.
   if history.invoice.date > period.last
@@ -198,6 +215,7 @@ fn standing_of(history: History, period: Period) -> Standing? {
   for done, posting in history.postings {
     invariant done <= history.count_through(period.last)
     invariant standing.invoice == history.invoice.id
+    invariant standing.reported_now.tax == tax_due_in(history.postings[..done], period)
     invariant standing.spans(
       history.balances[min(done, history.count_before(period.first))],
       history.balances[done],
@@ -232,6 +250,8 @@ fn standings_of(histories: [History], period: Period) -> List<Standing> {
   proved require every history in histories { history.is_in_date_order() }
   proved require histories.all_distinct(history => history.invoice.id)
   claim are_standings_of(result, histories, period)
+  claim result.sum(standing => standing.reported_now.tax)
+    == histories.sum(history => tax_due_in(history.postings, period))
   claim result.strictly_sorted((a, b) => a.invoice < b.invoice)
 
   var standings = histories.filter_map(history => standing_of(history, period))
@@ -263,12 +283,17 @@ fn summarize(histories: [History], period: Period) -> Report {
   proved require every history in histories { history.is_in_date_order() }
   proved require histories.all_distinct(history => history.invoice.id)
   claim is_report_of(result, histories, period)
+  claim result.standings.sum(standing => standing.reported_now.tax)
+    == result.totals.values().sum(total => total.tax)
 
   var postings = histories
     .flat_map(history => history.postings)
     .filter(posting => period.has(posting.entry.date))
   postings.sort_by(posting => posting.entry.order())
   standings = standings_of(histories, period)
+  proof tax_due_adds_up(histories, period)
+  prove postings.sum(posting => tax_of(posting))
+    == tax_due_in(ledger.all_postings(histories), period)
   Report { period, totals: totals_by_rate(postings), postings, standings }
 }
 
@@ -298,6 +323,11 @@ pub fn build(invoices: Map<Text, Invoice>, entries: [Entry], period: Period) -> 
       == entries
         .filter(entry => period.first <= entry.date <= period.last)
         .sum(entry => if entry.is_transfer() { 0 } else { ledger.cash_received(entry) })
+  }
+
+  // The Total in the table by invoice has the same tax due as the rates have between them.
+  claim if succeeds {
+    tax_columns(result.standings).due_now == result.totals.values().sum(total => total.tax)
   }
 
   // Its figures are those of each invoice's whole history.

@@ -53,6 +53,14 @@ proof fn cash_is_received_or_transferred(dated: [Entry], period: Period) {
   }
 }
 
+proof fn tax_due_adds_up(histories: [History], period: Period) {
+  decreases histories.size
+  claim histories.sum(history => tax_due_in(history.postings, period))
+    == tax_due_in(ledger.all_postings(histories), period)
+
+  if histories.size > 0 { tax_due_adds_up(histories[..histories.size - 1], period) }
+}
+
 // The rest of this file leads up to the claim that a filed report doesn't change.
 spec fn unnumbered(postings: [Posting]) -> [Posting] {
   postings.map(posting => posting.unnumbered())
