@@ -47,6 +47,18 @@ code is 0 for a report, even one with flags, 1 for a mistake in a file, 2 for a 
 that can't be read, and 3 if the report couldn't be written, or 141 if its pipe was closed. A mistake
 is named by file and line, and no report is printed.
 
+## The table by invoice
+It lists each invoice that has an entry or a transfer in the period, and each other one that's open at
+the period's end, in the text order of their ids. An invoice is open if anything is unpaid on it, even
+at 0%, or if it holds an overpayment or credit. What's held from an earlier period isn't flagged again.
+With no invoice to list, the table is left out.
+
+**An invoice that's dated after the period stays out,** unless it had an entry, such as a deposit, by
+the period's end. So later sales don't change a report that you've filed.
+
+The Total adds up the rows listed. Its "Due now" is the tax due at the top of the report, and in every
+row "Charged" is the sum of the other four figures.
+
 ## The files
 They're UTF-8 CSV with a header row. Columns may be in any order, and others are ignored. Dates are
 like `2026-01-31`, and amounts like `1234.50`, all in one currency. **Give each invoice's whole
@@ -189,10 +201,14 @@ period:
 - **A settled invoice adds up.** The figures for the table by invoice are the invoice's balances at
   the start and the end of the period. It counts as settled just when, at every rate, what was
   reported plus what was canceled by then is its original tax, and its original sales.
-- **A filed report's figures don't change** when entries or transfers after its period or new invoices
-  are added, or when the entries are put in another order. That's if there's still a report, since a
-  mistake in a later row stops the run. The files' readers are proved to let no repeated entry through,
-  which this relies on.
+- **The table by invoice lists just the invoices given above,** each once and in order. The Total's
+  figures are the sums of theirs, and its "Due now" is the sum of the rates' tax due. In every row, the
+  Total included, "Charged" is the sum of the other four figures.
+- **A filed report's figures don't change** when invoices, entries or transfers that are dated after
+  its period are added, or when the entries are put in another order. A new invoice that's dated by the
+  period's end can add its own row to the table by invoice, and so change that table's Total, but no
+  other figure. That's if there's still a report, since a mistake in a later row stops the run. The
+  files' readers are proved to let no repeated entry through, which this relies on.
 
 The claims about the whole report are on `build` in src/report.stet and below it, and those about one
 invoice are on `History` and below it in src/ledger.stet, and on `Account` in src/account.stet.
@@ -207,13 +223,14 @@ src/proofs/ has the lemmas.
   That includes which entry is named when several are too large, and the most that it could have been.
 - **Which share gets a leftover cent.** It's only proved that the same balance and amount always give
   the same answer.
-- **Printing,** including the flags and their amounts, the Total row, and which figure goes in which
-  column. So it's only tested that the same figures are printed as the same text.
+- **Printing,** including the flags and their amounts, adding up the rates for the Total at the top,
+  and which figure goes in which row and column. So it's only tested that the same figures are printed
+  as the same text.
 
-On generated books, with entries on and around a period's ends, the tests compare the whole printed
-report with a separate model's, and with itself after rows are added and shuffled, or invisible
-characters are put into its ids. They also reconcile four printed quarters of 20,000 invoices to the
-cent, and settle 20,000 more by transfers.
+On generated books, with invoices and entries on and around a period's ends, the tests compare the
+whole printed report with a separate model's, and with itself after rows are added and shuffled, or
+invisible characters are put into its ids. They also reconcile four printed quarters of 20,000 invoices
+to the cent, and settle 20,000 more by transfers.
 
 ## What's checked at run time
 The proofs don't rule out a crash, and say nothing about a run that crashes. Each file's amounts are
