@@ -218,8 +218,6 @@ proof fn same_past_same_start(history: History, other: History, period: Period) 
   }
 
   start = min(history.count_before(period.first), other.count_before(period.first))
-  prove history.count_before(period.first) <= history.count_through(period.last)
-  prove other.count_before(period.first) <= other.count_through(period.last)
   prove if start < history.count_through(period.last) {
     history.postings[start].entry.date >= period.first
       and other.postings[start].entry.date >= period.first
@@ -307,7 +305,6 @@ proof fn listed_invoice_is_shared(
 
   if history.invoice.date <= period.last { return }
   ledger.has_its_own_entries(history, our_invoices, ours)
-  ledger.counted_come_first(history, period.last)
   prove history.postings[0].entry.date <= period.last
   prove any entry in theirs { entry.invoice == history.invoice.id }
 }
@@ -352,8 +349,6 @@ proof fn same_entries_same_standings(
     listed_invoice_is_shared(history, a, their_invoices, our_invoices, theirs, ours, period)
   }
 
-  prove every row in filed { their_invoices.has(row.invoice) }
-  prove every row in again { our_invoices.has(row.invoice) }
   same_members_sorted(filed, again, (x, y) => x.invoice < y.invoice)
 }
 
