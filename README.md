@@ -172,43 +172,45 @@ so run past periods again to find it.
 
 ## What's proved
 The proofs start from the invoices and entries as they were read, and end with the report's figures
-before they're printed. Each side of a transfer counts as an entry. For any invoices, entries and
-period:
-- **Every entry is posted once,** to its own invoice, in the order given above. The report lists just
-  those that are dated in the period, and a rate's figures are their sum.
-- **No cent is gained or lost.** Every cent of a payment, a refund or a side of a transfer is a sale,
-  tax or an overpayment. A period's sales, tax and overpayments come to its payments less its refunds,
-  whatever was transferred. The transfers' reader is proved to give sides that cancel out in any period.
-- **Each entry is spread over the balance that the earlier ones left.** Each rate's share of a
-  payment, or of a credit with no rate, is less than a cent from its exact proportion of what was
-  unpaid. A refund takes the steps given above, and each step's shares are as close to their own
-  proportions. A transfer's sides follow the rules for a refund and a payment.
+before they're printed. An entry is a payment, a refund, a credit or one side of a transfer.
+"Reported" means worked out from the files that you give now, since the command doesn't know what you
+filed. For any invoices, entries and period:
+- **Every entry is applied once,** to its own invoice, in the order under "How amounts are placed". The
+  report lists just those that are dated in the period, and a rate's figures are their sum.
+- **No cent is gained or lost.** Every cent that's paid, refunded or transferred is a sale, tax or an
+  overpayment. A period's sales, tax and overpayments come to its payments less its refunds, whatever
+  was transferred.
+- **Amounts are spread in proportion.** Each rate's share of a payment, or of a credit with no rate, is
+  less than a cent from its exact proportion of what was then unpaid. A refund takes the steps under
+  "Refunds", and each step is spread as closely. A transfer follows the rules for a refund and a payment.
+- **An overpayment is exactly the money beyond the balance.**
+- **A credit note reports no sale and no tax.** It cancels what's unpaid, and only the rest is held.
 - **A credit that names a rate stays at that rate.** It cancels what's unpaid there, holds the rest
-  there, and touches no other. After every entry, including refunds and transfers that release it, what's
-  canceled at a rate is no more than the credits that named that rate or none.
-- **A transfer never leaves `from` owing more.** It's within the limit given above, and taking it out
-  leaves the same amount unpaid at every rate.
-- **Tax doesn't drift.** After every entry, at each rate of an invoice, the tax reported so far is
-  within half a cent of its proportion of what's been paid there, and the tax canceled is within half
-  a cent of its proportion of what's been credited. Exact halves round as given above. That bound is
-  for each invoice and rate, and not for a report's total over many.
-- **A credit note reports no sale and no tax.** Just the money beyond the balance is an overpayment,
-  and just the credit beyond it, or beyond its named rate's, is held.
-- **A refund never takes back more than was reported.** After every entry, an invoice's tax reported
-  so far at a rate is neither negative nor more than was charged and not canceled.
-- **Books that could be read are only refused** for a refund of more than its invoice had received by
-  then, a credit of more than was left at its rate, or a transfer beyond its limit.
-- **A settled invoice adds up.** The figures for the table by invoice are the invoice's balances at
-  the start and the end of the period. It counts as settled just when, at every rate, what was
-  reported plus what was canceled by then is its original tax, and its original sales.
-- **The table by invoice lists just the invoices given above,** each once and in order. The Total's
-  figures are the sums of theirs, and its "Due now" is the sum of the rates' tax due. In every row, the
-  Total included, "Charged" is the sum of the other four figures.
-- **A filed report's figures don't change** when invoices, entries or transfers that are dated after
-  its period are added, or when the entries are put in another order. A new invoice that's dated by the
-  period's end can add its own row to the table by invoice, and so change that table's Total, but no
-  other figure. That's if there's still a report, since a mistake in a later row stops the run. The
-  files' readers are proved to let no repeated entry through, which this relies on.
+  there, and touches no other. Even after refunds and transfers, what's canceled at a rate is no more
+  than the credits that named that rate or none.
+- **A refund never takes back more than was reported.** At each rate of an invoice, the tax reported so
+  far is never negative, and never more than was charged and not canceled.
+- **A transfer never leaves `from` owing more** at any rate, and keeps to the limit under "Transfers".
+- **Tax doesn't drift within a rate of an invoice.** After every entry, the tax reported there so far is
+  within half a cent of what's been paid there times the ratio under "Within a rate". The same goes for
+  the tax canceled and what's been credited, and exact halves round as that rule says. Rounding can still
+  build up over many invoices, and so can leftover cents across one invoice's rates.
+- **A settled invoice adds up.** An invoice counts as settled exactly when, at every rate, the tax
+  reported plus the tax canceled is its original tax, and its sales add up in the same way.
+- **The table by invoice has the right invoices and figures.** It has just those described under "The
+  table by invoice", each once and in order, with figures from their balances at the period's start and
+  end. The Total adds them up, and its "Due now" is the sum of the rates' tax due. In every row, the Total
+  included, "Charged" is the sum of the other four figures.
+- **Later rows don't change a filed report's figures.** You can add invoices and entries that are dated
+  after its period, and put the entries in another order, though a mistake in a new row stops the run. A
+  new invoice that's dated by the period's end can only add its own row to the table by invoice, and
+  change that table's Total. This doesn't cover editing an invoice, even by adding a line, or adding an
+  entry that's dated by the period's end, such as a deposit on a later invoice.
+- **Once the files are read, only three things are refused:** a refund of more than its invoice had
+  received and kept by then, a credit of more than was left at its rate, and a transfer beyond its limit.
+
+It's also proved that reading never lets through two entries of one kind with the same id, invoice and
+rate. The same payment under another id isn't caught, and nor is a repeated line of an invoice.
 
 The claims about the whole report are on `build` in src/report.stet and below it, and those about one
 invoice are on `History` and below it in src/ledger.stet, and on `Account` in src/account.stet.
