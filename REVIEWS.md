@@ -57,3 +57,56 @@ and the run exits 0 with no flag.
     refused, since nothing was paid. Should such a credit be a mistake, as it is when it names a rate?
 
 Leftover cents still build up across rates just as README.md shows, which the owner has accepted.
+
+## 2027-01-07, at 5a8f05b: no bug found
+
+### What was tried
+This looked where the review above didn't, and again used the built program.
+- **Refusals:** 10,533 refunds, credits and transfers that were too large, in 3,000 random books. Each
+  message had the right file and line, and its limit was exact: that amount passed, and a cent more
+  didn't. Among invoices with transfers, the earliest was named first.
+- **The limit on amounts in all four files at once,** in about half of those books. Nothing overflowed.
+- **One period against another,** in the same books. Three months added up to their quarter at every
+  rate, and each "Due earlier" was the sum of the earlier months' "Due now".
+- **30,000 randomly damaged files.** None crashed it, and no refusal printed a report. In the 1,696 that
+  were accepted, sales, tax and overpayments came to the payments as Python's CSV reader saw them.
+- **Files and options:** links, broken and looping links, standard input, a pipe that stalls for 70
+  seconds, a file replaced during a run, a slow reader, a limit on the output's size, and options that
+  are empty, misspelled or followed by two files.
+- **Size:** a million invoices took 5 seconds and 1.5 GB. 200,000 transfers from one invoice, 200,000
+  flags, and 5,000 payments over 300 rates each took under 2 seconds.
+
+### For the owner to decide
+These are in addition to the ten above, and have the same defaults. The worst come first.
+
+11. **Stated tax that's far from its rate is accepted.** A is written as two lines of 500.00 at 20%, and
+    1,200.00 is paid, so 200.00 is owed. If the export repeats the invoice's 200.00 of tax on each line,
+    the report has 342.86. If it's on the first line and the second is blank, the report has 276.92. On a
+    single line with `net` and `tax` swapped, it has 1,000.00 of tax on 200.00 of sales "at 20%", and
+    calls A settled. Should a large difference from the rate be flagged?
+12. **A deposit that's entered late can miss every return.** 600.00 is paid on 2026-03-20, and A isn't
+    written until 2026-04-10. Q1 is refused while A isn't in the file, so the bookkeeper leaves the row
+    out and files. With both added, and the rest paid in May, Q2 has 100.00 due and 100.00 "Due earlier"
+    that was never filed. README.md names this limit. Should it say how to enter such a deposit?
+13. **A payments file with just the period's rows taxes an overpayment.** A is paid 600.00 in Q1 and
+    1,200.00 in Q2. Without the Q1 row, Q2 has 200.00 of tax and no flag, where it should have 100.00 and
+    a flag for 600.00. README.md warns of this, but `--help` doesn't.
+14. **Three more ways for a payment to count twice,** as in item 7. A payment of 600.00 reports 200.00 of
+    tax if it's there as `0017` and as `17`, as a spreadsheet would leave it; with `é` as one character
+    and as two; or as `P1` with and without U+061C. That one is an invisible mark of text direction, like
+    U+200E, but isn't dropped. In the last two cases, the report's two rows look the same. Should
+    payments with the same date, invoice and amount be flagged?
+15. **Columns that disown a row are ignored.** A payment of 1,200.00 whose `status` is `void`, or whose
+    `currency` is `JPY`, reports 200.00 of tax. Should a file with such a column get a warning?
+16. **A bounced payment and its replacement can change the tax.** A also has 1,000.00 at 0%. It's paid
+    1,100.00, and then credited 500.00 at rate `0`, which gives 100.00 of tax. If the payment then bounces
+    and is replaced on one day, the tax is 129.41, and 500.00 is flagged as overpaid. That follows
+    README.md, and the invoice's whole tax is the same. But NOTES.md's "neither changes the tax" is only
+    true of the part that's flagged. Should it say so?
+17. **Ditto marks still lose a payment if the line between them ends in a lone CR,** and the others in
+    LF. Two full rows of 1,200.00, for A and B, then report 200.00 and not 400.00. It takes an odd file,
+    since a lone CR outside quotes is refused.
+18. **Some true histories are refused for their order within a day,** with exit code 1. Transfer `T9`
+    from A to B, and then `T10` from B onward, fails because `T10` sorts first. A refund from B on the day
+    that 300.00 was transferred to it is "more than the 0.00 that invoice B had received" by that day.
+    Should these messages mention the order?
