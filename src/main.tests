@@ -845,3 +845,54 @@ test "open invoices with the most tax that a file can have are totaled exactly" 
     expect total == "Total {largest} 0.00 0.00 0.00 {largest}"
   })
 }
+
+test "tax that's more than 1.00 from its rate is flagged, and still counts" with scenarios {
+  stdout = """
+    Cash-basis sales tax, 2026-01-01 to 2026-03-31
+
+    Rate   Taxable sales  Tax due
+    20%         1,057.16   382.86
+    Total       1,057.16   382.86
+
+    Flags
+    CHECK TAX: invoice A has 400.00 of tax on 1,000.00, which isn't 20%.
+    CHECK TAX: invoice C has 19.00 of tax on 100.02, which isn't 20%.
+    CHECK TAX: invoice D has 10.00 of tax on 50.00, which isn't 0%.
+
+    Payments and refunds
+    Date        Entry       Invoice  Received  Rate  Taxable sales  Tax due  Overpaid
+    2026-02-01  payment P1  A        1,200.00   20%         857.14   342.86
+    2026-02-02  payment P2  B          121.00   20%         100.00    21.00
+    2026-02-03  payment P3  C          119.02   20%         100.02    19.00
+
+    Credit notes
+    Date        Entry      Invoice  Credited  Rate  Sales canceled  Tax canceled  Held
+    2026-02-10  credit C1  D          210.00    5%          200.00         10.00
+
+    Tax by invoice, at 2026-03-31
+    Invoice   Charged  Due earlier  Due now  Canceled  Not yet due  Status
+    A          400.00         0.00   342.86      0.00        57.14  200.00 unpaid
+    B           21.00         0.00    21.00      0.00         0.00  settled
+    C           19.00         0.00    19.00      0.00         0.00  settled
+    D           20.00         0.00     0.00     10.00        10.00  60.00 unpaid
+    E        1,000.00         0.00     0.00      0.00     1,000.00  1,200.00 unpaid
+    Total    1,460.00         0.00   382.86     10.00     1,067.14
+
+    """
+  with_example(() => {
+    expect run_with_rates(
+      "2026-Q1",
+      [
+        "A,2026-01-01,20,500.00,200.00", "A,2026-01-01,20,500.00,200.00",
+        "B,2026-01-05,20,100.00,21.00", "C,2026-01-05,20,100.02,19.00",
+        "D,2026-01-05,5,100.00,0.00", "D,2026-01-05,5,100.00,10.00", "D,2026-01-05,0,50.00,10.00",
+        "E,2026-01-05,20,200.00,1000.00",
+      ],
+      [
+        "P1,2026-02-01,A,1200.00", "P2,2026-02-02,B,121.00", "P3,2026-02-03,C,119.02",
+        "P4,2026-04-01,E,1200.00",
+      ],
+      ["C1,2026-02-10,D,210.00,5"],
+    ) == CommandResult { stdout }
+  })
+}
