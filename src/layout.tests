@@ -327,7 +327,25 @@ fn model_totals(events: [Event]) -> Text {
   columns("lrr", rows)
 }
 
-fn model_flags(events: [Event]) -> Text {
+fn model_tax_checks(customers: [Customer], events: [Event]) -> List<Text> {
+  var checks = List<Text>()
+  for invoice, customer in customers {
+    if not events.any(event => event.step.invoice == invoice) { continue }
+    for rate in 0..3 {
+      (net, tax) = (customer.billed.net[rate], customer.billed.tax[rate])
+      if (100 * tax - rates[rate] * net).abs() > 100 * 100 {
+        checks.push(
+          "CHECK TAX: invoice I{invoice} has {dollars(tax)} of tax on {dollars(net)},"
+            + " which isn't {rates[rate]}%."
+        )
+      }
+    }
+  }
+
+  checks
+}
+
+fn model_flags(events: [Event], checks: [Text]) -> Text {
   var flags = ""
   for event in events {
     balance = if event.step.rate is some(rate) { "balance at {rates[rate]}%" } else { "balance" }
@@ -343,6 +361,7 @@ fn model_flags(events: [Event]) -> Text {
     }
   }
 
+  for check in checks.sorted() { flags += "{check}\n" }
   if flags.is_empty() { "" } else { "\nFlags\n{flags}" }
 }
 
@@ -443,7 +462,7 @@ fn model(lines: [Line], dates: InvoiceDates, steps: [Step], span: Span) -> Text?
   header = "Invoice|Charged|Due earlier|Due now|Canceled|Not yet due|Status"
   "Cash-basis sales tax, {days[span.first]} to {last_day}\n\n"
     + model_totals(events)
-    + model_flags(events)
+    + model_flags(events, model_tax_checks(at_first, events))
     + model_traces(events)
     + titled("Tax by invoice, at {last_day}", "lrrrrrl", header, with_total(standings))
 }
@@ -501,6 +520,34 @@ test "a flag gives just the amount beyond the balance" {
   expect text.contains("credit C on 2026-01-03 exceeds invoice A's balance by 40.00,")
   overpaid = printed(invoices, ["P,2026-01-03,A,100"], ["C,2026-01-02,A,60,"], "2026-01")
   expect overpaid.contains("payment P on 2026-01-03 exceeds invoice A's balance by 40.00,")
+}
+
+fn checks_in(text: Str) -> List<Text> {
+  text.lines().filter(line => line.starts_with("CHECK ")).map(line => "{line}")
+}
+
+test "at any size and rate, tax is flagged just when it's more than 1.00 out, before rounding" (
+  net: u32,
+  below_full: u16,
+) {
+  // The rate is in millionths, and the exact tax is `whole` cents and perhaps a fraction.
+  rate = 1_000_000 - 15 * Int(below_full)
+  (whole, has_fraction) = (Int(net) * rate / 1_000_000, Int(net) * rate % 1_000_000 != 0)
+  (gap, is_flagged) =
+    each((-101, true), (-100, has_fraction), (-99, false), (0, false), (100, false), (101, true))
+  if whole + gap < 0 { return }
+  percentage = "{rate / 10_000}.{(rate % 10_000).zero_pad(4)}"
+  invoice = "A,2026-01-01,{percentage},{ungrouped(net)},{ungrouped(whole + gap)}"
+  text = printed([invoice], ["P,2026-01-02,A,{each("0", "5")}"], [], "2026-01")
+  expect checks_in(text).size == if is_flagged { 1 } else { 0 }
+}
+
+test "the largest net at the largest rate is flagged, and doesn't overflow" {
+  invoices: List<Text> = ["A,2026-01-01,922337203685477.5807,92233720368547758.07,0"]
+  expect checks_in(printed(invoices, ["P,2026-01-02,A,1"], [], "2026-01")) == [
+    "CHECK TAX: invoice A has 0.00 of tax on 92,233,720,368,547,758.07,"
+      + " which isn't 922337203685477.5807%.",
+  ]
 }
 
 test "a note for several invoices is listed by invoice, and then by rate" {
