@@ -1,11 +1,7 @@
 # Notes
 
 ## Open questions
-- Should the table by invoice list an invoice that's dated after the period, and has no entry by the
-  period's end? The ticket asks for "every invoice in my invoices file that's still open". But then
-  each new sale and its payment would add a row to every report that I've filed, and raise its "Not yet
-  due", against rule 7. So such an invoice stays out. With a deposit by the period's end, it's treated
-  like any other.
+None.
 
 ## Rules that must always hold
 1. Once an invoice is settled, the tax that I reported in all periods plus the tax that credits
@@ -18,8 +14,8 @@
    paid at a rate.
 5. Money beyond an invoice's balance is flagged, and is never a taxable sale.
 6. A refund never takes back more tax than I reported.
-7. A report that I've filed doesn't change when later invoices, payments or transfers are added, or
-   when the rows of my files are put in another order.
+7. A report that I've filed, its flags included, doesn't change when later invoices, entries or
+   transfers are added, or when the rows of my files are put in another order.
 8. At each rate of an invoice, the tax that I've reported so far is within half a cent of its
    proportion of what's been paid there, however many payments, credits and refunds there were.
 9. Putting any of the invisible characters that README.md lists into an id never changes my report.
@@ -31,6 +27,9 @@
 13. In the table by invoice, the Total's "Due now" is the total tax due at the top of the report, to
     the cent.
 14. In every row of that table, the Total included, "Charged" is the sum of the other four figures.
+15. A flag never changes a figure, a table or the exit code.
+16. No tax is reported on an invoice that's more than 1.00 off one of its rates without a flag in that
+    report.
 
 ## Other rules
 - A credit on a paid invoice is held, and gives no tax back until the money is refunded or
@@ -48,7 +47,7 @@
   ignored.
 - An invoice's date has no effect on the tax, so a deposit counts on the day that it's paid. Its
   lines must all have the same date, which catches two invoices that share a number.
-- Stated tax is taken as it is, and isn't compared with the rate.
+- An entry or a transfer for 0.00 is enough to get its invoice's tax checked in that period.
 - Ids must match in case, and column names needn't. Invisible characters are dropped only from ids,
   and a row that has one isn't blank.
 - Blank rows are skipped, even above the header. Any other row must have a cell for each column.

@@ -92,6 +92,18 @@ breaks. It also has a limit: a lone quote in the header that's closed in an earl
 makes the header wider, so that no line has enough commas. A row after that is refused for its length,
 but if there's none, the file is read as having no rows.
 
+## Likely slips
+These rules are guesses, so each can object to something that's right, and miss something that's wrong.
+A `CHECK` flag never changes a figure, a table or the exit code, so mend the file if it's a slip. They
+go under "Flags", after overpayments and excess credit, in the text order of their lines.
+
+- **Tax that's far from its rate is flagged.** For each invoice with an entry or a transfer in the
+  period, that's each rate whose total tax is more than 1.00 from its total net times the rate,
+  unrounded. Stated tax still counts as it is. Tax that was rightly rounded on each of hundreds of lines
+  can be flagged. A slip of 1.00 or less passes, and so do slips that cancel out within a rate.
+
+  `CHECK TAX: invoice A has 400.00 of tax on 1,000.00, which isn't 20%.`
+
 ## How amounts are placed
 - **Order.** Entries are taken by date. On one day, credits come first, then payments, then refunds,
   then transfers, each in the text order of their ids. A note's rows for an invoice are separate

@@ -4,6 +4,7 @@ import unicode { Align }
 import ./ledger { Entry, Posting, Share }
 import ./money { Money, Taxed, percent }
 import ./report { Report, Standing, TaxColumns, tax_columns }
+import ./slips { Slip }
 
 // The two tables of postings. In both, an entry's amount is its shares plus what it set aside.
 table Trace | title: Str             | headings: [Str] {
@@ -28,7 +29,7 @@ fn Trace.set_aside_by(self, posting: Posting) -> Money {
 pub fn render(report: Report) -> Text {
   var text = "Cash-basis sales tax, {report.period.first} to {report.period.last}\n\n"
   text += totals_table(report)
-  text += section("Flags", report.postings.filter_map(flag).join(""))
+  text += section("Flags", flags(report))
   for trace in Trace.all {
     text += section(trace.title, trace_table(trace, report.postings))
   }
@@ -56,7 +57,23 @@ fn totals_table(report: Report) -> Text {
   unicode.format_table(rows, [:left, :right, :right])
 }
 
-fn flag(posting: Posting) -> Text? {
+// Slips come last, in the text order of their lines as they're printed.
+fn flags(report: Report) -> Text {
+  slip_lines = report.slips.map(slip => flag_line(slip_sentence(slip))).sorted()
+  (report.postings.filter_map(excess_flag) + slip_lines).join("")
+}
+
+fn flag_line(sentence: Str) -> Text { "{printf.replace_control_chars(sentence)}\n" }
+
+fn slip_sentence(slip: Slip) -> Text {
+  match slip {
+    :tax_off_rate(invoice, charge) =>
+      "CHECK TAX: invoice {invoice} has {figure(charge.tax)} of tax on {figure(charge.net)},"
+        + " which isn't {percent(charge.rate)}."
+  }
+}
+
+fn excess_flag(posting: Posting) -> Text? {
   entry = posting.entry
   (label, excess, outcome) = if posting.overpaid > 0 {
     ("OVERPAYMENT", posting.overpaid, "which isn't a taxable sale")
@@ -72,7 +89,7 @@ fn flag(posting: Posting) -> Text? {
 
   sentence = "{label}: {name(entry)} on {entry.date} exceeds invoice {entry.invoice}'s balance"
     + "{money.at_rate(entry.rate)} by {figure(excess)}, {outcome}."
-  "{printf.replace_control_chars(sentence)}\n"
+  flag_line(sentence)
 }
 
 fn name(entry: Entry) -> Text { "{entry.kind.noun} {entry.id}" }

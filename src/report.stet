@@ -5,6 +5,7 @@ import ./account { Account }
 import ./ledger { Entry, History, Invoice, Posting, agree_through, comes_before, has_no_repeats }
 import ./money { Money, Rate, Taxed, is_total_of }
 import ./period { Period }
+import ./slips { Slip }
 
 // Where an invoice stood at the end of the period.
 pub data Standing {
@@ -56,6 +57,7 @@ pub data Report {
   totals: Map<Rate, Taxed>,   // the taxable sales and the tax due
   postings: List<Posting>,    // those of the period, in date order
   standings: List<Standing>,  // of the invoices that those postings are for, and the open ones
+  slips: Set<Slip>,
 }
 
 spec fn net_at(posting: Posting, rate: Rate) -> Money {
@@ -279,7 +281,7 @@ spec fn is_report_of(report: Report, histories: [History], period: Period) -> Bo
     and report.standings.strictly_sorted((a, b) => a.invoice < b.invoice)
 }
 
-fn summarize(histories: [History], period: Period) -> Report {
+fn summarize(histories: [History], period: Period, take found: Set<Slip>) -> Report {
   proved require every history in histories { history.is_in_date_order() }
   proved require histories.all_distinct(history => history.invoice.id)
   claim is_report_of(result, histories, period)
@@ -294,7 +296,7 @@ fn summarize(histories: [History], period: Period) -> Report {
   proof tax_due_adds_up(histories, period)
   prove postings.sum(posting => tax_of(posting))
     == tax_due_in(ledger.all_postings(histories), period)
-  Report { period, totals: totals_by_rate(postings), postings, standings }
+  Report { period, totals: totals_by_rate(postings), postings, standings, slips: found }
 }
 
 // Entries outside the period are posted too. Earlier ones decide what was still unpaid, and a
@@ -337,7 +339,7 @@ pub fn build(invoices: Map<Text, Invoice>, entries: [Entry], period: Period) -> 
   }
 
   histories = ledger.replay_all(invoices, entries)
-  report = summarize(histories, period)
+  report = summarize(histories, period, slips.find(invoices, entries, period))
   proof accounts_for_the_entries(report, histories, entries, period)
   proof transfers_bring_nothing(entries, period)
   report
