@@ -896,3 +896,63 @@ test "tax that's more than 1.00 from its rate is flagged, and still counts" with
     ) == CommandResult { stdout }
   })
 }
+
+// A's 0% goods are credited at that rate before the rest is paid. The arguments end each file's
+// header and its only row.
+fn run_with_columns(
+  payment_names: Str,
+  payment: Str,
+  credit_names: Str,
+  credit: Str,
+) -> CommandResult {
+  write_file(
+    "i.csv",
+    "invoice,date,rate,net,tax\nA,2026-01-01,20,1000.00,200.00\nA,2026-01-01,0,1000.00,0.00\n",
+  )
+  write_file("p.csv", "payment,date,invoice,{payment_names}\nP1,2026-02-01,A,{payment}\n")
+  write_file("c.csv", "credit,date,invoice,{credit_names}\nC1,2026-01-10,A,{credit}\n")
+  run_command("{files} --credits c.csv --period 2026-Q1")
+}
+
+test "a credit's rate under another name is refused, and not ignored" with scenarios {
+  with_example(() => {
+    expect run_with_columns("amount", "1200.00", "amount,Tax Rate", "1000.00,0") == refusal(
+      1,
+      "c.csv:1: column \"Tax Rate\" would be ignored, so rename it or add a rate column",
+    )
+  })
+}
+
+test "a column is found despite invisible characters, and beside others like it" with scenarios {
+  stdout = """
+    Cash-basis sales tax, 2026-01-01 to 2026-03-31
+
+    Rate   Taxable sales  Tax due
+    20%         1,000.00   200.00
+    Total       1,000.00   200.00
+
+    Payments and refunds
+    Date        Entry       Invoice  Received  Rate  Taxable sales  Tax due  Overpaid
+    2026-02-01  payment P1  A        1,200.00   20%       1,000.00   200.00
+
+    Credit notes
+    Date        Entry      Invoice  Credited  Rate  Sales canceled  Tax canceled  Held
+    2026-01-10  credit C1  A        1,000.00    0%        1,000.00          0.00
+
+    Tax by invoice, at 2026-03-31
+    Invoice  Charged  Due earlier  Due now  Canceled  Not yet due  Status
+    A         200.00         0.00   200.00      0.00         0.00  settled
+    Total     200.00         0.00   200.00      0.00         0.00
+
+    """
+  with_example(() => {
+    expect run_with_columns("amount", "1200.00", "amount,rate\u{200b}", "1000.00,0")
+      == CommandResult { stdout }
+    expect run_with_columns(
+      "amount\u{200e},tax rate",
+      "1200.00,20",
+      "amount,exchange rate,rate \u{200b}",
+      "1000.00,1.0,0",
+    ) == CommandResult { stdout }
+  })
+}
