@@ -238,6 +238,40 @@ test "a credit's rate must be one of its invoice's, even on a credit for nothing
   }
 }
 
+type Affix = Int where 0 <= it <= 7
+data Heading { before: Affix, capitals: [Bool; 4], after: Affix }
+
+// The first four add nothing to a name.
+const affixes: [Str] = ["", " ", "\u{200b}", "\u{feff} \u{ad}", "Tax ", "_", " %", "s"]
+
+fn Heading.is_plain(self) -> Bool { @before < 4 and @after < 4 }
+
+fn Heading.text(self) -> Text {
+  letters = List.filled_by(4, at => "{(if @capitals[at] { "RATE" } else { "rate" })[at..at + 1]}")
+  "{affixes[@before]}{letters.join(each("", "\u{2060}"))}{affixes[@after]}"
+}
+
+test "however its column is headed, a credit's rate is read or the header is refused" (
+  heading: Heading,
+) {
+  text = "\ncredit,date,invoice,{heading.text()},amount\nC,2026-01-02,A,20,5\n"
+  if heading.is_plain() {
+    expect read_credits(text, two_invoices())[0].rate == 20
+  } else {
+    expect read_credits(text, two_invoices()) fails Mistake { line: 2, .. }
+  }
+}
+
+test "such a column is ignored beside a rate column, and in the other files" (heading: Heading) {
+  if heading.is_plain() { return }
+  (name, known) = (heading.text(), two_invoices())
+  row = "X,2026-01-02,A,5,5"
+  expect read_credits("credit,date,invoice,amount,{name},rate\n{row},\n", known)[0].rate is none
+  expect read_payments("payment,date,invoice,amount,{name}\n{row}\n", known)[0].rate is none
+  expect read_transfers("transfer,date,from,amount,{name},to\n{row},B\n", known).size == 2
+  expect read_invoices("invoice,date,{name},rate,net,tax\n{row},\n")["X"].charges[0].rate == 5
+}
+
 test "only the credits file has a rate column, and at most one" {
   rest = "date,invoice,amount,rate,rate\nX,2026-01-02,A,5,1.08,n/a\n"
   expect read_payments("payment,{rest}", two_invoices())[0].rate is none

@@ -85,17 +85,25 @@ fn transfer_rows(steps: [Step], last_day: Day = 4) -> List<Text> {
   rows
 }
 
+const plain_headers: List<Text> = [
+  "invoice,date,rate,net,tax",
+  "payment,date,invoice,amount",
+  "credit,date,invoice,amount,rate",
+  "transfer,date,from,to,amount",
+]
+
 fn printed(
   invoices: [Text],
   payments: [Text],
   credits: [Text],
   period: Str,
   transfers: [Text] = [],
+  headers: [Text] = plain_headers,
 ) -> Text {
-  known = books.read_invoices("invoice,date,rate,net,tax\n{invoices.join("\n")}")
-  entries = books.read_payments("payment,date,invoice,amount\n{payments.join("\n")}", known)
-    + books.read_credits("credit,date,invoice,amount,rate\n{credits.join("\n")}", known)
-    + books.read_transfers("transfer,date,from,to,amount\n{transfers.join("\n")}", known)
+  known = books.read_invoices("{headers[0]}\n{invoices.join("\n")}")
+  entries = books.read_payments("{headers[1]}\n{payments.join("\n")}", known)
+    + books.read_credits("{headers[2]}\n{credits.join("\n")}", known)
+    + books.read_transfers("{headers[3]}\n{transfers.join("\n")}", known)
   render(report.build(known, entries, Period.read(period) else panic("that's a period")))
 }
 
@@ -665,14 +673,15 @@ const invisible = "\u{ad}\u{200b}\u{200c}\u{200d}\u{200e}\u{200f}\u{202a}\u{202b
   + "\u{202e}\u{2060}\u{2061}\u{2062}\u{2063}\u{2064}\u{2065}\u{2066}\u{2067}\u{2068}\u{2069}"
   + "\u{feff}"
 
-// Puts spaces around each id, and then invisible characters anywhere in its cell.
-fn disguised(rows: [Text], id_columns: [Int], seed: u64) -> List<Text> {
+// In these columns, puts spaces around each cell, and then invisible characters anywhere in it.
+fn disguised(rows: [Text], chosen: [Int], seed: u64) -> List<Text> {
   var rng = random.new(seed), changed = List<Text>()
   choices = invisible.char_list()
   for row in rows {
     var cells = row.split(',').map(cell => "{cell}")
-    for column in id_columns {
-      var chars = " {cells[column]} ".char_list()
+    for column, cell in row.split(',').list() {
+      if not chosen.has(column) { continue }
+      var chars = " {cell} ".char_list()
       for _ in 0..rng.below(4) {
         chars.insert(rng.below(chars.size + 1), choices[rng.below(choices.size)])
       }
@@ -686,7 +695,7 @@ fn disguised(rows: [Text], id_columns: [Int], seed: u64) -> List<Text> {
   changed
 }
 
-test "invisible characters in ids never change a report" (
+test "invisible characters in ids and column names never change a report" (
   lines: List<Line>,
   dates: InvoiceDates,
   drawn: Steps,
@@ -703,6 +712,7 @@ test "invisible characters in ids never change a report" (
     disguised(credits, [0, 2], seed),
     span.text(),
     disguised(transfers, [0, 2, 3], seed),
+    disguised(plain_headers, [0, 1, 2, 3, 4], seed),
   )
 }
 
