@@ -18,7 +18,8 @@ None.
    transfers are added, or when the rows of my files are put in another order.
 8. At each rate of an invoice, the tax that I've reported so far is within half a cent of its
    proportion of what's been paid there, however many payments, credits and refunds there were.
-9. Putting any of the invisible characters that README.md lists into an id never changes my report.
+9. Putting any of the invisible characters that README.md lists into an id or a column's name never
+   changes my report.
 10. A credit that names a rate never cancels sales or tax at any other rate, even when it's released
     later.
 11. A transfer neither makes nor loses a cent: a period's sales, tax and overpayments still come to
@@ -44,12 +45,12 @@ None.
   transfers in and out, and an invoice whose net or tax at a rate is negative in total.
 - A credit note that covers several invoices is listed invoice by invoice, and then by rate.
 - Two `rate` columns in the credits file are a mistake. One in the payments or the transfers file is
-  ignored.
+  ignored. If there's none and several have "rate" in their names, the first is the one that's named.
 - An invoice's date has no effect on the tax, so a deposit counts on the day that it's paid. Its
   lines must all have the same date, which catches two invoices that share a number.
 - An entry or a transfer for 0.00 is enough to get its invoice's tax checked in that period.
-- Ids must match in case, and column names needn't. Invisible characters are dropped only from ids,
-  and a row that has one isn't blank.
+- Ids must match in case, and column names needn't. Invisible characters are dropped only from ids
+  and column names, and a row that has one isn't blank.
 - Blank rows are skipped, even above the header. Any other row must have a cell for each column.
 - Quotes that aren't valid CSV, such as a single ditto mark, are refused as that, and not as joined
   rows.

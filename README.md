@@ -60,9 +60,10 @@ The Total adds up the rows listed. Its "Due now" is the tax due at the top of th
 row "Charged" is the sum of the other four figures.
 
 ## The files
-They're UTF-8 CSV with a header row. Columns may be in any order, and others are ignored. Dates are
-like `2026-01-31`, and amounts like `1234.50`, all in one currency. **Give each invoice's whole
-history,** and not just the period's rows, since earlier entries decide what was still unpaid.
+They're UTF-8 CSV with a header row. Columns may be in any order, and others are ignored, with one
+exception under "Likely slips". Dates are like `2026-01-31`, and amounts like `1234.50`, all in one
+currency. **Give each invoice's whole history,** and not just the period's rows, since earlier entries
+decide what was still unpaid.
 
 | File | Columns | A row is |
 |-|-|-|
@@ -72,16 +73,17 @@ history,** and not just the period's rows, since earlier entries decide what was
 | transfers | `transfer`, `date`, `from`, `to`, `amount` | money that's held on the invoice `from`, moved to the invoice `to`, which may be the same one. The amount can't be negative, and an id can be used only once |
 
 **A `rate` column among credits used to be ignored.** If your credits file already has one, it now
-counts, for past periods too. To keep the figures that you filed, rename the column or blank its old
-cells.
+counts, for past periods too. To keep the figures that you filed, blank its old cells, or give it a
+name without "rate" in it.
 
 Fill in `tax` as it was on the invoice. Where it's blank, it's worked out on the total of the
 invoice's blank lines at that rate, with half a cent rounding up, or away from zero for a discount.
 
-**Ids.** These invisible characters are dropped from the ids in all four files, wherever they
-stand: U+00AD, U+200B to U+200F, U+202A to U+202E, U+2060 to U+2069, and U+FEFF. Then spaces around the
-id are trimmed. What remains is matched, ordered and printed, and if nothing remains, it's refused as
-blank. Other look-alikes stay different, such as a Latin and a Cyrillic A, or two kinds of hyphen.
+**Ids and column names.** These invisible characters are dropped from both in all four files, wherever
+they stand: U+00AD, U+200B to U+200F, U+202A to U+202E, U+2060 to U+2069, and U+FEFF. Then the spaces
+around them are trimmed. What remains is matched, ordered and printed, and if nothing remains of an id,
+it's refused as blank. Other look-alikes stay different, such as a Latin and a Cyrillic A, or two kinds
+of hyphen.
 
 **Ditto marks.** To CSV, a lone `"` in each of two rows makes one long cell, which would hide a row.
 So a row that isn't blank, the header included, is a mistake if it runs over several lines and two or
@@ -103,6 +105,10 @@ go under "Flags", after overpayments and excess credit, in the text order of the
   can be flagged. A slip of 1.00 or less passes, and so do slips that cancel out within a rate.
 
   `CHECK TAX: invoice A has 400.00 of tax on 1,000.00, which isn't 20%.`
+- **A credit's rate under another name is a mistake.** If the credits file has no `rate` column, it
+  can't have one with "rate" anywhere in its name, in any case, such as `Tax Rate`. Rename it, or add a
+  `rate` column, even a blank one, beside which such columns are ignored. This also refuses
+  `exchange rate` and `Corporate`, and it misses a name like `VAT %`, whose rates are still ignored.
 
 ## How amounts are placed
 - **Order.** Entries are taken by date. On one day, credits come first, then payments, then refunds,

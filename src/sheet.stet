@@ -9,7 +9,8 @@ pub data Mistake { line: Int, message: Text }
 pub type Row { pub readonly line: Int, names: [Text], cells: [Text] }
 
 // Passes each row that isn't blank to `handle`. The file must have each of these columns once, in
-// any order and any case, and each optional one at most once. It may have others.
+// any order and any case, and each optional one at most once. It may have others, unless one looks
+// like an optional column that's missing.
 pub fn each_row(text: Str, columns: [Str], optional: [Str], handle: fn(Row) fails Mistake) {
   {
     // A named_reader would refuse a repeated name even in the columns that aren't used.
@@ -52,16 +53,20 @@ fn refuse_joined_rows(reader: csv.Reader, column_count: Int) {
 }
 
 fn read_header(edit reader: csv.Reader, columns: [Str], optional: [Str]) -> List<Text> {
-  var names = List<Text>(), line = 1
+  var headings = List<Text>(), line = 1
   if skip_to_row(edit reader) {
     refuse_joined_rows(reader, reader.row.size)
     line = reader.line
-    names = reader.row.map(name => unicode.trim(name).lower_ascii())
+    headings = reader.row.map(heading => visible_part(heading))
   }
 
+  names = headings.map(heading => heading.lower_ascii())
   for column in columns + optional {
     message = match names.count(name => name == column) {
-      0 if optional.has(column) => continue
+      0 if optional.has(column) => {
+        at = names.find_where(name => name.contains(column)) else continue
+        "column \"{headings[at]}\" would be ignored, so rename it or add a {column} column"
+      }
       0 => "there's no column named {column} (the header needs {columns.join(", ")})"
       1 => continue
       else => "there's more than one column named {column}"
@@ -92,15 +97,19 @@ pub fn Row.is_blank(self, column: Str) -> Bool {
 }
 
 pub fn Row.id(self, column: Str) -> Text {
+  id = visible_part(@cell(column))
+  if id.is_empty() { fail @mistake("{column} is blank") }
+  id
+}
+
+fn visible_part(text: Str) -> Text {
   var visible = ""
-  for char in @cell(column).chars {
+  for char in text.chars {
     if not is_invisible(char) { visible.push_char(char) }
   }
 
   // Spaces that were behind an invisible character may now be at the ends.
-  id = unicode.trim(visible)
-  if id.is_empty() { fail @mistake("{column} is blank") }
-  id
+  unicode.trim(visible)
 }
 
 // These are the soft hyphen, zero-width characters and marks of text direction.
