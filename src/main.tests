@@ -956,3 +956,70 @@ test "a column is found despite invisible characters, and beside others like it"
     ) == CommandResult { stdout }
   })
 }
+
+test "a payment that's long before its invoice is flagged in the invoice's period" with scenarios {
+  stdout = """
+    Cash-basis sales tax, 2026-01-01 to 2026-03-31
+
+    Rate   Taxable sales  Tax due
+    Total           0.00     0.00
+
+    Flags
+    CHECK DATE: payment P1 on 2025-01-10 is long before invoice A, dated 2026-01-01.
+    CHECK DATE: payment P3 on 2025-09-28 is long before invoice C, dated 2026-03-31.
+
+    Tax by invoice, at 2026-03-31
+    Invoice  Charged  Due earlier  Due now  Canceled  Not yet due  Status
+    B          20.00        10.00     0.00      0.00        10.00  60.00 unpaid
+    C          20.00        10.00     0.00      0.00        10.00  60.00 unpaid
+    Total      40.00        20.00     0.00      0.00        20.00
+
+    """
+  with_example(() => {
+    expect run_on(
+      "2026-Q1",
+      [
+        "A,2026-01-01,20,1000.00,200.00", "B,2026-03-31,20,100.00,20.00",
+        "C,2026-03-31,20,100.00,20.00", "D,2026-04-01,20,100.00,20.00",
+      ],
+      [
+        "P1,2025-01-10,A,1200.00", "P2,2025-09-29,B,60.00", "P3,2025-09-28,C,60.00",
+        "P4,2025-01-10,D,120.00", "P5,2025-01-10,B,0.00",
+      ],
+    ) == CommandResult { stdout }
+  })
+}
+
+test "such a payment is flagged until 183 days after its invoice, and a refund never is"
+    with scenarios {
+  stdout = """
+    Cash-basis sales tax, 2026-07-03 to 2026-09-30
+
+    Rate   Taxable sales  Tax due
+    20%           500.00   100.00
+    Total         500.00   100.00
+
+    Flags
+    CHECK DATE: payment P1 on 2025-01-10 is long before invoice A, dated 2026-01-01.
+
+    Payments and refunds
+    Date        Entry       Invoice  Received  Rate  Taxable sales  Tax due  Overpaid
+    2026-07-10  payment P3  A          600.00   20%         500.00   100.00
+
+    Tax by invoice, at 2026-09-30
+    Invoice  Charged  Due earlier  Due now  Canceled  Not yet due  Status
+    A         200.00       100.00   100.00      0.00         0.00  settled
+    Total     200.00       100.00   100.00      0.00         0.00
+
+    """
+  with_example(() => {
+    expect run_on(
+      "2026-07-03..2026-09-30",
+      ["A,2026-01-01,20,1000.00,200.00", "B,2025-12-31,20,100.00,20.00"],
+      [
+        "P1,2025-01-10,A,720.00", "R1,2025-01-20,A,-120.00", "P2,2025-01-10,B,120.00",
+        "P3,2026-07-10,A,600.00",
+      ],
+    ) == CommandResult { stdout }
+  })
+}
