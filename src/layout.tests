@@ -1,5 +1,6 @@
 // These tests go from the files' text to the printed report, on generated books.
 import random
+import time
 import ./books
 import ./ledger { ImpossibleEntry }
 import ./period { Period }
@@ -8,7 +9,7 @@ import ./sheet { Mistake }
 // Few invoices, rates and days, and small amounts, so that ties and overpayments are common.
 type InvoiceNumber = Int where 0 <= it <= 1
 type RateNumber = Int where 0 <= it <= 2
-type Day = Int where 0 <= it <= 4
+type Day = Int where 0 <= it <= 6
 type Cents = Int where 0 <= it <= 300
 type Kind = credit | payment | refund | transfer
 data Line { invoice: InvoiceNumber, rate: RateNumber, net: Cents, tax: Cents? }
@@ -29,7 +30,12 @@ data Span { first: Day, last: Day } where first <= last
 const rates = [20, 5, 0]
 
 // A period starts and ends on one of these too, so entries fall on its ends and just beyond them.
-const days = ["2025-12-31", "2026-01-01", "2026-01-30", "2026-01-31", "2026-02-01"]
+// The first and the last are 183 days from one of the others, and 184 from another.
+const days = [
+  "2025-07-01", "2025-12-31", "2026-01-01", "2026-01-30", "2026-01-31", "2026-02-01", "2026-07-03",
+]
+
+const day_numbers = [0, 183, 184, 213, 214, 215, 367]
 
 fn Span.text(self) -> Text { "{days[@first]}..{days[@last]}" }
 
@@ -60,7 +66,7 @@ fn invoice_rows(lines: [Line], dates: InvoiceDates) -> List<Text> {
 }
 
 // Returns the rows of the credits file, or else of the payments file.
-fn entry_rows(steps: [Step], of_credits: Bool, last_day: Day = 4) -> List<Text> {
+fn entry_rows(steps: [Step], of_credits: Bool, last_day: Day = 6) -> List<Text> {
   var rows = List<Text>()
   for at, step in steps {
     if step.kind == :transfer { continue }
@@ -74,7 +80,7 @@ fn entry_rows(steps: [Step], of_credits: Bool, last_day: Day = 4) -> List<Text> 
   rows
 }
 
-fn transfer_rows(steps: [Step], last_day: Day = 4) -> List<Text> {
+fn transfer_rows(steps: [Step], last_day: Day = 6) -> List<Text> {
   var rows = List<Text>()
   for at, step in steps {
     if step.kind != :transfer or step.day > last_day { continue }
@@ -353,6 +359,23 @@ fn model_tax_checks(customers: [Customer], events: [Event]) -> List<Text> {
   checks
 }
 
+fn model_date_checks(dates: InvoiceDates, steps: [Step], span: Span) -> List<Text> {
+  var checks = List<Text>()
+  for at, step in steps {
+    dated = dates[step.invoice]
+    start = day_numbers[dated]
+    if step.kind != :payment or step.cents == 0 or day_numbers[step.day] >= start - 183 { continue }
+    if max(start, day_numbers[span.first]) <= min(start + 183, day_numbers[span.last]) {
+      checks.push(
+        "CHECK DATE: payment {id_of(steps, at)} on {days[step.day]} is long before"
+          + " invoice I{step.invoice}, dated {days[dated]}."
+      )
+    }
+  }
+
+  checks
+}
+
 fn model_flags(events: [Event], checks: [Text]) -> Text {
   var flags = ""
   for event in events {
@@ -466,11 +489,12 @@ fn model(lines: [Line], dates: InvoiceDates, steps: [Step], span: Span) -> Text?
     }
   }
 
+  checks = model_tax_checks(at_first, events) + model_date_checks(dates, steps, span)
   last_day = days[span.last]
   header = "Invoice|Charged|Due earlier|Due now|Canceled|Not yet due|Status"
   "Cash-basis sales tax, {days[span.first]} to {last_day}\n\n"
     + model_totals(events)
-    + model_flags(events, model_tax_checks(at_first, events))
+    + model_flags(events, checks)
     + model_traces(events)
     + titled("Tax by invoice, at {last_day}", "lrrrrrl", header, with_total(standings))
 }
@@ -511,7 +535,7 @@ test "long books with every rate match the model too" (seed: u64, dates: Invoice
   lines =
     List.filled_by(6, at => Line { invoice: at / 3, rate: at % 3, net: rng.below(200), tax: none })
   steps = List.filled_by(40, _ => Step {
-    day: rng.below(5),
+    day: rng.below(days.size),
     kind: Kind.all[rng.below(Kind.all.size)],
     invoice: rng.below(2),
     cents: rng.below(301),
@@ -556,6 +580,33 @@ test "the largest net at the largest rate is flagged, and doesn't overflow" {
     "CHECK TAX: invoice A has 0.00 of tax on 92,233,720,368,547,758.07,"
       + " which isn't 922337203685477.5807%.",
   ]
+}
+
+fn day_after(date: time.Date, count: Int) -> time.Date {
+  date.plus_days(count) else panic("that's within the calendar")
+}
+
+test "on any date, an early payment is flagged in just the periods that the rule gives" (
+  days_on: u16,
+  length: u8,
+) {
+  dated = day_after(time.Date.of(1970, 1, 1) else panic("that's a date"), days_on)
+  early = each(-184, 0, 183, 184, 365, 700_000)
+  start = each(-Int(length) - 1, -Int(length), 0, 183, 184)
+  text = printed(
+    ["A,{dated},20,100,"],
+    ["P,{day_after(dated, -early)},A,120"],
+    [],
+    "{day_after(dated, start)}..{day_after(dated, start + length)}",
+  )
+
+  is_flagged = early >= 184 and start + length >= 0 and start <= 183
+  expect checks_in(text).size == if is_flagged { 1 } else { 0 }
+}
+
+test "a payment is flagged for an invoice on the calendar's last day" {
+  expect checks_in(printed(["A,9999-12-31,0,1,"], ["P,0001-01-01,A,1"], [], "9999"))
+    == ["CHECK DATE: payment P on 0001-01-01 is long before invoice A, dated 9999-12-31."]
 }
 
 test "a note for several invoices is listed by invoice, and then by rate" {
