@@ -48,6 +48,8 @@ None.
   ignored. If there's none and several have "rate" in their names, the first is the one that's named.
 - An invoice's date has no effect on the tax, so a deposit counts on the day that it's paid. Its
   lines must all have the same date, which catches two invoices that share a number.
+- A payment that's long before its invoice is flagged even if it has been refunded, and once for each
+  such invoice that it covers.
 - An entry or a transfer for 0.00 is enough to get its invoice's tax checked in that period.
 - Ids must match in case, and column names needn't. Invisible characters are dropped only from ids
   and column names, and a row that has one isn't blank.

@@ -109,6 +109,13 @@ go under "Flags", after overpayments and excess credit, in the text order of the
   can't have one with "rate" anywhere in its name, in any case, such as `Tax Rate`. Rename it, or add a
   `rate` column, even a blank one, beside which such columns are ignored. This also refuses
   `exchange rate` and `Corporate`, and it misses a name like `VAT %`, whose rates are still ignored.
+- **A payment that's more than 183 days before its invoice is flagged,** in each period that includes
+  the invoice's date or any of the 183 days after it. It still counts on its own date, since it may be a
+  deposit. Refunds, credits, transfers and payments of 0.00 don't get this flag. A real deposit can be
+  flagged. A date that's less early passes, and so does one that's too late. If the payment was really
+  made more than 183 days after its invoice, its year can be wrong with no flag.
+
+  `CHECK DATE: payment P1 on 2025-01-10 is long before invoice A, dated 2026-01-01.`
 
 ## How amounts are placed
 - **Order.** Entries are taken by date. On one day, credits come first, then payments, then refunds,

@@ -70,6 +70,9 @@ fn slip_sentence(slip: Slip) -> Text {
     :tax_off_rate(invoice, charge) =>
       "CHECK TAX: invoice {invoice} has {figure(charge.tax)} of tax on {figure(charge.net)},"
         + " which isn't {percent(charge.rate)}."
+    :early(payment) =>
+      "CHECK DATE: payment {payment.id} on {payment.date} is long before invoice {payment.invoice},"
+        + " dated {payment.invoice_date}."
   }
 }
 

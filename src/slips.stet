@@ -1,4 +1,5 @@
 // Finds what looks like a slip in the files, but may be right. It's flagged, and still counts.
+import time { Date }
 import ./ledger { Charge, Entry, Invoice }
 import ./money { Money }
 import ./period { Period }
@@ -8,7 +9,12 @@ const tax_tolerance: Money = 1
 // A rate of 100% has this many units.
 const whole_rate = 1_000_000
 
-pub type Slip = tax_off_rate(invoice: Text, charge: Charge)
+// In days. It's how early a payment can be without a flag, and how long the flag is shown.
+const half_a_year = 183
+
+pub data EarlyPayment { id: Text, date: Date, invoice: Text, invoice_date: Date }
+
+pub type Slip = tax_off_rate(invoice: Text, charge: Charge) | early(EarlyPayment)
 
 fn is_off_its_rate(charge: Charge) -> Bool {
   // Both sides are scaled up, so that nothing is rounded.
@@ -32,7 +38,24 @@ fn taxes_off_rate(invoices: Map<Text, Invoice>, entries: [Entry], period: Period
   slips
 }
 
+fn days_between(from: Date, to: Date) -> Int { Int(to.day_number()) - from.day_number() }
+
+// A mistyped year puts a payment in a period that's long filed, so it's flagged in those where it
+// was more likely made.
+fn early_payment(entry: Entry, invoices: Map<Text, Invoice>, period: Period) -> Slip? {
+  if entry.kind != :payment or entry.amount == 0 { return none }
+  invoice_date = invoices[entry.invoice].date
+  if days_between(entry.date, invoice_date) <= half_a_year { return none }
+  if invoice_date > period.last or days_between(invoice_date, period.first) > half_a_year {
+    return none
+  }
+
+  :early(EarlyPayment { id: entry.id, date: entry.date, invoice: entry.invoice, invoice_date })
+}
+
 // Returns the slips that the period's report flags.
 pub fn find(invoices: Map<Text, Invoice>, entries: [Entry], period: Period) -> Set<Slip> {
-  taxes_off_rate(invoices, entries, period)
+  var slips = taxes_off_rate(invoices, entries, period)
+  slips.extend(entries.filter_map(entry => early_payment(entry, invoices, period)))
+  slips
 }
