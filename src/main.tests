@@ -1023,3 +1023,23 @@ test "such a payment is flagged until 183 days after its invoice, and a refund n
     ) == CommandResult { stdout }
   })
 }
+
+test "a rate between 0 and 1 needs its sign, on invoices and on credits" with scenarios {
+  advice = "may be a fraction, so write a percentage with its sign, like 20% or 0.5%"
+  with_example(() => {
+    expect run_on(
+      "2026-Q1",
+      [
+        "B,2026-01-01,0.5%,1000.00,", "C,2026-01-01,1,1000.00,", "D,2026-01-01,0.00,1000.00,",
+        "A,2026-01-01,0.2,1000.00,",
+      ],
+      ["P1,2026-02-01,A,600.00"],
+    ) == refusal(1, "i.csv:5: rate \"0.2\" {advice}")
+    expect run_with_rates(
+      "2026-Q1",
+      ["A,2026-01-01,0.5%,1000.00,5.00"],
+      ["P1,2026-02-01,A,603.00"],
+      ["C1,2026-01-10,A,201.00,0.5%", "C2,2026-01-11,A,201.00,0.5"],
+    ) == refusal(1, "c.csv:3: rate \"0.5\" {advice}")
+  })
+}
