@@ -200,6 +200,32 @@ test "a rate is a percentage, with or without its sign" {
   expect rate_of(each("-5", "%", "high", "8.12345")) fails Mistake { .. }
 }
 
+// In hundredths of a percent, below 100%. As a fraction, 100% can't be told from 1%.
+type Hundredths = Int where 0 <= it <= 9_999
+
+test "as a fraction or as a percentage, a rate is read as what was meant or it's refused" (
+  hundredths: Hundredths,
+) {
+  meant = Rate.units(hundredths * 100)
+  fraction = "{each("0", "", "00")}.{hundredths.zero_pad(4)}"
+  for cell in [fraction, "{meant}"] {
+    read = rate_of(cell) catch _ { continue }
+    expect read == meant
+  }
+
+  // Only what could be a fraction is refused.
+  expect rate_of("{meant}{each("%", " %")}") == meant
+  if meant == 0 or meant >= 1 { expect rate_of("{meant}") == meant }
+}
+
+test "a fraction gets the same advice, however many places it has" {
+  cell = each("0.9999", "0.08875", "0.0700000000000000066613")
+  expect rate_of(cell) fails Mistake {
+    line: 2,
+    message: "rate \"{cell}\" may be a fraction, so write a percentage with its sign, like 20% or 0.5%",
+  }
+}
+
 test "of all characters, just the listed ones are dropped from inside an id" {
   var dropped = List<Text>()
   for code in 0..=0x10ffff {
