@@ -67,7 +67,7 @@ decide what was still unpaid.
 
 | File | Columns | A row is |
 |-|-|-|
-| invoices | `invoice`, `date`, `rate`, `net`, `tax` | one line of an invoice. `rate` is a percentage, so `20` or `20%` and not `0.2`. A discount line is negative |
+| invoices | `invoice`, `date`, `rate`, `net`, `tax` | one line of an invoice. `rate` is a percentage, so `20` or `20%` and not `0.2`, and below 1% it needs its sign. A discount line is negative |
 | payments | `payment`, `date`, `invoice`, `amount` | money received, tax included, or a refund if it's negative. A payment for several invoices has a row for each |
 | credits | `credit`, `date`, `invoice`, `amount`, and optionally `rate` | a credit note, tax included, as a positive amount. With a `rate`, written as on invoices, it's for just that rate. A note may have a row for each rate of an invoice, and one where it's blank |
 | transfers | `transfer`, `date`, `from`, `to`, `amount` | money that's held on the invoice `from`, moved to the invoice `to`, which may be the same one. The amount can't be negative, and an id can be used only once |
@@ -116,6 +116,9 @@ go under "Flags", after overpayments and excess credit, in the text order of the
   made more than 183 days after its invoice, its year can be wrong with no flag.
 
   `CHECK DATE: payment P1 on 2025-01-10 is long before invoice A, dated 2026-01-01.`
+- **A rate above 0 and below 1 is a mistake unless it's written with `%`,** on invoices and on credits,
+  since a spreadsheet may write 20% as `0.2`. So a real rate of half a percent has to be `0.5%`. A `1`
+  that means 100% is still taken as 1%, and `0.2%` as what it says.
 
 ## How amounts are placed
 - **Order.** Entries are taken by date. On one day, credits come first, then payments, then refunds,

@@ -132,8 +132,23 @@ pub fn Row.money(self, column: Str) -> Money {
 }
 
 pub fn Row.rate(self, column: Str) -> Rate {
-  read_unsigned<Rate>(unicode.trim(@cell(column).trim_suffix("%")))
+  cell = @cell(column)
+  if is_bare_fraction(cell) {
+    advice = "write a percentage with its sign, like 20% or 0.5%"
+    fail @mistake("{column} \"{cell}\" may be a fraction, so {advice}")
+  }
+
+  read_unsigned<Rate>(unicode.trim(cell.trim_suffix("%")))
     else fail @misfit(column, "a percentage like 20 or 8.875, with up to four decimal places")
+}
+
+// Whether this is a number between 0 and 1, with no sign. It goes by the text, since 8.875% as a
+// fraction has more places than a Rate.
+fn is_bare_fraction(cell: Str) -> Bool {
+  cell.cut('.') is (whole, some(decimals))
+    and whole.bytes.all(byte => byte == '0')
+    and decimals.bytes.all(byte => byte.is_digit())
+    and decimals.bytes.any(byte => byte != '0')
 }
 
 // An exponent is refused, since a spreadsheet that writes 1.23E+11 has already dropped digits.
