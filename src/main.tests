@@ -1043,3 +1043,56 @@ test "a rate between 0 and 1 needs its sign, on invoices and on credits" with sc
     ) == refusal(1, "c.csv:3: rate \"0.5\" {advice}")
   })
 }
+
+test "payments or refunds that are alike are flagged once for each group, and all count"
+    with scenarios {
+  stdout = """
+    Cash-basis sales tax, 2026-01-01 to 2026-03-31
+
+    Rate   Taxable sales  Tax due
+    20%           900.00   180.00
+    5%            100.00    20.00
+    Total       1,000.00   200.00
+
+    Flags
+    OVERPAYMENT: payment P5 on 2026-02-01 exceeds invoice C's balance by 480.00, which isn't a taxable sale.
+    CHECK REPEAT: invoice A has 2 payments of 600.00 on 2026-02-01.
+    CHECK REPEAT: invoice B has 3 refunds of 120.00 on 2026-03-02.
+    CHECK TAX: invoice C has 20.00 of tax on 100.00, which isn't 5%.
+
+    Payments and refunds
+    Date        Entry         Invoice  Received  Rate  Taxable sales  Tax due  Overpaid
+    2026-02-01  payment 0017  A          600.00   20%         500.00   100.00
+    2026-02-01  payment 17    A          600.00   20%         500.00   100.00
+    2026-02-01  payment P5    C          600.00    5%         100.00    20.00
+    2026-02-01  payment P5    C                                                  480.00
+    2026-03-01  payment P3    B          120.00   20%         100.00    20.00
+    2026-03-02  payment P4    B          120.00   20%         100.00    20.00
+    2026-03-02  refund R1     B         -120.00   20%        -100.00   -20.00
+    2026-03-02  refund R2     B         -120.00   20%        -100.00   -20.00
+    2026-03-02  refund R3     B         -120.00   20%        -100.00   -20.00
+
+    Tax by invoice, at 2026-03-31
+    Invoice  Charged  Due earlier  Due now  Canceled  Not yet due  Status
+    A         200.00         0.00   200.00      0.00         0.00  settled
+    B         100.00        40.00   -20.00      0.00        80.00  480.00 unpaid
+    C          20.00         0.00    20.00      0.00         0.00  settled, 480.00 overpaid
+    Total     320.00        40.00   200.00      0.00        80.00
+
+    """
+  with_example(() => {
+    expect run_on(
+      "2026-Q1",
+      [
+        "A,2026-01-01,20,1000.00,200.00", "B,2025-12-01,20,500.00,100.00",
+        "C,2026-01-01,5,100.00,20.00",
+      ],
+      [
+        "0017,2026-02-01,A,600.00", "17,2026-02-01,A,600.00", "P1,2025-12-10,B,120.00",
+        "P2,2025-12-10,B,120.00", "P3,2026-03-01,B,120.00", "P4,2026-03-02,B,120.00",
+        "R1,2026-03-02,B,-120.00", "R2,2026-03-02,B,-120.00", "R3,2026-03-02,B,-120.00",
+        "P5,2026-02-01,C,600.00", "Z1,2026-02-05,A,0.00", "Z2,2026-02-05,A,0.00",
+      ],
+    ) == CommandResult { stdout }
+  })
+}
