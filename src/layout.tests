@@ -240,6 +240,10 @@ fn Step.touches(self, invoice: Int) -> Bool {
   @invoice == invoice or (@kind == :transfer and @to == invoice)
 }
 
+fn Step.is_like(self, other: Step) -> Bool {
+  (@kind, @invoice, @day, @cents) == (other.kind, other.invoice, other.day, other.cents)
+}
+
 fn customers_of(lines: [Line]) -> List<Customer> {
   var customers = List.filled(2, Customer {})
   for invoice in 0..2 {
@@ -376,6 +380,23 @@ fn model_date_checks(dates: InvoiceDates, steps: [Step], span: Span) -> List<Tex
   checks
 }
 
+fn model_repeat_checks(steps: [Step], span: Span) -> List<Text> {
+  var checks = List<Text>()
+  for at, step in steps {
+    if step.kind is :credit | :transfer or step.cents == 0 { continue }
+    if step.day < span.first or step.day > span.last { continue }
+    count = steps.count(other => other.is_like(step))
+    if count > 1 and not steps[..at].any(other => other.is_like(step)) {
+      checks.push(
+        "CHECK REPEAT: invoice I{step.invoice} has {count} {step.kind.name}s"
+          + " of {dollars(step.cents)} on {days[step.day]}."
+      )
+    }
+  }
+
+  checks
+}
+
 fn model_flags(events: [Event], checks: [Text]) -> Text {
   var flags = ""
   for event in events {
@@ -489,7 +510,9 @@ fn model(lines: [Line], dates: InvoiceDates, steps: [Step], span: Span) -> Text?
     }
   }
 
-  checks = model_tax_checks(at_first, events) + model_date_checks(dates, steps, span)
+  checks = model_tax_checks(at_first, events)
+    + model_date_checks(dates, steps, span)
+    + model_repeat_checks(steps, span)
   last_day = days[span.last]
   header = "Invoice|Charged|Due earlier|Due now|Canceled|Not yet due|Status"
   "Cash-basis sales tax, {days[span.first]} to {last_day}\n\n"
@@ -544,6 +567,33 @@ test "long books with every rate match the model too" (seed: u64, dates: Invoice
   })
 
   expect_as_modeled(lines, dates, made_possible(lines, steps), span)
+}
+
+// Drawn steps are seldom alike. In these books most are, or differ in just one way.
+test "books with few amounts match the model too, in any order" (
+  lines: List<Line>,
+  dates: InvoiceDates,
+  span: Span,
+  seed: u64,
+) {
+  var rng = random.new(seed)
+  drawn = List.filled_by(30, _ => Step {
+    day: 1 + rng.below(2),
+    kind: Kind.all[rng.below(Kind.all.size)],
+    invoice: rng.below(2),
+    cents: [0, 9, 10][rng.below(3)],
+    rate: none,
+    to: rng.below(2),
+  })
+
+  steps = made_possible(lines, drawn)
+  expect model(lines, dates, steps, span) == printed(
+    shuffled(invoice_rows(lines, dates), seed),
+    shuffled(entry_rows(steps, false), seed),
+    shuffled(entry_rows(steps, true), seed),
+    span.text(),
+    shuffled(transfer_rows(steps), seed),
+  )
 }
 
 test "a flag gives just the amount beyond the balance" {
@@ -607,6 +657,22 @@ test "on any date, an early payment is flagged in just the periods that the rule
 test "a payment is flagged for an invoice on the calendar's last day" {
   expect checks_in(printed(["A,9999-12-31,0,1,"], ["P,0001-01-01,A,1"], [], "9999"))
     == ["CHECK DATE: payment P on 0001-01-01 is long before invoice A, dated 9999-12-31."]
+}
+
+test "a repeat is flagged however its id and its amount are written" {
+  (a, b) = each(("P-1", "P\u{2011}1"), ("\u{e9}", "e\u{301}"), ("P1", "P1\u{61c}"))
+  payments: List<Text> = ["{a},2026-01-02,A,1200", "{b},2026-01-02,A\u{200b},1200.00"]
+  expect checks_in(printed(["A,2026-01-01,20,5000,"], payments, [], "2026-01"))
+    == ["CHECK REPEAT: invoice A has 2 payments of 1,200.00 on 2026-01-02."]
+}
+
+test "an id can't forge a flag, and flags are in the order of what's printed" {
+  invoices: List<Text> = ["\"A\nB\",2026-01-01,0,1,2", "AZ,2026-01-01,0,1,2"]
+  payments: List<Text> = ["P,2026-01-02,\"A\nB\",1", "P,2026-01-02,AZ,1"]
+  expect checks_in(printed(invoices, payments, [], "2026-01")) == [
+    "CHECK TAX: invoice AZ has 2.00 of tax on 1.00, which isn't 0%.",
+    "CHECK TAX: invoice A\u{fffd}B has 2.00 of tax on 1.00, which isn't 0%.",
+  ]
 }
 
 test "a note for several invoices is listed by invoice, and then by rate" {
