@@ -50,6 +50,7 @@ None.
   lines must all have the same date, which catches two invoices that share a number.
 - A payment that's long before its invoice is flagged even if it has been refunded, and once for each
   such invoice that it covers.
+- Credits and transfers that are alike aren't flagged as repeats, and nor is a payment with a refund.
 - An entry or a transfer for 0.00 is enough to get its invoice's tax checked in that period.
 - Ids must match in case, and column names needn't. Invisible characters are dropped only from ids
   and column names, and a row that has one isn't blank.

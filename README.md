@@ -119,6 +119,11 @@ go under "Flags", after overpayments and excess credit, in the text order of the
 - **A rate above 0 and below 1 is a mistake unless it's written with `%`,** on invoices and on credits,
   since a spreadsheet may write 20% as `0.2`. So a real rate of half a percent has to be `0.5%`. A `1`
   that means 100% is still taken as 1%, and `0.2%` as what it says.
+- **Payments that share an invoice, a date and an amount other than 0.00 are flagged,** once for each
+  group, in their own period. So are refunds, as "refunds" and with no minus sign. They all still count.
+  Two real payments can be flagged, and a copy with another date, amount or invoice passes.
+
+  `CHECK REPEAT: invoice A has 2 payments of 600.00 on 2026-02-01.`
 
 ## How amounts are placed
 - **Order.** Entries are taken by date. On one day, credits come first, then payments, then refunds,
@@ -238,7 +243,7 @@ filed. For any invoices, entries and period:
   received and kept by then, a credit of more than was left at its rate, and a transfer beyond its limit.
 
 It's also proved that reading never lets through two entries of one kind with the same id, invoice and
-rate. The same payment under another id isn't caught, and nor is a repeated line of an invoice.
+rate. The same payment under another id is only flagged, and a repeated line of an invoice isn't caught.
 
 The claims about the whole report are on `build` in src/report.stet and below it, and those about one
 invoice are on `History` and below it in src/ledger.stet, and on `Account` in src/account.stet.

@@ -1,6 +1,6 @@
 // Finds what looks like a slip in the files, but may be right. It's flagged, and still counts.
 import time { Date }
-import ./ledger { Charge, Entry, Invoice }
+import ./ledger { Charge, Entry, Invoice, Kind }
 import ./money { Money }
 import ./period { Period }
 
@@ -14,7 +14,13 @@ const half_a_year = 183
 
 pub data EarlyPayment { id: Text, date: Date, invoice: Text, invoice_date: Date }
 
-pub type Slip = tax_off_rate(invoice: Text, charge: Charge) | early(EarlyPayment)
+// What a payment or a refund has in common with a copy of it under another id.
+pub data Likeness { kind: Kind, invoice: Text, date: Date, amount: Money }
+
+pub type Slip =
+  | tax_off_rate(invoice: Text, charge: Charge)
+  | early(EarlyPayment)
+  | repeated(likeness: Likeness, count: Int)
 
 fn is_off_its_rate(charge: Charge) -> Bool {
   // Both sides are scaled up, so that nothing is rounded.
@@ -53,9 +59,22 @@ fn early_payment(entry: Entry, invoices: Map<Text, Invoice>, period: Period) -> 
   :early(EarlyPayment { id: entry.id, date: entry.date, invoice: entry.invoice, invoice_date })
 }
 
+fn repeats(entries: [Entry], period: Period) -> List<Slip> {
+  var counts = Map<Likeness, Int>()
+  for entry in entries {
+    Entry { kind, invoice, date, amount, .. } = entry
+    if kind is :payment | :refund and amount != 0 and period.has(date) {
+      counts.increment(Likeness { kind, invoice, date, amount })
+    }
+  }
+
+  counts.filter_map((likeness, count) => if count > 1 { :repeated(likeness, count) } else { none })
+}
+
 // Returns the slips that the period's report flags.
 pub fn find(invoices: Map<Text, Invoice>, entries: [Entry], period: Period) -> Set<Slip> {
   var slips = taxes_off_rate(invoices, entries, period)
   slips.extend(entries.filter_map(entry => early_payment(entry, invoices, period)))
+  slips.extend(repeats(entries, period))
   slips
 }
