@@ -234,38 +234,42 @@ filed. For any invoices, entries and period:
   table by invoice", each once and in order, with figures from their balances at the period's start and
   end. The Total adds them up, and its "Due now" is the sum of the rates' tax due. In every row, the Total
   included, "Charged" is the sum of the other four figures.
-- **Later rows don't change a filed report's figures.** You can add invoices and entries that are dated
-  after its period, and put the entries in another order, though a mistake in a new row stops the run. A
-  new invoice that's dated by the period's end can only add its own row to the table by invoice, and
-  change that table's Total. This doesn't cover editing an invoice, even by adding a line, or adding an
-  entry that's dated by the period's end, such as a deposit on a later invoice.
+- **The `CHECK` flags are just those under "Likely slips",** with the figures and dates that those rules
+  give. No entry is reported on an invoice that's more than 1.00 off a rate without a flag for that rate.
+  Everything else in this list holds whether or not there are flags.
+- **Later rows don't change a filed report's figures or flags.** You can add invoices and entries that
+  are dated after its period, and put the entries in another order, though a mistake in a new row stops
+  the run. A new invoice that's dated by the period's end can only add its own row to the table by
+  invoice, and change that table's Total. This doesn't cover editing an invoice, even by adding a line,
+  or adding an entry that's dated by the period's end, such as a deposit on a later invoice.
 - **Once the files are read, only three things are refused:** a refund of more than its invoice had
   received and kept by then, a credit of more than was left at its rate, and a transfer beyond its limit.
 
 It's also proved that reading never lets through two entries of one kind with the same id, invoice and
-rate. The same payment under another id is only flagged, and a repeated line of an invoice isn't caught.
+rate. The same payment under another id is only flagged, and a repeated line of an invoice isn't
+caught.
 
 The claims about the whole report are on `build` in src/report.stet and below it, and those about one
 invoice are on `History` and below it in src/ledger.stet, and on `Account` in src/account.stet.
-src/proofs/ has the lemmas.
+The rules for `CHECK` flags are `needs_a_flag` in src/slips.stet. src/proofs/ has the lemmas.
 
 ## What's only tested
-- **Reading** the files and the period. That includes that no row is skipped, refusing joined rows,
-  dropping invisible characters from ids, working out blank tax, and adding up an invoice's lines by
-  rate in whatever order they come.
+- **Reading** the files and the period. That includes that no row is skipped, refusing joined rows, a
+  rate like `0.2` and a column like `Tax Rate`, dropping invisible characters, working out blank tax,
+  and adding up an invoice's lines by rate in whatever order they come.
 - **Passing on what was read.** It's only tested that the command gives `build` the entries of all
   the files and the period that was asked for, and that a mistake gets the right message and exit code.
   That includes which entry is named when several are too large, and the most that it could have been.
 - **Which share gets a leftover cent.** It's only proved that the same balance and amount always give
   the same answer.
-- **Printing,** including the flags and their amounts, adding up the rates for the Total at the top,
-  and which figure goes in which row and column. So it's only tested that the same figures are printed
-  as the same text.
+- **Printing,** including the flags' words, amounts and order, adding up the rates for the Total at the
+  top, and which figure goes in which row and column. So it's only tested that every flag is printed,
+  and that the same figures and flags are printed as the same text.
 
 On generated books, with invoices and entries on and around a period's ends, the tests compare the
 whole printed report with a separate model's, and with itself after rows are added and shuffled, or
-invisible characters are put into its ids. They also reconcile four printed quarters of 20,000 invoices
-to the cent, and settle 20,000 more by transfers.
+invisible characters are put into its ids and column names. They also reconcile four printed quarters of
+20,000 invoices to the cent, and settle 20,000 more by transfers.
 
 ## What's checked at run time
 The proofs don't rule out a crash, and say nothing about a run that crashes. Each file's amounts are

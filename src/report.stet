@@ -285,6 +285,7 @@ fn summarize(histories: [History], period: Period, take found: Set<Slip>) -> Rep
   proved require every history in histories { history.is_in_date_order() }
   proved require histories.all_distinct(history => history.invoice.id)
   claim is_report_of(result, histories, period)
+  claim identical(result.slips, found)
   claim result.standings.sum(standing => standing.reported_now.tax)
     == result.totals.values().sum(total => total.tax)
 
@@ -332,6 +333,22 @@ pub fn build(invoices: Map<Text, Invoice>, entries: [Entry], period: Period) -> 
     tax_columns(result.standings).due_now == result.totals.values().sum(total => total.tax)
   }
 
+  // It flags each slip that the rules call for, and no other.
+  claim if succeeds {
+    every slip: Slip {
+      result.slips.has(slip) == slips.needs_a_flag(slip, invoices, entries, period)
+    }
+  }
+
+  // Nothing is reported on an invoice that's off one of its rates without a flag for that rate.
+  claim if succeeds {
+    every posting in result.postings {
+      invoices.get(posting.entry.invoice) is some(invoice) and every charge in invoice.charges {
+        slips.is_near_its_rate(charge) or result.slips.has(:tax_off_rate(invoice.id, charge))
+      }
+    }
+  }
+
   // Its figures are those of each invoice's whole history.
   claim if succeeds {
     ledger.replay_all(invoices, entries) returns histories
@@ -345,8 +362,8 @@ pub fn build(invoices: Map<Text, Invoice>, entries: [Entry], period: Period) -> 
   report
 }
 
-// Whether, above the table by invoice, the reports differ in nothing but the lines that their
-// entries were read from.
+// Whether the reports' totals and postings differ in nothing but the lines that their entries were
+// read from.
 spec fn is_same_return(a: Report, b: Report) -> Bool {
   a.period == b.period
     and a.totals == b.totals
@@ -363,9 +380,9 @@ spec fn keeps_rows(filed: [Standing], again: [Standing], invoices: Map<Text, Inv
   }
 }
 
-// A report doesn't change when invoices or entries after its period are added, or when either are
-// put in another order. An invoice that's added with an earlier date can only add a row to the
-// table by invoice.
+// A report and its flags don't change when invoices or entries after its period are added, or when
+// either are put in another order. An invoice that's added with an earlier date can only add a row
+// to the table by invoice.
 pub proof fn filed_report_stays_the_same(
   invoices_then: Map<Text, Invoice>,
   invoices_now: Map<Text, Invoice>,
@@ -382,6 +399,7 @@ pub proof fn filed_report_stays_the_same(
   claim if build(invoices_then, then, period) returns filed
       and build(invoices_now, now, period) returns again {
     is_same_return(filed, again)
+      and filed.slips == again.slips
       and keeps_rows(filed.standings, again.standings, invoices_now)
       and keeps_rows(again.standings, filed.standings, invoices_then)
       and if ledger.are_kept_through(invoices_then, invoices_now, period.last)
@@ -398,6 +416,7 @@ pub proof fn filed_report_stays_the_same(
       same_entries_same_standings(
         filed.standings, again.standings, a, b, invoices_then, invoices_now, then, now, period,
       )
+      same_entries_same_slips(filed, again, invoices_then, invoices_now, then, now, period)
     }
   }
 }

@@ -386,3 +386,59 @@ proof fn same_entries_same_return(
   )
   same_postings_same_totals(filed, again)
 }
+
+proof fn same_entries_same_slips(
+  filed: Report,
+  again: Report,
+  our_invoices: Map<Text, Invoice>,
+  their_invoices: Map<Text, Invoice>,
+  ours: [Entry],
+  theirs: [Entry],
+  period: Period,
+) {
+  require agree_through(ours, theirs, period.last)
+  require ledger.agree_where_shared(our_invoices, their_invoices)
+  require every entry in ours { our_invoices.has(entry.invoice) }
+  require every entry in theirs { their_invoices.has(entry.invoice) }
+  require is_same_return(filed, again)
+  require is_permutation(
+    filed.postings.map(posting => posting.entry),
+    ours.filter(entry => period.first <= entry.date <= period.last),
+  )
+  require is_permutation(
+    again.postings.map(posting => posting.entry),
+    theirs.filter(entry => period.first <= entry.date <= period.last),
+  )
+  claim every slip: Slip {
+    slips.needs_a_flag(slip, our_invoices, ours, period)
+      == slips.needs_a_flag(slip, their_invoices, theirs, period)
+  }
+
+  prove every likeness: slips.Likeness {
+    slips.count_like(likeness, ours, period) == slips.count_like(likeness, theirs, period)
+  } by {
+    listed_ones_are_counted(filed.postings, ours, likeness, period)
+    listed_ones_are_counted(again.postings, theirs, likeness, period)
+  }
+}
+
+proof fn listed_ones_are_counted(
+  postings: [Posting],
+  entries: [Entry],
+  likeness: slips.Likeness,
+  period: Period,
+) {
+  require is_permutation(
+    postings.map(posting => posting.entry),
+    entries.filter(entry => period.first <= entry.date <= period.last),
+  )
+  claim slips.count_like(likeness, entries, period)
+    == slips.count_like(likeness, unnumbered(postings).map(posting => posting.entry), period)
+
+  listed = postings.map(posting => posting.entry)
+  dated = entries.filter(entry => period.first <= entry.date <= period.last)
+  prove slips.count_like(likeness, entries, period) == slips.count_like(likeness, dated, period)
+  prove slips.count_like(likeness, dated, period) == slips.count_like(likeness, listed, period)
+  prove slips.count_like(likeness, listed, period)
+    == slips.count_like(likeness, unnumbered(postings).map(posting => posting.entry), period)
+}
