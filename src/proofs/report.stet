@@ -417,6 +417,7 @@ proof fn same_entries_same_slips(
   prove every likeness: slips.Likeness {
     slips.count_like(likeness, ours, period) == slips.count_like(likeness, theirs, period)
   } by {
+    // Each count is that of a report's postings, and the two reports have the same ones.
     listed_ones_are_counted(filed.postings, ours, likeness, period)
     listed_ones_are_counted(again.postings, theirs, likeness, period)
   }
@@ -436,9 +437,6 @@ proof fn listed_ones_are_counted(
     == slips.count_like(likeness, unnumbered(postings).map(posting => posting.entry), period)
 
   listed = postings.map(posting => posting.entry)
-  dated = entries.filter(entry => period.first <= entry.date <= period.last)
-  prove slips.count_like(likeness, entries, period) == slips.count_like(likeness, dated, period)
-  prove slips.count_like(likeness, dated, period) == slips.count_like(likeness, listed, period)
   prove slips.count_like(likeness, listed, period)
     == slips.count_like(likeness, unnumbered(postings).map(posting => posting.entry), period)
 }
