@@ -269,7 +269,7 @@ The rules for `CHECK` flags are `needs_a_flag` in src/slips.stet. src/proofs/ ha
 On generated books, with invoices and entries on and around a period's ends, the tests compare the
 whole printed report with a separate model's, and with itself after rows are added and shuffled, or
 invisible characters are put into its ids and column names. They also reconcile four printed quarters of
-20,000 invoices to the cent, and settle 20,000 more by transfers.
+20,000 invoices to the cent, settle 20,000 more by transfers, and check the flags on 20,000 with slips.
 
 ## What's checked at run time
 The proofs don't rule out a crash, and say nothing about a run that crashes. Each file's amounts are
