@@ -45,7 +45,8 @@ None.
   transfers in and out, and an invoice whose net or tax at a rate is negative in total.
 - A credit note that covers several invoices is listed invoice by invoice, and then by rate.
 - Two `rate` columns in the credits file are a mistake. One in the payments or the transfers file is
-  ignored. If there's none and several have "rate" in their names, the first is the one that's named.
+  ignored.
+- If a credits file is refused for several columns like `Tax Rate`, the first is the one that's named.
 - An invoice's date has no effect on the tax, so a deposit counts on the day that it's paid. Its
   lines must all have the same date, which catches two invoices that share a number.
 - A payment that's long before its invoice is flagged even if it has been refunded, and once for each

@@ -96,8 +96,8 @@ but if there's none, the file is read as having no rows.
 
 ## Likely slips
 These rules are guesses, so each can object to something that's right, and miss something that's wrong.
-A `CHECK` flag never changes a figure, a table or the exit code, so mend the file if it's a slip. They
-go under "Flags", after overpayments and excess credit, in the text order of their lines.
+A `CHECK` flag never changes a figure, a table or the exit code, so mend the file if it's a slip. These
+flags go under "Flags", after overpayments and excess credit, in the text order of their lines.
 
 - **Tax that's far from its rate is flagged.** For each invoice with an entry or a transfer in the
   period, that's each rate whose total tax is more than 1.00 from its total net times the rate,
@@ -110,10 +110,10 @@ go under "Flags", after overpayments and excess credit, in the text order of the
   `rate` column, even a blank one, beside which such columns are ignored. This also refuses
   `exchange rate` and `Corporate`, and it misses a name like `VAT %`, whose rates are still ignored.
 - **A payment that's more than 183 days before its invoice is flagged,** in each period that includes
-  the invoice's date or any of the 183 days after it. It still counts on its own date, since it may be a
-  deposit. Refunds, credits, transfers and payments of 0.00 don't get this flag. A real deposit can be
-  flagged. A date that's less early passes, and so does one that's too late. If the payment was really
-  made more than 183 days after its invoice, its year can be wrong with no flag.
+  the invoice's date or any of the 183 days after it. It still counts on its own date, since it may be
+  a deposit. Refunds, credits, transfers and payments of 0.00 don't get this flag. A real deposit can
+  be flagged. A date that's at most 183 days early passes, and so does one that's too late. If the
+  payment was really made more than 183 days after its invoice, its year can be wrong with no flag.
 
   `CHECK DATE: payment P1 on 2025-01-10 is long before invoice A, dated 2026-01-01.`
 - **A rate above 0 and below 1 is a mistake unless it's written with `%`,** on invoices and on credits,
@@ -224,26 +224,27 @@ filed. For any invoices, entries and period:
 - **A refund never takes back more than was reported.** At each rate of an invoice, the tax reported so
   far is never negative, and never more than was charged and not canceled.
 - **A transfer never leaves `from` owing more** at any rate, and keeps to the limit under "Transfers".
-- **Tax doesn't drift within a rate of an invoice.** After every entry, the tax reported there so far is
-  within half a cent of what's been paid there times the ratio under "Within a rate". The same goes for
-  the tax canceled and what's been credited, and exact halves round as that rule says. Rounding can still
-  build up over many invoices, and so can leftover cents across one invoice's rates.
+- **Tax doesn't drift within a rate of an invoice.** After every entry, the tax reported there so far
+  is within half a cent of what's been paid there times the ratio under "Within a rate". The same goes
+  for the tax canceled and what's been credited, and exact halves round as that rule says. Rounding can
+  still build up over many invoices, and so can leftover cents across one invoice's rates.
 - **A settled invoice adds up.** An invoice counts as settled exactly when, at every rate, the tax
   reported plus the tax canceled is its original tax, and its sales add up in the same way.
 - **The table by invoice has the right invoices and figures.** It has just those described under "The
   table by invoice", each once and in order, with figures from their balances at the period's start and
-  end. The Total adds them up, and its "Due now" is the sum of the rates' tax due. In every row, the Total
-  included, "Charged" is the sum of the other four figures.
-- **The `CHECK` flags are just those under "Likely slips",** with the figures and dates that those rules
-  give. No entry is reported on an invoice that's more than 1.00 off a rate without a flag for that rate.
-  Everything else in this list holds whether or not there are flags.
+  end. The Total adds them up, and its "Due now" is the sum of the rates' tax due. In every row, the
+  Total included, "Charged" is the sum of the other four figures.
+- **The `CHECK` flags are just those under "Likely slips",** with the figures and dates that those
+  rules give. No entry is reported on an invoice that's more than 1.00 off a rate without a flag for
+  that rate. Everything else in this list holds whether or not there are flags.
 - **Later rows don't change a filed report's figures or flags.** You can add invoices and entries that
   are dated after its period, and put the entries in another order, though a mistake in a new row stops
   the run. A new invoice that's dated by the period's end can only add its own row to the table by
   invoice, and change that table's Total. This doesn't cover editing an invoice, even by adding a line,
   or adding an entry that's dated by the period's end, such as a deposit on a later invoice.
 - **Once the files are read, only three things are refused:** a refund of more than its invoice had
-  received and kept by then, a credit of more than was left at its rate, and a transfer beyond its limit.
+  received and kept by then, a credit of more than was left at its rate, and a transfer beyond its
+  limit.
 
 It's also proved that reading never lets through two entries of one kind with the same id, invoice and
 rate. The same payment under another id is only flagged, and a repeated line of an invoice isn't

@@ -73,8 +73,9 @@ fn slip_sentence(slip: Slip) -> Text {
     :early(payment) =>
       "CHECK DATE: payment {payment.id} on {payment.date} is long before invoice {payment.invoice},"
         + " dated {payment.invoice_date}."
-    :repeated(group, count) => "CHECK REPEAT: invoice {group.invoice} has {count} {group.kind.noun}s of {figure(group.amount)}"
-      + " on {group.date}."
+    :repeated(group, count) =>
+      "CHECK REPEAT: invoice {group.invoice} has {count} {group.kind.noun}s"
+        + " of {figure(group.amount)} on {group.date}."
   }
 }
 

@@ -142,8 +142,8 @@ pub fn Row.rate(self, column: Str) -> Rate {
     else fail @misfit(column, "a percentage like 20 or 8.875, with up to four decimal places")
 }
 
-// Whether this is a number between 0 and 1, with no sign. It goes by the text, since 8.875% as a
-// fraction has more places than a Rate.
+// Whether this is a number between 0 and 1, with no percent sign. It goes by the text, since 8.875%
+// as a fraction has more places than a Rate.
 fn is_bare_fraction(cell: Str) -> Bool {
   cell.cut('.') is (whole, some(decimals))
     and whole.bytes.all(byte => byte == '0')

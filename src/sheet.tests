@@ -139,7 +139,7 @@ test "joined rows are named as such, even if they have too many cells or hide a 
   expect found.starts_with("{line}: a quote may have joined rows")
 }
 
-// This is a limit of the rule, which NOTES.md asks about.
+// This is a limit of the rule, which README.md names.
 test "a header of several lines is measured against all of its columns" {
   expect amounts("note,amount,\"\n\",1,x\n") == []
   expect amounts("note,amount,\"\n\",1,x\nx,2,x\n") fails Mistake { line: 3, .. }
