@@ -2,43 +2,13 @@
 """Runs the built program on many customers who pay short and then return their 0% goods, and on one
 long chain of transfers. It checks that moving what's held settles every invoice, leaves the filed
 report alone and makes no money. An argument sets the number of customers."""
-import os
 import random
-import subprocess
-import sys
 
-CUSTOMERS = int(sys.argv[1]) if len(sys.argv) > 1 else 10_000
+from harness import cents, dollars, report, size, totals
+
+CUSTOMERS = size(10_000)
 rng = random.Random(1)
-files = {
-    "invoices": ["invoice,date,rate,net,tax"],
-    "payments": ["payment,date,invoice,amount"],
-    "credits": ["credit,date,invoice,amount,rate"],
-    "transfers": ["transfer,date,from,to,amount"],
-}
-
-
-def dollars(cents):
-    return f"{cents // 100}.{cents % 100:02}"
-
-
-def cents(figure):
-    return int(figure.replace(",", "").replace(".", ""))
-
-
-def report(period):
-    command = [os.environ["PROGRAM"], "--period", period]
-    for name, (header, *rows) in files.items():
-        rng.shuffle(rows)
-        with open(f"{name}.csv", "w") as file:
-            file.write("\n".join([header, *rows, ""]))
-        command += [f"--{name}", f"{name}.csv"]
-    return subprocess.check_output(command, text=True)
-
-
-def totals(text):
-    rows = map(str.split, text.split("\n\n")[1].splitlines()[1:])
-    return {rate: (cents(net), cents(tax)) for rate, net, tax in rows}
-
+files = {"invoices": [], "payments": [], "credits": [], "transfers": []}
 
 kept_net = kept_tax = 0
 for number in range(CUSTOMERS):
@@ -55,7 +25,7 @@ for number in range(CUSTOMERS):
 
 # The first of the K invoices is paid for them all.
 files["payments"].append(f"P,2026-02-01,K0,{dollars(105 * CUSTOMERS)}")
-filed = report("2026-Q1")
+filed = report("2026-Q1", files, rng)
 
 for words in map(str.split, filed.splitlines()):
     if words[:2] == ["EXCESS", "CREDIT:"]:
@@ -65,12 +35,12 @@ for number in range(1, CUSTOMERS):
     rest = dollars(105 * (CUSTOMERS - number))
     files["transfers"].append(f"T{number:09},2026-04-01,K{number - 1},K{number},{rest}")
 
-assert report("2026-Q1") == filed, "later transfers changed a filed report"
+assert report("2026-Q1", files, rng) == filed, "later transfers changed a filed report"
 
-moved = sum(totals(report("2026-Q2"))["Total"])
+moved = sum(totals(report("2026-Q2", files, rng))["Total"])
 assert moved == 105 * (CUSTOMERS - 1), "Q2's sales and tax aren't just the overpayment that was used"
 
-year = report("2026")
+year = report("2026", files, rng)
 rates = totals(year)
 assert rates["20%"] == (kept_net, kept_tax) and rates["0%"] == (0, 0), rates
 assert rates["5%"] == (100 * CUSTOMERS, 5 * CUSTOMERS), rates

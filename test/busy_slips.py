@@ -2,17 +2,13 @@
 """Runs the built program on many invoices that each have all three slips that are flagged, and on one
 payment that's there a great many times. It checks every flag, and that all the money still counts.
 An argument sets the number of invoices."""
-import os
 import random
-import subprocess
-import sys
 
-INVOICES = int(sys.argv[1]) if len(sys.argv) > 1 else 20_000
+from harness import report, size
+
+INVOICES = size(20_000)
 rng = random.Random(1)
-files = {
-    "invoices": ["invoice,date,rate,net,tax", f"ALL,2026-01-01,0,{INVOICES},"],
-    "payments": ["payment,date,invoice,amount"],
-}
+files = {"invoices": [f"ALL,2026-01-01,0,{INVOICES},"], "payments": []}
 
 flags = [f"CHECK REPEAT: invoice ALL has {INVOICES} payments of 1.00 on 2026-03-01."]
 for number in range(INVOICES):
@@ -30,13 +26,7 @@ for number in range(INVOICES):
         f"CHECK REPEAT: invoice {invoice} has 2 payments of 70.00 on 2026-02-01.",
     ]
 
-command = [os.environ["PROGRAM"], "--period", "2026-Q1"]
-for name, (header, *rows) in files.items():
-    rng.shuffle(rows)
-    with open(f"{name}.csv", "w") as file:
-        file.write("\n".join([header, *rows, ""]))
-    command += [f"--{name}", f"{name}.csv"]
-_, totals, flagged, *_ = subprocess.check_output(command, text=True).split("\n\n")
+_, totals, flagged, *_ = report("2026-Q1", files, rng).split("\n\n")
 
 assert flagged.splitlines() == ["Flags", *sorted(flags)], "the flags aren't the slips, in text order"
 total = totals.splitlines()[-1].split()

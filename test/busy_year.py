@@ -2,33 +2,18 @@
 """Runs the built program on a busy year in which every invoice is settled, and checks that the
 four printed reports add up to the files, that no invoice's tax drifts on the way, and that each
 table by invoice ties to the tax that's left. An argument sets the number of invoices."""
-import os
 import random
-import subprocess
-import sys
 from collections import Counter
 
-INVOICES = int(sys.argv[1]) if len(sys.argv) > 1 else 20_000
+from harness import HEADERS, cents, dollars, report, size, totals
+
+INVOICES = size(20_000)
 RATES = {"20": 20_000, "9.975": 9_975, "8.875": 8_875, "5": 5_000, "0": 0}  # per 100,000
 rng = random.Random(1)
 
 
-def dollars(cents):
-    return f"{'-' if cents < 0 else ''}{abs(cents) // 100}.{abs(cents) % 100:02}"
-
-
-def cents(figure):
-    return int(figure.replace(",", "").replace(".", ""))
-
-
 def day_in(month):
     return f"2026-{month:02}-{rng.randint(1, 28):02}"
-
-
-def save(name, header, rows):
-    rng.shuffle(rows)
-    with open(name, "w") as file:
-        file.write("\n".join([header, *rows, ""]))
 
 
 charged = Counter()  # by invoice, rate and "net" or "tax"
@@ -63,18 +48,15 @@ for number in range(INVOICES):
             overpaid += max(amount - max(balance, 0), 0)
         balance -= amount
 
-save("invoices.csv", "invoice,date,rate,net,tax", invoices)
-save("payments.csv", "payment,date,invoice,amount", payments)
-save("credits.csv", "credit,date,invoice,amount", credits)
+files = {"invoices": invoices, "payments": payments, "credits": credits}
+headers = HEADERS | {"credits": "credit,date,invoice,amount"}
 
 billed = charged.copy()
 reported = Counter()  # so far, with the same keys
 flagged = 0
 for quarter in range(1, 5):
-    command = [os.environ["PROGRAM"], "--period", f"2026-Q{quarter}"]
-    for name in ["invoices", "payments", "credits"]:
-        command += [f"--{name}", f"{name}.csv"]
-    _, totals, *sections = subprocess.check_output(command, text=True).split("\n\n")
+    text = report(f"2026-Q{quarter}", files, rng, headers)
+    sections = text.split("\n\n")[2:]
 
     traced = Counter()
     for section in sections:
@@ -91,8 +73,8 @@ for quarter in range(1, 5):
                         traced.update({(rate, part): cents(figure), ("Total", part): cents(figure)})
 
     stated = {}
-    for rate, net, tax in map(str.split, totals.splitlines()[1:]):
-        stated |= {(rate, "net"): cents(net), (rate, "tax"): cents(tax)}
+    for rate, (net, tax) in totals(text).items():
+        stated |= {(rate, "net"): net, (rate, "tax"): tax}
     assert stated == dict(traced), f"Q{quarter}'s totals aren't the sum of its payments"
 
     rows = map(str.split, sections[-1].splitlines()[2:])
