@@ -1,5 +1,6 @@
 // These tests run the real main on a simulated machine.
 import server/scenarios { CommandResult, run_command, start_command, write_file }
+import ./testing/files { Files }
 
 const invoices_csv: Str = embed "../example/invoices.csv"
 const payments_csv: Str = embed "../example/payments.csv"
@@ -7,7 +8,8 @@ const credits_csv: Str = embed "../example/credits.csv"
 const first_quarter: Str = embed "../example/2026-Q1.txt"
 const second_quarter: Str = embed "../example/2026-Q2.txt"
 
-const files = "--invoices i.csv --payments p.csv"
+const required = "--invoices i.csv --payments p.csv"
+const header_without_rate = "credit,date,invoice,amount"
 
 fn with_example(scene: fn()) {
   scenarios.run(
@@ -18,17 +20,20 @@ fn with_example(scene: fn()) {
   )
 }
 
-fn run_with_payments(rows: Str) -> CommandResult {
-  write_file("p.csv", "payment,date,invoice,amount\n{rows}")
-  run_command("{files} --period 2026")
-}
+// Runs the command on a new machine. It's given credits and transfers only if there are any.
+fn run_on(files: Files, period: Str) -> CommandResult {
+  var options = "{required} --period {period}", result = CommandResult {}
+  if not files.credits.is_empty() { options += " --credits c.csv" }
+  if not files.transfers.is_empty() { options += " --transfers t.csv" }
+  scenarios.run(main, autostart: false, scene: () => {
+    write_file("i.csv", files.invoices_csv())
+    write_file("p.csv", files.payments_csv())
+    write_file("c.csv", files.credits_csv())
+    write_file("t.csv", files.transfers_csv())
+    result = run_command(options)
+  })
 
-// Runs the command on files that have these rows below their headers.
-fn run_on(period: Str, invoices: [Text], payments: [Text], credits: [Text] = []) -> CommandResult {
-  write_file("i.csv", "invoice,date,rate,net,tax\n{invoices.join("\n")}\n")
-  write_file("p.csv", "payment,date,invoice,amount\n{payments.join("\n")}\n")
-  write_file("c.csv", "credit,date,invoice,amount\n{credits.join("\n")}\n")
-  run_command("{files} --credits c.csv --period {period}")
+  result
 }
 
 fn refusal(exit_code: u8, message: Str) -> CommandResult {
@@ -37,9 +42,9 @@ fn refusal(exit_code: u8, message: Str) -> CommandResult {
 
 test "the example's two quarters" with scenarios {
   with_example(() => {
-    expect run_command("{files} --credits c.csv --period 2026-Q1")
+    expect run_command("{required} --credits c.csv --period 2026-Q1")
       == CommandResult { stdout: first_quarter }
-    expect run_command("{files} --credits c.csv --period 2026-Q2")
+    expect run_command("{required} --credits c.csv --period 2026-Q2")
       == CommandResult { stdout: second_quarter }
   })
 }
@@ -58,18 +63,24 @@ test "a period with no payments owes nothing" with scenarios {
 
     """
   with_example(() => {
-    expect run_command("{files} --period 2025") == CommandResult { stdout }
+    expect run_command("{required} --period 2025") == CommandResult { stdout }
   })
 }
 
 test "a mistake in a file is named by its line, and no report is printed" with scenarios {
+  var files = Files { invoices: ["INV-1,2025-12-10,20,1000.00,200.00"] }
+  files.payments = ["P,2026-01-01,INV-1,5", "Q,2026-01-01,INV-9,5"]
+  expect run_on(files, "2026") == refusal(1, "p.csv:3: invoice INV-9 isn't in the invoices file")
+
+  files.payments = ["R,2027-01-02,INV-1,-6", "P,2026-01-01,INV-1,5"]
+  expect run_on(files, "2026") == refusal(
+    1,
+    "p.csv:2: refund R of 6.00 is more than the 5.00 that invoice INV-1 had received by 2027-01-02",
+  )
+}
+
+test "a file that's given as another kind is refused for its header" with scenarios {
   with_example(() => {
-    expect run_with_payments("P,2026-01-01,INV-1,5\nQ,2026-01-01,INV-9,5\n")
-      == refusal(1, "p.csv:3: invoice INV-9 isn't in the invoices file")
-    expect run_with_payments("R,2027-01-02,INV-1,-6\nP,2026-01-01,INV-1,5\n") == refusal(
-      1,
-      "p.csv:2: refund R of 6.00 is more than the 5.00 that invoice INV-1 had received by 2027-01-02",
-    )
     expect run_command("--invoices i.csv --payments c.csv --period 2026") == refusal(
       1,
       "c.csv:1: there's no column named payment (the header needs payment, date, invoice, amount)",
@@ -77,57 +88,81 @@ test "a mistake in a file is named by its line, and no report is printed" with s
   })
 }
 
+test "credits and transfers with no rows are the same as none" with scenarios {
+  with_example(() => {
+    write_file("c.csv", Files { credits_header: header_without_rate }.credits_csv())
+    write_file("rated.csv", Files {}.credits_csv())
+    write_file("t.csv", Files {}.transfers_csv())
+    without = run_command("{required} --period 2026")
+    expect without.exit_code == 0
+    expect run_command("{required} --credits c.csv --period 2026") == without
+    expect run_command("{required} --credits rated.csv --transfers t.csv --period 2026") == without
+  })
+}
+
 test "a mistake is named by its own file and line, even if it's after the period" with scenarios {
   with_example(() => {
     write_file("c.csv", "{credits_csv}\nCN-3,2099-01-01,INV-1,-1\n")
-    expect run_command("{files} --credits c.csv --period 2026")
+    expect run_command("{required} --credits c.csv --period 2026")
       == refusal(1, "c.csv:5: a credit's amount can't be negative")
   })
 }
 
 test "a wrong command line or a file that can't be read exits with 2" with scenarios {
   with_example(() => {
-    expect run_command("{files} --credits x.csv --period 2026")
+    expect run_command("{required} --credits x.csv --period 2026")
       == refusal(2, "x.csv: no such file or folder")
-    expect run_command(files).exit_code == 2
-    expect run_command("{files} --period 2026-Q5").exit_code == 2
+    expect run_command(required).exit_code == 2
+    expect run_command("{required} --period 2026-Q5").exit_code == 2
 
     // Otherwise one of the two files would be left out of the report.
-    expect run_command("{files} --payments p.csv --period 2026").exit_code == 2
+    expect run_command("{required} --payments p.csv --period 2026").exit_code == 2
   })
 }
 
 test "an id can't forge a line of the report or control the terminal" with scenarios {
-  with_example(() => {
-    run = run_with_payments("\"P\nTotal\u{1b}[2J\",2026-01-01,INV-2,999\n")
-    expect run.exit_code == 0 and run.stdout.contains("OVERPAYMENT")
-    expect not run.stdout.contains("\u{1b}")
+  files = Files {
+    invoices: ["INV-2,2026-01-20,20,250.00,", "INV-2,2026-01-20,0,50.00,"],
+    payments: ["\"P\nTotal\u{1b}[2J\",2026-01-01,INV-2,999"],
+  }
 
-    // One ends the table by rate, and one the table by invoice.
-    expect run.stdout.lines().count(line => line.starts_with("Total")) == 2
-  })
+  run = run_on(files, "2026")
+  expect run.exit_code == 0 and run.stdout.contains("OVERPAYMENT")
+  expect not run.stdout.contains("\u{1b}")
+
+  // One ends the table by rate, and one the table by invoice.
+  expect run.stdout.lines().count(line => line.starts_with("Total")) == 2
 }
 
 test "a reader that goes away ends the tool with 141" with scenarios {
   with_example(() => {
-    process = start_command("{files} --period 2026")
+    process = start_command("{required} --period 2026")
     process.close_output()
     expect process.wait_for_exit(1m) == 141
   })
 }
 
 test "the largest amount goes through exactly" with scenarios {
-  with_example(() => {
-    write_file("i.csv", "invoice,date,rate,net,tax\nA,2026-01-01,20,76861433640456465.05,\n")
-    write_file("c.csv", "credit,date,invoice,amount\nC,2026-01-03,A,92233720368547758.07\n")
-    write_file("p.csv", "payment,date,invoice,amount\nP,2026-01-02,A,92233720368547758.07\n")
-    run = run_command("{files} --credits c.csv --period 2026")
-    expect run.stdout.contains("Total  76,861,433,640,456,465.05  15,372,286,728,091,293.01\n")
-    expect run.stdout.contains("settled, 0.01 overpaid, 92,233,720,368,547,758.07 of credit held\n")
-  })
+  files = Files {
+    invoices: ["A,2026-01-01,20,76861433640456465.05,"],
+    payments: ["P,2026-01-02,A,92233720368547758.07"],
+    credits: ["C,2026-01-03,A,92233720368547758.07"],
+    credits_header: header_without_rate,
+  }
+
+  run = run_on(files, "2026")
+  expect run.stdout.contains("Total  76,861,433,640,456,465.05  15,372,286,728,091,293.01\n")
+  expect run.stdout.contains("settled, 0.01 overpaid, 92,233,720,368,547,758.07 of credit held\n")
 }
 
 test "small credits cancel their tax between them" with scenarios {
+  files = Files {
+    invoices: ["A,2026-01-01,20,100.00,20.00"],
+    payments: ["P1,2026-02-01,A,119.80"],
+    credits: List.filled_by(10, i => "C{(i + 1).zero_pad(2)},2026-01-{(i + 2).zero_pad(2)},A,0.02"),
+    credits_header: header_without_rate,
+  }
+
   stdout = """
     Cash-basis sales tax, 2026-01-01 to 2026-03-31
 
@@ -158,17 +193,15 @@ test "small credits cancel their tax between them" with scenarios {
     Total      20.00         0.00    19.97      0.03         0.00
 
     """
-  with_example(() => {
-    expect run_on(
-      "2026-Q1",
-      ["A,2026-01-01,20,100.00,20.00"],
-      ["P1,2026-02-01,A,119.80"],
-      List.filled_by(10, i => "C{(i + 1).zero_pad(2)},2026-01-{(i + 2).zero_pad(2)},A,0.02"),
-    ) == CommandResult { stdout }
-  })
+  expect run_on(files, "2026-Q1") == CommandResult { stdout }
 }
 
 test "a period's rounding carries on from the one before" with scenarios {
+  files = Files {
+    invoices: ["A,2026-01-01,20,1000.00,200.00"],
+    payments: List.filled_by(5, i => "P{i + 2},2026-04-0{i + 1},A,3.02") + ["P1,2026-03-31,A,3.02"],
+  }
+
   stdout = """
     Cash-basis sales tax, 2026-04-01 to 2026-06-30
 
@@ -190,16 +223,17 @@ test "a period's rounding carries on from the one before" with scenarios {
     Total     200.00         0.50     2.52      0.00       196.98
 
     """
-  with_example(() => {
-    expect run_on(
-      "2026-Q2",
-      ["A,2026-01-01,20,1000.00,200.00"],
-      List.filled_by(5, i => "P{i + 2},2026-04-0{i + 1},A,3.02") + ["P1,2026-03-31,A,3.02"],
-    ) == CommandResult { stdout }
-  })
+  expect run_on(files, "2026-Q2") == CommandResult { stdout }
 }
 
 test "half a cent is reported and not canceled, whichever comes first" with scenarios {
+  files = Files {
+    invoices: ["A,2026-01-01,20,100.00,20.00", "B,2026-01-01,20,100.00,20.00"],
+    payments: ["P1,2026-02-01,A,119.97", "P2,2026-02-01,B,119.97"],
+    credits: ["C1,2026-01-10,A,0.03", "C2,2026-03-10,B,0.03"],
+    credits_header: header_without_rate,
+  }
+
   stdout = """
     Cash-basis sales tax, 2026-01-01 to 2026-03-31
 
@@ -224,17 +258,20 @@ test "half a cent is reported and not canceled, whichever comes first" with scen
     Total      40.00         0.00    40.00      0.00         0.00
 
     """
-  with_example(() => {
-    expect run_on(
-      "2026-Q1",
-      ["A,2026-01-01,20,100.00,20.00", "B,2026-01-01,20,100.00,20.00"],
-      ["P1,2026-02-01,A,119.97", "P2,2026-02-01,B,119.97"],
-      ["C1,2026-01-10,A,0.03", "C2,2026-03-10,B,0.03"],
-    ) == CommandResult { stdout }
-  })
+  expect run_on(files, "2026-Q1") == CommandResult { stdout }
 }
 
 test "refunds and the credit that they release keep to the invoice's ratio" with scenarios {
+  files = Files {
+    invoices: ["A,2026-01-01,20,100.00,20.00", "A,2026-01-01,5,100.00,5.00"],
+    payments: [
+      "P1,2026-01-10,A,230.00", "R1,2026-04-10,A,-10.66", "R2,2026-04-11,A,-5.66",
+      "R3,2026-04-12,A,-5.66",
+    ],
+    credits: ["C1,2026-04-01,A,15.00"],
+    credits_header: header_without_rate,
+  }
+
   stdout = """
     Cash-basis sales tax, 2026-04-01 to 2026-06-30
 
@@ -275,42 +312,29 @@ test "refunds and the credit that they release keep to the invoice's ratio" with
     Total      25.00        25.00    -1.89      1.66         0.23
 
     """
-  with_example(() => {
-    expect run_on(
-      "2026-Q2",
-      ["A,2026-01-01,20,100.00,20.00", "A,2026-01-01,5,100.00,5.00"],
-      [
-        "P1,2026-01-10,A,230.00", "R1,2026-04-10,A,-10.66", "R2,2026-04-11,A,-5.66",
-        "R3,2026-04-12,A,-5.66",
-      ],
-      ["C1,2026-04-01,A,15.00"],
-    ) == CommandResult { stdout }
-  })
+  expect run_on(files, "2026-Q2") == CommandResult { stdout }
 }
 
 // Three invoices are paid in full, by rows that have these cells for their notes.
-fn run_with_notes(notes: [Str; 3]) -> CommandResult {
-  var invoices = "invoice,date,rate,net,tax\n", payments = "payment,date,invoice,amount,notes\n"
+fn paid_with_notes(notes: [Str; 3]) -> Files {
+  var files = Files { payments_header: "payment,date,invoice,amount,notes" }
   for at, invoice in ["A", "B", "C"] {
-    invoices += "{invoice},2026-01-01,20,1000.00,200.00\n"
-    payments += "P{at + 1},2026-01-1{at},{invoice},1200.00,{notes[at]}\n"
+    files.invoices.push("{invoice},2026-01-01,20,1000.00,200.00")
+    files.payments.push("P{at + 1},2026-01-1{at},{invoice},1200.00,{notes[at]}")
   }
 
-  write_file("i.csv", invoices)
-  write_file("p.csv", payments)
-  run_command("{files} --period 2026-Q1")
+  files
 }
 
-const joined_rows = "a quote may have joined rows: two or more of this row's lines have enough"
-  + " commas for a whole row"
-
 test "ditto marks that would hide a payment are refused" with scenarios {
-  with_example(() => {
-    expect run_with_notes(["bank", `"`, `"`]) == refusal(1, "p.csv:3: {joined_rows}")
-  })
+  files = paid_with_notes(["bank", `"`, `"`])
+  message = "p.csv:3: a quote may have joined rows: two or more of this row's lines have enough"
+    + " commas for a whole row"
+  expect run_on(files, "2026-Q1") == refusal(1, message)
 }
 
 test "an address of several lines is accepted, and so are quoted ditto marks" with scenarios {
+  files = paid_with_notes(["\"Unit 4,\nMill Lane, rear door\"", `""""`, `""""`])
   stdout = """
     Cash-basis sales tax, 2026-01-01 to 2026-03-31
 
@@ -332,13 +356,15 @@ test "an address of several lines is accepted, and so are quoted ditto marks" wi
     Total     600.00         0.00   600.00      0.00         0.00
 
     """
-  with_example(() => {
-    expect run_with_notes(["\"Unit 4,\nMill Lane, rear door\"", `""""`, `""""`])
-      == CommandResult { stdout }
-  })
+  expect run_on(files, "2026-Q1") == CommandResult { stdout }
 }
 
 test "an invisible character doesn't split an invoice" with scenarios {
+  files = Files {
+    invoices: ["INV-1,2026-01-01,0,100.00,0.00", "INV-1\u{200b},2026-01-01,20,1000.00,200.00"],
+    payments: ["P\u{ad}1,2026-02-01,\u{202a} INV-1 \u{202c},1300.00"],
+  }
+
   stdout = """
     Cash-basis sales tax, 2026-01-01 to 2026-03-31
 
@@ -358,39 +384,17 @@ test "an invisible character doesn't split an invoice" with scenarios {
     Total     200.00         0.00   200.00      0.00         0.00
 
     """
-  with_example(() => {
-    expect run_on(
-      "2026-Q1",
-      ["INV-1,2026-01-01,0,100.00,0.00", "INV-1\u{200b},2026-01-01,20,1000.00,200.00"],
-      ["P\u{ad}1,2026-02-01,\u{202a} INV-1 \u{202c},1300.00"],
-    ) == CommandResult { stdout }
-  })
+  expect run_on(files, "2026-Q1") == CommandResult { stdout }
 }
 
 test "an invisible character doesn't hide a repeated payment" with scenarios {
-  with_example(() => {
-    expect run_on(
-      "2026-Q1",
-      ["A,2026-01-01,20,1000.00,200.00"],
-      ["P1,2026-02-01,A,600.00", "P1\u{200b},2026-02-01,A,600.00"],
-    ) == refusal(1, "p.csv:3: payment P1 for invoice A is already on line 2")
-  })
-}
+  files = Files {
+    invoices: ["A,2026-01-01,20,1000.00,200.00"],
+    payments: ["P1,2026-02-01,A,600.00", "P1\u{200b},2026-02-01,A,600.00"],
+  }
 
-// The same as run_on, but the credits have a rate column, and there may be transfers.
-fn run_with_rates(
-  period: Str,
-  invoices: [Text],
-  payments: [Text],
-  credits: [Text],
-  transfers: [Text] = [],
-) -> CommandResult {
-  write_file("i.csv", "invoice,date,rate,net,tax\n{invoices.join("\n")}\n")
-  write_file("p.csv", "payment,date,invoice,amount\n{payments.join("\n")}\n")
-  write_file("c.csv", "credit,date,invoice,amount,rate\n{credits.join("\n")}\n")
-  write_file("t.csv", "transfer,date,from,to,amount\n{transfers.join("\n")}\n")
-  more = if transfers.is_empty() { "" } else { " --transfers t.csv" }
-  run_command("{files} --credits c.csv{more} --period {period}")
+  expect run_on(files, "2026-Q1")
+    == refusal(1, "p.csv:3: payment P1 for invoice A is already on line 2")
 }
 
 const three_rates: List<Text> = [
@@ -400,6 +404,12 @@ const three_rates: List<Text> = [
 const half_exempt: List<Text> = ["A,2026-01-05,20,1000.00,200.00", "A,2026-01-05,0,1000.00,0.00"]
 
 test "a note's rows are taken highest rate first, and blank last" with scenarios {
+  files = Files {
+    invoices: three_rates,
+    payments: ["P1,2026-02-10,A,810.00"],
+    credits: ["C1,2026-01-20,A,90.00,", "C1,2026-01-20,A,180.00,0%", "C1,2026-01-20,A,120.00,20.0"],
+  }
+
   stdout = """
     Cash-basis sales tax, 2026-01-01 to 2026-03-31
 
@@ -426,17 +436,16 @@ test "a note's rows are taken highest rate first, and blank last" with scenarios
     Total     120.00         0.00    90.00     30.00         0.00
 
     """
-  with_example(() => {
-    expect run_with_rates(
-      "2026-Q1",
-      three_rates,
-      ["P1,2026-02-10,A,810.00"],
-      ["C1,2026-01-20,A,90.00,", "C1,2026-01-20,A,180.00,0%", "C1,2026-01-20,A,120.00,20.0"],
-    ) == CommandResult { stdout }
-  })
+  expect run_on(files, "2026-Q1") == CommandResult { stdout }
 }
 
 test "refunds release credit at named rates before other held credit" with scenarios {
+  files = Files {
+    invoices: three_rates,
+    payments: ["P1,2026-01-10,A,1210.00", "R1,2026-02-10,A,-85.00", "R2,2026-03-10,A,-255.00"],
+    credits: ["C1,2026-02-01,A,120.00,20", "C1,2026-02-01,A,105.00,5", "C2,2026-02-01,A,42.00,"],
+  }
+
   stdout = """
     Cash-basis sales tax, 2026-01-01 to 2026-03-31
 
@@ -484,38 +493,28 @@ test "refunds release credit at named rates before other held credit" with scena
     Total     120.00         0.00    84.77     29.10         6.13
 
     """
-  with_example(() => {
-    expect run_with_rates(
-      "2026-Q1",
-      three_rates,
-      ["P1,2026-01-10,A,1210.00", "R1,2026-02-10,A,-85.00", "R2,2026-03-10,A,-255.00"],
-      ["C1,2026-02-01,A,120.00,20", "C1,2026-02-01,A,105.00,5", "C2,2026-02-01,A,42.00,"],
-    ) == CommandResult { stdout }
-  })
+  expect run_on(files, "2026-Q1") == CommandResult { stdout }
 }
 
 test "a credit beyond what's left at its rate, or at a rate that isn't there, is refused"
     with scenarios {
-  payments: List<Text> = ["P1,2026-02-10,A,1200.00"]
-  with_example(() => {
-    credits: List<Text> = ["C1,2026-03-20,A,900.00,0", "C2,2026-03-21,A,100.01,0"]
-    expect run_with_rates("2026-Q1", half_exempt, payments, credits) == refusal(
-      1,
-      "c.csv:3: credit C2 of 100.01 is more than the 100.00 that invoice A had left to credit at 0% by 2026-03-21",
-    )
-    expect run_with_rates("2026-Q1", half_exempt, payments, ["C1,2026-03-20,A,10.50,5"])
-      == refusal(1, "c.csv:2: invoice A has no line at 5%")
-  })
+  var files = Files { invoices: half_exempt, payments: ["P1,2026-02-10,A,1200.00"] }
+  files.credits = ["C1,2026-03-20,A,900.00,0", "C2,2026-03-21,A,100.01,0"]
+  expect run_on(files, "2026-Q1") == refusal(
+    1,
+    "c.csv:3: credit C2 of 100.01 is more than the 100.00 that invoice A had left to credit at 0% by 2026-03-21",
+  )
+
+  files.credits = ["C1,2026-03-20,A,10.50,5"]
+  expect run_on(files, "2026-Q1") == refusal(1, "c.csv:2: invoice A has no line at 5%")
 }
 
-fn run_short_payment(period: Str) -> CommandResult {
-  run_with_rates(
-    period,
-    half_exempt,
-    ["P1,2026-02-10,A,1200.00"],
-    ["C1,2026-03-20,A,1000.00,0"],
-    ["T1,2026-04-02,A,A,545.45"],
-  )
+// This is README.md's customer who pays short before the credit note is written.
+const paid_short = Files {
+  invoices: half_exempt,
+  payments: ["P1,2026-02-10,A,1200.00"],
+  credits: ["C1,2026-03-20,A,1000.00,0"],
+  transfers: ["T1,2026-04-02,A,A,545.45"],
 }
 
 test "credit is held at its own rate while another is unpaid" with scenarios {
@@ -546,9 +545,7 @@ test "credit is held at its own rate while another is unpaid" with scenarios {
     Total     200.00         0.00   109.09      0.00        90.91
 
     """
-  with_example(() => {
-    expect run_short_payment("2026-Q1") == CommandResult { stdout }
-  })
+  expect run_on(paid_short, "2026-Q1") == CommandResult { stdout }
 }
 
 test "a transfer from an invoice to itself settles it" with scenarios {
@@ -576,9 +573,7 @@ test "a transfer from an invoice to itself settles it" with scenarios {
     Total     200.00       109.09    90.91      0.00         0.00
 
     """
-  with_example(() => {
-    expect run_short_payment("2026-Q2") == CommandResult { stdout }
-  })
+  expect run_on(paid_short, "2026-Q2") == CommandResult { stdout }
 }
 
 const three_invoices: List<Text> = [
@@ -586,6 +581,13 @@ const three_invoices: List<Text> = [
 ]
 
 test "one transfer can pass on what another overpaid" with scenarios {
+  files = Files {
+    invoices: three_invoices,
+    payments: ["P1,2026-01-10,A,150.00", "P2,2026-02-10,B,147.00"],
+    credits: ["C1,2026-01-20,A,60.00,"],
+    transfers: ["T2,2026-02-10,B,C,27.00", "T1,2026-02-10,A,B,90.00"],
+  }
+
   stdout = """
     Cash-basis sales tax, 2026-02-01 to 2026-02-28
 
@@ -620,60 +622,62 @@ test "one transfer can pass on what another overpaid" with scenarios {
     Total      40.00        20.00     4.50     10.00         5.50
 
     """
-  with_example(() => {
-    expect run_with_rates(
-      "2026-02",
-      three_invoices,
-      ["P1,2026-01-10,A,150.00", "P2,2026-02-10,B,147.00"],
-      ["C1,2026-01-20,A,60.00,"],
-      ["T2,2026-02-10,B,C,27.00", "T1,2026-02-10,A,B,90.00"],
-    ) == CommandResult { stdout }
-  })
+  expect run_on(files, "2026-02") == CommandResult { stdout }
 }
 
 test "a transfer that's too large is refused with the most that could move" with scenarios {
-  with_example(() => {
-    expect run_with_rates(
-      "2026-Q1",
-      three_invoices,
-      ["P1,2026-01-10,A,30.00"],
-      ["C1,2026-01-20,A,150.00,"],
-      ["T1,2026-02-10,A,B,20.00", "T2,2026-02-11,A,C,10.01"],
-    )
-      == refusal(
-        1,
-        "t.csv:3: transfer T2 of 10.01 is more than the 10.00 that invoice A had free to move by 2026-02-11",
-      )
-  })
+  files = Files {
+    invoices: three_invoices,
+    payments: ["P1,2026-01-10,A,30.00"],
+    credits: ["C1,2026-01-20,A,150.00,"],
+    transfers: ["T1,2026-02-10,A,B,20.00", "T2,2026-02-11,A,C,10.01"],
+  }
+
+  expect run_on(files, "2026-Q1") == refusal(
+    1,
+    "t.csv:3: transfer T2 of 10.01 is more than the 10.00 that invoice A had free to move by 2026-02-11",
+  )
 }
 
 test "the transfer that's named is the first that's too large, and not one that relies on it"
     with scenarios {
-  with_example(() => {
-    transfers: List<Text> = ["T2,2026-02-10,B,C,60", "T1,2026-02-10,A,B,50"]
-    expect run_with_rates("2026", three_invoices, ["P,2026-01-10,B,210"], [], transfers) == refusal(
-      1,
-      "t.csv:3: transfer T1 of 50.00 is more than the 0.00 that invoice A had free to move by 2026-02-10",
-    )
-  })
+  files = Files {
+    invoices: three_invoices,
+    payments: ["P,2026-01-10,B,210"],
+    transfers: ["T2,2026-02-10,B,C,60", "T1,2026-02-10,A,B,50"],
+  }
+
+  expect run_on(files, "2026") == refusal(
+    1,
+    "t.csv:3: transfer T1 of 50.00 is more than the 0.00 that invoice A had free to move by 2026-02-10",
+  )
 }
 
 test "the largest transfer is made or refused, and never overflows" with scenarios {
   largest = "92233720368547758.07"
-  payments: List<Text> = ["P,2026-01-10,B,{largest}"]
-  with_example(() => {
-    invoices: List<Text> = ["A,2026-01-01,0,1,", "B,2026-01-01,0,0,"]
-    run = run_with_rates("2026", invoices, payments, [], ["T,2026-02-10,B,A,{largest}"])
-    expect run.stdout.contains("settled, 92,233,720,368,547,757.07 overpaid\n")
-    expect run_with_rates("2026", invoices, payments, [], ["T,2026-02-10,A,B,{largest}"])
-      == refusal(
-        1,
-        "t.csv:2: transfer T of {largest} is more than the 0.00 that invoice A had free to move by 2026-02-10",
-      )
-  })
+  var files = Files {
+    invoices: ["A,2026-01-01,0,1,", "B,2026-01-01,0,0,"],
+    payments: ["P,2026-01-10,B,{largest}"],
+  }
+
+  files.transfers = ["T,2026-02-10,B,A,{largest}"]
+  expect run_on(files, "2026").stdout.contains("settled, 92,233,720,368,547,757.07 overpaid\n")
+
+  files.transfers = ["T,2026-02-10,A,B,{largest}"]
+  expect run_on(files, "2026") == refusal(
+    1,
+    "t.csv:2: transfer T of {largest} is more than the 0.00 that invoice A had free to move by 2026-02-10",
+  )
 }
 
 test "an invoice that nobody has paid is listed" with scenarios {
+  files = Files {
+    invoices: [
+      "A,2026-01-05,20,100.00,20.00", "B,2026-02-05,20,6000.00,1200.00", "B,2026-02-05,5,200.00,",
+    ],
+    payments: ["P1,2026-01-10,A,120.00"],
+  }
+
   stdout = """
     Cash-basis sales tax, 2026-01-01 to 2026-03-31
 
@@ -692,17 +696,21 @@ test "an invoice that nobody has paid is listed" with scenarios {
     Total    1,230.00         0.00    20.00      0.00     1,210.00
 
     """
-  with_example(() => {
-    expect run_with_rates(
-      "2026-Q1",
-      ["A,2026-01-05,20,100.00,20.00", "B,2026-02-05,20,6000.00,1200.00", "B,2026-02-05,5,200.00,"],
-      ["P1,2026-01-10,A,120.00"],
-      [],
-    ) == CommandResult { stdout }
-  })
+  expect run_on(files, "2026-Q1") == CommandResult { stdout }
 }
 
 test "open invoices go among the others by id, even at 0%" with scenarios {
+  files = Files {
+    invoices: [
+      "INV-9,2026-01-05,20,500.00,100.00", "INV-10,2026-04-05,5,200.00,10.00",
+      "INV-8,2026-01-04,20,100.00,20.00", "INV-1,2025-11-20,0,75.00,0.00",
+    ],
+    payments: [
+      "P1,2026-01-20,INV-8,120.00", "P2,2026-02-10,INV-9,240.00", "P3,2026-05-01,INV-10,105.00",
+    ],
+    credits: ["C1,2026-03-01,INV-9,60.00,"],
+  }
+
   stdout = """
     Cash-basis sales tax, 2026-04-01 to 2026-06-30
 
@@ -722,20 +730,19 @@ test "open invoices go among the others by id, even at 0%" with scenarios {
     Total     110.00        40.00     5.00     10.00        55.00
 
     """
-  with_example(() => {
-    expect run_with_rates(
-      "2026-Q2",
-      [
-        "INV-9,2026-01-05,20,500.00,100.00", "INV-10,2026-04-05,5,200.00,10.00",
-        "INV-8,2026-01-04,20,100.00,20.00", "INV-1,2025-11-20,0,75.00,0.00",
-      ],
-      ["P1,2026-01-20,INV-8,120.00", "P2,2026-02-10,INV-9,240.00", "P3,2026-05-01,INV-10,105.00"],
-      ["C1,2026-03-01,INV-9,60.00,"],
-    ) == CommandResult { stdout }
-  })
+  expect run_on(files, "2026-Q2") == CommandResult { stdout }
 }
 
 test "what's still held from an earlier period is listed, and isn't flagged again" with scenarios {
+  files = Files {
+    invoices: [
+      "A,2026-01-05,20,100.00,20.00", "B,2026-01-06,20,200.00,40.00",
+      "C,2026-01-07,20,1000.00,200.00", "C,2026-01-07,0,1000.00,0.00",
+    ],
+    payments: ["P1,2026-01-10,A,150.00", "P2,2026-01-11,B,240.00", "P3,2026-02-10,C,1200.00"],
+    credits: ["C1,2026-02-01,B,60.00,", "C2,2026-03-20,C,1000.00,0"],
+  }
+
   stdout = """
     Cash-basis sales tax, 2026-04-01 to 2026-06-30
 
@@ -750,20 +757,20 @@ test "what's still held from an earlier period is listed, and isn't flagged agai
     Total     260.00       169.09     0.00      0.00        90.91
 
     """
-  with_example(() => {
-    expect run_with_rates(
-      "2026-Q2",
-      [
-        "A,2026-01-05,20,100.00,20.00", "B,2026-01-06,20,200.00,40.00",
-        "C,2026-01-07,20,1000.00,200.00", "C,2026-01-07,0,1000.00,0.00",
-      ],
-      ["P1,2026-01-10,A,150.00", "P2,2026-01-11,B,240.00", "P3,2026-02-10,C,1200.00"],
-      ["C1,2026-02-01,B,60.00,", "C2,2026-03-20,C,1000.00,0"],
-    ) == CommandResult { stdout }
-  })
+  expect run_on(files, "2026-Q2") == CommandResult { stdout }
 }
 
 test "an earlier transfer or refund can close or open an invoice" with scenarios {
+  files = Files {
+    invoices: [
+      "A,2026-01-05,20,100.00,20.00", "B,2026-02-05,20,100.00,20.00",
+      "C,2026-02-06,5,100.00,5.00", "D,2026-04-02,20,50.00,10.00",
+    ],
+    payments: ["P1,2026-01-10,A,150.00", "P2,2026-02-20,C,105.00", "R1,2026-02-25,C,-105.00"],
+    credits: ["C1,2026-04-10,D,60.00,20"],
+    transfers: ["T1,2026-02-05,A,B,30.00"],
+  }
+
   stdout = """
     Cash-basis sales tax, 2026-04-01 to 2026-06-30
 
@@ -782,21 +789,18 @@ test "an earlier transfer or refund can close or open an invoice" with scenarios
     Total      35.00         5.00     0.00     10.00        20.00
 
     """
-  with_example(() => {
-    expect run_with_rates(
-      "2026-Q2",
-      [
-        "A,2026-01-05,20,100.00,20.00", "B,2026-02-05,20,100.00,20.00",
-        "C,2026-02-06,5,100.00,5.00", "D,2026-04-02,20,50.00,10.00",
-      ],
-      ["P1,2026-01-10,A,150.00", "P2,2026-02-20,C,105.00", "R1,2026-02-25,C,-105.00"],
-      ["C1,2026-04-10,D,60.00,20"],
-      ["T1,2026-02-05,A,B,30.00"],
-    ) == CommandResult { stdout }
-  })
+  expect run_on(files, "2026-Q2") == CommandResult { stdout }
 }
 
 test "finished invoices and one for nothing leave no table" with scenarios {
+  files = Files {
+    invoices: [
+      "A,2026-01-05,20,100.00,20.00", "B,2026-01-06,5,100.00,5.00", "Z,2026-04-06,20,0.00,0.00",
+    ],
+    payments: ["P1,2026-01-10,A,130.00", "R1,2026-01-20,A,-10.00"],
+    credits: ["C1,2026-02-01,B,105.00,"],
+  }
+
   stdout = """
     Cash-basis sales tax, 2026-04-01 to 2026-06-30
 
@@ -804,17 +808,12 @@ test "finished invoices and one for nothing leave no table" with scenarios {
     Total           0.00     0.00
 
     """
-  with_example(() => {
-    expect run_with_rates(
-      "2026-Q2",
-      ["A,2026-01-05,20,100.00,20.00", "B,2026-01-06,5,100.00,5.00", "Z,2026-04-06,20,0.00,0.00"],
-      ["P1,2026-01-10,A,130.00", "R1,2026-01-20,A,-10.00"],
-      ["C1,2026-02-01,B,105.00,"],
-    ) == CommandResult { stdout }
-  })
+  expect run_on(files, "2026-Q2") == CommandResult { stdout }
 }
 
 test "a cent that's unpaid keeps an invoice open" with scenarios {
+  files = Files { invoices: ["A,2026-01-05,20,100.00,20.00"], payments: ["P1,2026-01-10,A,119.99"] }
+
   stdout = """
     Cash-basis sales tax, 2026-03-01 to 2026-03-31
 
@@ -827,26 +826,31 @@ test "a cent that's unpaid keeps an invoice open" with scenarios {
     Total      20.00        20.00     0.00      0.00         0.00
 
     """
-  with_example(() => {
-    expect run_with_rates(
-      "2026-03",
-      ["A,2026-01-05,20,100.00,20.00"],
-      ["P1,2026-01-10,A,119.99"],
-      [],
-    ) == CommandResult { stdout }
-  })
+  expect run_on(files, "2026-03") == CommandResult { stdout }
 }
 
 test "open invoices with the most tax that a file can have are totaled exactly" with scenarios {
-  invoices: List<Text> = ["A,2026-01-01,20,0,92233720368547758.06", "B,2026-01-01,20,0,0.01"]
+  files = Files { invoices: ["A,2026-01-01,20,0,92233720368547758.06", "B,2026-01-01,20,0,0.01"] }
   largest = "92,233,720,368,547,758.07"
-  with_example(() => {
-    total = run_on("2026", invoices, []).stdout.lines().last()?.words().list().join(" ")
-    expect total == "Total {largest} 0.00 0.00 0.00 {largest}"
-  })
+  total = run_on(files, "2026").stdout.lines().last()?.words().list().join(" ")
+  expect total == "Total {largest} 0.00 0.00 0.00 {largest}"
 }
 
 test "tax that's more than 1.00 from its rate is flagged, and still counts" with scenarios {
+  files = Files {
+    invoices: [
+      "A,2026-01-01,20,500.00,200.00", "A,2026-01-01,20,500.00,200.00",
+      "B,2026-01-05,20,100.00,21.00", "C,2026-01-05,20,100.02,19.00",
+      "D,2026-01-05,5,100.00,0.00", "D,2026-01-05,5,100.00,10.00", "D,2026-01-05,0,50.00,10.00",
+      "E,2026-01-05,20,200.00,1000.00",
+    ],
+    payments: [
+      "P1,2026-02-01,A,1200.00", "P2,2026-02-02,B,121.00", "P3,2026-02-03,C,119.02",
+      "P4,2026-04-01,E,1200.00",
+    ],
+    credits: ["C1,2026-02-10,D,210.00,5"],
+  }
+
   stdout = """
     Cash-basis sales tax, 2026-01-01 to 2026-03-31
 
@@ -879,51 +883,38 @@ test "tax that's more than 1.00 from its rate is flagged, and still counts" with
     Total    1,460.00         0.00   382.86     10.00     1,067.14
 
     """
-  with_example(() => {
-    expect run_with_rates(
-      "2026-Q1",
-      [
-        "A,2026-01-01,20,500.00,200.00", "A,2026-01-01,20,500.00,200.00",
-        "B,2026-01-05,20,100.00,21.00", "C,2026-01-05,20,100.02,19.00",
-        "D,2026-01-05,5,100.00,0.00", "D,2026-01-05,5,100.00,10.00", "D,2026-01-05,0,50.00,10.00",
-        "E,2026-01-05,20,200.00,1000.00",
-      ],
-      [
-        "P1,2026-02-01,A,1200.00", "P2,2026-02-02,B,121.00", "P3,2026-02-03,C,119.02",
-        "P4,2026-04-01,E,1200.00",
-      ],
-      ["C1,2026-02-10,D,210.00,5"],
-    ) == CommandResult { stdout }
-  })
+  expect run_on(files, "2026-Q1") == CommandResult { stdout }
 }
 
-// A's 0% goods are credited at that rate before the rest is paid. The arguments end each file's
-// header and its only row.
-fn run_with_columns(
-  payment_names: Str,
-  payment: Str,
-  credit_names: Str,
-  credit: Str,
-) -> CommandResult {
-  write_file(
-    "i.csv",
-    "invoice,date,rate,net,tax\nA,2026-01-01,20,1000.00,200.00\nA,2026-01-01,0,1000.00,0.00\n",
-  )
-  write_file("p.csv", "payment,date,invoice,{payment_names}\nP1,2026-02-01,A,{payment}\n")
-  write_file("c.csv", "credit,date,invoice,{credit_names}\nC1,2026-01-10,A,{credit}\n")
-  run_command("{files} --credits c.csv --period 2026-Q1")
+// A's 0% goods are credited at that rate before the rest is paid.
+const exempt_goods_returned = Files {
+  invoices: ["A,2026-01-01,20,1000.00,200.00", "A,2026-01-01,0,1000.00,0.00"],
+  payments: ["P1,2026-02-01,A,1200.00"],
+  credits: ["C1,2026-01-10,A,1000.00,0"],
 }
 
 test "a credit's rate under another name is refused, and not ignored" with scenarios {
-  with_example(() => {
-    expect run_with_columns("amount", "1200.00", "amount,Tax Rate", "1000.00,0") == refusal(
-      1,
-      "c.csv:1: column \"Tax Rate\" would be ignored, so rename it or add a rate column",
-    )
-  })
+  files = Files { ..exempt_goods_returned, credits_header: "credit,date,invoice,amount,Tax Rate" }
+  expect run_on(files, "2026-Q1") == refusal(
+    1,
+    "c.csv:1: column \"Tax Rate\" would be ignored, so rename it or add a rate column",
+  )
 }
 
 test "a column is found despite invisible characters, and beside others like it" with scenarios {
+  alone = Files {
+    ..exempt_goods_returned,
+    credits_header: "credit,date,invoice,amount,rate\u{200b}",
+  }
+
+  beside_others = Files {
+    ..exempt_goods_returned,
+    payments_header: "payment,date,invoice,amount\u{200e},tax rate",
+    payments: ["P1,2026-02-01,A,1200.00,20"],
+    credits_header: "credit,date,invoice,amount,exchange rate,rate \u{200b}",
+    credits: ["C1,2026-01-10,A,1000.00,1.0,0"],
+  }
+
   stdout = """
     Cash-basis sales tax, 2026-01-01 to 2026-03-31
 
@@ -945,19 +936,22 @@ test "a column is found despite invisible characters, and beside others like it"
     Total     200.00         0.00   200.00      0.00         0.00
 
     """
-  with_example(() => {
-    expect run_with_columns("amount", "1200.00", "amount,rate\u{200b}", "1000.00,0")
-      == CommandResult { stdout }
-    expect run_with_columns(
-      "amount\u{200e},tax rate",
-      "1200.00,20",
-      "amount,exchange rate,rate \u{200b}",
-      "1000.00,1.0,0",
-    ) == CommandResult { stdout }
-  })
+  expect run_on(alone, "2026-Q1") == CommandResult { stdout }
+  expect run_on(beside_others, "2026-Q1") == CommandResult { stdout }
 }
 
 test "a payment that's long before its invoice is flagged in the invoice's period" with scenarios {
+  files = Files {
+    invoices: [
+      "A,2026-01-01,20,1000.00,200.00", "B,2026-03-31,20,100.00,20.00",
+      "C,2026-03-31,20,100.00,20.00", "D,2026-04-01,20,100.00,20.00",
+    ],
+    payments: [
+      "P1,2025-01-10,A,1200.00", "P2,2025-09-29,B,60.00", "P3,2025-09-28,C,60.00",
+      "P4,2025-01-10,D,120.00", "P5,2025-01-10,B,0.00",
+    ],
+  }
+
   stdout = """
     Cash-basis sales tax, 2026-01-01 to 2026-03-31
 
@@ -975,23 +969,19 @@ test "a payment that's long before its invoice is flagged in the invoice's perio
     Total      40.00        20.00     0.00      0.00        20.00
 
     """
-  with_example(() => {
-    expect run_on(
-      "2026-Q1",
-      [
-        "A,2026-01-01,20,1000.00,200.00", "B,2026-03-31,20,100.00,20.00",
-        "C,2026-03-31,20,100.00,20.00", "D,2026-04-01,20,100.00,20.00",
-      ],
-      [
-        "P1,2025-01-10,A,1200.00", "P2,2025-09-29,B,60.00", "P3,2025-09-28,C,60.00",
-        "P4,2025-01-10,D,120.00", "P5,2025-01-10,B,0.00",
-      ],
-    ) == CommandResult { stdout }
-  })
+  expect run_on(files, "2026-Q1") == CommandResult { stdout }
 }
 
 test "such a payment is flagged until 183 days after its invoice, and a refund never is"
     with scenarios {
+  files = Files {
+    invoices: ["A,2026-01-01,20,1000.00,200.00", "B,2025-12-31,20,100.00,20.00"],
+    payments: [
+      "P1,2025-01-10,A,720.00", "R1,2025-01-20,A,-120.00", "P2,2025-01-10,B,120.00",
+      "P3,2026-07-10,A,600.00",
+    ],
+  }
+
   stdout = """
     Cash-basis sales tax, 2026-07-03 to 2026-09-30
 
@@ -1012,40 +1002,44 @@ test "such a payment is flagged until 183 days after its invoice, and a refund n
     Total     200.00       100.00   100.00      0.00         0.00
 
     """
-  with_example(() => {
-    expect run_on(
-      "2026-07-03..2026-09-30",
-      ["A,2026-01-01,20,1000.00,200.00", "B,2025-12-31,20,100.00,20.00"],
-      [
-        "P1,2025-01-10,A,720.00", "R1,2025-01-20,A,-120.00", "P2,2025-01-10,B,120.00",
-        "P3,2026-07-10,A,600.00",
-      ],
-    ) == CommandResult { stdout }
-  })
+  expect run_on(files, "2026-07-03..2026-09-30") == CommandResult { stdout }
 }
 
 test "a rate between 0 and 1 needs its sign, on invoices and on credits" with scenarios {
+  on_an_invoice = Files {
+    invoices: [
+      "B,2026-01-01,0.5%,1000.00,", "C,2026-01-01,1,1000.00,", "D,2026-01-01,0.00,1000.00,",
+      "A,2026-01-01,0.2,1000.00,",
+    ],
+    payments: ["P1,2026-02-01,A,600.00"],
+  }
+
+  on_a_credit = Files {
+    invoices: ["A,2026-01-01,0.5%,1000.00,5.00"],
+    payments: ["P1,2026-02-01,A,603.00"],
+    credits: ["C1,2026-01-10,A,201.00,0.5%", "C2,2026-01-11,A,201.00,0.5"],
+  }
+
   advice = "may be a fraction, so write a percentage with its sign, like 20% or 0.5%"
-  with_example(() => {
-    expect run_on(
-      "2026-Q1",
-      [
-        "B,2026-01-01,0.5%,1000.00,", "C,2026-01-01,1,1000.00,", "D,2026-01-01,0.00,1000.00,",
-        "A,2026-01-01,0.2,1000.00,",
-      ],
-      ["P1,2026-02-01,A,600.00"],
-    ) == refusal(1, "i.csv:5: rate \"0.2\" {advice}")
-    expect run_with_rates(
-      "2026-Q1",
-      ["A,2026-01-01,0.5%,1000.00,5.00"],
-      ["P1,2026-02-01,A,603.00"],
-      ["C1,2026-01-10,A,201.00,0.5%", "C2,2026-01-11,A,201.00,0.5"],
-    ) == refusal(1, "c.csv:3: rate \"0.5\" {advice}")
-  })
+  expect run_on(on_an_invoice, "2026-Q1") == refusal(1, "i.csv:5: rate \"0.2\" {advice}")
+  expect run_on(on_a_credit, "2026-Q1") == refusal(1, "c.csv:3: rate \"0.5\" {advice}")
 }
 
 test "payments or refunds that are alike are flagged once for each group, and all count"
     with scenarios {
+  files = Files {
+    invoices: [
+      "A,2026-01-01,20,1000.00,200.00", "B,2025-12-01,20,500.00,100.00",
+      "C,2026-01-01,5,100.00,20.00",
+    ],
+    payments: [
+      "0017,2026-02-01,A,600.00", "17,2026-02-01,A,600.00", "P1,2025-12-10,B,120.00",
+      "P2,2025-12-10,B,120.00", "P3,2026-03-01,B,120.00", "P4,2026-03-02,B,120.00",
+      "R1,2026-03-02,B,-120.00", "R2,2026-03-02,B,-120.00", "R3,2026-03-02,B,-120.00",
+      "P5,2026-02-01,C,600.00", "Z1,2026-02-05,A,0.00", "Z2,2026-02-05,A,0.00",
+    ],
+  }
+
   stdout = """
     Cash-basis sales tax, 2026-01-01 to 2026-03-31
 
@@ -1080,19 +1074,5 @@ test "payments or refunds that are alike are flagged once for each group, and al
     Total     320.00        40.00   200.00      0.00        80.00
 
     """
-  with_example(() => {
-    expect run_on(
-      "2026-Q1",
-      [
-        "A,2026-01-01,20,1000.00,200.00", "B,2025-12-01,20,500.00,100.00",
-        "C,2026-01-01,5,100.00,20.00",
-      ],
-      [
-        "0017,2026-02-01,A,600.00", "17,2026-02-01,A,600.00", "P1,2025-12-10,B,120.00",
-        "P2,2025-12-10,B,120.00", "P3,2026-03-01,B,120.00", "P4,2026-03-02,B,120.00",
-        "R1,2026-03-02,B,-120.00", "R2,2026-03-02,B,-120.00", "R3,2026-03-02,B,-120.00",
-        "P5,2026-02-01,C,600.00", "Z1,2026-02-05,A,0.00", "Z2,2026-02-05,A,0.00",
-      ],
-    ) == CommandResult { stdout }
-  })
+  expect run_on(files, "2026-Q1") == CommandResult { stdout }
 }
