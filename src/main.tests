@@ -11,13 +11,40 @@ const second_quarter: Str = embed "../example/2026-Q2.txt"
 const required = "--invoices i.csv --payments p.csv"
 const header_without_rate = "credit,date,invoice,amount"
 
-fn with_example(scene: fn()) {
-  scenarios.run(
-    main,
-    autostart: false,
-    files: [("i.csv", invoices_csv), ("p.csv", payments_csv), ("c.csv", credits_csv)],
-    scene,
-  )
+const three_rates: List<Text> = [
+  "A,2026-01-05,20,500.00,100.00", "A,2026-01-05,5,400.00,20.00", "A,2026-01-05,0,180.00,0.00",
+]
+
+const half_exempt: List<Text> = ["A,2026-01-05,20,1000.00,200.00", "A,2026-01-05,0,1000.00,0.00"]
+
+const three_invoices: List<Text> = [
+  "A,2026-01-05,20,100.00,20.00", "B,2026-02-05,5,200.00,10.00", "C,2026-02-06,20,50.00,10.00",
+]
+
+// This is README.md's customer who pays short before the credit note is written.
+const paid_short = Files {
+  invoices: half_exempt,
+  payments: ["P1,2026-02-10,A,1200.00"],
+  credits: ["C1,2026-03-20,A,1000.00,0"],
+  transfers: ["T1,2026-04-02,A,A,545.45"],
+}
+
+// A's 0% goods are credited at that rate before the rest is paid.
+const exempt_goods_returned = Files {
+  invoices: ["A,2026-01-01,20,1000.00,200.00", "A,2026-01-01,0,1000.00,0.00"],
+  payments: ["P1,2026-02-01,A,1200.00"],
+  credits: ["C1,2026-01-10,A,1000.00,0"],
+}
+
+// Three invoices are paid in full, by rows that have these cells for their notes.
+fn paid_with_notes(notes: [Str; 3]) -> Files {
+  var files = Files { payments_header: "payment,date,invoice,amount,notes" }
+  for at, invoice in ["A", "B", "C"] {
+    files.invoices.push("{invoice},2026-01-01,20,1000.00,200.00")
+    files.payments.push("P{at + 1},2026-01-1{at},{invoice},1200.00,{notes[at]}")
+  }
+
+  files
 }
 
 // Runs the command on a new machine. It's given credits and transfers only if there are any.
@@ -36,9 +63,20 @@ fn run_on(files: Files, period: Str) -> CommandResult {
   result
 }
 
+fn with_example(scene: fn()) {
+  scenarios.run(
+    main,
+    autostart: false,
+    files: [("i.csv", invoices_csv), ("p.csv", payments_csv), ("c.csv", credits_csv)],
+    scene,
+  )
+}
+
 fn refusal(exit_code: u8, message: Str) -> CommandResult {
   CommandResult { exit_code, stderr: "cashtax: {message}\n" }
 }
+
+// ---- The example, the command line and the output ----
 
 test "the example's two quarters" with scenarios {
   with_example(() => {
@@ -67,27 +105,6 @@ test "a period with no payments owes nothing" with scenarios {
   })
 }
 
-test "a mistake in a file is named by its line, and no report is printed" with scenarios {
-  var files = Files { invoices: ["INV-1,2025-12-10,20,1000.00,200.00"] }
-  files.payments = ["P,2026-01-01,INV-1,5", "Q,2026-01-01,INV-9,5"]
-  expect run_on(files, "2026") == refusal(1, "p.csv:3: invoice INV-9 isn't in the invoices file")
-
-  files.payments = ["R,2027-01-02,INV-1,-6", "P,2026-01-01,INV-1,5"]
-  expect run_on(files, "2026") == refusal(
-    1,
-    "p.csv:2: refund R of 6.00 is more than the 5.00 that invoice INV-1 had received by 2027-01-02",
-  )
-}
-
-test "a file that's given as another kind is refused for its header" with scenarios {
-  with_example(() => {
-    expect run_command("--invoices i.csv --payments c.csv --period 2026") == refusal(
-      1,
-      "c.csv:1: there's no column named payment (the header needs payment, date, invoice, amount)",
-    )
-  })
-}
-
 test "credits and transfers with no rows are the same as none" with scenarios {
   with_example(() => {
     write_file("c.csv", Files { credits_header: header_without_rate }.credits_csv())
@@ -100,14 +117,6 @@ test "credits and transfers with no rows are the same as none" with scenarios {
   })
 }
 
-test "a mistake is named by its own file and line, even if it's after the period" with scenarios {
-  with_example(() => {
-    write_file("c.csv", "{credits_csv}\nCN-3,2099-01-01,INV-1,-1\n")
-    expect run_command("{required} --credits c.csv --period 2026")
-      == refusal(1, "c.csv:5: a credit's amount can't be negative")
-  })
-}
-
 test "a wrong command line or a file that can't be read exits with 2" with scenarios {
   with_example(() => {
     expect run_command("{required} --credits x.csv --period 2026")
@@ -117,6 +126,14 @@ test "a wrong command line or a file that can't be read exits with 2" with scena
 
     // Otherwise one of the two files would be left out of the report.
     expect run_command("{required} --payments p.csv --period 2026").exit_code == 2
+  })
+}
+
+test "a reader that goes away ends the tool with 141" with scenarios {
+  with_example(() => {
+    process = start_command("{required} --period 2026")
+    process.close_output()
+    expect process.wait_for_exit(1m) == 141
   })
 }
 
@@ -134,26 +151,148 @@ test "an id can't forge a line of the report or control the terminal" with scena
   expect run.stdout.lines().count(line => line.starts_with("Total")) == 2
 }
 
-test "a reader that goes away ends the tool with 141" with scenarios {
+// ---- Reading the files ----
+
+test "a mistake in a file is named by its line, and no report is printed" with scenarios {
+  var files = Files { invoices: ["INV-1,2025-12-10,20,1000.00,200.00"] }
+  files.payments = ["P,2026-01-01,INV-1,5", "Q,2026-01-01,INV-9,5"]
+  expect run_on(files, "2026") == refusal(1, "p.csv:3: invoice INV-9 isn't in the invoices file")
+
+  files.payments = ["R,2027-01-02,INV-1,-6", "P,2026-01-01,INV-1,5"]
+  expect run_on(files, "2026") == refusal(
+    1,
+    "p.csv:2: refund R of 6.00 is more than the 5.00 that invoice INV-1 had received by 2027-01-02",
+  )
+}
+
+test "a mistake is named by its own file and line, even if it's after the period" with scenarios {
   with_example(() => {
-    process = start_command("{required} --period 2026")
-    process.close_output()
-    expect process.wait_for_exit(1m) == 141
+    write_file("c.csv", "{credits_csv}\nCN-3,2099-01-01,INV-1,-1\n")
+    expect run_command("{required} --credits c.csv --period 2026")
+      == refusal(1, "c.csv:5: a credit's amount can't be negative")
   })
 }
 
-test "the largest amount goes through exactly" with scenarios {
+test "a file that's given as another kind is refused for its header" with scenarios {
+  with_example(() => {
+    expect run_command("--invoices i.csv --payments c.csv --period 2026") == refusal(
+      1,
+      "c.csv:1: there's no column named payment (the header needs payment, date, invoice, amount)",
+    )
+  })
+}
+
+test "ditto marks that would hide a payment are refused" with scenarios {
+  files = paid_with_notes(["bank", `"`, `"`])
+  message = "p.csv:3: a quote may have joined rows: two or more of this row's lines have enough"
+    + " commas for a whole row"
+  expect run_on(files, "2026-Q1") == refusal(1, message)
+}
+
+test "an address of several lines is accepted, and so are quoted ditto marks" with scenarios {
+  files = paid_with_notes(["\"Unit 4,\nMill Lane, rear door\"", `""""`, `""""`])
+  stdout = """
+    Cash-basis sales tax, 2026-01-01 to 2026-03-31
+
+    Rate   Taxable sales  Tax due
+    20%         3,000.00   600.00
+    Total       3,000.00   600.00
+
+    Payments and refunds
+    Date        Entry       Invoice  Received  Rate  Taxable sales  Tax due  Overpaid
+    2026-01-10  payment P1  A        1,200.00   20%       1,000.00   200.00
+    2026-01-11  payment P2  B        1,200.00   20%       1,000.00   200.00
+    2026-01-12  payment P3  C        1,200.00   20%       1,000.00   200.00
+
+    Tax by invoice, at 2026-03-31
+    Invoice  Charged  Due earlier  Due now  Canceled  Not yet due  Status
+    A         200.00         0.00   200.00      0.00         0.00  settled
+    B         200.00         0.00   200.00      0.00         0.00  settled
+    C         200.00         0.00   200.00      0.00         0.00  settled
+    Total     600.00         0.00   600.00      0.00         0.00
+
+    """
+  expect run_on(files, "2026-Q1") == CommandResult { stdout }
+}
+
+test "an invisible character doesn't split an invoice" with scenarios {
   files = Files {
-    invoices: ["A,2026-01-01,20,76861433640456465.05,"],
-    payments: ["P,2026-01-02,A,92233720368547758.07"],
-    credits: ["C,2026-01-03,A,92233720368547758.07"],
-    credits_header: header_without_rate,
+    invoices: ["INV-1,2026-01-01,0,100.00,0.00", "INV-1\u{200b},2026-01-01,20,1000.00,200.00"],
+    payments: ["P\u{ad}1,2026-02-01,\u{202a} INV-1 \u{202c},1300.00"],
   }
 
-  run = run_on(files, "2026")
-  expect run.stdout.contains("Total  76,861,433,640,456,465.05  15,372,286,728,091,293.01\n")
-  expect run.stdout.contains("settled, 0.01 overpaid, 92,233,720,368,547,758.07 of credit held\n")
+  stdout = """
+    Cash-basis sales tax, 2026-01-01 to 2026-03-31
+
+    Rate   Taxable sales  Tax due
+    20%         1,000.00   200.00
+    0%            100.00     0.00
+    Total       1,100.00   200.00
+
+    Payments and refunds
+    Date        Entry       Invoice  Received  Rate  Taxable sales  Tax due  Overpaid
+    2026-02-01  payment P1  INV-1    1,300.00   20%       1,000.00   200.00
+    2026-02-01  payment P1  INV-1                0%         100.00     0.00
+
+    Tax by invoice, at 2026-03-31
+    Invoice  Charged  Due earlier  Due now  Canceled  Not yet due  Status
+    INV-1     200.00         0.00   200.00      0.00         0.00  settled
+    Total     200.00         0.00   200.00      0.00         0.00
+
+    """
+  expect run_on(files, "2026-Q1") == CommandResult { stdout }
 }
+
+test "an invisible character doesn't hide a repeated payment" with scenarios {
+  files = Files {
+    invoices: ["A,2026-01-01,20,1000.00,200.00"],
+    payments: ["P1,2026-02-01,A,600.00", "P1\u{200b},2026-02-01,A,600.00"],
+  }
+
+  expect run_on(files, "2026-Q1")
+    == refusal(1, "p.csv:3: payment P1 for invoice A is already on line 2")
+}
+
+test "a column is found despite invisible characters, and beside others like it" with scenarios {
+  alone = Files {
+    ..exempt_goods_returned,
+    credits_header: "credit,date,invoice,amount,rate\u{200b}",
+  }
+
+  beside_others = Files {
+    ..exempt_goods_returned,
+    payments_header: "payment,date,invoice,amount\u{200e},tax rate",
+    payments: ["P1,2026-02-01,A,1200.00,20"],
+    credits_header: "credit,date,invoice,amount,exchange rate,rate \u{200b}",
+    credits: ["C1,2026-01-10,A,1000.00,1.0,0"],
+  }
+
+  stdout = """
+    Cash-basis sales tax, 2026-01-01 to 2026-03-31
+
+    Rate   Taxable sales  Tax due
+    20%         1,000.00   200.00
+    Total       1,000.00   200.00
+
+    Payments and refunds
+    Date        Entry       Invoice  Received  Rate  Taxable sales  Tax due  Overpaid
+    2026-02-01  payment P1  A        1,200.00   20%       1,000.00   200.00
+
+    Credit notes
+    Date        Entry      Invoice  Credited  Rate  Sales canceled  Tax canceled  Held
+    2026-01-10  credit C1  A        1,000.00    0%        1,000.00          0.00
+
+    Tax by invoice, at 2026-03-31
+    Invoice  Charged  Due earlier  Due now  Canceled  Not yet due  Status
+    A         200.00         0.00   200.00      0.00         0.00  settled
+    Total     200.00         0.00   200.00      0.00         0.00
+
+    """
+  expect run_on(alone, "2026-Q1") == CommandResult { stdout }
+  expect run_on(beside_others, "2026-Q1") == CommandResult { stdout }
+}
+
+// ---- Rounding ----
 
 test "small credits cancel their tax between them" with scenarios {
   files = Files {
@@ -315,93 +454,7 @@ test "refunds and the credit that they release keep to the invoice's ratio" with
   expect run_on(files, "2026-Q2") == CommandResult { stdout }
 }
 
-// Three invoices are paid in full, by rows that have these cells for their notes.
-fn paid_with_notes(notes: [Str; 3]) -> Files {
-  var files = Files { payments_header: "payment,date,invoice,amount,notes" }
-  for at, invoice in ["A", "B", "C"] {
-    files.invoices.push("{invoice},2026-01-01,20,1000.00,200.00")
-    files.payments.push("P{at + 1},2026-01-1{at},{invoice},1200.00,{notes[at]}")
-  }
-
-  files
-}
-
-test "ditto marks that would hide a payment are refused" with scenarios {
-  files = paid_with_notes(["bank", `"`, `"`])
-  message = "p.csv:3: a quote may have joined rows: two or more of this row's lines have enough"
-    + " commas for a whole row"
-  expect run_on(files, "2026-Q1") == refusal(1, message)
-}
-
-test "an address of several lines is accepted, and so are quoted ditto marks" with scenarios {
-  files = paid_with_notes(["\"Unit 4,\nMill Lane, rear door\"", `""""`, `""""`])
-  stdout = """
-    Cash-basis sales tax, 2026-01-01 to 2026-03-31
-
-    Rate   Taxable sales  Tax due
-    20%         3,000.00   600.00
-    Total       3,000.00   600.00
-
-    Payments and refunds
-    Date        Entry       Invoice  Received  Rate  Taxable sales  Tax due  Overpaid
-    2026-01-10  payment P1  A        1,200.00   20%       1,000.00   200.00
-    2026-01-11  payment P2  B        1,200.00   20%       1,000.00   200.00
-    2026-01-12  payment P3  C        1,200.00   20%       1,000.00   200.00
-
-    Tax by invoice, at 2026-03-31
-    Invoice  Charged  Due earlier  Due now  Canceled  Not yet due  Status
-    A         200.00         0.00   200.00      0.00         0.00  settled
-    B         200.00         0.00   200.00      0.00         0.00  settled
-    C         200.00         0.00   200.00      0.00         0.00  settled
-    Total     600.00         0.00   600.00      0.00         0.00
-
-    """
-  expect run_on(files, "2026-Q1") == CommandResult { stdout }
-}
-
-test "an invisible character doesn't split an invoice" with scenarios {
-  files = Files {
-    invoices: ["INV-1,2026-01-01,0,100.00,0.00", "INV-1\u{200b},2026-01-01,20,1000.00,200.00"],
-    payments: ["P\u{ad}1,2026-02-01,\u{202a} INV-1 \u{202c},1300.00"],
-  }
-
-  stdout = """
-    Cash-basis sales tax, 2026-01-01 to 2026-03-31
-
-    Rate   Taxable sales  Tax due
-    20%         1,000.00   200.00
-    0%            100.00     0.00
-    Total       1,100.00   200.00
-
-    Payments and refunds
-    Date        Entry       Invoice  Received  Rate  Taxable sales  Tax due  Overpaid
-    2026-02-01  payment P1  INV-1    1,300.00   20%       1,000.00   200.00
-    2026-02-01  payment P1  INV-1                0%         100.00     0.00
-
-    Tax by invoice, at 2026-03-31
-    Invoice  Charged  Due earlier  Due now  Canceled  Not yet due  Status
-    INV-1     200.00         0.00   200.00      0.00         0.00  settled
-    Total     200.00         0.00   200.00      0.00         0.00
-
-    """
-  expect run_on(files, "2026-Q1") == CommandResult { stdout }
-}
-
-test "an invisible character doesn't hide a repeated payment" with scenarios {
-  files = Files {
-    invoices: ["A,2026-01-01,20,1000.00,200.00"],
-    payments: ["P1,2026-02-01,A,600.00", "P1\u{200b},2026-02-01,A,600.00"],
-  }
-
-  expect run_on(files, "2026-Q1")
-    == refusal(1, "p.csv:3: payment P1 for invoice A is already on line 2")
-}
-
-const three_rates: List<Text> = [
-  "A,2026-01-05,20,500.00,100.00", "A,2026-01-05,5,400.00,20.00", "A,2026-01-05,0,180.00,0.00",
-]
-
-const half_exempt: List<Text> = ["A,2026-01-05,20,1000.00,200.00", "A,2026-01-05,0,1000.00,0.00"]
+// ---- Credits at a rate ----
 
 test "a note's rows are taken highest rate first, and blank last" with scenarios {
   files = Files {
@@ -437,6 +490,37 @@ test "a note's rows are taken highest rate first, and blank last" with scenarios
 
     """
   expect run_on(files, "2026-Q1") == CommandResult { stdout }
+}
+
+test "credit is held at its own rate while another is unpaid" with scenarios {
+  stdout = """
+    Cash-basis sales tax, 2026-01-01 to 2026-03-31
+
+    Rate   Taxable sales  Tax due
+    20%           545.46   109.09
+    0%            545.45     0.00
+    Total       1,090.91   109.09
+
+    Flags
+    EXCESS CREDIT: credit C1 on 2026-03-20 exceeds invoice A's balance at 0% by 545.45, which cancels no tax until it's refunded or transferred.
+
+    Payments and refunds
+    Date        Entry       Invoice  Received  Rate  Taxable sales  Tax due  Overpaid
+    2026-02-10  payment P1  A        1,200.00   20%         545.46   109.09
+    2026-02-10  payment P1  A                    0%         545.45     0.00
+
+    Credit notes
+    Date        Entry      Invoice  Credited  Rate  Sales canceled  Tax canceled    Held
+    2026-03-20  credit C1  A        1,000.00    0%          454.55          0.00
+    2026-03-20  credit C1  A                                                      545.45
+
+    Tax by invoice, at 2026-03-31
+    Invoice  Charged  Due earlier  Due now  Canceled  Not yet due  Status
+    A         200.00         0.00   109.09      0.00        90.91  545.45 unpaid, 545.45 of credit held
+    Total     200.00         0.00   109.09      0.00        90.91
+
+    """
+  expect run_on(paid_short, "2026-Q1") == CommandResult { stdout }
 }
 
 test "refunds release credit at named rates before other held credit" with scenarios {
@@ -509,44 +593,7 @@ test "a credit beyond what's left at its rate, or at a rate that isn't there, is
   expect run_on(files, "2026-Q1") == refusal(1, "c.csv:2: invoice A has no line at 5%")
 }
 
-// This is README.md's customer who pays short before the credit note is written.
-const paid_short = Files {
-  invoices: half_exempt,
-  payments: ["P1,2026-02-10,A,1200.00"],
-  credits: ["C1,2026-03-20,A,1000.00,0"],
-  transfers: ["T1,2026-04-02,A,A,545.45"],
-}
-
-test "credit is held at its own rate while another is unpaid" with scenarios {
-  stdout = """
-    Cash-basis sales tax, 2026-01-01 to 2026-03-31
-
-    Rate   Taxable sales  Tax due
-    20%           545.46   109.09
-    0%            545.45     0.00
-    Total       1,090.91   109.09
-
-    Flags
-    EXCESS CREDIT: credit C1 on 2026-03-20 exceeds invoice A's balance at 0% by 545.45, which cancels no tax until it's refunded or transferred.
-
-    Payments and refunds
-    Date        Entry       Invoice  Received  Rate  Taxable sales  Tax due  Overpaid
-    2026-02-10  payment P1  A        1,200.00   20%         545.46   109.09
-    2026-02-10  payment P1  A                    0%         545.45     0.00
-
-    Credit notes
-    Date        Entry      Invoice  Credited  Rate  Sales canceled  Tax canceled    Held
-    2026-03-20  credit C1  A        1,000.00    0%          454.55          0.00
-    2026-03-20  credit C1  A                                                      545.45
-
-    Tax by invoice, at 2026-03-31
-    Invoice  Charged  Due earlier  Due now  Canceled  Not yet due  Status
-    A         200.00         0.00   109.09      0.00        90.91  545.45 unpaid, 545.45 of credit held
-    Total     200.00         0.00   109.09      0.00        90.91
-
-    """
-  expect run_on(paid_short, "2026-Q1") == CommandResult { stdout }
-}
+// ---- Transfers ----
 
 test "a transfer from an invoice to itself settles it" with scenarios {
   stdout = """
@@ -575,10 +622,6 @@ test "a transfer from an invoice to itself settles it" with scenarios {
     """
   expect run_on(paid_short, "2026-Q2") == CommandResult { stdout }
 }
-
-const three_invoices: List<Text> = [
-  "A,2026-01-05,20,100.00,20.00", "B,2026-02-05,5,200.00,10.00", "C,2026-02-06,20,50.00,10.00",
-]
 
 test "one transfer can pass on what another overpaid" with scenarios {
   files = Files {
@@ -653,22 +696,7 @@ test "the transfer that's named is the first that's too large, and not one that 
   )
 }
 
-test "the largest transfer is made or refused, and never overflows" with scenarios {
-  largest = "92233720368547758.07"
-  var files = Files {
-    invoices: ["A,2026-01-01,0,1,", "B,2026-01-01,0,0,"],
-    payments: ["P,2026-01-10,B,{largest}"],
-  }
-
-  files.transfers = ["T,2026-02-10,B,A,{largest}"]
-  expect run_on(files, "2026").stdout.contains("settled, 92,233,720,368,547,757.07 overpaid\n")
-
-  files.transfers = ["T,2026-02-10,A,B,{largest}"]
-  expect run_on(files, "2026") == refusal(
-    1,
-    "t.csv:2: transfer T of {largest} is more than the 0.00 that invoice A had free to move by 2026-02-10",
-  )
-}
+// ---- The table by invoice ----
 
 test "an invoice that nobody has paid is listed" with scenarios {
   files = Files {
@@ -829,12 +857,7 @@ test "a cent that's unpaid keeps an invoice open" with scenarios {
   expect run_on(files, "2026-03") == CommandResult { stdout }
 }
 
-test "open invoices with the most tax that a file can have are totaled exactly" with scenarios {
-  files = Files { invoices: ["A,2026-01-01,20,0,92233720368547758.06", "B,2026-01-01,20,0,0.01"] }
-  largest = "92,233,720,368,547,758.07"
-  total = run_on(files, "2026").stdout.lines().last()?.words().list().join(" ")
-  expect total == "Total {largest} 0.00 0.00 0.00 {largest}"
-}
+// ---- Likely slips ----
 
 test "tax that's more than 1.00 from its rate is flagged, and still counts" with scenarios {
   files = Files {
@@ -886,58 +909,12 @@ test "tax that's more than 1.00 from its rate is flagged, and still counts" with
   expect run_on(files, "2026-Q1") == CommandResult { stdout }
 }
 
-// A's 0% goods are credited at that rate before the rest is paid.
-const exempt_goods_returned = Files {
-  invoices: ["A,2026-01-01,20,1000.00,200.00", "A,2026-01-01,0,1000.00,0.00"],
-  payments: ["P1,2026-02-01,A,1200.00"],
-  credits: ["C1,2026-01-10,A,1000.00,0"],
-}
-
 test "a credit's rate under another name is refused, and not ignored" with scenarios {
   files = Files { ..exempt_goods_returned, credits_header: "credit,date,invoice,amount,Tax Rate" }
   expect run_on(files, "2026-Q1") == refusal(
     1,
     "c.csv:1: column \"Tax Rate\" would be ignored, so rename it or add a rate column",
   )
-}
-
-test "a column is found despite invisible characters, and beside others like it" with scenarios {
-  alone = Files {
-    ..exempt_goods_returned,
-    credits_header: "credit,date,invoice,amount,rate\u{200b}",
-  }
-
-  beside_others = Files {
-    ..exempt_goods_returned,
-    payments_header: "payment,date,invoice,amount\u{200e},tax rate",
-    payments: ["P1,2026-02-01,A,1200.00,20"],
-    credits_header: "credit,date,invoice,amount,exchange rate,rate \u{200b}",
-    credits: ["C1,2026-01-10,A,1000.00,1.0,0"],
-  }
-
-  stdout = """
-    Cash-basis sales tax, 2026-01-01 to 2026-03-31
-
-    Rate   Taxable sales  Tax due
-    20%         1,000.00   200.00
-    Total       1,000.00   200.00
-
-    Payments and refunds
-    Date        Entry       Invoice  Received  Rate  Taxable sales  Tax due  Overpaid
-    2026-02-01  payment P1  A        1,200.00   20%       1,000.00   200.00
-
-    Credit notes
-    Date        Entry      Invoice  Credited  Rate  Sales canceled  Tax canceled  Held
-    2026-01-10  credit C1  A        1,000.00    0%        1,000.00          0.00
-
-    Tax by invoice, at 2026-03-31
-    Invoice  Charged  Due earlier  Due now  Canceled  Not yet due  Status
-    A         200.00         0.00   200.00      0.00         0.00  settled
-    Total     200.00         0.00   200.00      0.00         0.00
-
-    """
-  expect run_on(alone, "2026-Q1") == CommandResult { stdout }
-  expect run_on(beside_others, "2026-Q1") == CommandResult { stdout }
 }
 
 test "a payment that's long before its invoice is flagged in the invoice's period" with scenarios {
@@ -1075,4 +1052,43 @@ test "payments or refunds that are alike are flagged once for each group, and al
 
     """
   expect run_on(files, "2026-Q1") == CommandResult { stdout }
+}
+
+// ---- The largest amounts ----
+
+test "the largest amount goes through exactly" with scenarios {
+  files = Files {
+    invoices: ["A,2026-01-01,20,76861433640456465.05,"],
+    payments: ["P,2026-01-02,A,92233720368547758.07"],
+    credits: ["C,2026-01-03,A,92233720368547758.07"],
+    credits_header: header_without_rate,
+  }
+
+  run = run_on(files, "2026")
+  expect run.stdout.contains("Total  76,861,433,640,456,465.05  15,372,286,728,091,293.01\n")
+  expect run.stdout.contains("settled, 0.01 overpaid, 92,233,720,368,547,758.07 of credit held\n")
+}
+
+test "the largest transfer is made or refused, and never overflows" with scenarios {
+  largest = "92233720368547758.07"
+  var files = Files {
+    invoices: ["A,2026-01-01,0,1,", "B,2026-01-01,0,0,"],
+    payments: ["P,2026-01-10,B,{largest}"],
+  }
+
+  files.transfers = ["T,2026-02-10,B,A,{largest}"]
+  expect run_on(files, "2026").stdout.contains("settled, 92,233,720,368,547,757.07 overpaid\n")
+
+  files.transfers = ["T,2026-02-10,A,B,{largest}"]
+  expect run_on(files, "2026") == refusal(
+    1,
+    "t.csv:2: transfer T of {largest} is more than the 0.00 that invoice A had free to move by 2026-02-10",
+  )
+}
+
+test "open invoices with the most tax that a file can have are totaled exactly" with scenarios {
+  files = Files { invoices: ["A,2026-01-01,20,0,92233720368547758.06", "B,2026-01-01,20,0,0.01"] }
+  largest = "92,233,720,368,547,758.07"
+  total = run_on(files, "2026").stdout.lines().last()?.words().list().join(" ")
+  expect total == "Total {largest} 0.00 0.00 0.00 {largest}"
 }
