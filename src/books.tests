@@ -1,3 +1,5 @@
+import ./testing/files { dollars }
+
 fn invoices_from(rows: Str) -> Map<Text, Invoice> {
   read_invoices("invoice,date,rate,net,tax\n{rows}")
 }
@@ -78,10 +80,6 @@ const edge_sizes: [i128; 6] = [0, 1, most_cents / 2, most_cents / 2 + 1, most_ce
 fn any_edge() -> i128 { edge_sizes[each(0..6)] * each(1, -1) }
 
 fn size_of(cents: i128) -> i128 { max(cents, -cents) }
-
-fn dollars(cents: i128) -> Text {
-  "{if cents < 0 { "-" } else { "" }}{size_of(cents) / 100}.{Int(size_of(cents) % 100).zero_pad(2)}"
-}
 
 test "an invoice at the edges of the limit is read exactly, or refused for the right reason" {
   (rate, net, tax, untaxed) = (each(0, 50, 100, 200), any_edge(), any_edge(), any_edge())

@@ -1,10 +1,10 @@
 // These tests go from the files' text to the printed report, on generated books.
 import random
 import time
-import ./books
 import ./ledger { ImpossibleEntry }
-import ./period { Period }
 import ./sheet { Mistake }
+import ./testing/files { Files, dollars }
+import ./testing/reports { by_invoice, checks_in, listed, printed }
 
 // Few invoices, rates and days, and small amounts, so that ties and overpayments are common.
 type InvoiceNumber = Int where 0 <= it <= 1
@@ -49,7 +49,7 @@ fn id_of(steps: [Step], at: Int) -> Text {
   "E{9 + earlier}"
 }
 
-fn dollars(cents: Int) -> Text {
+fn shown(cents: Int) -> Text {
   "{if cents < 0 { "-" } else { "" }}{(cents.abs() / 100).with_commas()}.{(cents.abs() % 100).zero_pad(2)}"
 }
 
@@ -65,52 +65,22 @@ fn invoice_rows(lines: [Line], dates: InvoiceDates) -> List<Text> {
   rows
 }
 
-// Returns the rows of the credits file, or else of the payments file.
-fn entry_rows(steps: [Step], of_credits: Bool, last_day: Day = 6) -> List<Text> {
-  var rows = List<Text>()
+// Writes the books out, without the steps that come after `last_day`.
+fn files_of(lines: [Line], dates: InvoiceDates, steps: [Step], last_day: Day = 6) -> Files {
+  var files = Files { invoices: invoice_rows(lines, dates) }
   for at, step in steps {
-    if step.kind == :transfer { continue }
-    if (step.kind == :credit) != of_credits or step.day > last_day { continue }
-    amount = dollars(if step.kind == :refund { -step.cents } else { step.cents })
-    row = "{id_of(steps, at)},{days[step.day]},I{step.invoice},{amount}"
+    if step.day > last_day { continue }
+    start = "{id_of(steps, at)},{days[step.day]},I{step.invoice}"
     rate = if step.rate is some(named) { "{rates[named]}" } else { "" }
-    rows.push(if of_credits { "{row},{rate}" } else { row })
+    match step.kind {
+      :payment => files.payments.push("{start},{dollars(step.cents)}")
+      :refund => files.payments.push("{start},{dollars(-step.cents)}")
+      :credit => files.credits.push("{start},{dollars(step.cents)},{rate}")
+      :transfer => files.transfers.push("{start},I{step.to},{dollars(step.cents)}")
+    }
   }
 
-  rows
-}
-
-fn transfer_rows(steps: [Step], last_day: Day = 6) -> List<Text> {
-  var rows = List<Text>()
-  for at, step in steps {
-    if step.kind != :transfer or step.day > last_day { continue }
-    sides = "I{step.invoice},I{step.to}"
-    rows.push("{id_of(steps, at)},{days[step.day]},{sides},{dollars(step.cents)}")
-  }
-
-  rows
-}
-
-const plain_headers: List<Text> = [
-  "invoice,date,rate,net,tax",
-  "payment,date,invoice,amount",
-  "credit,date,invoice,amount,rate",
-  "transfer,date,from,to,amount",
-]
-
-fn printed(
-  invoices: [Text],
-  payments: [Text],
-  credits: [Text],
-  period: Str,
-  transfers: [Text] = [],
-  headers: [Text] = plain_headers,
-) -> Text {
-  known = books.read_invoices("{headers[0]}\n{invoices.join("\n")}")
-  entries = books.read_payments("{headers[1]}\n{payments.join("\n")}", known)
-    + books.read_credits("{headers[2]}\n{credits.join("\n")}", known)
-    + books.read_transfers("{headers[3]}\n{transfers.join("\n")}", known)
-  render(report.build(known, entries, Period.read(period) else panic("that's a period")))
+  files
 }
 
 // The model is written from README.md, in whole cents, and calls none of the program's code.
@@ -337,11 +307,11 @@ fn model_totals(events: [Event]) -> Text {
   for event in events { totals.add(event.change.reported, 1) }
   for rate in 0..3 {
     if events.any(event => event.change.reported.at(rate) != 0) {
-      rows.push("{rates[rate]}%|{dollars(totals.net[rate])}|{dollars(totals.tax[rate])}")
+      rows.push("{rates[rate]}%|{shown(totals.net[rate])}|{shown(totals.tax[rate])}")
     }
   }
 
-  rows.push("Total|{dollars(totals.net.sum())}|{dollars(totals.tax.sum())}")
+  rows.push("Total|{shown(totals.net.sum())}|{shown(totals.tax.sum())}")
   columns("lrr", rows)
 }
 
@@ -353,7 +323,7 @@ fn model_tax_checks(customers: [Customer], events: [Event]) -> List<Text> {
       (net, tax) = (customer.billed.net[rate], customer.billed.tax[rate])
       if (100 * tax - rates[rate] * net).abs() > 100 * 100 {
         checks.push(
-          "CHECK TAX: invoice I{invoice} has {dollars(tax)} of tax on {dollars(net)},"
+          "CHECK TAX: invoice I{invoice} has {shown(tax)} of tax on {shown(net)},"
             + " which isn't {rates[rate]}%."
         )
       }
@@ -389,7 +359,7 @@ fn model_repeat_checks(steps: [Step], span: Span) -> List<Text> {
     if count > 1 and not steps[..at].any(other => other.is_like(step)) {
       checks.push(
         "CHECK REPEAT: invoice I{step.invoice} has {count} {step.kind.name}s"
-          + " of {dollars(step.cents)} on {days[step.day]}."
+          + " of {shown(step.cents)} on {days[step.day]}."
       )
     }
   }
@@ -403,12 +373,12 @@ fn model_flags(events: [Event], checks: [Text]) -> Text {
     balance = if event.step.rate is some(rate) { "balance at {rates[rate]}%" } else { "balance" }
     exceeds = "{event.name} on {event.date} exceeds invoice I{event.step.invoice}'s {balance} by"
     if event.change.overpaid > 0 {
-      flags += "OVERPAYMENT: {exceeds} {dollars(event.change.overpaid)},"
+      flags += "OVERPAYMENT: {exceeds} {shown(event.change.overpaid)},"
       flags += " which isn't a taxable sale.\n"
     }
 
     if event.change.held > 0 {
-      flags += "EXCESS CREDIT: {exceeds} {dollars(event.change.held)},"
+      flags += "EXCESS CREDIT: {exceeds} {shown(event.change.held)},"
       flags += " which cancels no tax until it's refunded or transferred.\n"
     }
   }
@@ -422,13 +392,13 @@ fn Event.rows(self, cents: Int, parts: Pot, set_aside: Int) -> List<Text> {
   var ends = List<Text>()
   for rate in 0..3 {
     if parts.at(rate) != 0 {
-      ends.push("{rates[rate]}%|{dollars(parts.net[rate])}|{dollars(parts.tax[rate])}")
+      ends.push("{rates[rate]}%|{shown(parts.net[rate])}|{shown(parts.tax[rate])}")
     }
   }
 
-  if set_aside != 0 { ends.push("|||{dollars(set_aside)}") }
+  if set_aside != 0 { ends.push("|||{shown(set_aside)}") }
   List.filled_by(ends.size, at => {
-    amount = if at == 0 and cents != 0 { dollars(cents) } else { "" }
+    amount = if at == 0 and cents != 0 { shown(cents) } else { "" }
     "{@date}|{@name}|I{@step.invoice}|{amount}|{ends[at]}"
   })
 }
@@ -467,9 +437,9 @@ fn model_standing(
   paid = at_end.paid.tax.sum()
   unpaid = at_end.unpaid().tax.sum()
   owed = at_end.unpaid().total()
-  var state = if owed == 0 { "settled" } else { "{dollars(owed)} unpaid" }
-  if at_end.overpaid != 0 { state += ", {dollars(at_end.overpaid)} overpaid" }
-  if at_end.all_held() != 0 { state += ", {dollars(at_end.all_held())} of credit held" }
+  var state = if owed == 0 { "settled" } else { "{shown(owed)} unpaid" }
+  if at_end.overpaid != 0 { state += ", {shown(at_end.overpaid)} overpaid" }
+  if at_end.all_held() != 0 { state += ", {shown(at_end.all_held())} of credit held" }
   figures = [charged, earlier, paid - earlier, charged - paid - unpaid, unpaid]
   InvoiceRow { label: "I{invoice}", figures, state }
 }
@@ -478,7 +448,7 @@ fn with_total(rows: List<InvoiceRow>) -> List<Text> {
   if rows.is_empty() { return [] }
   var total = InvoiceRow { label: "Total", figures: [0; 5], state: "" }
   for column in 0..5 { total.figures[column] = rows.sum(row => row.figures[column]) }
-  (rows + [total]).map(row => "{row.label}|{row.figures.map(dollars).join("|")}|{row.state}")
+  (rows + [total]).map(row => "{row.label}|{row.figures.map(shown).join("|")}|{row.state}")
 }
 
 // Returns the whole report, or none if a step is impossible.
@@ -523,13 +493,7 @@ fn model(lines: [Line], dates: InvoiceDates, steps: [Step], span: Span) -> Text?
 }
 
 fn expect_as_modeled(lines: [Line], dates: InvoiceDates, steps: [Step], span: Span) {
-  text = printed(
-    invoice_rows(lines, dates),
-    entry_rows(steps, false),
-    entry_rows(steps, true),
-    span.text(),
-    transfer_rows(steps),
-  ) catch failure {
+  text = printed(files_of(lines, dates, steps), span.text()) catch failure {
     match failure {
       ImpossibleEntry(_) => expect model(lines, dates, steps, span) is none
       Mistake(_) => expect steps.any(step => lacks_its_rate(lines, step))
@@ -587,25 +551,26 @@ test "books with few amounts match the model too, in any order" (
   })
 
   steps = made_possible(lines, drawn)
-  expect model(lines, dates, steps, span) == printed(
-    shuffled(invoice_rows(lines, dates), seed),
-    shuffled(entry_rows(steps, false), seed),
-    shuffled(entry_rows(steps, true), seed),
-    span.text(),
-    shuffled(transfer_rows(steps), seed),
-  )
+  files = shuffled(files_of(lines, dates, steps), seed)
+  expect model(lines, dates, steps, span) == printed(files, span.text())
 }
 
 test "a flag gives just the amount beyond the balance" {
-  invoices: List<Text> = ["A,2026-01-01,20,100,20"]
-  text = printed(invoices, ["P,2026-01-02,A,60"], ["C,2026-01-03,A,100,"], "2026-01")
-  expect text.contains("credit C on 2026-01-03 exceeds invoice A's balance by 40.00,")
-  overpaid = printed(invoices, ["P,2026-01-03,A,100"], ["C,2026-01-02,A,60,"], "2026-01")
-  expect overpaid.contains("payment P on 2026-01-03 exceeds invoice A's balance by 40.00,")
-}
+  credit_last = Files {
+    invoices: ["A,2026-01-01,20,100,20"],
+    payments: ["P,2026-01-02,A,60"],
+    credits: ["C,2026-01-03,A,100,"],
+  }
 
-fn checks_in(text: Str) -> List<Text> {
-  text.lines().filter(line => line.starts_with("CHECK ")).map(line => "{line}")
+  payment_last = Files {
+    ..credit_last,
+    payments: ["P,2026-01-03,A,100"],
+    credits: ["C,2026-01-02,A,60,"],
+  }
+
+  excess = "on 2026-01-03 exceeds invoice A's balance by 40.00,"
+  expect printed(credit_last, "2026-01").contains("credit C {excess}")
+  expect printed(payment_last, "2026-01").contains("payment P {excess}")
 }
 
 test "at any size and rate, tax is flagged just when it's more than 1.00 out, before rounding" (
@@ -619,14 +584,15 @@ test "at any size and rate, tax is flagged just when it's more than 1.00 out, be
     each((-101, true), (-100, has_fraction), (-99, false), (0, false), (100, false), (101, true))
   if whole + gap < 0 { return }
   percentage = "{rate / 10_000}.{(rate % 10_000).zero_pad(4)}"
-  invoice = "A,2026-01-01,{percentage},{ungrouped(net)},{ungrouped(whole + gap)}"
-  text = printed([invoice], ["P,2026-01-02,A,{each("0", "5")}"], [], "2026-01")
-  expect checks_in(text).size == if is_flagged { 1 } else { 0 }
+  invoice = "A,2026-01-01,{percentage},{dollars(net)},{dollars(whole + gap)}"
+  files = Files { invoices: [invoice], payments: ["P,2026-01-02,A,{each("0", "5")}"] }
+  expect checks_in(printed(files, "2026-01")).size == if is_flagged { 1 } else { 0 }
 }
 
 test "the largest net at the largest rate is flagged, and doesn't overflow" {
   invoices: List<Text> = ["A,2026-01-01,922337203685477.5807,92233720368547758.07,0"]
-  expect checks_in(printed(invoices, ["P,2026-01-02,A,1"], [], "2026-01")) == [
+  files = Files { invoices, payments: ["P,2026-01-02,A,1"] }
+  expect checks_in(printed(files, "2026-01")) == [
     "CHECK TAX: invoice A has 0.00 of tax on 92,233,720,368,547,758.07,"
       + " which isn't 922337203685477.5807%.",
   ]
@@ -643,33 +609,34 @@ test "on any date, an early payment is flagged in just the periods that the rule
   dated = day_after(time.Date.of(1970, 1, 1) else panic("that's a date"), days_on)
   early = each(-184, 0, 183, 184, 365, 700_000)
   start = each(-Int(length) - 1, -Int(length), 0, 183, 184)
-  text = printed(
-    ["A,{dated},20,100,"],
-    ["P,{day_after(dated, -early)},A,120"],
-    [],
-    "{day_after(dated, start)}..{day_after(dated, start + length)}",
-  )
+  files = Files {
+    invoices: ["A,{dated},20,100,"],
+    payments: ["P,{day_after(dated, -early)},A,120"],
+  }
+
+  text = printed(files, "{day_after(dated, start)}..{day_after(dated, start + length)}")
 
   is_flagged = early >= 184 and start + length >= 0 and start <= 183
   expect checks_in(text).size == if is_flagged { 1 } else { 0 }
 }
 
 test "a payment is flagged for an invoice on the calendar's last day" {
-  expect checks_in(printed(["A,9999-12-31,0,1,"], ["P,0001-01-01,A,1"], [], "9999"))
+  files = Files { invoices: ["A,9999-12-31,0,1,"], payments: ["P,0001-01-01,A,1"] }
+  expect checks_in(printed(files, "9999"))
     == ["CHECK DATE: payment P on 0001-01-01 is long before invoice A, dated 9999-12-31."]
 }
 
 test "a repeat is flagged however its id and its amount are written" {
   (a, b) = each(("P-1", "P\u{2011}1"), ("\u{e9}", "e\u{301}"), ("P1", "P1\u{61c}"))
   payments: List<Text> = ["{a},2026-01-02,A,1200", "{b},2026-01-02,A\u{200b},1200.00"]
-  expect checks_in(printed(["A,2026-01-01,20,5000,"], payments, [], "2026-01"))
+  expect checks_in(printed(Files { invoices: ["A,2026-01-01,20,5000,"], payments }, "2026-01"))
     == ["CHECK REPEAT: invoice A has 2 payments of 1,200.00 on 2026-01-02."]
 }
 
 test "an id can't forge a flag, and flags are in the order of what's printed" {
   invoices: List<Text> = ["\"A\nB\",2026-01-01,0,1,2", "AZ,2026-01-01,0,1,2"]
   payments: List<Text> = ["P,2026-01-02,\"A\nB\",1", "P,2026-01-02,AZ,1"]
-  expect checks_in(printed(invoices, payments, [], "2026-01")) == [
+  expect checks_in(printed(Files { invoices, payments }, "2026-01")) == [
     "CHECK TAX: invoice AZ has 2.00 of tax on 1.00, which isn't 0%.",
     "CHECK TAX: invoice A\u{fffd}B has 2.00 of tax on 1.00, which isn't 0%.",
   ]
@@ -678,7 +645,8 @@ test "an id can't forge a flag, and flags are in the order of what's printed" {
 test "a note for several invoices is listed by invoice, and then by rate" {
   invoices: List<Text> = ["A,2026-01-01,0,9,", "A,2026-01-01,5,9,", "B,2026-01-01,20,9,"]
   credits: List<Text> = ["C,2026-01-02,B,3,20", "C,2026-01-02,A,2,0", "C,2026-01-02,A,1,5"]
-  rows = printed(invoices, [], credits, "2026-01").lines().filter(line => line.contains("credit C"))
+  text = printed(Files { invoices, credits }, "2026-01")
+  rows = text.lines().filter(line => line.contains("credit C"))
   expect rows.map(row => row.words().list()[3..6].join(" ")).join(", ")
     == "A 1.00 5%, A 2.00 0%, B 3.00 20%"
 }
@@ -687,7 +655,7 @@ test "the table by invoice counts the period's first and last days, and not the 
   payments: List<Text> = [
     "P1,2025-12-31,A,6", "P2,2026-01-01,A,12", "P3,2026-01-31,A,24", "P4,2026-02-01,A,48",
   ]
-  text = printed(["A,2025-12-01,20,100,20"], payments, [], "2026-01")
+  text = printed(Files { invoices: ["A,2025-12-01,20,100,20"], payments }, "2026-01")
   expect text.ends_with(
     "A          20.00         1.00     6.00      0.00        13.00  78.00 unpaid\n"
       + "Total      20.00         1.00     6.00      0.00        13.00\n"
@@ -696,7 +664,7 @@ test "the table by invoice counts the period's first and last days, and not the 
 
 test "a payment that replaces one refunded on the same day is flagged, and adds no tax" {
   payments: List<Text> = ["P1,2026-01-02,A,120", "R,2026-02-10,A,-120", "P2,2026-02-10,A,120"]
-  text = printed(["A,2026-01-01,20,100,20"], payments, [], "2026-02")
+  text = printed(Files { invoices: ["A,2026-01-01,20,100,20"], payments }, "2026-02")
   expect text.contains("payment P2 on 2026-02-10 exceeds invoice A's balance by 120.00,")
   expect text.contains("\nTotal           0.00     0.00\n")
   expect text.ends_with(
@@ -706,39 +674,43 @@ test "a payment that replaces one refunded on the same day is flagged, and adds 
 
 test "a no-break space after an id neither splits an invoice nor hides a repeated payment" {
   invoices: List<Text> = ["A,2026-01-01,20,100,20", "A\u{a0},2026-01-01,5,100,5"]
-  text = printed(invoices, ["P,2026-01-02,A,225"], [], "2026-01")
+  text = printed(Files { invoices, payments: ["P,2026-01-02,A,225"] }, "2026-01")
   expect text.contains("\nTotal         200.00    25.00\n")
 
   payments: List<Text> = ["P,2026-01-02,A,60", "P\u{a0},2026-01-02,A,60"]
-  expect printed(invoices, payments, [], "2026-01") fails Mistake { line: 3, .. }
+  expect printed(Files { invoices, payments }, "2026-01") fails Mistake { line: 3, .. }
 }
 
 test "a large refund is printed with its sign and its commas" {
   payments: List<Text> = ["P,2025-12-31,A,720000", "R,2026-01-01,A,-720000"]
-  text = printed(["A,2025-12-01,20,600000,"], payments, [], "2026-01")
+  text = printed(Files { invoices: ["A,2025-12-01,20,600000,"], payments }, "2026-01")
   expect text.contains("\nTotal    -600,000.00  -120,000.00\n")
-}
-
-const by_invoice = "\nTax by invoice"
-
-// Returns the invoices' rows in the table by invoice, with single spaces.
-fn listed(text: Str) -> List<Text> {
-  rows = (text.cut_text(by_invoice).1 else return []).lines()
-  rows[2..rows.size - 1].map(row => row.words().list().join(" "))
 }
 
 test "an unpaid invoice is listed from its date, or from a deposit before that" {
   invoices: List<Text> = ["A,2026-03-31,20,100,", "B,2026-04-01,20,100,", "C,2026-04-01,20,100,"]
   payments: List<Text> = ["P1,2026-04-01,A,120", "P2,2026-04-01,B,12", "P3,2026-02-10,C,12"]
-  expect listed(printed(invoices, payments, [], "2026-01")).is_empty()
-  expect listed(printed(invoices, payments, [], "2026-03"))
+  expect listed(printed(Files { invoices, payments }, "2026-01")).is_empty()
+  expect listed(printed(Files { invoices, payments }, "2026-03"))
     == ["A 20.00 0.00 0.00 0.00 20.00 120.00 unpaid", "C 20.00 2.00 0.00 0.00 18.00 108.00 unpaid"]
 }
 
-fn shuffled(take rows: List<Text>, seed: u64) -> List<Text> {
-  var rng = random.new(seed)
-  rng.shuffle(edit rows)
-  rows
+fn reordered(files: Files, reorder: fn(List<Text>) -> List<Text>) -> Files {
+  Files {
+    ..files,
+    invoices: reorder(files.invoices),
+    payments: reorder(files.payments),
+    credits: reorder(files.credits),
+    transfers: reorder(files.transfers),
+  }
+}
+
+fn shuffled(files: Files, seed: u64) -> Files {
+  reordered(files, rows => {
+    var rng = random.new(seed), mixed = rows
+    rng.shuffle(edit mixed)
+    mixed
+  })
 }
 
 test "a report doesn't depend on later invoices or entries, or on the order of rows" (
@@ -749,34 +721,16 @@ test "a report doesn't depend on later invoices or entries, or on the order of r
   seed: u64,
 ) {
   steps = made_possible(lines, drawn)
-  invoices = invoice_rows(lines, dates)
-  as_filed = printed(
-    invoices,
-    entry_rows(steps, false, span.last),
-    entry_rows(steps, true, span.last),
-    span.text(),
-    transfer_rows(steps, span.last),
-  )
-
-  (payments, credits) = (entry_rows(steps, false), entry_rows(steps, true))
-  transfers = transfer_rows(steps)
-  expect as_filed == printed(
-    invoices.reversed(),
-    payments.reversed(),
-    credits.reversed(),
-    span.text(),
-    transfers.reversed(),
-  )
+  as_filed = printed(files_of(lines, dates, steps, span.last), span.text())
+  var files = files_of(lines, dates, steps)
+  expect as_filed == printed(reordered(files, rows => rows.reversed()), span.text())
 
   // A new invoice that's dated by the period's end adds its own row, and changes only the Total.
   dated = each(0..days.size)
-  again = printed(
-    shuffled(invoices + ["H,{days[dated]},10,100,"], seed),
-    shuffled(payments + ["E9,9999-12-31,H,150"], seed),
-    shuffled(credits, seed),
-    span.text(),
-    shuffled(transfers + ["A,9999-12-31,H,I0,40"], seed),
-  )
+  files.invoices.push("H,{days[dated]},10,100,")
+  files.payments.push("E9,9999-12-31,H,150")
+  files.transfers.push("A,9999-12-31,H,I0,40")
+  again = printed(shuffled(files, seed), span.text())
   if dated > span.last {
     expect again == as_filed
   } else {
@@ -819,18 +773,24 @@ test "invisible characters in ids and column names never change a report" (
   span: Span,
   seed: u64,
 ) {
-  steps = made_possible(lines, drawn)
-  invoices = invoice_rows(lines, dates)
-  (payments, credits) = (entry_rows(steps, false), entry_rows(steps, true))
-  transfers = transfer_rows(steps)
-  expect printed(invoices, payments, credits, span.text(), transfers) == printed(
-    disguised(invoices, [0], seed),
-    disguised(payments, [0, 2], seed),
-    disguised(credits, [0, 2], seed),
-    span.text(),
-    disguised(transfers, [0, 2, 3], seed),
-    disguised(plain_headers, [0, 1, 2, 3, 4], seed),
+  plain = files_of(lines, dates, made_possible(lines, drawn))
+  headers = disguised(
+    [plain.invoices_header, plain.payments_header, plain.credits_header, plain.transfers_header],
+    [0, 1, 2, 3, 4],
+    seed,
   )
+  changed = Files {
+    invoices: disguised(plain.invoices, [0], seed),
+    payments: disguised(plain.payments, [0, 2], seed),
+    credits: disguised(plain.credits, [0, 2], seed),
+    transfers: disguised(plain.transfers, [0, 2, 3], seed),
+    invoices_header: headers[0],
+    payments_header: headers[1],
+    credits_header: headers[2],
+    transfers_header: headers[3],
+  }
+
+  expect printed(plain, span.text()) == printed(changed, span.text())
 }
 
 test "a damaged row gets a report or a refusal, and never a crash" (position: u8, new_text: Text) {
@@ -841,9 +801,14 @@ test "a damaged row gets a report or a refusal, and never a crash" (position: u8
   edit row = rows[position % 4]
   at = Int(position / 4) % row.size
   row = "{row[..at]}{new_text}{row[at + 1..]}"
-  _ = printed([rows[0]], [rows[1], "R,2026-01-04,A,-20"], [rows[2]], "2026-01", [rows[3]]) catch _ {
-    "refused"
+  files = Files {
+    invoices: [rows[0]],
+    payments: [rows[1], "R,2026-01-04,A,-20"],
+    credits: [rows[2]],
+    transfers: [rows[3]],
   }
+
+  _ = printed(files, "2026-01") catch _ { "refused" }
 }
 
 const most_cents = Int.max_value()
@@ -861,14 +826,12 @@ data HugeStep {
 
 type HugeSteps = List<HugeStep> where it.size <= 5
 
-fn ungrouped(cents: Int) -> Text { dollars(cents).replace(",", "") }
-
 test "books up to the limit never overflow, and only those beyond it are refused for their size" (
   steps: HugeSteps,
   span: Span,
 ) {
   // These come to just the limit.
-  quarter = ungrouped(most_cents / 4)
+  quarter = dollars(most_cents / 4)
   invoices: List<Text> = [
     "I0,2026-01-01,100,{quarter},",
     "I0,2026-01-01,0,{quarter},",
@@ -878,7 +841,7 @@ test "books up to the limit never overflow, and only those beyond it are refused
   var transfers = List<Text>(), moved: i128 = 0
   for at, step in steps {
     cents = huge_sizes[step.size]
-    amount = ungrouped(if step.kind == :refund { -cents } else { cents })
+    amount = dollars(if step.kind == :refund { -cents } else { cents })
     row = "E{at},{days[step.day]},I{step.invoice},{amount}"
     if step.kind == :credit {
       credits.push("{row},{if step.is_rated { ["100", "5"][step.invoice] } else { "" }}")
@@ -893,7 +856,7 @@ test "books up to the limit never overflow, and only those beyond it are refused
   }
 
   is_refused_for_size = {
-    _ = printed(invoices, payments, credits, span.text(), transfers)
+    _ = printed(Files { invoices, payments, credits, transfers }, span.text())
     false
   } catch failure {
     failure is not ImpossibleEntry(_)

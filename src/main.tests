@@ -53,10 +53,10 @@ fn run_on(files: Files, period: Str) -> CommandResult {
   if not files.credits.is_empty() { options += " --credits c.csv" }
   if not files.transfers.is_empty() { options += " --transfers t.csv" }
   scenarios.run(main, autostart: false, scene: () => {
-    write_file("i.csv", files.invoices_csv())
-    write_file("p.csv", files.payments_csv())
-    write_file("c.csv", files.credits_csv())
-    write_file("t.csv", files.transfers_csv())
+    write_file("i.csv", "{files.invoices_csv()}\n")
+    write_file("p.csv", "{files.payments_csv()}\n")
+    write_file("c.csv", "{files.credits_csv()}\n")
+    write_file("t.csv", "{files.transfers_csv()}\n")
     result = run_command(options)
   })
 

@@ -16,4 +16,11 @@ pub fn Files.payments_csv(self) -> Text { csv(@payments_header, @payments) }
 pub fn Files.credits_csv(self) -> Text { csv(@credits_header, @credits) }
 pub fn Files.transfers_csv(self) -> Text { csv(@transfers_header, @transfers) }
 
-fn csv(header: Str, rows: [Text]) -> Text { "{header}\n{rows.map(row => "{row}\n").join("")}" }
+// The last row has no line break.
+fn csv(header: Str, rows: [Text]) -> Text { "{header}\n{rows.join("\n")}" }
+
+// An amount as it's written in a file.
+pub fn dollars(cents: i128) -> Text {
+  size = max(cents, -cents)
+  "{if cents < 0 { "-" } else { "" }}{size / 100}.{Int(size % 100).zero_pad(2)}"
+}
