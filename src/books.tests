@@ -1,4 +1,8 @@
-import ./testing/files { dollars }
+import random
+import ./testing/drawn { InvoiceDates, Line, Span, Steps, files_of }
+import ./testing/files { Files, dollars }
+import ./testing/model { made_possible }
+import ./testing/reports { printed }
 
 fn invoices_from(rows: Str) -> Map<Text, Invoice> {
   read_invoices("invoice,date,rate,net,tax\n{rows}")
@@ -167,6 +171,68 @@ test "an id with nothing visible is refused as blank, even in an otherwise empty
   expect credits("{id},2026-01-02,A,5\n") fails Mistake { line: 2, message: "credit is blank" }
 }
 
+test "a no-break space after an id neither splits an invoice nor hides a repeated payment" {
+  invoices: List<Text> = ["A,2026-01-01,20,100,20", "A\u{a0},2026-01-01,5,100,5"]
+  text = printed(Files { invoices, payments: ["P,2026-01-02,A,225"] }, "2026-01")
+  expect text.contains("\nTotal         200.00    25.00\n")
+
+  payments: List<Text> = ["P,2026-01-02,A,60", "P\u{a0},2026-01-02,A,60"]
+  expect printed(Files { invoices, payments }, "2026-01") fails Mistake { line: 3, .. }
+}
+
+const invisible = "\u{ad}\u{200b}\u{200c}\u{200d}\u{200e}\u{200f}\u{202a}\u{202b}\u{202c}\u{202d}"
+  + "\u{202e}\u{2060}\u{2061}\u{2062}\u{2063}\u{2064}\u{2065}\u{2066}\u{2067}\u{2068}\u{2069}"
+  + "\u{feff}"
+
+// In these columns, puts spaces around each cell, and then invisible characters anywhere in it.
+fn disguised(rows: [Text], chosen: [Int], seed: u64) -> List<Text> {
+  var rng = random.new(seed), changed = List<Text>()
+  choices = invisible.char_list()
+  for row in rows {
+    var cells = row.split(',').map(cell => "{cell}")
+    for column, cell in row.split(',').list() {
+      if not chosen.has(column) { continue }
+      var chars = " {cell} ".char_list()
+      for _ in 0..rng.below(4) {
+        chars.insert(rng.below(chars.size + 1), choices[rng.below(choices.size)])
+      }
+
+      cells[column] = Text.from_chars(chars)
+    }
+
+    changed.push(cells.join(","))
+  }
+
+  changed
+}
+
+test "invisible characters in ids and column names never change a report" (
+  lines: List<Line>,
+  dates: InvoiceDates,
+  drawn: Steps,
+  span: Span,
+  seed: u64,
+) {
+  plain = files_of(lines, dates, made_possible(lines, drawn))
+  headers = disguised(
+    [plain.invoices_header, plain.payments_header, plain.credits_header, plain.transfers_header],
+    [0, 1, 2, 3, 4],
+    seed,
+  )
+  changed = Files {
+    invoices: disguised(plain.invoices, [0], seed),
+    payments: disguised(plain.payments, [0, 2], seed),
+    credits: disguised(plain.credits, [0, 2], seed),
+    transfers: disguised(plain.transfers, [0, 2, 3], seed),
+    invoices_header: headers[0],
+    payments_header: headers[1],
+    credits_header: headers[2],
+    transfers_header: headers[3],
+  }
+
+  expect printed(plain, span.text()) == printed(changed, span.text())
+}
+
 test "rates that differ in their last place are kept apart, and named in full" {
   expect charges(["7.0625,100,", "7.0626,100,", "100,1,"])
     == "100% 1.00 1.00, 7.0626% 100.00 7.06, 7.0625% 100.00 7.06"
@@ -310,4 +376,22 @@ test "a transfer with a blank cell is refused, and never skipped" {
     line: 2,
     message: "{["transfer", "date", "from", "to", "amount"][column]} is blank",
   }
+}
+
+test "a damaged row gets a report or a refusal, and never a crash" (position: u8, new_text: Text) {
+  var rows: List<Text> = [
+    "A,2026-01-01,8.875%,100.00,", "P,2026-01-02,A,50.00", "C,2026-01-03,A,70,8.875",
+    "T,2026-01-05,A,A,1",
+  ]
+  edit row = rows[position % 4]
+  at = Int(position / 4) % row.size
+  row = "{row[..at]}{new_text}{row[at + 1..]}"
+  files = Files {
+    invoices: [rows[0]],
+    payments: [rows[1], "R,2026-01-04,A,-20"],
+    credits: [rows[2]],
+    transfers: [rows[3]],
+  }
+
+  _ = printed(files, "2026-01") catch _ { "refused" }
 }

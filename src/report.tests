@@ -1,4 +1,6 @@
 import ./books
+import ./testing/files { Files }
+import ./testing/reports { listed, printed }
 
 const invoice_rows = """
   invoice,date,rate,net,tax
@@ -64,4 +66,42 @@ test "an invoice's standing counts what came before the period, and nothing afte
     },
   ]
   expect standings[0].unpaid() == Taxed { net: 60, tax: 7.50 }
+}
+
+test "a note for several invoices is listed by invoice, and then by rate" {
+  invoices: List<Text> = ["A,2026-01-01,0,9,", "A,2026-01-01,5,9,", "B,2026-01-01,20,9,"]
+  credits: List<Text> = ["C,2026-01-02,B,3,20", "C,2026-01-02,A,2,0", "C,2026-01-02,A,1,5"]
+  text = printed(Files { invoices, credits }, "2026-01")
+  rows = text.lines().filter(line => line.contains("credit C"))
+  expect rows.map(row => row.words().list()[3..6].join(" ")).join(", ")
+    == "A 1.00 5%, A 2.00 0%, B 3.00 20%"
+}
+
+test "the table by invoice counts the period's first and last days, and not the day after" {
+  payments: List<Text> = [
+    "P1,2025-12-31,A,6", "P2,2026-01-01,A,12", "P3,2026-01-31,A,24", "P4,2026-02-01,A,48",
+  ]
+  text = printed(Files { invoices: ["A,2025-12-01,20,100,20"], payments }, "2026-01")
+  expect text.ends_with(
+    "A          20.00         1.00     6.00      0.00        13.00  78.00 unpaid\n"
+      + "Total      20.00         1.00     6.00      0.00        13.00\n"
+  )
+}
+
+test "an unpaid invoice is listed from its date, or from a deposit before that" {
+  invoices: List<Text> = ["A,2026-03-31,20,100,", "B,2026-04-01,20,100,", "C,2026-04-01,20,100,"]
+  payments: List<Text> = ["P1,2026-04-01,A,120", "P2,2026-04-01,B,12", "P3,2026-02-10,C,12"]
+  expect listed(printed(Files { invoices, payments }, "2026-01")).is_empty()
+  expect listed(printed(Files { invoices, payments }, "2026-03"))
+    == ["A 20.00 0.00 0.00 0.00 20.00 120.00 unpaid", "C 20.00 2.00 0.00 0.00 18.00 108.00 unpaid"]
+}
+
+test "a payment that replaces one refunded on the same day is flagged, and adds no tax" {
+  payments: List<Text> = ["P1,2026-01-02,A,120", "R,2026-02-10,A,-120", "P2,2026-02-10,A,120"]
+  text = printed(Files { invoices: ["A,2026-01-01,20,100,20"], payments }, "2026-02")
+  expect text.contains("payment P2 on 2026-02-10 exceeds invoice A's balance by 120.00,")
+  expect text.contains("\nTotal           0.00     0.00\n")
+  expect text.ends_with(
+    "  settled\nTotal      20.00        20.00     0.00      0.00         0.00\n"
+  )
 }
