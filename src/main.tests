@@ -129,6 +129,13 @@ test "a wrong command line or a file that can't be read exits with 2" with scena
   })
 }
 
+test "a period that ends before it starts is a wrong option" with scenarios {
+  files = Files { invoices: ["A,2026-01-05,20,100.00,20.00"], payments: ["P1,2026-01-10,A,60.00"] }
+
+  run = run_on(files, "2026-03-31..2026-01-01")
+  expect run.exit_code == 2 and run.stdout.is_empty() and run.stderr.contains("earlier date first")
+}
+
 test "a reader that goes away ends the tool with 141" with scenarios {
   with_example(() => {
     process = start_command("{required} --period 2026")
@@ -153,6 +160,40 @@ test "an id can't forge a line of the report or control the terminal" with scena
 
 // ---- Reading the files ----
 
+test "files are read as a spreadsheet saves them, with columns in any order" with scenarios {
+  files = Files {
+    invoices_header: "Net,Tax,Rate,Item,Date,Invoice\r",
+    invoices: [
+      "120.00,,8.875,Desk,2026-02-02,A\r",
+      "-20.00,,8.875%,Discount,2026-02-02,A\r",
+      "108.88,,0,\"Books, used\",2026-02-02,A\r",
+    ],
+    payments_header: "Amount,Invoice,Date,Payment\r",
+    payments: ["100.01,A,2026-12-31,P1\r", "117.75,A,2027-01-01,P2\r"],
+  }
+
+  stdout = """
+    Cash-basis sales tax, 2026-01-01 to 2026-12-31
+
+    Rate    Taxable sales  Tax due
+    8.875%          45.93     4.08
+    0%              50.00     0.00
+    Total           95.93     4.08
+
+    Payments and refunds
+    Date        Entry       Invoice  Received    Rate  Taxable sales  Tax due  Overpaid
+    2026-12-31  payment P1  A          100.01  8.875%          45.93     4.08
+    2026-12-31  payment P1  A                      0%          50.00     0.00
+
+    Tax by invoice, at 2026-12-31
+    Invoice  Charged  Due earlier  Due now  Canceled  Not yet due  Status
+    A           8.88         0.00     4.08      0.00         4.80  117.75 unpaid
+    Total       8.88         0.00     4.08      0.00         4.80
+
+    """
+  expect run_on(files, "2026") == CommandResult { stdout }
+}
+
 test "a mistake in a file is named by its line, and no report is printed" with scenarios {
   var files = Files { invoices: ["INV-1,2025-12-10,20,1000.00,200.00"] }
   files.payments = ["P,2026-01-01,INV-1,5", "Q,2026-01-01,INV-9,5"]
@@ -171,6 +212,28 @@ test "a mistake is named by its own file and line, even if it's after the period
     expect run_command("{required} --credits c.csv --period 2026")
       == refusal(1, "c.csv:5: a credit's amount can't be negative")
   })
+}
+
+test "a refund of a cent too much is refused, even after the period" with scenarios {
+  files = Files {
+    invoices: ["A,2026-01-05,20,100.00,20.00"],
+    payments: ["P1,2026-01-10,A,60.00", "R1,2026-07-01,A,-60.01"],
+  }
+
+  expect run_on(files, "2026-Q1") == refusal(
+    1,
+    "p.csv:3: refund R1 of 60.01 is more than the 60.00 that invoice A had received by 2026-07-01",
+  )
+}
+
+test "a negative credit is refused, even if it names a rate" with scenarios {
+  files = Files {
+    invoices: ["A,2026-01-05,20,100.00,20.00"],
+    payments: ["P1,2026-01-10,A,60.00"],
+    credits: ["C1,2026-01-20,A,12.00,", "C2,2026-01-21,A,-12.00,20"],
+  }
+
+  expect run_on(files, "2026-Q1") == refusal(1, "c.csv:3: a credit's amount can't be negative")
 }
 
 test "a file that's given as another kind is refused for its header" with scenarios {
@@ -580,6 +643,47 @@ test "refunds release credit at named rates before other held credit" with scena
   expect run_on(files, "2026-Q1") == CommandResult { stdout }
 }
 
+test "a bounced payment and its replacement can change the tax after such a credit" with scenarios {
+  files = Files {
+    invoices: ["A,2026-01-01,20,1000.00,200.00", "A,2026-01-01,0,1000.00,0.00"],
+    payments: ["P1,2026-01-10,A,1100.00", "R1,2026-02-10,A,-1100.00", "P2,2026-02-10,A,1100.00"],
+    credits: ["C1,2026-01-20,A,500.00,0"],
+  }
+
+  stdout = """
+    Cash-basis sales tax, 2026-01-01 to 2026-03-31
+
+    Rate   Taxable sales  Tax due
+    20%           647.06   129.41
+    0%            323.53     0.00
+    Total         970.59   129.41
+
+    Flags
+    OVERPAYMENT: payment P2 on 2026-02-10 exceeds invoice A's balance by 500.00, which isn't a taxable sale.
+
+    Payments and refunds
+    Date        Entry       Invoice   Received  Rate  Taxable sales  Tax due  Overpaid
+    2026-01-10  payment P1  A         1,100.00   20%         500.00   100.00
+    2026-01-10  payment P1  A                     0%         500.00     0.00
+    2026-02-10  payment P2  A         1,100.00   20%         500.00   100.00
+    2026-02-10  payment P2  A                                                   500.00
+    2026-02-10  refund R1   A        -1,100.00   20%        -352.94   -70.59
+    2026-02-10  refund R1   A                     0%        -176.47     0.00
+    2026-02-10  refund R1   A                                                  -500.00
+
+    Credit notes
+    Date        Entry      Invoice  Credited  Rate  Sales canceled  Tax canceled  Held
+    2026-01-20  credit C1  A          500.00    0%          500.00          0.00
+
+    Tax by invoice, at 2026-03-31
+    Invoice  Charged  Due earlier  Due now  Canceled  Not yet due  Status
+    A         200.00         0.00   129.41      0.00        70.59  600.00 unpaid
+    Total     200.00         0.00   129.41      0.00        70.59
+
+    """
+  expect run_on(files, "2026-Q1") == CommandResult { stdout }
+}
+
 test "a credit beyond what's left at its rate, or at a rate that isn't there, is refused"
     with scenarios {
   var files = Files { invoices: half_exempt, payments: ["P1,2026-02-10,A,1200.00"] }
@@ -696,6 +800,22 @@ test "the transfer that's named is the first that's too large, and not one that 
   )
 }
 
+test "of two transfers that are too large, the earlier one is named" with scenarios {
+  files = Files {
+    invoices: [
+      "A,2026-01-05,20,100.00,20.00", "B,2026-01-06,20,100.00,20.00",
+      "Z,2026-01-07,20,100.00,20.00",
+    ],
+    payments: ["P1,2026-01-10,A,120.00", "P2,2026-01-10,Z,130.00"],
+    transfers: ["T2,2026-02-11,A,B,60.00", "T1,2026-02-10,Z,A,50.00"],
+  }
+
+  expect run_on(files, "2026-Q1") == refusal(
+    1,
+    "t.csv:3: transfer T1 of 50.00 is more than the 10.00 that invoice Z had free to move by 2026-02-10",
+  )
+}
+
 // ---- The table by invoice ----
 
 test "an invoice that nobody has paid is listed" with scenarios {
@@ -759,6 +879,31 @@ test "open invoices go among the others by id, even at 0%" with scenarios {
 
     """
   expect run_on(files, "2026-Q2") == CommandResult { stdout }
+}
+
+test "an invoice that's dated after the period is listed only if it had a deposit" with scenarios {
+  files = Files {
+    invoices: [
+      "A,2026-04-10,20,1000.00,200.00", "B,2026-04-01,20,100.00,20.00",
+      "C,2026-03-31,5,100.00,5.00",
+    ],
+    payments: ["P1,2026-02-20,A,600.00", "P2,2026-04-02,B,120.00"],
+  }
+
+  stdout = """
+    Cash-basis sales tax, 2026-03-01 to 2026-03-31
+
+    Rate   Taxable sales  Tax due
+    Total           0.00     0.00
+
+    Tax by invoice, at 2026-03-31
+    Invoice  Charged  Due earlier  Due now  Canceled  Not yet due  Status
+    A         200.00       100.00     0.00      0.00       100.00  600.00 unpaid
+    C           5.00         0.00     0.00      0.00         5.00  105.00 unpaid
+    Total     205.00       100.00     0.00      0.00       105.00
+
+    """
+  expect run_on(files, "2026-03") == CommandResult { stdout }
 }
 
 test "what's still held from an earlier period is listed, and isn't flagged again" with scenarios {
@@ -907,6 +1052,35 @@ test "tax that's more than 1.00 from its rate is flagged, and still counts" with
 
     """
   expect run_on(files, "2026-Q1") == CommandResult { stdout }
+}
+
+test "a transfer of nothing gets the tax of both its invoices checked" with scenarios {
+  files = Files {
+    invoices: [
+      "A,2026-01-05,20,100.00,30.00", "B,2026-01-06,20,100.00,20.00",
+      "C,2026-01-07,20,100.00,30.00",
+    ],
+    payments: ["P1,2026-01-10,A,130.00", "P2,2026-01-10,B,120.00", "P3,2026-01-10,C,130.00"],
+    transfers: ["T1,2026-04-02,A,B,0.00"],
+  }
+
+  stdout = """
+    Cash-basis sales tax, 2026-04-01 to 2026-06-30
+
+    Rate   Taxable sales  Tax due
+    Total           0.00     0.00
+
+    Flags
+    CHECK TAX: invoice A has 30.00 of tax on 100.00, which isn't 20%.
+
+    Tax by invoice, at 2026-06-30
+    Invoice  Charged  Due earlier  Due now  Canceled  Not yet due  Status
+    A          30.00        30.00     0.00      0.00         0.00  settled
+    B          20.00        20.00     0.00      0.00         0.00  settled
+    Total      50.00        50.00     0.00      0.00         0.00
+
+    """
+  expect run_on(files, "2026-Q2") == CommandResult { stdout }
 }
 
 test "a credit's rate under another name is refused, and not ignored" with scenarios {
