@@ -1,7 +1,7 @@
 // Turns the bookkeeper's files into invoices and entries, and refuses those that make no sense.
 import time
-import ./ledger { Charge, Entry, Invoice, Kind, has_no_repeats, transfers_cancel_out }
 import ./money { Amount, Money, Rate }
+import ./records { Charge, Entry, Invoice, Kind, has_no_repeats, transfers_cancel_out }
 import ./sheet { Mistake }
 
 // An invoice's lines at one rate. `net_without_tax` is the part of `net` whose tax was left blank.

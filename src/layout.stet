@@ -1,8 +1,9 @@
 // Lays a report out as plain text.
 import printf
 import unicode { Align }
-import ./ledger { Entry, Posting, Share }
+import ./ledger { Posting, Share }
 import ./money { Money, Taxed, percent }
+import ./records { Entry }
 import ./report { Report, Standing, TaxColumns, tax_columns }
 import ./slips { Slip }
 

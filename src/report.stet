@@ -2,9 +2,12 @@
 part proofs/report
 
 import ./account { Account }
-import ./ledger { Entry, History, Invoice, Posting, agree_through, comes_before, has_no_repeats }
+import ./ledger { History, Posting, agree_through }
 import ./money { Money, Rate, Taxed, is_total_of }
 import ./period { Period }
+import ./records {
+  Entry, Invoice, cash_received, comes_before, has_no_repeats, transfers_cancel_out,
+}
 import ./slips { Slip }
 
 // Where an invoice stood at the end of the period.
@@ -307,7 +310,7 @@ pub fn build(invoices: Map<Text, Invoice>, entries: [Entry], period: Period) -> 
 
   // Two entries that tie would be taken in the order of their rows.
   proved require has_no_repeats(entries)
-  proved require ledger.transfers_cancel_out(entries)
+  proved require transfers_cancel_out(entries)
 
   claim if fails { ledger.has_impossible_entry(invoices, entries) }
 
@@ -325,7 +328,7 @@ pub fn build(invoices: Map<Text, Invoice>, entries: [Entry], period: Period) -> 
     money.total_gross(result.totals.values()) + result.postings.sum(posting => posting.overpaid)
       == entries
         .filter(entry => period.first <= entry.date <= period.last)
-        .sum(entry => if entry.is_transfer() { 0 } else { ledger.cash_received(entry) })
+        .sum(entry => if entry.is_transfer() { 0 } else { cash_received(entry) })
   }
 
   // The Total in the table by invoice has the same tax due as the rates have between them.
@@ -394,7 +397,7 @@ pub proof fn filed_report_stays_the_same(
   require every id, invoice in invoices_now { invoice.id == id }
   require ledger.agree_where_shared(invoices_then, invoices_now)
   require has_no_repeats(then), has_no_repeats(now), agree_through(then, now, period.last)
-  require ledger.transfers_cancel_out(then), ledger.transfers_cancel_out(now)
+  require transfers_cancel_out(then), transfers_cancel_out(now)
 
   claim if build(invoices_then, then, period) returns filed
       and build(invoices_now, now, period) returns again {

@@ -1,8 +1,8 @@
 // Finds what looks like a slip in the files, but may be right. It's flagged, and still counts.
 import time { Date }
-import ./ledger { Charge, Entry, Invoice, Kind }
 import ./money { Money }
 import ./period { Period }
+import ./records { Charge, Entry, Invoice, Kind }
 
 const tax_tolerance: Money = 1
 

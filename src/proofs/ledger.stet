@@ -175,7 +175,7 @@ proof fn covered_by_credits(history: History, count: Int, at: Int) {
 proof fn same_entries_same_figures(a: History, b: History, count: Int) {
   require identical(a.invoice, b.invoice), 0 <= count <= a.postings.size, count <= b.postings.size
   require every i in 0..count {
-    identical(a.postings[i].entry.unnumbered(), b.postings[i].entry.unnumbered())
+    identical(without_line(a.postings[i].entry), without_line(b.postings[i].entry))
   }
 
   decreases count
@@ -196,13 +196,13 @@ proof fn same_entries_same_figures(a: History, b: History, count: Int) {
   same_entries_same_figures(a, b, count - 1)
   ours = a.postings[count - 1]
   theirs = b.postings[count - 1]
-  prove identical(ours.entry.unnumbered(), theirs.entry.unnumbered())
+  prove identical(without_line(ours.entry), without_line(theirs.entry))
   prove identical(effect_of(ours), effect_of(theirs))
   prove every at, share in ours.shares { identical(share, theirs.shares[at]) }
 }
 
 spec fn entries_through(history: History, day: time.Date) -> [Entry] {
-  history.postings[..history.count_through(day)].map(posting => posting.entry.unnumbered())
+  history.postings[..history.count_through(day)].map(posting => without_line(posting.entry))
 }
 
 // A history has each of its invoice's entries, and no other.
@@ -263,12 +263,12 @@ proof fn covered_entries_are_posted(
   counted_come_first(b, day)
   prove every i in 0..a.count_through(day) {
     any j in 0..b.count_through(day) {
-      identical(a.postings[i].entry.unnumbered(), b.postings[j].entry.unnumbered())
+      identical(without_line(a.postings[i].entry), without_line(b.postings[j].entry))
     }
   }
 
   prove every j in 0..b.count_through(day) {
-    identical(entries_through(b, day)[j], b.postings[j].entry.unnumbered())
+    identical(entries_through(b, day)[j], without_line(b.postings[j].entry))
   }
 }
 

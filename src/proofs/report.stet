@@ -18,25 +18,25 @@ proof fn accounts_for_the_entries(
   claim is_permutation(report.postings.map(posting => posting.entry), dated)
   claim report.postings.sum(posting => ledger.reported_gross(posting))
       + report.postings.sum(posting => posting.overpaid)
-    == dated.sum(entry => ledger.cash_received(entry))
+    == dated.sum(entry => cash_received(entry))
 
   ledger.all_are_sound(histories)
   prove every posting in report.postings {
-    ledger.reported_gross(posting) + posting.overpaid == ledger.cash_received(posting.entry)
+    ledger.reported_gross(posting) + posting.overpaid == cash_received(posting.entry)
   }
 
   prove report.postings.sum(posting => ledger.reported_gross(posting))
       + report.postings.sum(posting => posting.overpaid)
-    == report.postings.map(posting => posting.entry).sum(entry => ledger.cash_received(entry))
+    == report.postings.map(posting => posting.entry).sum(entry => cash_received(entry))
   prove is_permutation(report.postings.map(posting => posting.entry), dated)
 }
 
 proof fn transfers_bring_nothing(entries: [Entry], period: Period) {
-  require ledger.transfers_cancel_out(entries)
+  require transfers_cancel_out(entries)
 
   spec dated = entries.filter(entry => period.first <= entry.date <= period.last)
-  claim dated.sum(entry => ledger.cash_received(entry))
-    == dated.sum(entry => if entry.is_transfer() { 0 } else { ledger.cash_received(entry) })
+  claim dated.sum(entry => cash_received(entry))
+    == dated.sum(entry => if entry.is_transfer() { 0 } else { cash_received(entry) })
 
   cash_is_received_or_transferred(dated, period)
 }
@@ -44,9 +44,9 @@ proof fn transfers_bring_nothing(entries: [Entry], period: Period) {
 proof fn cash_is_received_or_transferred(dated: [Entry], period: Period) {
   require every entry in dated { period.first <= entry.date <= period.last }
   decreases dated.size
-  claim dated.sum(entry => ledger.cash_received(entry))
-    == dated.sum(entry => if entry.is_transfer() { 0 } else { ledger.cash_received(entry) })
-      + dated.sum(entry => ledger.cash_transferred(entry, period))
+  claim dated.sum(entry => cash_received(entry))
+    == dated.sum(entry => if entry.is_transfer() { 0 } else { cash_received(entry) })
+      + dated.sum(entry => records.cash_transferred(entry, period))
 
   if dated.size > 0 {
     cash_is_received_or_transferred(dated[..dated.size - 1], period)
