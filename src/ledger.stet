@@ -1,13 +1,10 @@
 // Takes each invoice's entries in date order, and keeps what each did.
-part proofs/ledger
+part theorems/invoice, proofs/ledger
 
 import time
 import ./account { Account, Effect, is_credit, is_credit_at, is_payment, is_refund, left_to_credit }
 import ./money { Amount, Money, Rate, Taxed, total_gross }
-import ./records {
-  Charge, Entry, Invoice, Kind, cash_received, comes_before, credit_given, has_no_repeats,
-  is_in_order,
-}
+import ./records { Charge, Entry, Invoice, Kind, cash_received, credit_given, is_in_order }
 
 // What an entry did at one rate.
 pub data Share { rate: Rate, reported: Taxed, canceled: Taxed }
@@ -17,32 +14,6 @@ pub data Posting { entry: Entry, shares: List<Share>, overpaid: Money, held_cred
 
 // An entry that's more than its invoice allowed by then. `most` would have been accepted.
 pub data ImpossibleEntry { entry: Entry, most: Money }
-
-// These leave out an entry's place in its file, which isn't part of a report.
-pub spec fn without_line(entry: Entry) -> Entry { Entry { ..entry, line: 0 } }
-pub spec fn Posting.unnumbered(self) -> Posting { Posting { ..self, entry: without_line(@entry) } }
-
-// Whether the two lists have the same entries up to the end of `day`, in any order and on any
-// lines.
-pub spec fn agree_through(a: [Entry], b: [Entry], day: time.Date) -> Bool {
-  is_covered_through(a, b, day) and is_covered_through(b, a, day)
-}
-
-pub spec fn is_covered_through(some_entries: [Entry], others: [Entry], day: time.Date) -> Bool {
-  every entry in some_entries {
-    entry.date > day or any other in others { identical(without_line(other), without_line(entry)) }
-  }
-}
-
-// Whether each invoice that's in both is the same in both.
-pub spec fn agree_where_shared(a: Map<Text, Invoice>, b: Map<Text, Invoice>) -> Bool {
-  every id, invoice in a { not b.has(id) or b.get(id) == invoice }
-}
-
-// Whether `b` has each of the invoices in `a` that's dated by the end of `day`.
-pub spec fn are_kept_through(a: Map<Text, Invoice>, b: Map<Text, Invoice>, day: time.Date) -> Bool {
-  every id, invoice in a { invoice.date > day or b.has(id) }
-}
 
 pub spec fn reported_gross(posting: Posting) -> Money {
   posting.shares.sum(share => share.reported.net + share.reported.tax)
@@ -96,7 +67,7 @@ pub spec fn is_balance(account: Account, invoice: Invoice, postings: [Posting]) 
     }
 }
 
-spec fn effect_of(posting: Posting) -> Effect {
+pub spec fn effect_of(posting: Posting) -> Effect {
   Effect {
     reported: posting.shares.map(share => share.reported),
     canceled: posting.shares.map(share => share.canceled),
@@ -441,92 +412,4 @@ pub fn replay_all(invoices: Map<Text, Invoice>, entries: [Entry]) -> List<Histor
   }
 
   histories
-}
-
-// Whether the tax that was reported and the tax that was canceled come to the invoice's own tax, at
-// every rate, and so do the sales.
-pub spec fn add_up_to(postings: [Posting], invoice: Invoice) -> Bool {
-  every at, charge in invoice.charges {
-    reported_tax(postings, at) + canceled_tax(postings, at) == charge.tax
-      and reported_net(postings, at) + canceled_net(postings, at) == charge.net
-  }
-}
-
-// After any number of postings, they add up to the invoice just when nothing is unpaid.
-pub proof fn settled_invoice_adds_up(history: History, count: Int) {
-  require 0 <= count <= history.postings.size
-
-  claim (total_gross(history.balances[count].unpaid) == 0)
-    == add_up_to(history.postings[..count], history.invoice)
-}
-
-// Settled or not, and after any number of postings, the tax reported at a rate is never negative,
-// and never more than was charged and not canceled. So a refund can't take back tax that will only
-// be reported later.
-pub proof fn reported_tax_stays_within_the_invoice(history: History, count: Int) {
-  require 0 <= count <= history.postings.size
-
-  spec so_far = history.postings[..count]
-  claim every at, charge in history.invoice.charges {
-    0 <= reported_tax(so_far, at) <= charge.tax - canceled_tax(so_far, at)
-      and canceled_tax(so_far, at) >= 0
-  }
-
-  prove is_balance(history.balances[count], history.invoice, so_far)
-}
-
-// After any number of postings, the tax reported at a rate is within half a cent of the invoice's
-// proportion of what's been paid there. The same goes for the tax in what credits canceled.
-pub proof fn tax_never_drifts(history: History, count: Int) {
-  require 0 <= count <= history.postings.size
-
-  spec so_far = history.postings[..count]
-  claim every at, charge in history.invoice.charges {
-    is_within_half_a_cent(reported_net(so_far, at), reported_tax(so_far, at), charge)
-      and is_within_half_a_cent(canceled_net(so_far, at), canceled_tax(so_far, at), charge)
-  }
-
-  prove is_balance(history.balances[count], history.invoice, so_far)
-}
-
-// The sum of the credits that name this rate, or that name none.
-spec fn credit_naming(postings: [Posting], rate: Rate?) -> Money {
-  postings.sum(posting => if posting.entry.rate == rate { credit_given(posting.entry) } else { 0 })
-}
-
-// After any number of postings, what's canceled at a rate is covered by the credits that named that
-// rate or none. So one that names a rate never cancels anything at another, even once it's
-// released.
-pub proof fn credit_stays_at_its_rate(history: History, count: Int) {
-  require 0 <= count <= history.postings.size
-
-  spec so_far = history.postings[..count]
-  claim every at, charge in history.invoice.charges {
-    canceled_net(so_far, at) + canceled_tax(so_far, at)
-      <= credit_naming(so_far, charge.rate) + credit_naming(so_far, none)
-  }
-
-  prove every at, charge in history.invoice.charges {
-    account.credit_in_reach(history.balances[count], at)
-      <= credit_naming(so_far, charge.rate) + credit_naming(so_far, none)
-  } by {
-    covered_by_credits(history, count, at)
-  }
-}
-
-// At every rate, an invoice owes just as much after a transfer out of it as before.
-pub proof fn transfer_leaves_no_more_owed(history: History, i: Int) {
-  require 0 <= i < history.postings.size, history.postings[i].entry.kind == :transfer_out
-
-  claim every at, before in history.balances[i].unpaid {
-    after = history.balances[i + 1].unpaid[at]
-    after.net + after.tax == before.net + before.tax
-  }
-}
-
-// Whether `tax` is at most half a cent from the charge's proportion of tax in `net + tax`.
-spec fn is_within_half_a_cent(net: Money, tax: Money, charge: Charge) -> Bool {
-  size = (charge.net + charge.tax).units
-  exact = (net + tax).units * charge.tax.units
-  (2 * tax.units - 1) * size <= 2 * exact <= (2 * tax.units + 1) * size
 }

@@ -1,8 +1,9 @@
 // Works out one period's figures from the whole history of every invoice.
-part proofs/report
+part theorems/filed_report, proofs/report, proofs/filed_report
 
+import time
 import ./account { Account }
-import ./ledger { History, Posting, agree_through }
+import ./ledger { History, Posting }
 import ./money { Money, Rate, Taxed, is_total_of }
 import ./period { Period }
 import ./records {
@@ -363,63 +364,4 @@ pub fn build(invoices: Map<Text, Invoice>, entries: [Entry], period: Period) -> 
   proof accounts_for_the_entries(report, histories, entries, period)
   proof transfers_bring_nothing(entries, period)
   report
-}
-
-// Whether the reports' totals and postings differ in nothing but the lines that their entries were
-// read from.
-spec fn is_same_return(a: Report, b: Report) -> Bool {
-  a.period == b.period
-    and a.totals == b.totals
-    and identical(
-      a.postings.map(posting => posting.unnumbered()),
-      b.postings.map(posting => posting.unnumbered()),
-    )
-}
-
-// Whether each row that was filed for one of these invoices is there again.
-spec fn keeps_rows(filed: [Standing], again: [Standing], invoices: Map<Text, Invoice>) -> Bool {
-  every row in filed {
-    not invoices.has(row.invoice) or any other in again { identical(row, other) }
-  }
-}
-
-// A report and its flags don't change when invoices or entries after its period are added, or when
-// either are put in another order. An invoice that's added with an earlier date can only add a row
-// to the table by invoice.
-pub proof fn filed_report_stays_the_same(
-  invoices_then: Map<Text, Invoice>,
-  invoices_now: Map<Text, Invoice>,
-  then: [Entry],
-  now: [Entry],
-  period: Period,
-) {
-  require every id, invoice in invoices_then { invoice.id == id }
-  require every id, invoice in invoices_now { invoice.id == id }
-  require ledger.agree_where_shared(invoices_then, invoices_now)
-  require has_no_repeats(then), has_no_repeats(now), agree_through(then, now, period.last)
-  require transfers_cancel_out(then), transfers_cancel_out(now)
-
-  claim if build(invoices_then, then, period) returns filed
-      and build(invoices_now, now, period) returns again {
-    is_same_return(filed, again)
-      and filed.slips == again.slips
-      and keeps_rows(filed.standings, again.standings, invoices_now)
-      and keeps_rows(again.standings, filed.standings, invoices_then)
-      and if ledger.are_kept_through(invoices_then, invoices_now, period.last)
-          and ledger.are_kept_through(invoices_now, invoices_then, period.last) {
-            identical(filed.standings, again.standings)
-          }
-  }
-
-  if build(invoices_then, then, period) returns filed
-      and build(invoices_now, now, period) returns again {
-    if ledger.replay_all(invoices_then, then) returns a
-        and ledger.replay_all(invoices_now, now) returns b {
-      same_entries_same_return(filed, again, a, b, invoices_then, invoices_now, then, now, period)
-      same_entries_same_standings(
-        filed.standings, again.standings, a, b, invoices_then, invoices_now, then, now, period,
-      )
-      same_entries_same_slips(filed, again, invoices_then, invoices_now, then, now, period)
-    }
-  }
 }

@@ -1,4 +1,4 @@
-// Lemmas for the claims in ledger.stet.
+// Lemmas for the claims in ledger.stet and theorems/invoice.stet.
 part of ledger
 
 proof fn refusal_is_reached(history: History, in_order: List<Entry>, entries: [Entry]) {
@@ -169,146 +169,4 @@ proof fn covered_by_credits(history: History, count: Int, at: Int) {
     history.balances[count],
     at,
   )
-}
-
-// Two histories of one invoice that begin with the same entries begin with the same figures.
-proof fn same_entries_same_figures(a: History, b: History, count: Int) {
-  require identical(a.invoice, b.invoice), 0 <= count <= a.postings.size, count <= b.postings.size
-  require every i in 0..count {
-    identical(without_line(a.postings[i].entry), without_line(b.postings[i].entry))
-  }
-
-  decreases count
-  claim every i in 0..=count { identical(a.balances[i], b.balances[i]) }
-  claim every i in 0..count {
-    identical(a.postings[i].unnumbered(), b.postings[i].unnumbered())
-  }
-
-  if count == 0 {
-    prove is_balance(a.balances[0], a.invoice, []) and is_balance(b.balances[0], a.invoice, [])
-    prove identical(a.balances[0].billed, b.balances[0].billed)
-    prove identical(a.balances[0].paid, b.balances[0].paid)
-    prove identical(a.balances[0].credited, b.balances[0].credited)
-    prove identical(a.balances[0].unpaid, b.balances[0].unpaid)
-    return
-  }
-
-  same_entries_same_figures(a, b, count - 1)
-  ours = a.postings[count - 1]
-  theirs = b.postings[count - 1]
-  prove identical(without_line(ours.entry), without_line(theirs.entry))
-  prove identical(effect_of(ours), effect_of(theirs))
-  prove every at, share in ours.shares { identical(share, theirs.shares[at]) }
-}
-
-spec fn entries_through(history: History, day: time.Date) -> [Entry] {
-  history.postings[..history.count_through(day)].map(posting => without_line(posting.entry))
-}
-
-// A history has each of its invoice's entries, and no other.
-pub proof fn has_its_own_entries(history: History, invoices: Map<Text, Invoice>, entries: [Entry]) {
-  require is_replay_of(history, invoices, entries)
-  claim history.is_in_date_order()
-  claim every posting in history.postings {
-    posting.entry.invoice == history.invoice.id
-      and any entry in entries { identical(entry, posting.entry) }
-  }
-
-  claim every entry in entries {
-    entry.invoice != history.invoice.id
-      or any posting in history.postings { identical(entry, posting.entry) }
-  }
-}
-
-// Without repeats, no two of an invoice's entries tie.
-proof fn no_entries_tie(
-  history: History,
-  invoices: Map<Text, Invoice>,
-  entries: [Entry],
-  day: time.Date,
-) {
-  require is_replay_of(history, invoices, entries), has_no_repeats(entries)
-  claim entries_through(history, day).strictly_sorted((x, y) => comes_before(x, y))
-
-  own = entries.filter(entry => entry.invoice == history.invoice.id)
-  posted = history.postings.map(posting => posting.entry)
-  prove has_no_repeats(own)
-  permutation_distinct(posted, own, entry => entry.identity())
-  has_its_own_entries(history, invoices, entries)
-  prove every j in 0..posted.size {
-    every i in 0..j { comes_before(posted[i], posted[j]) }
-  }
-}
-
-proof fn covered_entries_are_posted(
-  a: History,
-  b: History,
-  our_invoices: Map<Text, Invoice>,
-  their_invoices: Map<Text, Invoice>,
-  ours: [Entry],
-  theirs: [Entry],
-  day: time.Date,
-) {
-  require is_replay_of(a, our_invoices, ours),
-    is_replay_of(b, their_invoices, theirs),
-    a.invoice.id == b.invoice.id
-  require is_covered_through(ours, theirs, day)
-  claim every x in entries_through(a, day) {
-    any y in entries_through(b, day) { identical(x, y) }
-  }
-
-  has_its_own_entries(a, our_invoices, ours)
-  has_its_own_entries(b, their_invoices, theirs)
-  counted_come_first(a, day)
-  counted_come_first(b, day)
-  prove every i in 0..a.count_through(day) {
-    any j in 0..b.count_through(day) {
-      identical(without_line(a.postings[i].entry), without_line(b.postings[j].entry))
-    }
-  }
-
-  prove every j in 0..b.count_through(day) {
-    identical(entries_through(b, day)[j], without_line(b.postings[j].entry))
-  }
-}
-
-// Whether the two histories have the same postings and balances up to the end of `day`.
-pub spec fn History.matches_through(self, other: History, day: time.Date) -> Bool {
-  count = @count_through(day)
-  other.count_through(day) == count
-    and (every i in 0..=count { identical(@balances[i], other.balances[i]) })
-    and every i in 0..count {
-      identical(@postings[i].unnumbered(), other.postings[i].unnumbered())
-    }
-}
-
-// An invoice's history up to a day doesn't depend on later entries, or on the order of the rows.
-pub proof fn the_past_stays_as_it_was(
-  a: History,
-  b: History,
-  our_invoices: Map<Text, Invoice>,
-  their_invoices: Map<Text, Invoice>,
-  ours: [Entry],
-  theirs: [Entry],
-  day: time.Date,
-) {
-  require is_replay_of(a, our_invoices, ours),
-    is_replay_of(b, their_invoices, theirs),
-    a.invoice.id == b.invoice.id
-  require has_no_repeats(ours), has_no_repeats(theirs), agree_through(ours, theirs, day)
-  require agree_where_shared(our_invoices, their_invoices)
-  claim a.matches_through(b, day)
-
-  // Both took the same entries, and there's only one order to take them in.
-  no_entries_tie(a, our_invoices, ours, day)
-  no_entries_tie(b, their_invoices, theirs, day)
-  covered_entries_are_posted(a, b, our_invoices, their_invoices, ours, theirs, day)
-  covered_entries_are_posted(b, a, their_invoices, our_invoices, theirs, ours, day)
-  same_members_sorted(
-    entries_through(a, day),
-    entries_through(b, day),
-    (x, y) => comes_before(x, y),
-  )
-
-  same_entries_same_figures(a, b, a.count_through(day))
 }
