@@ -267,17 +267,16 @@ fn standings_of(histories: [History], period: Period) -> List<Standing> {
   standings
 }
 
-spec fn is_listed_before(a: Posting, b: Posting) -> Bool { comes_before(a.entry, b.entry) }
+spec fn postings_in(histories: [History], period: Period) -> [Posting] {
+  ledger.all_postings(histories)
+    .filter(posting => period.first <= posting.entry.date <= period.last)
+}
 
 spec fn is_report_of(report: Report, histories: [History], period: Period) -> Bool {
   report.period == period
     // It lists each posting of the period once, and no other.
-    and is_permutation(
-      report.postings,
-      ledger.all_postings(histories)
-        .filter(posting => period.first <= posting.entry.date <= period.last),
-    )
-    and report.postings.sorted((a, b) => is_listed_before(a, b))
+    and is_permutation(report.postings, postings_in(histories, period))
+    and report.postings.sorted((a, b) => comes_before(a.entry, b.entry))
     and are_totals_of(report.totals, report.postings)
     and money.total_gross(report.totals.values())
       == report.postings.sum(posting => ledger.reported_gross(posting))

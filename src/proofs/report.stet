@@ -8,11 +8,7 @@ proof fn accounts_for_the_entries(
   period: Period,
 ) {
   require is_permutation(ledger.all_postings(histories).map(posting => posting.entry), entries)
-  require is_permutation(
-    report.postings,
-    ledger.all_postings(histories)
-      .filter(posting => period.first <= posting.entry.date <= period.last),
-  )
+  require is_permutation(report.postings, postings_in(histories, period))
 
   spec dated = entries.filter(entry => period.first <= entry.date <= period.last)
   claim is_permutation(report.postings.map(posting => posting.entry), dated)
