@@ -199,7 +199,8 @@ fn Standing.add(edit self, posting: Posting, is_in_period: Bool) {
   }
 }
 
-// Returns none if nothing happened to the invoice in the period, and it wasn't open at the end.
+// Returns none if nothing happened to the invoice in the period, and it wasn't open at the end. An
+// invoice that's dated after the period doesn't count as open, unless it had had an entry by then.
 fn standing_of(history: History, period: Period) -> Standing? {
   proved require history.is_in_date_order()
   claim (result is not none) == is_listed(history, period)
@@ -284,23 +285,20 @@ spec fn is_report_of(report: Report, histories: [History], period: Period) -> Bo
     and report.standings.strictly_sorted((a, b) => a.invoice < b.invoice)
 }
 
-fn summarize(histories: [History], period: Period, take found: Set<Slip>) -> Report {
-  proved require every history in histories { history.is_in_date_order() }
-  proved require histories.all_distinct(history => history.invoice.id)
-  claim is_report_of(result, histories, period)
-  claim identical(result.slips, found)
-  claim result.standings.sum(standing => standing.reported_now.tax)
-    == result.totals.values().sum(total => total.tax)
+fn list_postings(histories: [History], period: Period) -> List<Posting> {
+  claim is_permutation(result, postings_in(histories, period))
+  claim result.sorted((a, b) => comes_before(a.entry, b.entry))
+  claim result.sum(posting => tax_of(posting))
+    == histories.sum(history => tax_due_in(history.postings, period))
 
   var postings = histories
     .flat_map(history => history.postings)
     .filter(posting => period.has(posting.entry.date))
   postings.sort_by(posting => posting.entry.order())
-  standings = standings_of(histories, period)
   proof tax_due_adds_up(histories, period)
   prove postings.sum(posting => tax_of(posting))
     == tax_due_in(ledger.all_postings(histories), period)
-  Report { period, totals: totals_by_rate(postings), postings, standings, slips: found }
+  postings
 }
 
 // Entries outside the period are posted too. Earlier ones decide what was still unpaid, and a
@@ -359,7 +357,10 @@ pub fn build(invoices: Map<Text, Invoice>, entries: [Entry], period: Period) -> 
   }
 
   histories = ledger.replay_all(invoices, entries)
-  report = summarize(histories, period, slips.find(invoices, entries, period))
+  found = slips.find(invoices, entries, period)
+  postings = list_postings(histories, period)
+  standings = standings_of(histories, period)
+  report = Report { period, totals: totals_by_rate(postings), postings, standings, slips: found }
   proof accounts_for_the_entries(report, histories, entries, period)
   proof transfers_bring_nothing(entries, period)
   report

@@ -16,6 +16,8 @@ proof fn accounts_for_the_entries(
       + report.postings.sum(posting => posting.overpaid)
     == dated.sum(entry => cash_received(entry))
 
+  prove is_permutation(postings_in(histories, period).map(posting => posting.entry), dated)
+  prove is_permutation(report.postings.map(posting => posting.entry), dated)
   ledger.all_are_sound(histories)
   prove every posting in report.postings {
     ledger.reported_gross(posting) + posting.overpaid == cash_received(posting.entry)
@@ -24,7 +26,6 @@ proof fn accounts_for_the_entries(
   prove report.postings.sum(posting => ledger.reported_gross(posting))
       + report.postings.sum(posting => posting.overpaid)
     == report.postings.map(posting => posting.entry).sum(entry => cash_received(entry))
-  prove is_permutation(report.postings.map(posting => posting.entry), dated)
 }
 
 proof fn transfers_bring_nothing(entries: [Entry], period: Period) {
