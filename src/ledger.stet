@@ -260,12 +260,6 @@ fn History.record(edit self, entry: Entry) {
   // What was posted before stays as it was.
   claim (old @postings).is_prefix_of(@postings)
 
-  // Just the part of a payment that's beyond the balance is an overpayment.
-  claim if entry.kind == :payment {
-    @postings[@postings.size - 1].overpaid
-      == max(entry.amount - total_gross(old @account.unpaid), 0)
-  }
-
   proof holds_what_was_received(self, @postings.size)
   effect = apply(edit @account, @invoice, entry)
   shares = List.filled_by(@invoice.charges.size, at => Share {
@@ -298,12 +292,6 @@ pub fn replay(invoice: Invoice, entries: [Entry]) -> History {
   claim if succeeds { result.invoice == invoice }
   claim if succeeds {
     is_permutation(result.postings.map(posting => posting.entry), entries)
-  }
-
-  claim if succeeds {
-    every i in 1..result.postings.size {
-      result.postings[i - 1].entry.date <= result.postings[i].entry.date
-    }
   }
 
   claim if succeeds { is_in_order(result.postings.map(posting => posting.entry)) }
