@@ -174,12 +174,8 @@ pub spec fn History.is_in_date_order(self) -> Bool {
   }
 }
 
-fn new_account(invoice: Invoice) -> Account {
-  Account.new(invoice.charges.map(charge => Taxed { net: charge.net, tax: charge.tax }))
-}
-
 fn History.new(invoice: Invoice) -> History {
-  account = new_account(invoice)
+  account = Account.new(invoice.charges.map(charge => Taxed { net: charge.net, tax: charge.tax }))
   History { invoice, balances: proof_only([account]), account }
 }
 
@@ -340,34 +336,50 @@ pub spec fn are_replays_of(
     and is_permutation(all_postings(histories).map(posting => posting.entry), entries)
 }
 
-// A replay takes the transfers into its invoice on trust. So an impossible one has to be refused
-// first, or its money would mislead a later refusal, or overflow a balance.
-fn check_transfers(invoices: Map<Text, Invoice>, entries: [Entry]) {
-  claim if fails { has_impossible_entry(invoices, entries) }
-
-  if first_to_fail(invoices, entries) is some(id) {
-    _ = replay(invoices[id], entries.filter(entry => entry.invoice == id))
+spec fn are_some_replays_of(
+  histories: Map<Text, History>,
+  invoices: Map<Text, Invoice>,
+  entries: [Entry],
+) -> Bool {
+  every id, history in histories {
+    history.invoice.id == id and is_replay_of(history, invoices, entries)
   }
 }
 
-// Goes through the invoices that have transfers side by side, and returns the one with the earliest
-// impossible entry.
-fn first_to_fail(invoices: Map<Text, Invoice>, entries: [Entry]) -> Text? {
-  var accounts = Map<Text, Account>()
+// An invoice takes a transfer into it on trust. So those that have transfers are replayed side by
+// side, which refuses an impossible transfer before its money can mislead a later refusal, or
+// overflow a balance.
+fn replay_linked(invoices: Map<Text, Invoice>, entries: [Entry]) -> Map<Text, History> {
+  proved require every id, invoice in invoices { invoice.id == id }
+  claim if succeeds { are_some_replays_of(result, invoices, entries) }
+  claim if fails { has_impossible_entry(invoices, entries) }
+
+  var histories = Map<Text, History>()
   for entry in entries {
-    if entry.is_transfer() {
-      accounts[entry.invoice] = new_account(invoices[entry.invoice])
+    invariant have_posted(histories, invoices, [])
+
+    if entry.is_transfer() and not histories.has(entry.invoice) {
+      histories[entry.invoice] = History.new(invoices[entry.invoice])
     }
   }
 
-  linked = entries.filter(entry => accounts.has(entry.invoice))
-  for entry in linked.sorted_by(entry => entry.order()) {
-    _ = apply(edit accounts[entry.invoice], invoices[entry.invoice], entry) catch _ {
-      return entry.invoice
-    }
+  in_order = entries.filter(entry => histories.has(entry.invoice)).sorted_by(entry => entry.order())
+  spec linked = histories
+  prove every id, _ in linked {
+    is_ordering_of(entries_for(id, in_order), entries_for(id, entries))
+  } by {
+    keeps_its_entries(id, linked, in_order, entries)
   }
 
-  none
+  for at, entry in in_order {
+    invariant every id: Text { histories.has(id) == linked.has(id) }
+    invariant have_posted(histories, invoices, in_order[..at])
+
+    proof linked_refusal_is_reached(histories[entry.invoice], in_order, at, entries)
+    histories[entry.invoice].record(entry)
+  }
+
+  histories
 }
 
 pub fn replay_all(invoices: Map<Text, Invoice>, entries: [Entry]) -> List<History> {
@@ -375,12 +387,21 @@ pub fn replay_all(invoices: Map<Text, Invoice>, entries: [Entry]) -> List<Histor
   claim if succeeds { are_replays_of(result, invoices, entries) }
   claim if fails { has_impossible_entry(invoices, entries) }
 
-  check_transfers(invoices, entries)
-  var histories = List<History>()
+  var linked = replay_linked(invoices, entries), histories = List<History>()
   by_invoice = entries.group_by(entry => entry.invoice)
   for id, own_entries in by_invoice {
+    invariant are_some_replays_of(linked, invoices, entries)
+    invariant every history in histories { is_replay_of(history, invoices, entries) }
+    invariant histories.all_distinct(history => history.invoice.id)
+    invariant every other: Text {
+      histories.any(history => history.invoice.id == other)
+        == (by_invoice.has(other) and not _rest.has(other))
+    }
+
     invoice = invoices.get(id) else panic("entries for unknown invoices were refused")
-    histories.push(replay(invoice, own_entries))
+    next = linked.swap_remove(id) else replay(invoice, own_entries)
+    prove next.invoice.id == id and is_replay_of(next, invoices, entries)
+    histories.push(next)
   }
 
   for id, invoice in invoices {

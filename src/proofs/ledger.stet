@@ -8,6 +8,65 @@ proof fn refusal_is_reached(history: History, in_order: List<Entry>, entries: [E
   claim if history.stops_within(in_order) { lead_to_a_refusal(entries, history.invoice) }
 }
 
+spec fn entries_for(invoice: Str, entries: [Entry]) -> [Entry] {
+  entries.filter(entry => entry.invoice == invoice)
+}
+
+spec fn is_ordering_of(in_order: [Entry], entries: [Entry]) -> Bool {
+  is_permutation(in_order, entries) and is_in_order(in_order)
+}
+
+// Whether each history has posted just its own invoice's part of these entries.
+spec fn have_posted(
+  histories: Map<Text, History>,
+  invoices: Map<Text, Invoice>,
+  done: [Entry],
+) -> Bool {
+  every id, history in histories {
+    invoices.get(id) == history.invoice
+      and history.postings.map(posting => posting.entry) == entries_for(id, done)
+  }
+}
+
+// Sorting several invoices' entries together puts each one's own in order.
+proof fn keeps_its_entries(
+  id: Text,
+  linked: Map<Text, History>,
+  in_order: [Entry],
+  entries: [Entry],
+) {
+  require linked.has(id)
+  require is_ordering_of(in_order, entries.filter(entry => linked.has(entry.invoice)))
+  claim is_ordering_of(entries_for(id, in_order), entries_for(id, entries))
+
+  together = entries.filter(entry => linked.has(entry.invoice))
+  permutation_filter(in_order, together, entry => entry.invoice == id)
+}
+
+proof fn linked_refusal_is_reached(
+  history: History,
+  in_order: List<Entry>,
+  at: Int,
+  entries: [Entry],
+) {
+  spec id = history.invoice.id
+
+  require 0 <= at < in_order.size, in_order.size <= Size.max_items(), in_order[at].invoice == id
+  require is_ordering_of(entries_for(id, in_order), entries_for(id, entries))
+  require history.postings.map(posting => posting.entry) == entries_for(id, in_order[..at])
+
+  claim if history.refuses(in_order[at]) {
+    lead_to_a_refusal(entries_for(id, entries), history.invoice)
+  }
+
+  own = entries_for(id, in_order)
+  filter_join(in_order[..at], in_order[at..], entry => entry.invoice == id)
+  prove own == entries_for(id, in_order[..at]) + entries_for(id, in_order[at..])
+  prove entries_for(id, in_order[at..]).size > 0
+    and entries_for(id, in_order[at..])[0] == in_order[at]
+  refusal_is_reached(history, own, entries_for(id, entries))
+}
+
 // If the histories are of different invoices, an entry is posted only by the one that it's for.
 proof fn posted_once(
   histories: [History],
