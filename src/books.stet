@@ -2,7 +2,7 @@
 import time
 import ./money { Amount, Money, Rate }
 import ./records { Charge, Entry, Invoice, Kind, has_no_repeats, transfers_cancel_out }
-import ./sheet { Mistake }
+import ./sheet { Mistake, Row }
 
 // An invoice's lines at one rate. `net_without_tax` is the part of `net` whose tax was left blank.
 data Subtotal { first_line: Int, net: Money = 0, tax: Money = 0, net_without_tax: Money = 0 }
@@ -83,17 +83,60 @@ fn charge_for(invoice: Str, rate: Rate, subtotal: Subtotal, edit turnover: Turno
   Charge { rate, net, tax }
 }
 
+// Keeps the line that `key` is on, and refuses the row if an earlier one had the same key.
+fn note_line<K: Key + Copy>(edit lines: Map<K, Int>, take key: K, row: Row, name: fn() -> Text) {
+  if lines.get(key) is some(earlier) { fail row.mistake("{name()} is already on line {earlier}") }
+  lines[key] = row.line
+}
+
+fn find_invoice(row: Row, id: Str, invoices: Map<Text, Invoice>) -> read Invoice {
+  invoices.get(id) else fail row.mistake("invoice {id} isn't in the invoices file")
+}
+
+// The entries so far of a payments or a credits file.
+type EntryFile {
+  entries: List<Entry> = [],
+  lines: Map<(Kind, Text, Text, Rate?), Int> = Map(),
+  turnover: Turnover = Turnover {},
+}
+  claim has_no_repeats(@entries) and every entry in @entries { @lines.has(entry.identity()) }
+
+fn EntryFile.add(edit self, take entry: Entry, row: Row, invoices: Map<Text, Invoice>) {
+  invoice = find_invoice(row, entry.invoice, invoices)
+  if entry.rate is some(named) and invoice.find_rate(named) is none {
+    fail row.mistake("invoice {invoice.id} has no line at {money.percent(named)}")
+  }
+
+  note_line(
+    edit @lines,
+    (entry.kind, entry.id, entry.invoice, entry.rate),
+    row,
+    () => "{entry.kind.noun} {entry.id} for invoice {invoice.id}{money.at_rate(entry.rate)}",
+  )
+  @turnover.add(entry.amount, row.line)
+  @entries.push(entry)
+}
+
 // A negative payment is a refund.
 pub fn read_payments(text: Str, invoices: Map<Text, Invoice>) -> List<Entry> {
   claim if succeeds {
     has_no_repeats(result) and every entry in result { entry.kind is :payment | :refund }
   }
 
-  read_entries(text, "payment", invoices, may_name_rate: false, kind_of: amount => if amount < 0 {
-    :refund
-  } else {
-    :payment
+  var file = EntryFile {}
+  sheet.each_row(text, ["payment", "date", "invoice", "amount"], [], row => {
+    invariant every entry in file.entries { entry.kind is :payment | :refund }
+
+    id = row.id("payment")
+    date = row.date("date")
+    invoice = row.id("invoice")
+    signed = row.money("amount")
+    kind: Kind = if signed < 0 { :refund } else { :payment }
+    entry = Entry { kind, id, date, invoice, amount: signed.abs(), line: row.line }
+    file.add(entry, row, invoices)
   })
+
+  file.entries
 }
 
 pub fn read_credits(text: Str, invoices: Map<Text, Invoice>) -> List<Entry> {
@@ -101,11 +144,21 @@ pub fn read_credits(text: Str, invoices: Map<Text, Invoice>) -> List<Entry> {
     has_no_repeats(result) and every entry in result { entry.kind == :credit }
   }
 
-  read_entries(text, "credit", invoices, may_name_rate: true, kind_of: amount => if amount < 0 {
-    none
-  } else {
-    :credit
+  var file = EntryFile {}
+  sheet.each_row(text, ["credit", "date", "invoice", "amount"], ["rate"], row => {
+    invariant every entry in file.entries { entry.kind == :credit }
+
+    id = row.id("credit")
+    date = row.date("date")
+    invoice = row.id("invoice")
+    signed = row.money("amount")
+    rate: Rate? = if row.is_blank("rate") { none } else { row.rate("rate") }
+    amount = Amount.of(signed) else fail row.mistake("a credit's amount can't be negative")
+    entry = Entry { kind: :credit, id, date, invoice, amount, rate, line: row.line }
+    file.add(entry, row, invoices)
   })
+
+  file.entries
 }
 
 // Returns an entry for each side of each transfer.
@@ -116,10 +169,10 @@ pub fn read_transfers(text: Str, invoices: Map<Text, Invoice>) -> List<Entry> {
 
   claim if succeeds { transfers_cancel_out(result) }
 
-  var entries = List<Entry>(), turnover = Turnover {}
-  var lines_seen = Map<Text, Int>()
+  var entries = List<Entry>(), lines = Map<Text, Int>(), turnover = Turnover {}
   sheet.each_row(text, ["transfer", "date", "from", "to", "amount"], [], row => {
-    invariant every entry in entries { entry.is_transfer() and lines_seen.has(entry.id) }
+    invariant every entry in entries { entry.is_transfer() and lines.has(entry.id) }
+    invariant has_no_repeats(entries) and transfers_cancel_out(entries)
 
     id = row.id("transfer")
     date = row.date("date")
@@ -127,65 +180,10 @@ pub fn read_transfers(text: Str, invoices: Map<Text, Invoice>) -> List<Entry> {
     to = find_invoice(row, row.id("to"), invoices).id
     amount =
       Amount.of(row.money("amount")) else fail row.mistake("a transfer's amount can't be negative")
-    if lines_seen.get(id) is some(first_line) {
-      fail row.mistake("transfer {id} is already on line {first_line}")
-    }
-
-    lines_seen[id] = row.line
+    note_line(edit lines, id, row, () => "transfer {id}")
     turnover.add(amount, row.line)
     entries.push(Entry { kind: :transfer_out, id, date, invoice: from, amount, line: row.line })
     entries.push(Entry { kind: :transfer_in, id, date, invoice: to, amount, line: row.line })
-  })
-
-  entries
-}
-
-fn find_invoice(row: sheet.Row, id: Str, invoices: Map<Text, Invoice>) -> read Invoice {
-  invoices.get(id) else fail row.mistake("invoice {id} isn't in the invoices file")
-}
-
-// `kind_of` returns none for an amount that this file can't have.
-fn read_entries(
-  text: Str,
-  id_column: Str,
-  invoices: Map<Text, Invoice>,
-  may_name_rate: Bool,
-  kind_of: fn(Money) -> Kind?,
-) -> List<Entry> {
-  claim if succeeds { has_no_repeats(result) }
-  claim if succeeds {
-    every entry in result {
-      any amount: Money { kind_of(amount) == entry.kind }
-    }
-  }
-
-  var entries = List<Entry>(), turnover = Turnover {}
-  var lines_seen = Map<(Kind, Text, Text, Rate?), Int>()
-  optional: List<Str> = if may_name_rate { ["rate"] } else { [] }
-  sheet.each_row(text, [id_column, "date", "invoice", "amount"], optional, row => {
-    // An entry that isn't in lines_seen is new, since every earlier one is in there.
-    invariant has_no_repeats(entries)
-    invariant every entry in entries { lines_seen.has(entry.identity()) }
-
-    id = row.id(id_column)
-    date = row.date("date")
-    invoice = row.id("invoice")
-    amount = row.money("amount")
-    rate: Rate? = if may_name_rate and not row.is_blank("rate") { row.rate("rate") } else { none }
-    kind = kind_of(amount) else fail row.mistake("a {id_column}'s amount can't be negative")
-    known = find_invoice(row, invoice, invoices)
-    if rate is some(named) and known.find_rate(named) is none {
-      fail row.mistake("invoice {invoice} has no line at {money.percent(named)}")
-    }
-
-    if lines_seen.get((kind, id, invoice, rate)) is some(first_line) {
-      name = "{kind.noun} {id} for invoice {invoice}{money.at_rate(rate)}"
-      fail row.mistake("{name} is already on line {first_line}")
-    }
-
-    lines_seen[(kind, id, invoice, rate)] = row.line
-    turnover.add(amount, row.line)
-    entries.push(Entry { kind, id, date, invoice, amount: amount.abs(), rate, line: row.line })
   })
 
   entries
