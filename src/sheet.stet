@@ -15,7 +15,9 @@ pub fn each_row(text: Str, columns: [Str], optional: [Str], handle: fn(Row) fail
   {
     // A named_reader would refuse a repeated name even in the columns that aren't used.
     var reader = csv.reader(text, ',')
-    names = read_header(edit reader, columns, optional)
+    header = read_header(edit reader)
+    header.check(columns, optional)
+    names = header.names
     while skip_to_row(edit reader) {
       refuse_joined_rows(reader, names.size)
       if reader.row.size != names.size {
@@ -52,30 +54,46 @@ fn refuse_joined_rows(reader: csv.Reader, column_count: Int) {
   }
 }
 
-fn read_header(edit reader: csv.Reader, columns: [Str], optional: [Str]) -> List<Text> {
-  var headings = List<Text>(), line = 1
-  if skip_to_row(edit reader) {
-    refuse_joined_rows(reader, reader.row.size)
-    line = reader.line
-    headings = reader.row.map(heading => visible_part(heading))
-  }
+// `headings` are as they were written, and `names` are the same in lower case.
+data Header { line: Int, headings: List<Text>, names: List<Text> }
 
-  names = headings.map(heading => heading.lower_ascii())
-  for column in columns + optional {
-    message = match names.count(name => name == column) {
-      0 if optional.has(column) => {
-        at = names.find_where(name => name.contains(column)) else continue
-        "column \"{headings[at]}\" would be ignored, so rename it or add a {column} column"
-      }
-      0 => "there's no column named {column} (the header needs {columns.join(", ")})"
-      1 => continue
-      else => "there's more than one column named {column}"
+fn read_header(edit reader: csv.Reader) -> Header {
+  if not skip_to_row(edit reader) { return Header { line: 1, headings: [], names: [] } }
+  refuse_joined_rows(reader, reader.row.size)
+  headings = reader.row.map(heading => visible_part(heading))
+  Header { line: reader.line, names: headings.map(heading => heading.lower_ascii()), headings }
+}
+
+fn Header.mistake(self, message: Str) -> Mistake { Mistake { line: @line, message } }
+
+fn Header.check(self, columns: [Str], optional: [Str]) {
+  for column in columns {
+    @refuse_repeated(column)
+    if not @names.has(column) {
+      fail @mistake("there's no column named {column} (the header needs {columns.join(", ")})")
     }
-
-    fail Mistake { line, message }
   }
 
-  names
+  for column in optional {
+    @refuse_repeated(column)
+    @refuse_near_miss(column)
+  }
+}
+
+fn Header.refuse_repeated(self, column: Str) {
+  if @names.count(name => name == column) > 1 {
+    fail @mistake("there's more than one column named {column}")
+  }
+}
+
+// In a file that lacks an optional column such as `rate`, one like `Tax Rate` was probably meant
+// for it. Ignoring that could change the tax with no warning.
+fn Header.refuse_near_miss(self, column: Str) {
+  if @names.has(column) { return }
+  at = @names.find_where(name => name.contains(column)) else return
+  fail @mistake(
+    "column \"{@headings[at]}\" would be ignored, so rename it or add a {column} column"
+  )
 }
 
 pub fn Row.mistake(self, message: Str) -> Mistake { Mistake { line: @line, message } }
