@@ -1,4 +1,5 @@
-// One invoice's running balance, and what a payment, a credit note or a refund does to it.
+// One invoice's running balance, and what a payment, a credit note, a refund or a transfer does to
+// it. A transfer into the invoice is just a payment.
 part proofs/account
 
 import ./money {
@@ -11,9 +12,9 @@ pub type Account {
   pub readonly unpaid: List<Taxed>,
   pub readonly paid: List<Taxed>,
   pub readonly credited: List<Taxed>,
-  pub readonly overpaid: Money = 0,     // money received beyond the balance
-  pub readonly held_credit: Money = 0,  // credit given beyond the balance
-  pub readonly held_at: List<Money>,    // the part of held_credit that named each rate
+  pub readonly overpaid: Money = 0,      // money received beyond the balance
+  pub readonly held_at: List<Money>,     // credit beyond the balance that released_at each rate
+  pub readonly held_unrated: Money = 0,  // credit beyond the balance that released_at no rate
 }
   claim @unpaid.size == @billed.size
     and @paid.size == @billed.size
@@ -32,8 +33,8 @@ pub type Account {
   claim are_portions(@paid, @billed, :half_up) and are_portions(@credited, @billed, :half_down)
 
   // While something is still owed, nothing is set aside but credit that named another rate.
-  claim @overpaid >= 0 and @held_credit >= @held_at.sum()
-  claim total_gross(@unpaid) == 0 or (@overpaid == 0 and @held_credit == @held_at.sum())
+  claim @overpaid >= 0 and @held_unrated >= 0
+  claim total_gross(@unpaid) == 0 or (@overpaid == 0 and @held_unrated == 0)
   claim every i in 0..@billed.size { @held_at[i] == 0 or @unpaid[i].net + @unpaid[i].tax == 0 }
 
   // There are always paid sales for the credit that's held at a rate to undo.
@@ -44,11 +45,13 @@ pub data Effect {
   reported: List<Taxed>,  // the taxable sales and the tax due
   canceled: List<Taxed>,  // the sales and the tax that a credit canceled
   overpaid: Money = 0,
-  held_credit: Money = 0,
+  held_credit: Money = 0,  // of both kinds together
 }
 
 // `most` is the largest amount that would have been accepted.
 pub data TooLarge { most: Money }
+
+pub spec fn total_held(account: Account) -> Money { account.held_at.sum() + account.held_unrated }
 
 pub spec fn are_not_negative(amounts: [Taxed]) -> Bool {
   every amount in amounts { amount.net >= 0 and amount.tax >= 0 }
@@ -94,7 +97,7 @@ pub spec fn leads_to(before: Account, effect: Effect, after: Account) -> Bool {
     and adds_up(before.paid, effect.reported, after.paid)
     and adds_up(before.credited, effect.canceled, after.credited)
     and after.overpaid == before.overpaid + effect.overpaid
-    and after.held_credit == before.held_credit + effect.held_credit
+    and total_held(after) == total_held(before) + effect.held_credit
 }
 
 spec fn takes_back_no_more_than(changes: [Taxed], paid: [Taxed]) -> Bool {
@@ -166,22 +169,23 @@ pub spec fn is_refund(effect: Effect, amount: Money, before: Account, after: Acc
     return false
   }
 
-  named_total = min(amount + effect.overpaid, before.held_at.sum())
-  rest = amount + effect.overpaid - named_total
-  unnamed_total = min(rest, before.held_credit - before.held_at.sum())
+  total_at_rates = min(amount + effect.overpaid, before.held_at.sum())
+  rest = amount + effect.overpaid - total_at_rates
+  total_unrated = min(rest, before.held_unrated)
 
   rates = range_list(0, size)
-  named = rates.map(i => before.held_at[i] - after.held_at[i])
-  still_paid = rates.map(i => before.paid[i].net + before.paid[i].tax - named[i])
-  others = rates.map(i => -(effect.reported[i].net + effect.reported[i].tax) - named[i])
-  unnamed = rates.map(i => effect.canceled[i].net + effect.canceled[i].tax - named[i])
+  released_at = rates.map(i => before.held_at[i] - after.held_at[i])
+  still_paid = rates.map(i => before.paid[i].net + before.paid[i].tax - released_at[i])
+  rest_undone = rates.map(i => -(effect.reported[i].net + effect.reported[i].tax) - released_at[i])
+  released_unrated =
+    rates.map(i => effect.canceled[i].net + effect.canceled[i].tax - released_at[i])
 
   takes_back_no_more_than(effect.reported, before.paid)
     and effect.overpaid == -min(amount, before.overpaid)
-    and is_split(named, named_total, before.held_at)
-    and is_split(others, rest, still_paid)
-    and is_split(unnamed, unnamed_total, others)
-    and effect.held_credit == -(named_total + unnamed_total)
+    and is_split(released_at, total_at_rates, before.held_at)
+    and is_split(rest_undone, rest, still_paid)
+    and is_split(released_unrated, total_unrated, rest_undone)
+    and effect.held_credit == -(total_at_rates + total_unrated)
     and every i, share in effect.canceled { is_part_of(share, negated(effect.reported)[i]) }
 }
 
@@ -227,7 +231,7 @@ fn shift(
 pub fn Account.new(billed: [Taxed]) -> Account {
   require every amount in billed { amount.net >= 0 and amount.tax >= 0 }
   claim result.billed == billed and are_zero(result.paid) and are_zero(result.credited)
-  claim result.overpaid == 0 and result.held_credit == 0
+  claim result.overpaid == 0 and total_held(result) == 0
 
   Account {
     billed,
@@ -258,7 +262,7 @@ pub fn Account.credit(edit self, amount: Money) -> Effect {
   applied = min(amount, gross_of(@unpaid))
   canceled = shift(spread(applied, @unpaid), edit @unpaid, edit @credited, @billed, :half_down)
   proof parts_never_overlap(@paid, @credited, @billed)
-  @held_credit += amount - applied
+  @held_unrated += amount - applied
   Effect { reported: zeros(@billed.size), canceled, held_credit: amount - applied }
 }
 
@@ -280,7 +284,6 @@ pub fn Account.credit_at(edit self, at: Int, amount: Money) -> Effect {
   canceled = shift(shares, edit @unpaid, edit @credited, @billed, :half_down)
   proof parts_never_overlap(@paid, @credited, @billed)
   @held_at[at] += amount - applied
-  @held_credit += amount - applied
   Effect { reported: zeros(@billed.size), canceled, held_credit: amount - applied }
 }
 
@@ -304,32 +307,33 @@ pub fn Account.refund(edit self, amount: Money) -> Effect {
   undone = amount - returned
   if undone > gross_of(@paid) { fail TooLarge { most: gross_of(@paid) + @overpaid } }
 
-  // At each rate, `named` is undone and canceled, and `others` is undone. `unnamed` is the part of
-  // `others` that credit with no rate cancels.
+  // Held credit is released as it cancels the sales that are undone. What named a rate goes first,
+  // and what named none can only cancel the rest.
   size = @billed.size
-  named = split(min(undone, @held_at.sum()), @held_at)
-  still_paid = List.filled_by(size, i => @paid[i].gross() - named[i])
-  others = split(undone - named.sum(), still_paid)
-  unnamed = split(min(others.sum(), @held_credit - @held_at.sum()), others)
+  released_at = split(min(undone, @held_at.sum()), @held_at)
+  still_paid = List.filled_by(size, i => @paid[i].gross() - released_at[i])
+  rest_undone = split(undone - released_at.sum(), still_paid)
+  released_unrated = split(min(rest_undone.sum(), @held_unrated), rest_undone)
 
   // Other sales are only undone once all the credit that named a rate is released.
-  prove if others.sum() > 0 {
-    every i in 0..size { named[i] == @held_at[i] }
+  prove if rest_undone.sum() > 0 {
+    every i in 0..size { released_at[i] == @held_at[i] }
   } by {
-    all_of_each(named, @held_at)
+    all_of_each(released_at, @held_at)
   }
 
-  prove every i in 0..size { named[i] == @held_at[i] or others[i] == 0 }
+  prove every i in 0..size { released_at[i] == @held_at[i] or rest_undone[i] == 0 }
   prove every i in 0..size {
-    named[i] + unnamed[i] == 0 or @unpaid[i].net + @unpaid[i].tax == 0
+    released_at[i] + released_unrated[i] == 0 or @unpaid[i].net + @unpaid[i].tax == 0
   }
 
-  taken_back = List.filled_by(size, i => -(named[i] + others[i]))
-  released = List.filled_by(size, i => named[i] + unnamed[i])
+  taken_back = List.filled_by(size, i => -(released_at[i] + rest_undone[i]))
+  released = List.filled_by(size, i => released_at[i] + released_unrated[i])
   prove taken_back.sum() == -undone
-  prove released.sum() == named.sum() + unnamed.sum()
-  prove named.sum() == min(undone, @held_at.sum()) and others.sum() == undone - named.sum()
-  prove unnamed.sum() == min(others.sum(), @held_credit - @held_at.sum())
+  prove released.sum() == released_at.sum() + released_unrated.sum()
+  prove released_at.sum() == min(undone, @held_at.sum())
+    and rest_undone.sum() == undone - released_at.sum()
+  prove released_unrated.sum() == min(rest_undone.sum(), @held_unrated)
   reported = shift(taken_back, edit @unpaid, edit @paid, @billed, :half_up)
   prove every i in 0..size {
     released[i] == 0 or (@unpaid[i].net == -reported[i].net and @unpaid[i].tax == -reported[i].tax)
@@ -338,34 +342,40 @@ pub fn Account.refund(edit self, amount: Money) -> Effect {
   canceled = shift(released, edit @unpaid, edit @credited, @billed, :half_down)
   proof parts_never_overlap(@paid, @credited, @billed)
   @overpaid -= returned
-  @held_at = List.filled_by(size, i => @held_at[i] - named[i])
-  prove @held_at.sum() == (old @held_at).sum() - named.sum()
-  @held_credit -= released.sum()
+  @held_at = List.filled_by(size, i => @held_at[i] - released_at[i])
+  prove @held_at.sum() == (old @held_at).sum() - released_at.sum()
+  @held_unrated -= released_unrated.sum()
   prove every i in 0..size { @held_at[i] == 0 or @unpaid[i].net + @unpaid[i].tax == 0 }
   prove every i, share in canceled { is_part_of(share, negated(reported)[i]) }
 
   // These are the lists that is_refund works out from the effect.
   spec rates = range_list(0, size)
   prove identical(
-    rates.map(i => (old @paid)[i].net + (old @paid)[i].tax - named[i]),
+    rates.map(i => (old @paid)[i].net + (old @paid)[i].tax - released_at[i]),
     still_paid[..],
   )
-  prove identical(rates.map(i => (old @held_at)[i] - @held_at[i]), named[..])
-  prove identical(rates.map(i => -(reported[i].net + reported[i].tax) - named[i]), others[..])
-  prove identical(rates.map(i => canceled[i].net + canceled[i].tax - named[i]), unnamed[..])
+  prove identical(rates.map(i => (old @held_at)[i] - @held_at[i]), released_at[..])
+  prove identical(
+    rates.map(i => -(reported[i].net + reported[i].tax) - released_at[i]),
+    rest_undone[..],
+  )
+  prove identical(
+    rates.map(i => canceled[i].net + canceled[i].tax - released_at[i]),
+    released_unrated[..],
+  )
   Effect { reported, canceled, overpaid: -returned, held_credit: -released.sum() }
 }
 
 // A refund of no more than what's set aside, so that nothing is owed again.
 pub fn Account.transfer_out(edit self, amount: Money) -> Effect {
   require amount >= 0
-  claim fails == (amount > old @overpaid + min(old @held_credit, total_gross(old @paid)))
+  claim fails == (amount > old @overpaid + min(total_held(old self), total_gross(old @paid)))
   claim if fails { identical(self, old self) }
   claim if succeeds { leads_to(old self, result, self) }
   claim if succeeds { is_refund(result, amount, old self, self) }
   claim every at, owed in old @unpaid { @unpaid[at].net + @unpaid[at].tax == owed.net + owed.tax }
 
-  most = @overpaid + min(@held_credit, gross_of(@paid))
+  most = @overpaid + min(@held_at.sum() + @held_unrated, gross_of(@paid))
   if amount > most { fail TooLarge { most } }
   effect = @refund(amount)
   proof nothing_is_owed_again(effect, amount, old self, self)

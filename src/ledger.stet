@@ -2,14 +2,17 @@
 part theorems/invoice, proofs/ledger
 
 import time
-import ./account { Account, Effect, is_credit, is_credit_at, is_payment, is_refund, left_to_credit }
+import ./account {
+  Account, Effect, is_credit, is_credit_at, is_payment, is_refund, left_to_credit, total_held,
+}
 import ./money { Amount, Money, Rate, Taxed, total_gross }
 import ./records { Charge, Entry, Invoice, Kind, cash_received, credit_given, is_in_order }
 
 // What an entry did at one rate.
 pub data Share { rate: Rate, reported: Taxed, canceled: Taxed }
 
-// What an entry did. `overpaid` and `held_credit` are changes, which a refund makes negative.
+// What an entry did. `overpaid` and `held_credit` are changes, which a refund or a transfer out can
+// make negative.
 pub data Posting { entry: Entry, shares: List<Share>, overpaid: Money, held_credit: Money }
 
 // An entry that's more than its invoice allowed by then. `most` would have been accepted.
@@ -56,7 +59,7 @@ spec fn canceled_tax(postings: [Posting], at: Int) -> Money {
 pub spec fn is_balance(account: Account, invoice: Invoice, postings: [Posting]) -> Bool {
   account.billed.size == invoice.charges.size
     and account.overpaid == postings.sum(posting => posting.overpaid)
-    and account.held_credit == postings.sum(posting => posting.held_credit)
+    and total_held(account) == postings.sum(posting => posting.held_credit)
     and every at, charge in invoice.charges {
       account.billed[at].net == charge.net
         and account.billed[at].tax == charge.tax
@@ -95,7 +98,7 @@ spec fn follows_the_rules(
     :payment | :transfer_in => is_payment(effect, entry.amount, before, after)
     :refund => is_refund(effect, entry.amount, before, after)
     :transfer_out => is_refund(effect, entry.amount, before, after)
-      and entry.amount <= before.overpaid + min(before.held_credit, total_gross(before.paid))
+      and entry.amount <= before.overpaid + min(total_held(before), total_gross(before.paid))
   }
 }
 
@@ -217,7 +220,7 @@ spec fn History.refuses(self, entry: Entry) -> Bool {
     :payment | :transfer_in => false
     :refund => entry.amount > @postings.sum(posting => cash_received(posting.entry))
     :transfer_out =>
-      entry.amount > @account.overpaid + min(@account.held_credit, total_gross(@account.paid))
+      entry.amount > @account.overpaid + min(total_held(@account), total_gross(@account.paid))
   }
 }
 

@@ -2,7 +2,7 @@
 part theorems/filed_report, proofs/report, proofs/filed_report
 
 import time
-import ./account { Account }
+import ./account { Account, total_held }
 import ./ledger { History, Posting }
 import ./money { Money, Rate, Taxed, is_total_of }
 import ./period { Period }
@@ -133,7 +133,7 @@ spec fn Standing.spans(self, at_start: Account, at_end: Account) -> Bool {
     and @reported_earlier.tax + @reported_now.tax == at_end.paid.sum(paid => paid.tax)
     and is_total_of(@canceled, at_end.credited)
     and @overpaid == at_end.overpaid
-    and @held_credit == at_end.held_credit
+    and @held_credit == total_held(at_end)
 }
 
 spec fn is_standing_of(standing: Standing, history: History, period: Period) -> Bool {
@@ -158,7 +158,7 @@ spec fn has_begun(history: History, period: Period) -> Bool {
 spec fn is_listed(history: History, period: Period) -> Bool {
   opaque
   at_end = history.balances[history.count_through(period.last)]
-  is_open = money.total_gross(at_end.unpaid) > 0 or at_end.overpaid > 0 or at_end.held_credit > 0
+  is_open = money.total_gross(at_end.unpaid) > 0 or at_end.overpaid > 0 or total_held(at_end) > 0
   is_active(history, period) or (is_open and has_begun(history, period))
 }
 

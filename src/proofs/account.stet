@@ -17,10 +17,7 @@ proof fn parts_never_overlap(paid: [Taxed], credited: [Taxed], billed: [Taxed]) 
 // The credit that's canceled or held at a rate, and the held credit that could still go to any.
 pub spec fn credit_in_reach(account: Account, at: Int) -> Money {
   if not (0 <= at < account.billed.size) { return 0 }
-  account.credited[at].net
-    + account.credited[at].tax
-    + account.held_at[at]
-    + (account.held_credit - account.held_at.sum())
+  account.credited[at].net + account.credited[at].tax + account.held_at[at] + account.held_unrated
 }
 
 pub proof fn credit_reaches_one_rate(
@@ -49,24 +46,26 @@ pub proof fn refund_adds_no_credit(
   claim credit_in_reach(after, at) <= credit_in_reach(before, at)
 
   rates = range_list(0, before.billed.size)
-  named = rates.map(i => before.held_at[i] - after.held_at[i])
-  unnamed = rates.map(i => effect.canceled[i].net + effect.canceled[i].tax - named[i])
-  prove unnamed[at] <= unnamed.sum()
+  released_at = rates.map(i => before.held_at[i] - after.held_at[i])
+  released_unrated =
+    rates.map(i => effect.canceled[i].net + effect.canceled[i].tax - released_at[i])
+  prove released_unrated[at] <= released_unrated.sum()
 }
 
 // If held credit covers all that a refund undoes, every rate has as much unpaid as before.
 pub proof fn nothing_is_owed_again(effect: Effect, amount: Money, before: Account, after: Account) {
   require is_refund(effect, amount, before, after), leads_to(before, effect, after)
-  require amount <= before.overpaid + before.held_credit
+  require amount <= before.overpaid + total_held(before)
   claim every at, owed in before.unpaid {
     after.unpaid[at].net + after.unpaid[at].tax == owed.net + owed.tax
   }
 
   rates = range_list(0, before.billed.size)
-  named = rates.map(i => before.held_at[i] - after.held_at[i])
-  others = rates.map(i => -(effect.reported[i].net + effect.reported[i].tax) - named[i])
-  unnamed = rates.map(i => effect.canceled[i].net + effect.canceled[i].tax - named[i])
-  all_of_each(unnamed, others)
+  released_at = rates.map(i => before.held_at[i] - after.held_at[i])
+  rest_undone = rates.map(i => -(effect.reported[i].net + effect.reported[i].tax) - released_at[i])
+  released_unrated =
+    rates.map(i => effect.canceled[i].net + effect.canceled[i].tax - released_at[i])
+  all_of_each(released_unrated, rest_undone)
 }
 
 // Parts that add up to their wholes are those wholes.

@@ -137,7 +137,7 @@ pub proof fn moves_the_balance(history: History, i: Int) {
     == before.credited.sum(credited => credited.tax)
       + posting.shares.sum(share => share.canceled.tax)
   claim after.overpaid == before.overpaid + posting.overpaid
-  claim after.held_credit == before.held_credit + posting.held_credit
+  claim total_held(after) == total_held(before) + posting.held_credit
 
   prove is_balance(before, history.invoice, history.postings[..i])
   prove is_balance(after, history.invoice, history.postings[..i + 1])
