@@ -287,6 +287,46 @@ pub fn Account.credit_at(edit self, at: Int, amount: Money) -> Effect {
   Effect { reported: zeros(@billed.size), canceled, held_credit: amount - applied }
 }
 
+// The paid sales that a refund undoes, with an amount for each of the invoice's rates.
+data Undoing {
+  released_at: List<Money>,  // undone first, and canceled by the credit that's held at that rate
+  rest_undone: List<Money>,  // undone after those
+  released_unrated: List<Money>,  // the part of rest_undone that credit with no rate cancels
+}
+
+fn Account.plan_undoing(self, amount: Money) -> Undoing {
+  proved require 0 <= amount <= total_gross(@paid)
+  claim is_split(result.released_at, min(amount, @held_at.sum()), @held_at)
+  claim is_split(
+    result.rest_undone,
+    amount - min(amount, @held_at.sum()),
+    range_list(0, @billed.size).map(i => @paid[i].net + @paid[i].tax - result.released_at[i]),
+  )
+  claim is_split(
+    result.released_unrated,
+    min(result.rest_undone.sum(), @held_unrated),
+    result.rest_undone,
+  )
+
+  // Other sales are only undone once all the credit that named a rate is released.
+  claim result.rest_undone.sum() == 0
+    or every i in 0..@billed.size { result.released_at[i] == @held_at[i] }
+
+  released_at = split(min(amount, @held_at.sum()), @held_at)
+  still_paid = List.filled_by(@billed.size, i => @paid[i].gross() - released_at[i])
+  rest_undone = split(amount - released_at.sum(), still_paid)
+  released_unrated = split(min(rest_undone.sum(), @held_unrated), rest_undone)
+  proof {
+    if rest_undone.sum() > 0 { all_of_each(released_at, @held_at) }
+  }
+
+  prove identical(
+    range_list(0, @billed.size).map(i => @paid[i].net + @paid[i].tax - released_at[i]),
+    still_paid[..],
+  )
+  Undoing { released_at, rest_undone, released_unrated }
+}
+
 // Money that goes back to the customer comes out of any overpayment first. The rest undoes paid
 // sales, starting with those that credit is held against at a named rate. They're then owed again,
 // unless held credit cancels them.
@@ -307,21 +347,8 @@ pub fn Account.refund(edit self, amount: Money) -> Effect {
   undone = amount - returned
   if undone > gross_of(@paid) { fail TooLarge { most: gross_of(@paid) + @overpaid } }
 
-  // Held credit is released as it cancels the sales that are undone. What named a rate goes first,
-  // and what named none can only cancel the rest.
+  Undoing { released_at, rest_undone, released_unrated } = @plan_undoing(undone)
   size = @billed.size
-  released_at = split(min(undone, @held_at.sum()), @held_at)
-  still_paid = List.filled_by(size, i => @paid[i].gross() - released_at[i])
-  rest_undone = split(undone - released_at.sum(), still_paid)
-  released_unrated = split(min(rest_undone.sum(), @held_unrated), rest_undone)
-
-  // Other sales are only undone once all the credit that named a rate is released.
-  prove if rest_undone.sum() > 0 {
-    every i in 0..size { released_at[i] == @held_at[i] }
-  } by {
-    all_of_each(released_at, @held_at)
-  }
-
   prove every i in 0..size { released_at[i] == @held_at[i] or rest_undone[i] == 0 }
   prove every i in 0..size {
     released_at[i] + released_unrated[i] == 0 or @unpaid[i].net + @unpaid[i].tax == 0
@@ -331,29 +358,24 @@ pub fn Account.refund(edit self, amount: Money) -> Effect {
   released = List.filled_by(size, i => released_at[i] + released_unrated[i])
   prove taken_back.sum() == -undone
   prove released.sum() == released_at.sum() + released_unrated.sum()
-  prove released_at.sum() == min(undone, @held_at.sum())
-    and rest_undone.sum() == undone - released_at.sum()
-  prove released_unrated.sum() == min(rest_undone.sum(), @held_unrated)
+
   reported = shift(taken_back, edit @unpaid, edit @paid, @billed, :half_up)
   prove every i in 0..size {
     released[i] == 0 or (@unpaid[i].net == -reported[i].net and @unpaid[i].tax == -reported[i].tax)
   }
 
   canceled = shift(released, edit @unpaid, edit @credited, @billed, :half_down)
-  proof parts_never_overlap(@paid, @credited, @billed)
   @overpaid -= returned
   @held_at = List.filled_by(size, i => @held_at[i] - released_at[i])
-  prove @held_at.sum() == (old @held_at).sum() - released_at.sum()
   @held_unrated -= released_unrated.sum()
+
+  proof parts_never_overlap(@paid, @credited, @billed)
+  prove @held_at.sum() == (old @held_at).sum() - released_at.sum()
   prove every i in 0..size { @held_at[i] == 0 or @unpaid[i].net + @unpaid[i].tax == 0 }
   prove every i, share in canceled { is_part_of(share, negated(reported)[i]) }
 
   // These are the lists that is_refund works out from the effect.
   spec rates = range_list(0, size)
-  prove identical(
-    rates.map(i => (old @paid)[i].net + (old @paid)[i].tax - released_at[i]),
-    still_paid[..],
-  )
   prove identical(rates.map(i => (old @held_at)[i] - @held_at[i]), released_at[..])
   prove identical(
     rates.map(i => -(reported[i].net + reported[i].tax) - released_at[i]),
