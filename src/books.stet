@@ -72,8 +72,7 @@ pub fn read_invoices(text: Str) -> Map<Text, Invoice> {
 
 fn charge_for(invoice: Str, rate: Rate, subtotal: Subtotal, edit turnover: Turnover) -> Charge {
   line = subtotal.first_line
-  worked_out =
-    subtotal.net_without_tax.mul_div_decimal(rate, Rate(100), :half_up) else fail too_large(line)
+  worked_out = money.tax_on(subtotal.net_without_tax, rate) else fail too_large(line)
   turnover.add(worked_out, line)
   (some(net), some(tax)) = (Amount.of(subtotal.net), Amount.of(subtotal.tax + worked_out)) else {
     message = "invoice {invoice} has a negative net or tax in total at {money.percent(rate)}"

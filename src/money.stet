@@ -1,4 +1,5 @@
-// Amounts of money, and the two places where they're rounded.
+// Amounts of money, and the three places where they're rounded: `tax_on`, `Taxed.portion` and
+// `split`.
 
 pub type Money = Decimal(2)
 pub type Amount = Money where it >= 0
@@ -10,6 +11,10 @@ pub fn percent(rate: Rate) -> Text { "{rate.text().without_trailing_zeros()}%" }
 pub fn at_rate(rate: Rate?) -> Text {
   if rate is some(named) { " at {percent(named)}" } else { "" }
 }
+
+// Returns the tax to the nearest cent, or none if it's too large. Half a cent rounds away from
+// zero.
+pub fn tax_on(net: Money, rate: Rate) -> Money? { net.mul_div_decimal(rate, Rate(100), :half_up) }
 
 // An amount, as the part that is a sale and the part that is tax.
 pub data Taxed { net: Money = 0, tax: Money = 0 }

@@ -1,5 +1,9 @@
 fn taxed(net: Money, tax: Money) -> Taxed { Taxed { net, tax } }
 
+test "half a cent of worked-out tax rounds away from zero" {
+  expect tax_on(0.10, 5) == 0.01 and tax_on(-0.10, 5) == -0.01 and tax_on(0.09, 5) == 0
+}
+
 test "an amount is spread by what each rate comes to with its tax" {
   expect spread(112.50, [taxed(100, 20), taxed(100, 5)]) == [60, 52.50]
 }
