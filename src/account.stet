@@ -320,10 +320,6 @@ fn Account.plan_undoing(self, amount: Money) -> Undoing {
     if rest_undone.sum() > 0 { all_of_each(released_at, @held_at) }
   }
 
-  prove identical(
-    range_list(0, @billed.size).map(i => @paid[i].net + @paid[i].tax - released_at[i]),
-    still_paid[..],
-  )
   Undoing { released_at, rest_undone, released_unrated }
 }
 

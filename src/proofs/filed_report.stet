@@ -273,7 +273,6 @@ proof fn no_postings_repeat(histories: [History], entries: [Entry], period: Peri
 
   every_one = ledger.all_postings(histories)
   permutation_distinct(every_one.map(posting => posting.entry), entries, entry => entry.identity())
-  prove every_one.all_distinct(posting => posting.entry.identity())
 }
 
 proof fn no_postings_tie(run: Run, period: Period) {
@@ -306,9 +305,11 @@ proof fn same_return(filed: Run, rerun: Run, period: Period) {
   require have_same_past(filed, rerun, period)
   claim is_same_return(filed.report, rerun.report)
 
-  // Both list the same postings, and there's only one order to list them in.
+  // Both list the same postings.
   postings_are_kept(filed, rerun, period)
   postings_are_kept(rerun, filed, period)
+
+  // Neither has a tie, so there's only one order to list them in.
   no_postings_tie(filed, period)
   no_postings_tie(rerun, period)
   same_members_sorted(
@@ -398,7 +399,6 @@ proof fn listed_invoice_is_kept(filed: Run, rerun: Run, history: History, period
   if history.invoice.date <= period.last { return }
   has_its_own_entries(filed, history)
   prove history.postings[0].entry.date <= period.last
-  prove any entry in rerun.entries { entry.invoice == history.invoice.id }
   invoices_are_known(rerun, period)
 }
 
@@ -421,6 +421,7 @@ proof fn same_standings(filed: Run, rerun: Run, period: Period) {
     listed_invoice_is_kept(filed, rerun, history, period)
   }
 
+  // The same goes the other way around.
   prove every history in rerun.histories {
     if is_listed(history, period) { filed.invoices.has(history.invoice.id) }
   } by {

@@ -59,12 +59,10 @@ proof fn linked_refusal_is_reached(
     lead_to_a_refusal(entries_for(id, entries), history.invoice)
   }
 
-  own = entries_for(id, in_order)
-  filter_join(in_order[..at], in_order[at..], entry => entry.invoice == id)
-  prove own == entries_for(id, in_order[..at]) + entries_for(id, in_order[at..])
+  // The entry is the next of its invoice's own, so a replay of that invoice alone would refuse it.
   prove entries_for(id, in_order[at..]).size > 0
     and entries_for(id, in_order[at..])[0] == in_order[at]
-  refusal_is_reached(history, own, entries_for(id, entries))
+  refusal_is_reached(history, entries_for(id, in_order), entries_for(id, entries))
 }
 
 // If the histories are of different invoices, an entry is posted only by the one that it's for.
@@ -213,10 +211,7 @@ proof fn covered_by_credits(history: History, count: Int, at: Int) {
   claim account.credit_in_reach(history.balances[count], at)
     <= credit_naming(so_far, history.invoice.charges[at].rate) + credit_naming(so_far, none)
 
-  if count == 0 {
-    prove is_balance(history.balances[0], history.invoice, [])
-    return
-  }
+  if count == 0 { return }
 
   covered_by_credits(history, count - 1, at)
   posting = history.postings[count - 1]

@@ -17,7 +17,6 @@ proof fn accounts_for_the_entries(
     == dated.sum(entry => cash_received(entry))
 
   prove is_permutation(postings_in(histories, period).map(posting => posting.entry), dated)
-  prove is_permutation(report.postings.map(posting => posting.entry), dated)
   ledger.all_are_sound(histories)
   prove every posting in report.postings {
     ledger.reported_gross(posting) + posting.overpaid == cash_received(posting.entry)
