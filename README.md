@@ -1,7 +1,15 @@
 # cashtax
 
-Turns invoices, payments and credit notes into a cash-basis sales tax report: taxable sales and tax
-due per rate, traced to each payment, without gaining or losing a cent.
+Some businesses owe sales tax when the customer pays, whenever the invoice was written. cashtax is a
+command for their bookkeepers. It reads CSV files of invoices, payments and credit notes, and prints a
+period's taxable sales and tax due at each rate, traced to each payment. It splits partial payments
+across an invoice's rates without gaining or losing a cent.
+
+Read [Limits](#limits) before you file a return, since some mistakes in the files go unnoticed.
+
+## Running it
+From the top of this project, these commands build the program and report on the first quarter of the
+books in [example/](example).
 
 ```sh
 stet build -o cashtax
@@ -41,26 +49,20 @@ INV-2      50.00         0.00    50.00      0.00         0.00  settled, 10.00 ov
 Total     270.00         0.00   117.90     13.57       138.53
 ```
 
+The first table has the figures for your return. The flags point out what needs a look, and the next
+two tables show where each figure came from. The last one shows where each invoice stood at the end of
+the period.
+
 The period is a calendar year (`2026`), a quarter (`2026-Q1`), a month (`2026-03`) or a range that
-includes both ends (`2026-01-15..2026-04-14`). `--credits` and `--transfers` are optional. The exit
-code is 0 for a report, even one with flags, 1 for a mistake in a file, 2 for a wrong option or a file
-that can't be read, and 3 if the report couldn't be written, or 141 if its pipe was closed. A mistake
-is named by file and line, and no report is printed.
+includes both ends (`2026-01-15..2026-04-14`). You can leave out `--credits`, and you can add
+`--transfers` with a file of money that was moved between invoices.
 
-## The table by invoice
-It lists each invoice that has an entry or a transfer in the period, and each other one that's open at
-the period's end, in the text order of their ids. An invoice is open if anything is unpaid on it, even
-at 0%, or if it holds an overpayment or credit. What's held from an earlier period isn't flagged again.
-With no invoice to list, the table is left out.
-
-**An invoice that's dated after the period stays out,** unless it had an entry, such as a deposit, by
-the period's end. So later sales don't change a report that you've filed.
-
-The Total adds up the rows listed. Its "Due now" is the tax due at the top of the report, and in every
-row "Charged" is the sum of the other four figures.
+The exit code is 0 for a report, even one with flags, 1 for a mistake in a file, and 2 for a wrong
+option or a file that can't be read. It's 3 if the report couldn't be written, or 141 if its pipe was
+closed. A mistake is named by its file and line, and no report is printed.
 
 ## The files
-They're UTF-8 CSV with a header row. Columns may be in any order, and others are ignored, with one
+Each file is UTF-8 CSV with a header row. Columns may be in any order, and others are ignored, with one
 exception under "Likely slips". Dates are like `2026-01-31`, and amounts like `1234.50`, all in one
 currency. **Give each invoice's whole history,** and not just the period's rows, since earlier entries
 decide what was still unpaid.
@@ -72,9 +74,7 @@ decide what was still unpaid.
 | credits | `credit`, `date`, `invoice`, `amount`, and optionally `rate` | a credit note, tax included, as a positive amount. With a `rate`, written as on invoices, it's for just that rate. A note may have a row for each rate of an invoice, and one where it's blank |
 | transfers | `transfer`, `date`, `from`, `to`, `amount` | money that's held on the invoice `from`, moved to the invoice `to`, which may be the same one. The amount can't be negative, and an id can be used only once |
 
-**A `rate` column among credits used to be ignored.** If your credits file already has one, it now
-counts, for past periods too. To keep the figures that you filed, blank its old cells, or give it a
-name without "rate" in it.
+An *entry* is a payment, a refund, a credit or one side of a transfer.
 
 Fill in `tax` as it was on the invoice. Where it's blank, it's worked out on the total of the
 invoice's blank lines at that rate, with half a cent rounding up, or away from zero for a discount.
@@ -82,48 +82,13 @@ invoice's blank lines at that rate, with half a cent rounding up, or away from z
 **Ids and column names.** These invisible characters are dropped from both in all four files, wherever
 they stand: U+00AD, U+200B to U+200F, U+202A to U+202E, U+2060 to U+2069, and U+FEFF. Then the spaces
 around them are trimmed. What remains is matched, ordered and printed, and if nothing remains of an id,
-it's refused as blank. Other look-alikes stay different, such as a Latin and a Cyrillic A, or two kinds
-of hyphen.
+it's refused as blank.
 
 **Ditto marks.** To CSV, a lone `"` in each of two rows makes one long cell, which would hide a row.
 So a row that isn't blank, the header included, is a mistake if it runs over several lines and two or
 more of those lines each have enough commas for a whole row. That's at least the header's number of
 columns less one, counting commas inside quotes too. Other cells of several lines, such as addresses,
-are accepted. The rule can refuse a real note with many commas, so take out its commas or its line
-breaks. It also has a limit: a lone quote in the header that's closed in an earlier column of a row
-makes the header wider, so that no line has enough commas. A row after that is refused for its length,
-but if there's none, the file is read as having no rows.
-
-## Likely slips
-These rules are guesses, so each can object to something that's right, and miss something that's wrong.
-A `CHECK` flag never changes a figure, a table or the exit code, so mend the file if it's a slip. These
-flags go under "Flags", after overpayments and excess credit, in the text order of their lines.
-
-- **Tax that's far from its rate is flagged.** For each invoice with an entry or a transfer in the
-  period, that's each rate whose total tax is more than 1.00 from its total net times the rate,
-  unrounded. Stated tax still counts as it is. Tax that was rightly rounded on each of hundreds of lines
-  can be flagged. A slip of 1.00 or less passes, and so do slips that cancel out within a rate.
-
-  `CHECK TAX: invoice A has 400.00 of tax on 1,000.00, which isn't 20%.`
-- **A credit's rate under another name is a mistake.** If the credits file has no `rate` column, it
-  can't have one with "rate" anywhere in its name, in any case, such as `Tax Rate`. Rename it, or add a
-  `rate` column, even a blank one, beside which such columns are ignored. This also refuses
-  `exchange rate` and `Corporate`, and it misses a name like `VAT %`, whose rates are still ignored.
-- **A payment that's more than 183 days before its invoice is flagged,** in each period that includes
-  the invoice's date or any of the 183 days after it. It still counts on its own date, since it may be
-  a deposit. Refunds, credits, transfers and payments of 0.00 don't get this flag. A real deposit can
-  be flagged. A date that's at most 183 days early passes, and so does one that's too late. If the
-  payment was really made more than 183 days after its invoice, its year can be wrong with no flag.
-
-  `CHECK DATE: payment P1 on 2025-01-10 is long before invoice A, dated 2026-01-01.`
-- **A rate above 0 and below 1 is a mistake unless it's written with `%`,** on invoices and on credits,
-  since a spreadsheet may write 20% as `0.2`. So a real rate of half a percent has to be `0.5%`. A `1`
-  that means 100% is still taken as 1%, and `0.2%` as what it says.
-- **Payments that share an invoice, a date and an amount other than 0.00 are flagged,** once for each
-  group, in their own period. So are refunds, as "refunds" and with no minus sign. They all still count.
-  Two real payments can be flagged, and a copy with another date, amount or invoice passes.
-
-  `CHECK REPEAT: invoice A has 2 payments of 600.00 on 2026-02-01.`
+are accepted.
 
 ## How amounts are placed
 - **Order.** Entries are taken by date. On one day, credits come first, then payments, then refunds,
@@ -132,9 +97,6 @@ flags go under "Flags", after overpayments and excess credit, in the text order 
 - **Across rates.** A payment, or a credit that names no rate, is spread in proportion to what's unpaid
   at each rate, tax included. Each share is rounded down, and the leftover cents go to the shares that
   lost most. In a tie, the higher rate gets the cent.
-  Leftover cents may build up across rates, since a credit of 0.01 always goes to the largest balance.
-  On 100.00 at 0% and 50.00 plus 10.00 at 20%, paying 70.00 reports 4.38 of tax after one credit of
-  20.00, but 5.00 after 2,000 of 0.01.
 - **A credit at a rate** cancels only what's unpaid at that rate. The rest is held at that rate, even
   while others are unpaid. It's a mistake if the invoice lacks the rate, or if the credit is more than
   the rate's net plus tax, less what's canceled or held there by then.
@@ -146,7 +108,8 @@ flags go under "Flags", after overpayments and excess credit, in the text order 
   the change in these figures, and the rest of its share is sales. A rate whose net and tax are both
   zero gets nothing.
 - **Beyond the balance.** Extra money is flagged as an overpayment, and isn't a sale. Extra credit is
-  flagged and held. Neither moves to another invoice without a transfer.
+  flagged and held, and gives no tax back until the money is refunded or transferred. Neither moves to
+  another invoice without a transfer.
 - **Refunds.** A refund returns any overpayment first. Next it releases credit that's held at named
   rates, in proportion to what's held at each, and each share undoes paid sales at its own rate and
   cancels them. The rest undoes paid sales, in proportion to what's still paid. That much is then owed
@@ -197,17 +160,104 @@ A         200.00       109.09    90.91      0.00         0.00  settled
 Total     200.00       109.09    90.91      0.00         0.00
 ```
 
-### Past periods
-**Figures for past periods may differ from those that you filed.** Earlier versions rounded each
-entry's tax by itself, which could build up. Every period is now worked out as above, and so is "Due
-earlier". The command doesn't know what you filed, and a later report won't make up the difference,
-so run past periods again to find it.
+## The table by invoice
+This table lists each invoice that has an entry or a transfer in the period, and each other one that's open at
+the period's end, in the text order of their ids. An invoice is open if anything is unpaid on it, even
+at 0%, or if it holds an overpayment or credit. What's held from an earlier period isn't flagged again.
+With no invoice to list, the table is left out.
+
+**An invoice that's dated after the period stays out,** unless it had an entry, such as a deposit, by
+the period's end. So later sales don't change a report that you've filed.
+
+The Total adds up the rows listed. Its "Due now" is the tax due at the top of the report, and in every
+row "Charged" is the sum of the other four figures.
+
+## Likely slips
+The command also looks for five common slips. It refuses two of them as mistakes, and gives the others
+a `CHECK` flag. Such a flag never changes a figure, a table or the exit code, so mend the file if it's
+a slip. These flags go under "Flags", after overpayments and excess credit, in the text order of their
+lines.
+
+- **Tax that's far from its rate is flagged.** For each invoice with an entry or a transfer in the
+  period, that's each rate whose total tax is more than 1.00 from its total net times the rate,
+  unrounded. Stated tax still counts as it is.
+
+  `CHECK TAX: invoice A has 400.00 of tax on 1,000.00, which isn't 20%.`
+- **A payment that's more than 183 days before its invoice is flagged,** in each period that includes
+  the invoice's date or any of the 183 days after it. It still counts on its own date, since it may be
+  a deposit. Refunds, credits, transfers and payments of 0.00 don't get this flag.
+
+  `CHECK DATE: payment P1 on 2025-01-10 is long before invoice A, dated 2026-01-01.`
+- **Payments that share an invoice, a date and an amount other than 0.00 are flagged,** once for each
+  group, in their own period. So are refunds, as "refunds" and with no minus sign. They all still count.
+
+  `CHECK REPEAT: invoice A has 2 payments of 600.00 on 2026-02-01.`
+- **A credit's rate under another name is a mistake.** If the credits file has no `rate` column, it
+  can't have one with "rate" anywhere in its name, in any case, such as `Tax Rate`. Rename it, or add a
+  `rate` column, even a blank one, beside which such columns are ignored.
+- **A rate above 0 and below 1 is a mistake unless it's written with `%`,** on invoices and on credits,
+  since a spreadsheet may write 20% as `0.2`. So a real rate of half a percent has to be `0.5%`.
+
+## Limits
+### Histories that need care
+- **A deposit needs its invoice in the file,** even if that isn't written yet. Don't leave the deposit
+  out to get a report. If you add it after its period is filed, later reports show its tax as "Due
+  earlier", and it misses every return. Instead, enter the deposit on the day that it was paid, and
+  enter the invoice with the number, date and lines that it will have. Its date has no effect on the
+  tax, but changing its lines can change the filed period. If you don't know them yet, give the deposit
+  an invoice of its own, and bill the rest on another.
+- **A refund that's dated before its credit note is spread over all the rates,** even if the note names
+  one. Suppose that 1,000.00 at 20% and 1,000.00 at 0% are paid in full, and the 0% goods are refunded
+  a day before they're credited. The tax is then 109.09, and not 200.00. The credit is flagged, but the
+  report doesn't say what to do. A transfer from the invoice to itself puts it right, as it does for
+  the customer who pays short, above. A note that's dated by the day of its refund needs no transfer.
+- **Credit beyond an invoice's total stays open for good,** if it names no rate. An invoice that's
+  credited in full twice and never paid is listed with credit held in every later report. No transfer
+  can clear that, since nothing was paid, so correct the credits file.
+- **A true history can be refused for its order within a day.** A refund fails if it returns money that
+  was transferred in on the same day, since refunds come first. Transfer `T10` fails if it passes on
+  what `T9` brought that day, since `T10` is first in text order. The message doesn't mention the order.
+  Use ids that sort as they happened, such as `T09`, or date the later entry a day later.
+- **Leftover cents can build up across rates,** since a credit of 0.01 always goes to the largest
+  balance. On 100.00 at 0% and 50.00 plus 10.00 at 20%, paying 70.00 reports 4.38 of tax after one
+  credit of 20.00, but 5.00 after 2,000 credits of 0.01.
+
+### Mistakes that go unnoticed
+- **Ditto marks can still hide a row.** That happens if the second of the two rows is a cell short, or
+  if the line between the marks ends in a lone CR. A lone quote in the header that's closed in an
+  earlier column of a row hides rows too. Any row after that is refused for its length, but if there's
+  none, the file is read as having no rows.
+- **Odd line endings can hide every row.** If lines end in U+0085 or U+2028, and the last column is one
+  that's ignored, the whole file is read as a header. A file with no rows gets no warning.
+- **A file that's cut short in its last amount is accepted,** so `1200.00` that's cut to `12` counts as
+  12.00.
+- **Columns such as `status` or `currency` are ignored.** A payment that's marked `void` or `JPY` counts
+  like any other, so take such rows out. A credits column like `VAT %` is ignored too, with its rates.
+- **A missing row isn't caught.** Without an invoice's earlier payments, an overpayment can be taxed as
+  a sale.
+- **An invoice's line that's there twice counts twice,** since two equal lines can be real.
+- **Ids that only look alike are different,** such as those with a Latin and a Cyrillic A, or with two
+  kinds of hyphen. So are `0017` and `17`.
+- **An unpaid invoice whose date is mistyped as a later one** is missing from the table by invoice
+  until that date.
+
+### Checks that are guesses
+Each of these can object to something that's right, and miss something that's wrong.
+- `CHECK TAX` can flag tax that was rightly rounded on each of hundreds of lines. It misses a slip of
+  1.00 or less, and slips that cancel out within a rate.
+- `CHECK DATE` can flag a real deposit. It misses a date that's too late, or at most 183 days early. So
+  a payment that was really made more than 183 days after its invoice can have the wrong year and no
+  flag.
+- `CHECK REPEAT` can flag two real payments. It misses a copy with another date, amount or invoice.
+- The rule on a credit's rate under another name also refuses `exchange rate` and `Corporate`.
+- The rule on fractions takes a `1` that means 100% as 1%, and `0.2%` as what it says.
+- The rule on ditto marks can refuse a real note with many commas. Take out its commas or its line
+  breaks.
 
 ## What's proved
 The proofs start from the invoices and entries as they were read, and end with the report's figures
-before they're printed. An entry is a payment, a refund, a credit or one side of a transfer.
-"Reported" means worked out from the files that you give now, since the command doesn't know what you
-filed. For any invoices, entries and period:
+before they're printed. "Reported" means worked out from the files that you give now, since the
+command doesn't know what you filed. For any invoices, entries and period:
 - **Every entry is applied once,** to its own invoice, in the order under "How amounts are placed". The
   report lists just those that are dated in the period, and a rate's figures are their sum.
 - **No cent is gained or lost.** Every cent that's paid, refunded or transferred is a sale, tax or an
@@ -247,17 +297,12 @@ filed. For any invoices, entries and period:
   limit.
 
 It's also proved that reading never lets through two entries of one kind with the same id, invoice and
-rate. The same payment under another id is only flagged, and a repeated line of an invoice isn't
-caught.
-
-The claims about the whole report are on `build` in src/report.stet and below it, and those about one
-invoice are on `History` and below it in src/ledger.stet, and on `Account` in src/account.stet.
-The rules for `CHECK` flags are `needs_a_flag` in src/slips.stet. src/proofs/ has the lemmas.
+rate. The same payment under another id is only flagged.
 
 ## What's only tested
-- **Reading** the files and the period. That includes that no row is skipped, refusing joined rows, a
-  rate like `0.2` and a column like `Tax Rate`, dropping invisible characters, working out blank tax,
-  and adding up an invoice's lines by rate in whatever order they come.
+- **Reading** the files and the period. That includes that no row is skipped, except as "Limits" says.
+  It also includes refusing joined rows, a rate like `0.2` and a column like `Tax Rate`, dropping
+  invisible characters, working out blank tax, and adding up an invoice's lines by rate in any order.
 - **Passing on what was read.** It's only tested that the command gives `build` the entries of all
   the files and the period that was asked for, and that a mistake gets the right message and exit code.
   That includes which entry is named when several are too large, and the most that it could have been.
@@ -277,3 +322,32 @@ The proofs don't rule out a crash, and say nothing about a run that crashes. Eac
 limited as it's read so that totals don't overflow. Checking that limit is proved not to crash, but
 that it's enough is only tested, and the arithmetic is checked as it runs. So is that each entry's
 invoice exists, and has the rate that a credit names.
+
+## If you filed with an older version
+Figures for past periods may differ from those that you filed, and a later report won't make up the
+difference, so run those periods again to find it. Older versions rounded each entry's tax by itself,
+and ignored a `rate` column among credits. To keep such a column from counting, blank its old cells,
+or give it a name without "rate" in it.
+
+## Finding your way in the code
+A run goes through these files in src/, from top to bottom.
+
+| File | What it does |
+|-|-|
+| main.stet, period.stet | They read the options and the files, and choose the exit code. |
+| sheet.stet, books.stet | They turn CSV into invoices and entries, and refuse mistakes. |
+| records.stet | It defines invoices and entries, and the order in which entries are taken. |
+| ledger.stet | It replays each invoice's entries, and keeps what each one did. |
+| account.stet, money.stet | They apply one entry to one invoice's balance, and do all the rounding. |
+| slips.stet, report.stet | They work out one period's flags and figures. |
+| layout.stet | It lays the report out as text. |
+
+The claims about the whole report are on `build` in report.stet. Those about one invoice are on
+`History` in ledger.stet and `Account` in account.stet, and the rules for `CHECK` flags are
+`needs_a_flag` in slips.stet. src/theorems/ has what follows for every invoice and for a filed report,
+and src/proofs/ has the lemmas.
+
+A module's tests are beside it, and those in main.tests run the whole command. whole_report.tests and
+overflow.tests try generated books, and src/testing/ has the model, the generators and the shared
+helpers. The scripts in test/ run the built program. Check a change with `stet prove --thorough` and
+`stet test --thorough --scripts`. [NOTES.md](NOTES.md) lists the rules that must always hold.
