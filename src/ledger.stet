@@ -366,7 +366,8 @@ fn replay_linked(invoices: Map<Text, Invoice>, entries: [Entry]) -> Map<Text, Hi
     }
   }
 
-  in_order = entries.filter(entry => histories.has(entry.invoice)).sorted_by(entry => entry.order())
+  var in_order = entries.filter(entry => histories.has(entry.invoice))
+  in_order.sort_by(entry => entry.order())
   spec linked = histories
   prove every id, _ in linked {
     is_ordering_of(entries_for(id, in_order), entries_for(id, entries))
@@ -385,15 +386,28 @@ fn replay_linked(invoices: Map<Text, Invoice>, entries: [Entry]) -> Map<Text, Hi
   histories
 }
 
+// Returns the entries of each invoice that isn't among the linked ones.
+fn group_unlinked(entries: [Entry], linked: Map<Text, History>) -> Map<Text, List<Entry>> {
+  claim are_grouped(result, entries, linked)
+
+  var groups = Map<Text, List<Entry>>()
+  for done, entry in entries {
+    invariant are_grouped(groups, entries[..done], linked)
+
+    if not linked.has(entry.invoice) { groups.get_or_insert(entry.invoice, []).push(entry) }
+  }
+
+  groups
+}
+
 pub fn replay_all(invoices: Map<Text, Invoice>, entries: [Entry]) -> List<History> {
   proved require every id, invoice in invoices { invoice.id == id }
   claim if succeeds { are_replays_of(result, invoices, entries) }
   claim if fails { has_impossible_entry(invoices, entries) }
 
   var linked = replay_linked(invoices, entries), histories = List<History>()
-  by_invoice = entries.group_by(entry => entry.invoice)
+  by_invoice = group_unlinked(entries, linked)
   for id, own_entries in by_invoice {
-    invariant are_some_replays_of(linked, invoices, entries)
     invariant every history in histories { is_replay_of(history, invoices, entries) }
     invariant histories.all_distinct(history => history.invoice.id)
     invariant every other: Text {
@@ -402,12 +416,18 @@ pub fn replay_all(invoices: Map<Text, Invoice>, entries: [Entry]) -> List<Histor
     }
 
     invoice = invoices.get(id) else panic("entries for unknown invoices were refused")
-    next = linked.swap_remove(id) else replay(invoice, own_entries)
-    prove next.invoice.id == id and is_replay_of(next, invoices, entries)
-    histories.push(next)
+    histories.push(replay(invoice, own_entries))
   }
 
+  prove every entry in entries { linked.has(entry.invoice) or by_invoice.has(entry.invoice) }
+  prove every id, _ in by_invoice { invoices.has(id) }
+  prove every entry in entries { invoices.has(entry.invoice) }
+
+  // The rest of the invoices were replayed side by side, or have no entries.
+  spec all_linked = linked
   for id, invoice in invoices {
+    invariant are_some_replays_of(linked, invoices, entries)
+    invariant every other, _ in all_linked { linked.has(other) or not _rest.has(other) }
     invariant every history in histories { is_replay_of(history, invoices, entries) }
     invariant histories.all_distinct(history => history.invoice.id)
     invariant every other, _ in invoices {
@@ -415,7 +435,10 @@ pub fn replay_all(invoices: Map<Text, Invoice>, entries: [Entry]) -> List<Histor
         == (by_invoice.has(other) or not _rest.has(other))
     }
 
-    if not by_invoice.has(id) { histories.push(History.new(invoice)) }
+    if by_invoice.has(id) { continue }
+    next = linked.swap_remove(id) else History.new(invoice)
+    prove next.invoice.id == id and is_replay_of(next, invoices, entries)
+    histories.push(next)
   }
 
   spec posted = all_postings(histories).map(posting => posting.entry)

@@ -12,6 +12,20 @@ spec fn entries_for(invoice: Str, entries: [Entry]) -> [Entry] {
   entries.filter(entry => entry.invoice == invoice)
 }
 
+// Whether there's a group for just the invoices that have entries and aren't linked.
+spec fn are_grouped(
+  groups: Map<Text, List<Entry>>,
+  entries: [Entry],
+  linked: Map<Text, History>,
+) -> Bool {
+  every id: Text {
+    match groups.get(id) {
+      some(own) => not linked.has(id) and identical(own[..], entries_for(id, entries))
+      none => linked.has(id) or every entry in entries { entry.invoice != id }
+    }
+  }
+}
+
 spec fn is_ordering_of(in_order: [Entry], entries: [Entry]) -> Bool {
   is_permutation(in_order, entries) and is_in_order(in_order)
 }
