@@ -421,10 +421,10 @@ proof fn same_standings(filed: Run, rerun: Run, period: Period) {
     listed_invoice_is_kept(filed, rerun, history, period)
   }
 
-  // The same goes the other way around.
   prove every history in rerun.histories {
     if is_listed(history, period) { filed.invoices.has(history.invoice.id) }
   } by {
+    // The same goes the other way around.
     listed_invoice_is_kept(rerun, filed, history, period)
   }
 

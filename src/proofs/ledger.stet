@@ -73,9 +73,11 @@ proof fn linked_refusal_is_reached(
     lead_to_a_refusal(entries_for(id, entries), history.invoice)
   }
 
-  // The entry is the next of its invoice's own, so a replay of that invoice alone would refuse it.
+  // The entry is the next of its invoice's own.
   prove entries_for(id, in_order[at..]).size > 0
     and entries_for(id, in_order[at..])[0] == in_order[at]
+
+  // So a replay of that invoice alone would refuse it.
   refusal_is_reached(history, entries_for(id, in_order), entries_for(id, entries))
 }
 
